@@ -1,0 +1,28 @@
+// A simulated disk, which is a row of equal blocks in memory.
+
+// A size or a number of blocks. Frames carry these in 32 bits.
+pub type Count = Int where 1 <= it < 1 << 31
+
+// What the two sites agree on beforehand. Both disks start as zeros.
+pub data Volume {
+  // Names one journal and its mirror. Give each new pair an id that no earlier one has had, so that
+  // neither side can mistake another pair's messages for its own.
+  id: Int,
+  block_size: Count,
+  block_count: Count,
+}
+
+pub type Disk { pub readonly block_size: Count, pub readonly bytes: List<u8> }
+
+// Returns a disk of zeros.
+pub fn Disk.new(block_size: Count, block_count: Size) -> Disk {
+  Disk { block_size, bytes: List.filled(block_size * block_count, u8(0)) }
+}
+
+pub fn Disk.read(self, block: Size) -> [u8] { @bytes.chunk(block, @block_size) }
+
+// Stores `data`, which may cover several blocks, from the start of `first_block`.
+pub fn Disk.write(edit self, first_block: Size, data: [u8]) {
+  start = first_block * @block_size
+  @bytes[start..start + data.size].copy_from(data)
+}
