@@ -1,0 +1,126 @@
+// The two messages that cross the link. Numbers are little-endian.
+//
+//   4 bytes   "FCF1" for a frame, or "FCA1" for an acknowledgment
+//   16 bytes  the volume: its id in 8 bytes, its block size in 4 and its block count in 4
+//   8 bytes   a position, which counts the blocks that the journal has sent, without repeats. A frame
+//             gives that of its first block, and an acknowledgment that of the first one missing
+//   the body  only in a frame
+//   4 bytes   the CRC-32C of all the above
+//
+// A frame's body is:
+//
+//   8 bytes   0, or if the mirror should now apply all that it holds, how many writes that completes
+//   the rest  one or more blocks, each as its number in 4 bytes and then its contents
+
+import crc
+import ./disk { Volume }
+
+const frame_tag = "FCF1"
+const ack_tag = "FCA1"
+const header_size = 28
+const checksum_size = 4
+const writes_size = 8
+const number_size = 4
+
+pub type BadMessage = damaged | wrong_volume | malformed
+
+BadMessage is Shown {
+  fn text(self) -> Text {
+    match self {
+      :damaged => "the message is incomplete, or doesn't match its checksum"
+      :wrong_volume => "the message is for another volume"
+      :malformed => "the message is intact, but isn't one that the other site could have sent"
+    }
+  }
+}
+
+// A frame that has been checked. It borrows the message that it was read from.
+pub type Frame {
+  pub readonly position: Size,
+  // How many writes the far disk has once it applies this frame, or none if it has to wait for
+  // more.
+  pub readonly completes: Size?,
+  entry_size: Int where it > number_size,
+  entries: [u8],
+}
+
+pub fn Frame.block_count(self) -> Size { @entries.size / @entry_size }
+
+// Calls visit with the number and the contents of each block.
+pub fn Frame.each_block(self, visit: fn(Size, [u8])) {
+  for entry in @entries.chunks(@entry_size) { visit(entry.load_le32(0), entry[number_size..]) }
+}
+
+// Replaces `out` with the start of a frame. Add its blocks with `put_block`, and then `seal` it.
+pub fn begin_frame(edit out: List<u8>, volume: Volume, position: Size, completes: Size?) {
+  require completes != 0
+
+  put_header(edit out, frame_tag, volume, position)
+  out.put_le64(u64(completes else 0))
+}
+
+pub fn put_block(edit out: List<u8>, block: u32, data: [u8]) {
+  out.put_le32(block)
+  out.extend(data)
+}
+
+pub fn seal(edit out: List<u8>) { out.put_le32(crc.crc32c(0, out)) }
+
+pub fn read_frame(message: [u8], volume: Volume) -> Frame fails BadMessage {
+  claim never panics
+
+  (position, body) = open(message, frame_tag, volume)
+  writes = size_at(body, 0)
+  entries = body[writes_size..]
+  entry_size = number_size + volume.block_size
+  if entries.is_empty() or entries.size % entry_size != 0 { fail :malformed }
+  for at in 0..entries.size by entry_size {
+    if entries.le32(at) is not some(block) or block >= volume.block_count { fail :malformed }
+  }
+
+  Frame { position, completes: if writes == 0 { none } else { writes }, entry_size, entries }
+}
+
+pub fn ack(volume: Volume, position: Size) -> List<u8> {
+  var out = List<u8>()
+  put_header(edit out, ack_tag, volume, position)
+  seal(edit out)
+  out
+}
+
+// Returns the position of the first block that the mirror is missing.
+pub fn read_ack(message: [u8], volume: Volume) -> Size fails BadMessage {
+  claim never panics
+
+  (position, body) = open(message, ack_tag, volume)
+  if not body.is_empty() { fail :malformed }
+  position
+}
+
+fn put_header(edit out: List<u8>, tag: Str, volume: Volume, position: Size) {
+  out.clear()
+  out.extend(tag)
+  out.put_le64(u64.wrap(volume.id))
+  out.put_le32(u32(volume.block_size))
+  out.put_le32(u32(volume.block_count))
+  out.put_le64(u64(position))
+}
+
+// Checks what both kinds of message share, and returns the position and the body.
+fn open(message: [u8], tag: Str, volume: Volume) -> (Size, [u8]) fails BadMessage {
+  end = message.size - checksum_size
+  if end < header_size or message.load_le32(end) != crc.crc32c(0, message[..end]) { fail :damaged }
+  if not message.starts_with(tag) { fail :malformed }
+
+  is_ours = message.load_le64(4) == u64.wrap(volume.id)
+    and message.load_le32(12) == volume.block_size
+    and message.load_le32(16) == volume.block_count
+  if not is_ours { fail :wrong_volume }
+
+  (size_at(message, 20), message[header_size..end])
+}
+
+fn size_at(bytes: [u8], at: Size) -> Size fails BadMessage {
+  number = bytes.le_i64(at) else fail :malformed
+  Size.of(number) else fail :malformed
+}

@@ -1,0 +1,76 @@
+import codec
+
+const volume = Volume { id: 7, block_size: 2, block_count: 4 }
+
+// Builds a sealed frame, for these tests and the mirror's.
+pub fn frame_of(of: Volume, position: Size, completes: Size?, blocks: [(u32, Str)]) -> List<u8> {
+  var out = List<u8>()
+  begin_frame(edit out, of, position, completes)
+  for (block, data) in blocks { put_block(edit out, block, data) }
+  seal(edit out)
+  out
+}
+
+fn sample() -> List<u8> { frame_of(volume, 5, 9, [(3, "ab"), (0, "cd")]) }
+
+// Gives altered bytes a good checksum, so that they reach the later checks.
+fn sealed(bytes: [u8]) -> List<u8> {
+  var out = copy bytes
+  seal(edit out)
+  out
+}
+
+test "the format, worked by hand" {
+  place = "0700000000000000" + "02000000" + "04000000" + "0500000000000000"
+  body = "0900000000000000" + "030000006162" + "000000006364"
+  expect sample() == sealed(concat(["FCF1", codec.from_hex(place + body) else panic("hex")]))
+  expect ack(volume, 5) == sealed(concat(["FCA1", codec.from_hex(place) else panic("hex")]))
+}
+
+test "a frame reads back as it was written" {
+  completes = each(none, some(9))
+  message = frame_of(volume, 5, completes, [(3, "ab"), (0, "cd")])
+  frame = read_frame(message, volume)
+  expect frame.position == 5 and frame.completes == completes and frame.block_count() == 2
+
+  var blocks = ""
+  frame.each_block((block, data) => blocks.add("{block}={data.utf8_lossy()} "))
+  expect blocks == "3=ab 0=cd "
+}
+
+test "an acknowledgment reads back as it was written" (any_volume: Volume, position: Size) {
+  expect read_ack(ack(any_volume, position), any_volume) == position
+}
+
+test "a flipped bit or a cut is noticed anywhere" {
+  for at in 0..sample().size {
+    expect read_frame(sample()[..at], volume) fails :damaged
+    for bit in 0..8 {
+      var message = sample()
+      message[at] ^= u8(1) << bit
+      expect read_frame(message, volume) fails :damaged
+    }
+  }
+}
+
+test "another volume's messages are refused" {
+  other = each(
+    Volume { ..volume, id: 8 },
+    Volume { ..volume, block_size: 8 },
+    Volume { ..volume, block_count: 5 },
+  )
+
+  expect read_frame(sample(), other) fails :wrong_volume
+  expect read_ack(ack(volume, 1), other) fails :wrong_volume
+}
+
+test "an intact message that makes no sense is refused" {
+  expect read_frame(frame_of(volume, 0, 1, []), volume) fails :malformed
+  expect read_frame(frame_of(volume, 0, 1, [(0, "abc")]), volume) fails :malformed
+  expect read_frame(frame_of(volume, 0, 1, [(0, "ab"), (4, "cd")]), volume) fails :malformed
+  expect read_frame(sealed(sample()[..header_size + 3]), volume) fails :malformed
+  expect read_frame(ack(volume, 0), volume) fails :malformed
+  expect read_ack(sample(), volume) fails :malformed
+  expect read_ack(sealed(ack(volume, 0)), volume) fails :malformed
+  expect read_ack(sealed(concat([ack(volume, 0)[..27], [0x80]])), volume) fails :malformed
+}
