@@ -1,0 +1,45 @@
+import ./wire { frame_of }
+
+const volume = Volume { id: 7, block_size: 2, block_count: 3 }
+
+// Returns the position that the mirror acknowledges.
+fn Mirror.deliver(edit self, position: Size, completes: Size?, blocks: [(u32, Str)]) -> Size {
+  wire.read_ack(@receive(frame_of(volume, position, completes, blocks)), volume)
+}
+
+fn Mirror.shows(self) -> Text { @image().utf8_lossy().replace("\0", ".") }
+
+test "nothing is visible until the last frame of a group arrives" {
+  var mirror = Mirror.new(volume)
+  expect mirror.deliver(0, none, [(2, "aa"), (0, "bb")]) == 2
+  expect mirror.shows() == "......" and mirror.applied_writes == 0
+  expect mirror.deliver(2, 5, [(1, "cc")]) == 3
+  expect mirror.shows() == "bbccaa" and mirror.applied_writes == 5
+}
+
+test "a repeated or early frame is answered and ignored" {
+  var mirror = Mirror.new(volume)
+  expect mirror.deliver(0, 1, [(0, "aa")]) == 1
+  expect mirror.deliver(1, 2, [(0, "bb")]) == 2
+  expect mirror.deliver(0, 1, [(0, "aa")]) == 2
+  expect mirror.deliver(3, 4, [(1, "dd")]) == 2
+  expect mirror.shows() == "bb...." and mirror.applied_writes == 2
+}
+
+test "a block that arrives many times is held once, in its latest version" {
+  var mirror = Mirror.new(volume)
+  for position in 0..50 {
+    _ = mirror.deliver(position, none, [(1, position.zero_pad(2))])
+  }
+
+  expect mirror.stage.contents.size == 2
+  _ = mirror.deliver(50, 51, [(0, "aa")])
+  expect mirror.shows() == "aa49.."
+}
+
+test "a frame with one bad block leaves nothing behind" {
+  var mirror = Mirror.new(volume)
+  expect mirror.deliver(0, 1, [(1, "aa"), (3, "bb")]) fails :malformed
+  expect mirror.deliver(0, 1, [(0, "cc")]) == 1
+  expect mirror.shows() == "cc...."
+}
