@@ -1,3 +1,19 @@
 // Keeps a distant copy of a disk that's usable whenever the main site goes silent.
+//
+// A Journal at the main site takes the writes, and makes frames. A Mirror at the far site takes the
+// frames, and makes acknowledgments. You carry both kinds of message between them.
 
 pub module
+
+import ./core/disk
+import ./core/journal
+import ./core/mirror
+import ./core/wire
+
+pub type Volume = disk.Volume
+pub type Count = disk.Count
+pub type Options = journal.Options
+pub type Journal = journal.Journal
+pub type Mirror = mirror.Mirror
+pub type BadWrite = journal.BadWrite
+pub type BadMessage = wire.BadMessage

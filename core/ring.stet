@@ -51,13 +51,17 @@ pub fn Ring.can_put(self, first_block: Size, count: Size, group_start: Size) -> 
   needed <= @room()
 }
 
-// Adds a block to the last group, which begins at `group_start`, or replaces the version that's in
-// that group.
-pub fn Ring.put(edit self, block: Size, data: [u8], group_start: Size) {
-  require group_start >= @start, data.size == @buffers.block_size
+// Adds a run of blocks to the last group, which begins at `group_start`. A block that the group
+// already has is replaced.
+pub fn Ring.put(edit self, first_block: Size, data: [u8], group_start: Size) {
+  require group_start >= @start, data.size % @buffers.block_size == 0
 
-  position = @find(block, group_start, @end) else { @append(block) }
-  @buffers.write(@cells[@index(position)].buffer, data)
+  var block = first_block
+  for contents in data.chunks(@buffers.block_size) {
+    position = @find(block, group_start, @end) else { @append(block) }
+    @buffers.write(@cells[@index(position)].buffer, contents)
+    block += 1
+  }
 }
 
 // Frees the entries before `position`.

@@ -1,0 +1,90 @@
+// The writes that the far site hasn't acknowledged, in groups. From oldest to newest, they're in:
+//
+//   sending   groups that have begun to leave. These never change
+//   unsent    groups that wait their turn. The last one takes new writes
+
+import ./disk { Count, Volume }
+import ./ring { Ring }
+
+// A run of the ring's entries, in which no block appears twice.
+pub data Group {
+  start: Size,
+  end: Size,
+  // When the oldest write that it stands for was made, even if a later one has replaced that.
+  oldest: MonotonicTime,
+  // How many writes the far disk has once it applies this group.
+  completes: Size,
+}
+
+fn Group.joined_with(self, later: Group) -> Group {
+  Group { ..later, start: @start, oldest: min(@oldest, later.oldest) }
+}
+
+pub type Backlog {
+  group_interval: Duration,
+  pub readonly ring: Ring,
+  pub readonly sending: Deque<Group> = Deque(),
+  pub readonly unsent: Deque<Group> = Deque(),
+}
+
+// Whole blocks that the main disk took at one moment. The first write's number is 1.
+pub data Write { number: Size, time: MonotonicTime, first_block: Size, count: Size, data: [u8] }
+
+pub fn Backlog.new(volume: Volume, ring_blocks: Count, group_interval: Duration) -> Backlog {
+  Backlog { group_interval, ring: Ring.new(volume, ring_blocks) }
+}
+
+// The position at which the groups that are being sent end, and the unsent ones begin.
+pub fn Backlog.boundary(self) -> Size { @sending.last()?.end else @ring.start }
+
+// Puts all of a write in one group, so that the far site never shows a part of it. Returns false if
+// there's no room.
+pub fn Backlog.record(edit self, write: Write) -> Bool {
+  open = @open_group(write)
+  start = open?.start else @ring.end
+  if not @ring.can_put(write.first_block, write.count, start) { return false }
+
+  @ring.put(write.first_block, write.data, start)
+  var group = Group { start, end: @ring.end, oldest: write.time, completes: write.number }
+  if open is some(earlier) {
+    group = earlier.joined_with(group)
+    @unsent.pop_back()
+  }
+
+  @unsent.push_back(group)
+  true
+}
+
+// Returns the group that a write should join, or none if it should begin a new one.
+fn Backlog.open_group(self, write: Write) -> Group? {
+  last = try @unsent.last()
+  if write.time - last.oldest < @group_interval { last } else { none }
+}
+
+// Fixes the contents of the next group, so that it can be sent. Returns false if there isn't one.
+pub fn Backlog.begin_sending(edit self) -> Bool {
+  group = @unsent.pop_front() else return false
+  @sending.push_back(group)
+  true
+}
+
+// Returns the group that has this position, which must be in one that's being sent.
+pub fn Backlog.sending_at(self, position: Size) -> Group {
+  require @ring.start <= position < @boundary()
+
+  var low = 0, high = @sending.size - 1
+  while low < high {
+    middle = (low + high) / 2
+    if position < @sending[middle].end { high = middle } else { low = middle + 1 }
+  }
+
+  @sending[low]
+}
+
+// Forgets the entries before `position`, which the far site has, and the groups that end by then.
+pub fn Backlog.release(edit self, position: Size) {
+  require @ring.start <= position <= @boundary()
+
+  @ring.release(position)
+  while @sending.first() is some(group) and group.end <= position { @sending.pop_front() }
+}

@@ -1,0 +1,105 @@
+// The main site: a disk, the backlog of its writes, and the sending end of the link.
+//
+// It does no input or output, and reads no clock. Its caller moves the messages, and passes the
+// time.
+
+import ./backlog { Backlog, Write }
+import ./disk { Count, Disk, Volume }
+import ./wire { BadMessage }
+
+pub data Options {
+  // How many blocks the ring holds.
+  ring_blocks: Count = 4096,
+  // How long a waiting group takes new writes before the next one begins. A group never waits for
+  // this if the link is ready for it.
+  group_interval: Duration = 100ms,
+  // The most blocks in one frame. A larger group is sent as several frames.
+  frame_blocks: Count = 64,
+  // Sending pauses while this many blocks are unacknowledged, so that the groups behind them can
+  // still be merged. It should cover the link's round trip. The default is a quarter of the ring.
+  window_blocks: Count? = none,
+}
+
+pub type BadWrite = outside_disk | partial_block | ring_full
+
+BadWrite is Shown {
+  fn text(self) -> Text {
+    match self {
+      :outside_disk => "the write doesn't lie within the disk"
+      :partial_block => "the write isn't a whole number of blocks"
+      :ring_full => "the ring has no room for the write"
+    }
+  }
+}
+
+pub type Journal {
+  volume: Volume,
+  options: Options,
+  disk: Disk,
+  backlog: Backlog,
+  // The position of the next block to send.
+  cursor: Size = 0,
+  // How many writes the main disk has taken.
+  pub readonly writes: Size = 0,
+}
+
+pub fn Journal.new(volume: Volume, options: Options = Options {}) -> Journal {
+  Journal {
+    volume,
+    options,
+    disk: Disk.new(volume.block_size, volume.block_count),
+    backlog: Backlog.new(volume, options.ring_blocks, options.group_interval),
+  }
+}
+
+// Borrows the whole main disk.
+pub fn Journal.image(self) -> [u8] { @disk.bytes }
+
+// Writes whole blocks to the main disk, from `first_block` on. The distant copy will show all of
+// them or none. Empty data changes nothing, and doesn't count as a write.
+pub fn Journal.write(edit self, first_block: Int, data: [u8], now: MonotonicTime) fails BadWrite {
+  if data.size % @volume.block_size != 0 { fail :partial_block }
+  count = data.size / @volume.block_size
+  if not (0 <= first_block <= @volume.block_count - count) { fail :outside_disk }
+  if count == 0 { return }
+
+  write = Write { number: @writes + 1, time: now, first_block, count, data }
+  if not @backlog.record(write) { fail :ring_full }
+  @writes += 1
+  @disk.write(first_block, data)
+}
+
+// Replaces `frame` with the next message for the mirror, or returns false if there's none to send
+// now. Call it only when the link can take a frame, since a group can't be merged once it has begun
+// to leave.
+pub fn Journal.next_frame(edit self, edit frame: List<u8>) -> Bool {
+  if @cursor - @backlog.ring.start >= @window() { return false }
+  if @cursor == @backlog.boundary() and not @backlog.begin_sending() { return false }
+
+  group = @backlog.sending_at(@cursor)
+  end = min(@cursor + @options.frame_blocks, group.end)
+  wire.begin_frame(
+    edit frame,
+    @volume,
+    @cursor,
+    if end == group.end { group.completes } else { none },
+  )
+  for position in @cursor..end {
+    (block, data) = @backlog.ring.entry(position)
+    wire.put_block(edit frame, block, data)
+  }
+
+  wire.seal(edit frame)
+  @cursor = end
+  true
+}
+
+fn Journal.window(self) -> Size { @options.window_blocks else @options.ring_blocks.ceil_div(4) }
+
+// Takes an answer from the mirror, and frees what that has received. A late or repeated one is
+// ignored.
+pub fn Journal.acknowledge(edit self, message: [u8]) fails BadMessage {
+  position = wire.read_ack(message, @volume)
+  if position > @cursor { fail :malformed }
+  if position > @backlog.ring.start { @backlog.release(position) }
+}

@@ -1,0 +1,45 @@
+// Two sites with a tiny disk, for the examples in this folder. Each block is one letter.
+
+import farcopy { Journal, Mirror, Options, Volume }
+
+pub const volume = Volume { id: 7, block_size: 1, block_count: 12 }
+
+pub data Sites { journal: Journal, mirror: Mirror, now: MonotonicTime }
+
+pub fn Sites.new(options: Options = Options {}) -> Sites {
+  Sites { journal: Journal(volume, options), mirror: Mirror(volume), now: Clock.monotonic() }
+}
+
+pub fn Sites.write(edit self, first_block: Int, letters: Str) {
+  @journal.write(first_block, letters, @now)
+}
+
+// Takes a frame from the journal, and leaves it to the test whether that arrives.
+pub fn Sites.send(edit self) -> List<u8>? {
+  var frame = List<u8>()
+  if @journal.next_frame(edit frame) { frame } else { none }
+}
+
+pub fn Sites.deliver(edit self, frame: [u8]) { @journal.acknowledge(@mirror.receive(frame)) }
+
+// Carries one frame there and its answer back.
+pub fn Sites.carry(edit self) {
+  @deliver(@send() else panic("the journal has nothing to send"))
+}
+
+// Carries frames until there are no more, and returns what the mirror showed after each.
+pub fn Sites.drain(edit self) -> List<Text> {
+  var shown = List<Text>()
+  while @send() is some(frame) {
+    @deliver(frame)
+    shown.push(@far())
+  }
+
+  shown
+}
+
+pub fn Sites.near(self) -> Text { letters_of(@journal.image()) }
+pub fn Sites.far(self) -> Text { letters_of(@mirror.image()) }
+
+// A block of zeros is shown as a dot, or left out if no letter follows it.
+fn letters_of(image: [u8]) -> Text { image.utf8_lossy().replace("\0", ".").trim_end_chars(".") }
