@@ -12,6 +12,7 @@ import ./core/wire
 
 pub type Volume = disk.Volume
 pub type Count = disk.Count
+pub type Timeout = journal.Timeout
 pub type Options = journal.Options
 pub type Journal = journal.Journal
 pub type Mirror = mirror.Mirror

@@ -7,6 +7,8 @@ import ./backlog { Backlog, Write }
 import ./disk { Count, Disk, Volume }
 import ./wire { BadMessage }
 
+pub type Timeout = Duration where it > 0s
+
 pub data Options {
   // How many blocks the ring holds.
   ring_blocks: Count = 4096,
@@ -18,6 +20,9 @@ pub data Options {
   // Sending pauses while this many blocks are unacknowledged, so that the groups behind them can
   // still be merged. It should cover the link's round trip. The default is a quarter of the ring.
   window_blocks: Count? = none,
+  // If this long passes with nothing newly acknowledged, everything unacknowledged is sent again.
+  // It should be longer than the link's round trip.
+  resend_after: Timeout = 1s,
 }
 
 pub type BadWrite = outside_disk | partial_block | ring_full
@@ -39,6 +44,10 @@ pub type Journal {
   backlog: Backlog,
   // The position of the next block to send.
   cursor: Size = 0,
+  // The furthest that the cursor has been.
+  sent: Size = 0,
+  // When the wait for the next acknowledgment began.
+  waiting_since: MonotonicTime = MonotonicTime.distant_past(),
   // How many writes the main disk has taken.
   pub readonly writes: Size = 0,
 }
@@ -72,8 +81,14 @@ pub fn Journal.write(edit self, first_block: Int, data: [u8], now: MonotonicTime
 // Replaces `frame` with the next message for the mirror, or returns false if there's none to send
 // now. Call it only when the link can take a frame, since a group can't be merged once it has begun
 // to leave.
-pub fn Journal.next_frame(edit self, edit frame: List<u8>) -> Bool {
-  if @cursor - @backlog.ring.start >= @window() { return false }
+pub fn Journal.next_frame(edit self, edit frame: List<u8>, now: MonotonicTime) -> Bool {
+  acknowledged = @backlog.ring.start
+  if @cursor == acknowledged or now - @waiting_since >= @options.resend_after {
+    @cursor = acknowledged
+    @waiting_since = now
+  }
+
+  if @cursor - acknowledged >= @window() { return false }
   if @cursor == @backlog.boundary() and not @backlog.begin_sending() { return false }
 
   group = @backlog.sending_at(@cursor)
@@ -91,6 +106,7 @@ pub fn Journal.next_frame(edit self, edit frame: List<u8>) -> Bool {
 
   wire.seal(edit frame)
   @cursor = end
+  @sent = max(@sent, end)
   true
 }
 
@@ -98,8 +114,12 @@ fn Journal.window(self) -> Size { @options.window_blocks else @options.ring_bloc
 
 // Takes an answer from the mirror, and frees what that has received. A late or repeated one is
 // ignored.
-pub fn Journal.acknowledge(edit self, message: [u8]) fails BadMessage {
+pub fn Journal.acknowledge(edit self, message: [u8], now: MonotonicTime) fails BadMessage {
   position = wire.read_ack(message, @volume)
-  if position > @cursor { fail :malformed }
-  if position > @backlog.ring.start { @backlog.release(position) }
+  if position > @sent { fail :malformed }
+  if position <= @backlog.ring.start { return }
+
+  @backlog.release(position)
+  @cursor = max(@cursor, position)
+  @waiting_since = now
 }

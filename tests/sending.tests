@@ -47,7 +47,7 @@ test "a write that doesn't fit the disk is refused, and changes nothing" {
   expect journal.write(each(-1, 3, Int.min_value(), Int.max_value()), "ab", now) fails :outside_disk
   journal.write(0, "", now)
   expect journal.writes == 0 and journal.image().all(byte => byte == 0)
-  expect not journal.next_frame(edit frame)
+  expect not journal.next_frame(edit frame, now)
 }
 
 test "an acknowledgment of blocks that were never sent is refused" {
@@ -55,6 +55,6 @@ test "an acknowledgment of blocks that were never sent is refused" {
   old_pair.write(0, "ab")
   ack = old_pair.mirror.receive(old_pair.send() else panic("no frame"))
   sites.write(0, "cd")
-  expect sites.journal.acknowledge(ack) fails :malformed
+  expect sites.journal.acknowledge(ack, sites.now) fails :malformed
   expect sites.drain() == ["cd"]
 }

@@ -17,10 +17,10 @@ pub fn Sites.write(edit self, first_block: Int, letters: Str) {
 // Takes a frame from the journal, and leaves it to the test whether that arrives.
 pub fn Sites.send(edit self) -> List<u8>? {
   var frame = List<u8>()
-  if @journal.next_frame(edit frame) { frame } else { none }
+  if @journal.next_frame(edit frame, @now) { frame } else { none }
 }
 
-pub fn Sites.deliver(edit self, frame: [u8]) { @journal.acknowledge(@mirror.receive(frame)) }
+pub fn Sites.deliver(edit self, frame: [u8]) { @journal.acknowledge(@mirror.receive(frame), @now) }
 
 // Carries one frame there and its answer back.
 pub fn Sites.carry(edit self) {

@@ -1,0 +1,40 @@
+import farcopy { Options }
+import ./sites { Sites }
+
+test "a lost frame is sent again after the timeout, as it was" {
+  var sites = Sites()
+  sites.write(0, "ab")
+  lost = sites.send() else panic("no frame")
+  sites.write(0, "c")
+  sites.carry()
+  sites.now += 999ms
+  expect sites.send() is none and sites.far() == ""
+  sites.now += 1ms
+  expect sites.send() == lost
+  sites.deliver(lost)
+  expect sites.drain() == ["cb"]
+}
+
+test "after a lost acknowledgment, sending skips to what the mirror lacks" {
+  var sites = Sites(Options { frame_blocks: 1 })
+  sites.write(0, "abcd")
+  for _ in 0..3 {
+    _ = sites.mirror.receive(sites.send() else panic("no frame"))
+  }
+
+  sites.now += 1s
+  expect sites.drain() == ["", "abcd"]
+}
+
+test "nothing is sent again while acknowledgments keep coming" {
+  var sites = Sites(Options { frame_blocks: 1 })
+  sites.write(0, "abcd")
+  frames = List.filled_by(4, _ => sites.send() else panic("no frame"))
+  for frame in frames {
+    sites.now += 900ms
+    expect sites.send() is none
+    sites.deliver(frame)
+  }
+
+  expect sites.far() == "abcd"
+}
