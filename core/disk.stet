@@ -23,6 +23,8 @@ pub fn Disk.read(self, block: Size) -> [u8] { @bytes.chunk(block, @block_size) }
 
 // Stores `data`, which may cover several blocks, from the start of `first_block`.
 pub fn Disk.write(edit self, first_block: Size, data: [u8]) {
+  require first_block * @block_size + data.size <= @bytes.size
+
   start = first_block * @block_size
   @bytes[start..start + data.size].copy_from(data)
 }

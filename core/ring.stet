@@ -55,6 +55,8 @@ pub fn Ring.can_put(self, first_block: Size, count: Size, group_start: Size) -> 
 // already has is replaced.
 pub fn Ring.put(edit self, first_block: Size, data: [u8], group_start: Size) {
   require group_start >= @start, data.size % @buffers.block_size == 0
+  require first_block + data.size / @buffers.block_size <= @latest.size
+  require @can_put(first_block, data.size / @buffers.block_size, group_start)
 
   var block = first_block
   for contents in data.chunks(@buffers.block_size) {

@@ -1,0 +1,180 @@
+// Runs a journal and a mirror over a link that loses, repeats, reorders and damages messages, and
+// checks the rules of NOTES.md after every step. The plain version that they're held to is a list
+// of every state that the main disk has been in.
+
+import random
+import ./backlog { Group }
+import ./mirror { Mirror }
+
+const block_size = 3
+const block_count = 16
+const volume = Volume { id: 7, block_size, block_count }
+
+type Block = Int where 0 <= it < block_count
+type Few = Int where 1 <= it <= 4
+type RingSize = Int where 1 <= it <= 40
+type Fate = arrives | is_lost | is_repeated | is_damaged
+
+// The number in a `carry` or an `answer` picks one of the messages that are on their way.
+type Step = write(Block, Few) | wait(u8) | send | carry(u8, Fate) | answer(u8, Fate)
+
+data Setup { ring_blocks: RingSize, frame_blocks: Few, window_blocks: RingSize?, interval_ms: u8 }
+
+// A group as it was when it began to leave, with its entries.
+data Departure { group: Group, entries: List<(u32, List<u8>)> }
+
+data World {
+  journal: Journal,
+  mirror: Mirror,
+  now: MonotonicTime,
+  frames: List<List<u8>> = [],
+  acks: List<List<u8>> = [],
+  // The main disk after each number of writes, from 0.
+  history: List<List<u8>>,
+  departures: List<Departure> = [],
+}
+
+fn World.new(setup: Setup) -> World {
+  options = Options {
+    ring_blocks: setup.ring_blocks,
+    frame_blocks: setup.frame_blocks,
+    window_blocks: setup.window_blocks,
+    group_interval: Duration.from_ms(setup.interval_ms),
+    resend_after: 500ms,
+  }
+
+  World {
+    journal: Journal(volume, options),
+    mirror: Mirror(volume),
+    now: Clock.monotonic(),
+    history: [List.filled(block_size * block_count, u8(0))],
+  }
+}
+
+fn World.step(edit self, step: Step) {
+  applied_before = @mirror.applied_writes
+  match step {
+    :write(block, count) => @write(block, min(count, block_count - block))
+    :wait(ms) => @now += Duration.from_ms(ms)
+    :send => @send()
+    :carry(pick, fate) => if arrival(edit @frames, pick, fate) is some(frame) {
+      if fate is :is_damaged {
+        expect @mirror.receive(frame) fails :damaged
+      } else {
+        @acks.push(@mirror.receive(frame))
+      }
+    }
+    :answer(pick, fate) => if arrival(edit @acks, pick, fate) is some(ack) {
+      if fate is :is_damaged {
+        expect @journal.acknowledge(ack, @now) fails :damaged
+      } else {
+        @journal.acknowledge(ack, @now)
+      }
+    }
+  }
+
+  expect @journal.image() == @history[@history.size - 1]
+  expect @mirror.image() == @history[@mirror.applied_writes]
+  expect @mirror.applied_writes >= applied_before
+  @check_departures()
+}
+
+// No two writes have the same contents, so a stale block can't pass for a fresh one.
+fn World.write(edit self, block: Block, count: Int) {
+  number = @history.size
+  data = List<List<u8>>.filled_by(count, i => [u8(number % 256), u8(number / 256), u8(i)]).flatten()
+  @journal.write(block, data, @now) catch :ring_full { return }
+
+  var disk = copy @history[number - 1]
+  for i, byte in data { disk[block * block_size + i] = byte }
+  @history.push(disk)
+}
+
+fn World.send(edit self) {
+  var frame = List<u8>()
+  if not @journal.next_frame(edit frame, @now) { return }
+  @frames.push(frame)
+
+  group = @journal.backlog.sending.last() else panic("a frame left with no group")
+  if group.start == (@departures.last()?.group.end else 0) {
+    @departures.push(Departure { group, entries: @entries(group.start, group.end) })
+  }
+}
+
+// The groups that are being sent are those that left and aren't acknowledged, each as it was.
+fn World.check_departures(self) {
+  acknowledged = @journal.backlog.ring.start
+  on_the_way = @departures[@departures.partition_point(left => left.group.end <= acknowledged)..]
+  expect @journal.backlog.sending.map(group => group) == on_the_way.map(left => left.group)
+  for left in on_the_way {
+    from = max(left.group.start, acknowledged)
+    expect @entries(from, left.group.end) == left.entries[from - left.group.start..]
+  }
+}
+
+fn World.entries(self, from: Size, to: Size) -> List<(u32, List<u8>)> {
+  List.filled_by(to - from, i => {
+    (block, data) = @journal.backlog.ring.entry(from + i)
+    (block, copy data)
+  })
+}
+
+// Returns a message as it comes off the link, if it does.
+fn arrival(edit link: List<List<u8>>, pick: u8, fate: Fate) -> List<u8>? {
+  if link.is_empty() { return none }
+  at = Int(pick) % link.size
+  var message = if fate is :is_repeated { copy link[at] } else { link.remove(at) }
+  if fate is :is_damaged { message[Int(pick) % message.size] ^= 0x10 }
+  if fate is :is_lost { none } else { message }
+}
+
+// The writes stop and the link heals, so the mirror has to catch up, at a block or more for each
+// frame.
+fn World.heal(edit self) {
+  @frames.clear()
+  @acks.clear()
+  @now += 500ms
+  for _ in 0..@journal.options.ring_blocks + block_count {
+    for step in [Step.send, :carry(0, :arrives), :answer(0, :arrives)] { @step(step) }
+  }
+
+  expect @mirror.image() == @journal.image() and @mirror.applied_writes == @history.size - 1
+  expect @journal.backlog.ring.used() == 0
+}
+
+test "the rules hold over any link" (setup: Setup, steps: List<Step>) {
+  var world = World(setup)
+  for step in steps { world.step(step) }
+  world.heal()
+}
+
+// Generated lists are too short to go around the ring many times. Here the load, the number of busy
+// blocks and the link's quality change every 50 steps.
+test "the rules hold through long spells of heavy and light load" (setup: Setup, seed: u32) {
+  var world = World(setup), rng = random.new(seed)
+  for _ in 0..12 {
+    load = rng.float()
+    trouble = rng.float().powi(3)
+    busy_blocks = 1 + rng.below(block_count)
+    for _ in 0..50 {
+      world.step(random_step(edit rng, load, trouble, busy_blocks))
+    }
+  }
+
+  world.heal()
+}
+
+fn random_step(edit rng: random.Rng, load: F64, trouble: F64, busy_blocks: Int) -> Step {
+  if rng.chance(0.15) { return :wait(u8(rng.below(256))) }
+  if rng.chance(load) {
+    return :write(rng.below(busy_blocks), max(1, rng.between(-4, 4)))
+  }
+
+  pick = if rng.chance(trouble) { u8(rng.below(256)) } else { 0 }
+  fate = if rng.chance(trouble) { Fate.all[rng.below(Fate.all.size)] } else { :arrives }
+  match rng.below(3) {
+    0 => :send
+    1 => :carry(pick, fate)
+    else => :answer(pick, fate)
+  }
+}
