@@ -37,6 +37,8 @@ pub fn Backlog.new(volume: Volume, ring_blocks: Count, group_interval: Duration)
 // The position at which the groups that are being sent end, and the unsent ones begin.
 pub fn Backlog.boundary(self) -> Size { @sending.last()?.end else @ring.start }
 
+pub fn Backlog.is_empty(self) -> Bool { @sending.is_empty() and @unsent.is_empty() }
+
 // Puts all of a write in one group, so that the far site never shows a part of it. Returns false if
 // there's no room.
 pub fn Backlog.record(edit self, write: Write) -> Bool {
@@ -87,4 +89,13 @@ pub fn Backlog.release(edit self, position: Size) {
 
   @ring.release(position)
   while @sending.first() is some(group) and group.end <= position { @sending.pop_front() }
+}
+
+// Returns when the oldest write in the backlog was made, or none if it's empty. This looks at every
+// group, so it's right even if callers passed their times out of order.
+pub fn Backlog.oldest(self) -> MonotonicTime? {
+  var oldest: MonotonicTime? = none
+  for group in @sending { oldest = min(oldest else group.oldest, group.oldest) }
+  for group in @unsent { oldest = min(oldest else group.oldest, group.oldest) }
+  oldest
 }

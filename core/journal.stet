@@ -123,3 +123,18 @@ pub fn Journal.acknowledge(edit self, message: [u8], now: MonotonicTime) fails B
   @cursor = max(@cursor, position)
   @waiting_since = now
 }
+
+// Returns the age of the oldest write that the mirror isn't known to have applied, or 0 if there's
+// none. That's how much work would be lost if this site went silent now.
+pub fn Journal.exposure(self, now: MonotonicTime) -> Duration {
+  oldest = @backlog.oldest() else return 0s
+  max(now - oldest, 0s)
+}
+
+// Returns the exposure in whole seconds, rounded up.
+pub fn Journal.seconds_at_risk(self, now: MonotonicTime) -> Int {
+  @exposure(now).micros().ceil_div(1_000_000)
+}
+
+// Whether the mirror is known to have applied every write.
+pub fn Journal.is_caught_up(self) -> Bool { @backlog.is_empty() }

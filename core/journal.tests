@@ -31,6 +31,12 @@ data World {
   acks: List<List<u8>> = [],
   // The main disk after each number of writes, from 0.
   history: List<List<u8>>,
+  // When each write was made.
+  times: List<MonotonicTime> = [],
+  // Each acknowledgment, with how many writes the mirror had applied when it made that one.
+  applied_at: Map<List<u8>, Size> = Map(),
+  // The most writes that an acknowledgment has told the journal of.
+  confirmed: Size = 0,
   departures: List<Departure> = [],
 }
 
@@ -61,7 +67,9 @@ fn World.step(edit self, step: Step) {
       if fate is :is_damaged {
         expect @mirror.receive(frame) fails :damaged
       } else {
-        @acks.push(@mirror.receive(frame))
+        ack = @mirror.receive(frame)
+        @applied_at[ack] = @mirror.applied_writes
+        @acks.push(ack)
       }
     }
     :answer(pick, fate) => if arrival(edit @acks, pick, fate) is some(ack) {
@@ -69,6 +77,7 @@ fn World.step(edit self, step: Step) {
         expect @journal.acknowledge(ack, @now) fails :damaged
       } else {
         @journal.acknowledge(ack, @now)
+        @confirmed = max(@confirmed, @applied_at.get(ack) else panic("an unknown acknowledgment"))
       }
     }
   }
@@ -77,7 +86,20 @@ fn World.step(edit self, step: Step) {
   expect @mirror.image() == @history[@mirror.applied_writes]
   expect @mirror.applied_writes >= applied_before
   @check_departures()
+  @check_exposure()
 }
+
+// The exposure covers every write that the mirror lacks, and is no more than the journal has to
+// assume from what it has heard.
+fn World.check_exposure(self) {
+  exposure = @journal.exposure(@now)
+  expect exposure >= @age_of_writes_after(@mirror.applied_writes)
+  expect exposure == @age_of_writes_after(@confirmed)
+  expect Duration.from_seconds(@journal.seconds_at_risk(@now)) >= exposure
+  expect @journal.is_caught_up() == (@confirmed == @times.size)
+}
+
+fn World.age_of_writes_after(self, count: Size) -> Duration { @now - (@times.get(count) else @now) }
 
 // No two writes have the same contents, so a stale block can't pass for a fresh one.
 fn World.write(edit self, block: Block, count: Int) {
@@ -88,6 +110,7 @@ fn World.write(edit self, block: Block, count: Int) {
   var disk = copy @history[number - 1]
   for i, byte in data { disk[block * block_size + i] = byte }
   @history.push(disk)
+  @times.push(@now)
 }
 
 fn World.send(edit self) {

@@ -38,6 +38,8 @@ pub fn Sites.drain(edit self) -> List<Text> {
   shown
 }
 
+pub fn Sites.exposure(self) -> Duration { @journal.exposure(@now) }
+
 pub fn Sites.near(self) -> Text { letters_of(@journal.image()) }
 pub fn Sites.far(self) -> Text { letters_of(@mirror.image()) }
 
