@@ -15,6 +15,7 @@ pub type Count = disk.Count
 pub type Timeout = journal.Timeout
 pub type Options = journal.Options
 pub type Journal = journal.Journal
+pub type Status = journal.Status
 pub type Mirror = mirror.Mirror
 pub type BadWrite = journal.BadWrite
 pub type BadMessage = wire.BadMessage

@@ -1,7 +1,7 @@
 // The writes that the far site hasn't acknowledged, in groups. From oldest to newest, they're in:
 //
 //   sending   groups that have begun to leave. These never change
-//   unsent    groups that wait their turn. The last one takes new writes
+//   unsent    groups that wait their turn. The last one takes new writes, and neighbors are merged as the ring fills
 
 import ./disk { Count, Volume }
 import ./ring { Ring }
@@ -42,6 +42,7 @@ pub fn Backlog.is_empty(self) -> Bool { @sending.is_empty() and @unsent.is_empty
 // Puts all of a write in one group, so that the far site never shows a part of it. Returns false if
 // there's no room.
 pub fn Backlog.record(edit self, write: Write) -> Bool {
+  @make_room(write.count)
   open = @open_group(write)
   start = open?.start else @ring.end
   if not @ring.can_put(write.first_block, write.count, start) { return false }
@@ -60,7 +61,36 @@ pub fn Backlog.record(edit self, write: Write) -> Bool {
 // Returns the group that a write should join, or none if it should begin a new one.
 fn Backlog.open_group(self, write: Write) -> Group? {
   last = try @unsent.last()
-  if write.time - last.oldest < @group_interval { last } else { none }
+  is_recent = write.time - last.oldest < @group_interval
+
+  // A second group would only have to be merged again soon, and each merge walks the whole ring.
+  is_crowded = @unsent.size == 1 and @is_over_half_full(write.count)
+  if is_recent or is_crowded { last } else { none }
+}
+
+// Merging starts when the ring would be over three quarters full, and stops at half full, or when
+// there's nothing left to merge. The gap means that many writes share the cost of each merge.
+fn Backlog.make_room(edit self, incoming: Size) {
+  if 4 * (@ring.used() + incoming) <= 3 * @ring.capacity() { return }
+  while @unsent.size > 1 and @is_over_half_full(incoming) { @merge_neighbors() }
+}
+
+fn Backlog.is_over_half_full(self, incoming: Size) -> Bool {
+  2 * (@ring.used() + incoming) > @ring.capacity()
+}
+
+// Merges the unsent groups in pairs, which halves their number, and closes up the gaps in the ring.
+fn Backlog.merge_neighbors(edit self) {
+  var start = @boundary()
+  groups = replace(edit @unsent, Deque()).into_list()
+  for pair in groups.chunks(2) {
+    group = pair[0].joined_with(pair[pair.size - 1])
+    end = @ring.fold(group.start, group.end, start)
+    @unsent.push_back(Group { ..group, start, end })
+    start = end
+  }
+
+  @ring.truncate(start)
 }
 
 // Fixes the contents of the next group, so that it can be sent. Returns false if there isn't one.

@@ -37,6 +37,14 @@ BadWrite is Shown {
   }
 }
 
+// What a journal holds at one moment, for monitoring.
+pub data Status {
+  // How many of the ring's blocks are in use.
+  ring_used: Size,
+  sending_groups: Size,
+  unsent_groups: Size,
+}
+
 pub type Journal {
   volume: Volume,
   options: Options,
@@ -138,3 +146,11 @@ pub fn Journal.seconds_at_risk(self, now: MonotonicTime) -> Int {
 
 // Whether the mirror is known to have applied every write.
 pub fn Journal.is_caught_up(self) -> Bool { @backlog.is_empty() }
+
+pub fn Journal.status(self) -> Status {
+  Status {
+    ring_used: @backlog.ring.used(),
+    sending_groups: @backlog.sending.size,
+    unsent_groups: @backlog.unsent.size,
+  }
+}

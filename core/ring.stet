@@ -5,7 +5,8 @@
 
 import ./disk { Count, Disk, Volume }
 
-// Every cell owns one buffer, even while it holds no entry, so there's no free list.
+// Every cell owns one buffer, even while it holds no entry. So there's no free list, and entries
+// are moved by swapping cells, without copying any block's contents.
 type Cell { block: u32, buffer: u32 }
 
 pub type Ring {
@@ -64,6 +65,35 @@ pub fn Ring.put(edit self, first_block: Size, data: [u8], group_start: Size) {
     @buffers.write(@cells[@index(position)].buffer, contents)
     block += 1
   }
+}
+
+// Moves the entries from `from` up to `to` back to `target`, and keeps only the last version of
+// each block. Returns where they now end. What's left from there up to `to` is stale, so fold every
+// later entry too, in order, and then `truncate`.
+pub fn Ring.fold(edit self, from: Size, to: Size, target: Size) -> Size {
+  require @start <= target <= from <= to <= @end
+
+  var next = target
+  for position in from..to {
+    source = @index(position)
+    block = @cells[source].block
+    if @find(block, target, next) is some(earlier) {
+      @cells.swap(@index(earlier), source)
+    } else {
+      @cells.swap(@index(next), source)
+      @latest[block] = next
+      next += 1
+    }
+  }
+
+  next
+}
+
+// Frees the entries from `position` on.
+pub fn Ring.truncate(edit self, position: Size) {
+  require @start <= position <= @end
+
+  @end = position
 }
 
 // Frees the entries before `position`.

@@ -2,7 +2,7 @@ const volume = Volume { id: 7, block_size: 1, block_count: 4 }
 
 type Block = Int where 0 <= it < 4
 type Capacity = Int where 1 <= it <= 7
-type Step = put(Block, u8) | begin_group | release_one
+type Step = put(Block, u8) | begin_group | fold_all | release_one
 
 fn Ring.entries(self) -> List<(Int, u8)> {
   List.filled_by(@used(), i => {
@@ -32,6 +32,13 @@ test "a ring behaves like a plain list" (capacity: Capacity, steps: List<Step>) 
         plain = after
       }
       :begin_group => group_start = plain.size
+      :fold_all => {
+        ring.truncate(ring.fold(ring.start, ring.end, ring.start))
+        var folded = List<(Int, u8)>()
+        for (block, byte) in plain { plain_put(edit folded, block, byte, 0) }
+        plain = folded
+        group_start = 0
+      }
       :release_one => if group_start > 0 {
         ring.release(ring.start + 1)
         plain.remove(0)
