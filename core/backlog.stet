@@ -1,9 +1,17 @@
 // The writes that the far site hasn't acknowledged, in groups. From oldest to newest, they're in:
 //
 //   sending   groups that have begun to leave. These never change
-//   unsent    groups that wait their turn. The last one takes new writes, and neighbors are merged as the ring fills
+//   unsent    groups that wait their turn. The last one takes new writes, and neighbors are merged as
+//             the ring fills
+//   overflow  a bitmap of changed blocks, which takes every write from the first that didn't fit
+//
+// The overflow's contents are only on the main disk, which keeps changing. So it's sent as groups
+// that are copied from there into the ring, and a block that changes again is sent again. Those
+// groups don't make up any one moment, so the far site holds them back until the one that empties
+// the bitmap.
 
-import ./disk { Count, Volume }
+import ./bitmap { Bitmap }
+import ./disk { Count, Disk, Volume }
 import ./ring { Ring }
 
 // A run of the ring's entries, in which no block appears twice.
@@ -12,19 +20,23 @@ pub data Group {
   end: Size,
   // When the oldest write that it stands for was made, even if a later one has replaced that.
   oldest: MonotonicTime,
-  // How many writes the far disk has once it applies this group.
-  completes: Size,
+  // How many writes the far disk has once it applies this group, or none if it has to be held back.
+  completes: Size?,
 }
 
 fn Group.joined_with(self, later: Group) -> Group {
   Group { ..later, start: @start, oldest: min(@oldest, later.oldest) }
 }
 
+// `oldest` and `completes` are as in a Group.
+pub data Overflow { bitmap: Bitmap, oldest: MonotonicTime, completes: Size }
+
 pub type Backlog {
   group_interval: Duration,
   pub readonly ring: Ring,
   pub readonly sending: Deque<Group> = Deque(),
   pub readonly unsent: Deque<Group> = Deque(),
+  pub readonly overflow: Overflow? = none,
 }
 
 // Whole blocks that the main disk took at one moment. The first write's number is 1.
@@ -37,11 +49,25 @@ pub fn Backlog.new(volume: Volume, ring_blocks: Count, group_interval: Duration)
 // The position at which the groups that are being sent end, and the unsent ones begin.
 pub fn Backlog.boundary(self) -> Size { @sending.last()?.end else @ring.start }
 
-pub fn Backlog.is_empty(self) -> Bool { @sending.is_empty() and @unsent.is_empty() }
+pub fn Backlog.is_empty(self) -> Bool {
+  @sending.is_empty() and @unsent.is_empty() and @overflow is none
+}
+
+pub fn Backlog.record(edit self, write: Write) {
+  if @overflow is none {
+    if @add_to_ring(write) { return }
+    @overflow = Overflow { bitmap: Bitmap(), oldest: write.time, completes: write.number }
+  }
+
+  edit overflow = @overflow else never
+  overflow.bitmap.mark(write.first_block, write.count)
+  overflow.oldest = min(overflow.oldest, write.time)
+  overflow.completes = write.number
+}
 
 // Puts all of a write in one group, so that the far site never shows a part of it. Returns false if
-// there's no room.
-pub fn Backlog.record(edit self, write: Write) -> Bool {
+// there's no room, even after merging.
+fn Backlog.add_to_ring(edit self, write: Write) -> Bool {
   @make_room(write.count)
   open = @open_group(write)
   start = open?.start else @ring.end
@@ -93,11 +119,35 @@ fn Backlog.merge_neighbors(edit self) {
   @ring.truncate(start)
 }
 
-// Fixes the contents of the next group, so that it can be sent. Returns false if there isn't one.
-pub fn Backlog.begin_sending(edit self) -> Bool {
-  group = @unsent.pop_front() else return false
+// Fixes the contents of the next group, so that it can be sent. Returns false if there isn't one
+// yet.
+pub fn Backlog.begin_sending(edit self, disk: Disk, piece_blocks: Count) -> Bool {
+  group = @unsent.pop_front() else @group_from_overflow(disk, piece_blocks) else return false
   @sending.push_back(group)
   true
+}
+
+// Copies changed blocks from the main disk into the ring. If they all fit, that ends the overflow,
+// and otherwise it copies a piece of at most `piece_blocks`.
+fn Backlog.group_from_overflow(edit self, disk: Disk, piece_blocks: Count) -> Group? {
+  edit overflow = try @overflow
+  is_last = overflow.bitmap.count <= @ring.room()
+
+  // Pieces leave half of the ring free, or they could keep the last group from ever fitting.
+  room_for_pieces = @ring.capacity().ceil_div(2) - @ring.used()
+  count = if is_last { overflow.bitmap.count } else { min(piece_blocks, room_for_pieces) }
+  if count <= 0 { return none }
+
+  start = @ring.end
+  for _ in 0..count {
+    block = overflow.bitmap.take_next()
+    @ring.put(block, disk.read(block), start)
+  }
+
+  completes = if is_last { overflow.completes } else { none }
+  group = Group { start, end: @ring.end, oldest: overflow.oldest, completes }
+  if is_last { @overflow = none }
+  group
 }
 
 // Returns the group that has this position, which must be in one that's being sent.
@@ -124,7 +174,7 @@ pub fn Backlog.release(edit self, position: Size) {
 // Returns when the oldest write in the backlog was made, or none if it's empty. This looks at every
 // group, so it's right even if callers passed their times out of order.
 pub fn Backlog.oldest(self) -> MonotonicTime? {
-  var oldest: MonotonicTime? = none
+  var oldest = @overflow?.oldest
   for group in @sending { oldest = min(oldest else group.oldest, group.oldest) }
   for group in @unsent { oldest = min(oldest else group.oldest, group.oldest) }
   oldest

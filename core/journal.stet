@@ -25,14 +25,13 @@ pub data Options {
   resend_after: Timeout = 1s,
 }
 
-pub type BadWrite = outside_disk | partial_block | ring_full
+pub type BadWrite = outside_disk | partial_block
 
 BadWrite is Shown {
   fn text(self) -> Text {
     match self {
       :outside_disk => "the write doesn't lie within the disk"
       :partial_block => "the write isn't a whole number of blocks"
-      :ring_full => "the ring has no room for the write"
     }
   }
 }
@@ -43,6 +42,8 @@ pub data Status {
   ring_used: Size,
   sending_groups: Size,
   unsent_groups: Size,
+  // How many blocks are marked in the bitmap. It's 0 unless the ring has overflowed.
+  bitmap_blocks: Size = 0,
 }
 
 pub type Journal {
@@ -80,9 +81,8 @@ pub fn Journal.write(edit self, first_block: Int, data: [u8], now: MonotonicTime
   if not (0 <= first_block <= @volume.block_count - count) { fail :outside_disk }
   if count == 0 { return }
 
-  write = Write { number: @writes + 1, time: now, first_block, count, data }
-  if not @backlog.record(write) { fail :ring_full }
   @writes += 1
+  @backlog.record(Write { number: @writes, time: now, first_block, count, data })
   @disk.write(first_block, data)
 }
 
@@ -97,7 +97,9 @@ pub fn Journal.next_frame(edit self, edit frame: List<u8>, now: MonotonicTime) -
   }
 
   if @cursor - acknowledged >= @window() { return false }
-  if @cursor == @backlog.boundary() and not @backlog.begin_sending() { return false }
+  if @cursor == @backlog.boundary() and not @backlog.begin_sending(@disk, @options.frame_blocks) {
+    return false
+  }
 
   group = @backlog.sending_at(@cursor)
   end = min(@cursor + @options.frame_blocks, group.end)
@@ -152,5 +154,6 @@ pub fn Journal.status(self) -> Status {
     ring_used: @backlog.ring.used(),
     sending_groups: @backlog.sending.size,
     unsent_groups: @backlog.unsent.size,
+    bitmap_blocks: @backlog.overflow?.bitmap.count else 0,
   }
 }

@@ -85,6 +85,7 @@ fn World.step(edit self, step: Step) {
   expect @journal.image() == @history[@history.size - 1]
   expect @mirror.image() == @history[@mirror.applied_writes]
   expect @mirror.applied_writes >= applied_before
+  expect @journal.status().ring_used <= @journal.options.ring_blocks
   @check_departures()
   @check_exposure()
 }
@@ -105,12 +106,25 @@ fn World.age_of_writes_after(self, count: Size) -> Duration { @now - (@times.get
 fn World.write(edit self, block: Block, count: Int) {
   number = @history.size
   data = List<List<u8>>.filled_by(count, i => [u8(number % 256), u8(number / 256), u8(i)]).flatten()
-  @journal.write(block, data, @now) catch :ring_full { return }
+  needs_bitmap = @journal.status().bitmap_blocks > 0
+    or @least_room_needed(block, count) > @journal.options.ring_blocks
+  @journal.write(block, data, @now)
+  expect (@journal.status().bitmap_blocks > 0) == needs_bitmap
 
   var disk = copy @history[number - 1]
   for i, byte in data { disk[block * block_size + i] = byte }
   @history.push(disk)
   @times.push(@now)
+}
+
+// The ring has to hold what's being sent, and one version of each block that's unsent or in this
+// write.
+fn World.least_room_needed(self, first_block: Block, count: Int) -> Int {
+  ring = @journal.backlog.ring
+  boundary = @departures.last()?.group.end else 0
+  var blocks = Set.of(@entries(boundary, ring.end).map(entry => Int(entry.0)))
+  for block in first_block..first_block + count { blocks.add(block) }
+  boundary - ring.start + blocks.size
 }
 
 fn World.send(edit self) {
