@@ -54,6 +54,12 @@ pub fn Backlog.is_empty(self) -> Bool {
 }
 
 pub fn Backlog.record(edit self, write: Write) {
+  claim identical(@sending, old @sending)
+  claim @reaches_back_to(write.time)
+  claim every time: MonotonicTime {
+    if (old self).reaches_back_to(time) { @reaches_back_to(time) }
+  }
+
   if @overflow is none {
     if @add_to_ring(write) { return }
     @overflow = Overflow { bitmap: Bitmap(), oldest: write.time, completes: write.number }
@@ -107,10 +113,17 @@ fn Backlog.is_over_half_full(self, incoming: Size) -> Bool {
 
 // Merges the unsent groups in pairs, which halves their number, and closes up the gaps in the ring.
 fn Backlog.merge_neighbors(edit self) {
+  claim every time: MonotonicTime {
+    if (old self).reaches_back_to(time) { @reaches_back_to(time) }
+  }
+
   var start = @boundary()
   groups = replace(edit @unsent, Deque()).into_list()
-  for pair in groups.chunks(2) {
-    group = pair[0].joined_with(pair[pair.size - 1])
+  for pair in 0..groups.size.ceil_div(2) {
+    invariant @unsent.size == pair
+    invariant every i in 0..min(2 * pair, groups.size) { @unsent[i / 2].oldest <= groups[i].oldest }
+
+    group = groups[2 * pair].joined_with(groups[min(2 * pair + 1, groups.size - 1)])
     end = @ring.fold(group.start, group.end, start)
     @unsent.push_back(Group { ..group, start, end })
     start = end
@@ -122,6 +135,10 @@ fn Backlog.merge_neighbors(edit self) {
 // Fixes the contents of the next group, so that it can be sent. Returns false if there isn't one
 // yet.
 pub fn Backlog.begin_sending(edit self, disk: Disk, piece_blocks: Count) -> Bool {
+  claim every time: MonotonicTime {
+    if (old self).reaches_back_to(time) { @reaches_back_to(time) }
+  }
+
   group = @unsent.pop_front() else @group_from_overflow(disk, piece_blocks) else return false
   @sending.push_back(group)
   true
@@ -174,8 +191,36 @@ pub fn Backlog.release(edit self, position: Size) {
 // Returns when the oldest write in the backlog was made, or none if it's empty. This looks at every
 // group, so it's right even if callers passed their times out of order.
 pub fn Backlog.oldest(self) -> MonotonicTime? {
-  var oldest = @overflow?.oldest
-  for group in @sending { oldest = min(oldest else group.oldest, group.oldest) }
-  for group in @unsent { oldest = min(oldest else group.oldest, group.oldest) }
-  oldest
+  claim every time: MonotonicTime { @reaches_back_to(time) == is_by(result, time) }
+
+  earliest_in(@sending, earliest_in(@unsent, @overflow?.oldest))
+}
+
+// Returns the earliest of `other` and the groups' times.
+fn earliest_in(groups: Deque<Group>, other: MonotonicTime?) -> MonotonicTime? {
+  claim every time: MonotonicTime {
+    is_by(result, time) == (is_by(other, time) or groups.any(group => group.oldest <= time))
+  }
+
+  var earliest = other
+  for at, group in groups {
+    invariant every time: MonotonicTime {
+      is_by(earliest, time) == (is_by(other, time) or any i in 0..at { groups[i].oldest <= time })
+    }
+
+    earliest = min(earliest else group.oldest, group.oldest)
+  }
+
+  earliest
+}
+
+spec fn is_by(event: MonotonicTime?, time: MonotonicTime) -> Bool {
+  event is some(at) and at <= time
+}
+
+// Whether the backlog stands for a write that was made at this time or earlier.
+pub spec fn Backlog.reaches_back_to(self, time: MonotonicTime) -> Bool {
+  @sending.any(group => group.oldest <= time)
+    or @unsent.any(group => group.oldest <= time)
+    or (@overflow is some(overflow) and overflow.oldest <= time)
 }

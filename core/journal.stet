@@ -76,6 +76,21 @@ pub fn Journal.image(self) -> [u8] { @disk.bytes }
 // Writes whole blocks to the main disk, from `first_block` on. The distant copy will show all of
 // them or none. Empty data changes nothing, and doesn't count as a write.
 pub fn Journal.write(edit self, first_block: Int, data: [u8], now: MonotonicTime) fails BadWrite {
+  // Only the write itself can be at fault, and never the state of the link or the ring.
+  claim succeeds
+    == (data.size % @volume.block_size == 0
+      and first_block >= 0
+      and first_block * @volume.block_size + data.size <= @volume.block_count * @volume.block_size)
+  claim if fails { identical(self, old self) }
+  claim identical(@backlog.sending, old @backlog.sending)
+
+  // The exposure counts this write, and still counts the ones that merging or overflow has
+  // replaced.
+  claim if succeeds and data.size > 0 { @backlog.reaches_back_to(now) }
+  claim every time: MonotonicTime {
+    if (old @backlog).reaches_back_to(time) { @backlog.reaches_back_to(time) }
+  }
+
   if data.size % @volume.block_size != 0 { fail :partial_block }
   count = data.size / @volume.block_size
   if not (0 <= first_block <= @volume.block_count - count) { fail :outside_disk }
@@ -90,6 +105,11 @@ pub fn Journal.write(edit self, first_block: Int, data: [u8], now: MonotonicTime
 // now. Call it only when the link can take a frame, since a group can't be merged once it has begun
 // to leave.
 pub fn Journal.next_frame(edit self, edit frame: List<u8>, now: MonotonicTime) -> Bool {
+  // Sending a write doesn't take it out of the exposure.
+  claim every time: MonotonicTime {
+    if (old @backlog).reaches_back_to(time) { @backlog.reaches_back_to(time) }
+  }
+
   acknowledged = @backlog.ring.start
   if @cursor == acknowledged or now - @waiting_since >= @options.resend_after {
     @cursor = acknowledged
@@ -125,6 +145,8 @@ fn Journal.window(self) -> Size { @options.window_blocks else @options.ring_bloc
 // Takes an answer from the mirror, and frees what that has received. A late or repeated one is
 // ignored.
 pub fn Journal.acknowledge(edit self, message: [u8], now: MonotonicTime) fails BadMessage {
+  claim if fails { identical(self, old self) }
+
   position = wire.read_ack(message, @volume)
   if position > @sent { fail :malformed }
   if position <= @backlog.ring.start { return }
@@ -137,12 +159,18 @@ pub fn Journal.acknowledge(edit self, message: [u8], now: MonotonicTime) fails B
 // Returns the age of the oldest write that the mirror isn't known to have applied, or 0 if there's
 // none. That's how much work would be lost if this site went silent now.
 pub fn Journal.exposure(self, now: MonotonicTime) -> Duration {
+  claim every time: MonotonicTime {
+    if @backlog.reaches_back_to(time) { result >= now - time }
+  }
+
   oldest = @backlog.oldest() else return 0s
   max(now - oldest, 0s)
 }
 
 // Returns the exposure in whole seconds, rounded up.
 pub fn Journal.seconds_at_risk(self, now: MonotonicTime) -> Int {
+  claim (result - 1) * 1_000_000 < @exposure(now).micros() <= result * 1_000_000
+
   @exposure(now).micros().ceil_div(1_000_000)
 }
 

@@ -2,7 +2,7 @@
 // together they make up a moment of the main disk.
 
 import ./disk { Disk, Volume }
-import ./wire { BadMessage }
+import ./wire { BadMessage, Frame }
 
 pub type Mirror {
   volume: Volume,
@@ -28,6 +28,11 @@ pub fn Mirror.image(self) -> [u8] { @disk.bytes }
 pub fn Mirror.receive(edit self, message: [u8]) -> List<u8> fails BadMessage {
   claim if fails { identical(self, old self) }
 
+  // Only the frame that's next in turn and ends a group can change what's visible.
+  claim if succeeds and not ends_group(wire.read_frame(message, @volume), old @received) {
+    @image() == (old self).image() and @applied_writes == old @applied_writes
+  }
+
   frame = wire.read_frame(message, @volume)
   if frame.position == @received {
     frame.each_block((block, data) => @stage.put(block, data))
@@ -39,6 +44,10 @@ pub fn Mirror.receive(edit self, message: [u8]) -> List<u8> fails BadMessage {
   }
 
   wire.ack(@volume, @received)
+}
+
+spec fn ends_group(frame: Frame, expected: Size) -> Bool {
+  frame.position == expected and frame.completes is not none
 }
 
 // The blocks that have arrived and aren't visible yet. It keeps only the latest version of each, so
