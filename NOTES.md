@@ -1,8 +1,8 @@
 # Notes
 
 ## Open questions
-- **Should the main disk slow down when the link can't keep up?** SPEC.md doesn't say, and here it never does. So while writes outrun the link, over more blocks than the ring holds, the distant copy stays at its last consistent moment and the exposure keeps growing.
-- **Does either site have to survive a restart?** SPEC.md speaks of simulated writes, so both disks and the ring are in memory, and nothing is saved.
+- **Should the main disk slow down when the link can't keep up?** SPEC.md doesn't say, and here it never does. So while writes outrun the link, over more blocks than half the ring holds, the distant copy may stay at its last consistent moment, and the exposure then keeps growing.
+- **Does either site have to survive a restart?** SPEC.md speaks of simulated writes, so both disks and the ring are in memory, and nothing is saved. If either site is lost, start a new pair with a new id, and write the disk through it again. A site that starts afresh under its old id isn't reliably noticed.
 
 ## Rules that must always hold
 1. The distant copy is usable: it equals the main disk at some earlier moment, byte for byte, whatever the link loses, repeats, reorders or damages.
@@ -10,3 +10,14 @@
 3. The reported exposure never understates the age of the oldest write that the far side hasn't applied.
 4. No write is lost. Once writes pause and the link works, the distant copy equals the main disk.
 5. A slow or dead link never makes the main disk refuse a write, and never makes the ring grow.
+
+## Other rules
+- Both disks start as zeros. Existing data gets to the mirror by being written through the journal.
+- A write of no bytes changes nothing, and isn't counted.
+- A block's size, and the number of blocks in a disk or a ring, are each below 2^31.
+- The exposure goes by acknowledgments, so it includes their trip back. It's never negative, and the oldest time counts even if times were passed out of order.
+- Sending pauses while a quarter of the ring is unacknowledged, and starts over from the first unacknowledged block after a second with no progress. Both are options.
+- While the ring is over half full and has just one unsent group, that group takes every write, however old it is.
+- A catch-up from the bitmap always ends once the marked blocks fit in half of the ring, even if they keep being rewritten.
+- The mirror ignores a frame that's repeated or early, but still answers it.
+- A message for another volume is refused, and so is an acknowledgment of blocks that were never sent.

@@ -1,2 +1,81 @@
 # farcopy
-A circular journal that ships disk writes to a faraway copy, and keeps that copy consistent.
+A circular journal that ships a simulated disk's writes to a faraway copy, which is usable whenever the main site goes silent. It also reports how many seconds of work are at risk.
+
+A `Journal` is the main site and a `Mirror` is the far one. Neither does any input or output, or reads a clock: you carry their messages over any link, and pass the time. The link may lose, repeat, reorder or damage messages.
+
+## Using it
+Add the package with `stet add path/to/this/folder bank/farcopy`.
+
+```stet
+import bank/farcopy { Journal, Mirror, Volume }
+
+fn main() {
+  // Both sites need the same Volume, and each new pair needs a new id.
+  volume = Volume { id: Random.below(Int.max_value()), block_size: 4096, block_count: 1024 }
+  var tokyo = Journal(volume), osaka = Mirror(volume)
+
+  now = Clock.monotonic()
+  tokyo.write(7, List.filled(4096, u8(1)), now)
+  Console.print("{tokyo.seconds_at_risk(now + 2.5s)} s at risk")  // 3 s at risk
+
+  // Ask for a frame whenever the link can take one. Keep asking, since that's also how a lost
+  // frame gets sent again.
+  var frame = List<u8>()
+  while tokyo.next_frame(edit frame, now + 3s) {
+    ack = osaka.receive(frame) catch _ { continue }  // A bad message is as good as a lost one.
+    tokyo.acknowledge(ack, now + 3s) catch _ { continue }
+  }
+
+  Console.print("{tokyo.seconds_at_risk(now + 3s)} s at risk")  // 0 s at risk
+  Console.print("same disk: {osaka.image() == tokyo.image()}")  // same disk: true
+}
+```
+
+| Call | What it does |
+|-|-|
+| `Journal(volume, options)` | Starts the main site. The options, which you can leave out, are described in core/journal.stet. |
+| `journal.write(first_block, data, now)` | Writes one or more whole blocks. The far side shows all of them or none. |
+| `journal.next_frame(edit frame, now)` | Makes the next message for the mirror, or returns false. |
+| `mirror.receive(frame)` | Takes a frame, and returns the acknowledgment to send back. |
+| `journal.acknowledge(ack, now)` | Frees what the mirror has received. |
+| `journal.seconds_at_risk(now)` | The age of the oldest write that isn't known to be applied, rounded up. `exposure(now)` is the exact Duration. |
+| `journal.is_caught_up()`, `journal.status()` | Whether every write is applied, and how full the ring and the bitmap are. |
+| `journal.image()`, `mirror.image()` | Borrows a site's whole disk. |
+| `journal.writes`, `mirror.applied_writes` | The far disk is the main one as it was after `applied_writes` of its `writes`. |
+
+Messages don't carry their length, so on a stream, send that first. Their format is in core/wire.stet. Its checksum catches accidents but not forgery, so use a private link.
+
+demo/main.stet plays a bank's day, with a busy spell, a cut link and a last silence. Build it with `stet build demo/main.stet -o tmp/demo`, and run `tmp/demo`.
+
+## As the link falls behind
+1. **Groups.** Writes go in the ring. A group takes them for 100 ms, or until the link is ready for it. The mirror shows none of a group until it has all of it.
+2. **Merging.** When the ring passes three quarters full, unsent neighbors are merged in pairs, keeping each block's last version. That repeats until the ring is half full or one unsent group is left.
+3. **The bitmap.** If a write still doesn't fit, it and later ones only mark their blocks. Once the ring's groups have left, the marked blocks are read from the main disk and sent. The mirror holds them back until all that are still marked fit in the ring as one last group, and then applies them together.
+
+## Speed and memory
+Build bench/main.stet like the demo. With the arguments `2048 256 4096`, it makes random 4 KiB writes to a 2 GiB disk with a 256 MiB ring. On one core of a server, with both sites' work counted:
+
+| Load | Time per write | Longest pause |
+|-|-|-|
+| The link keeps up | 3.3 µs | 1 ms |
+| A slow link, with merging | 1.7 µs | 7 ms |
+| A slow link, with the bitmap | 1.2 µs | 38 ms |
+
+Most of that time is spent copying blocks. A merge copies none, but the last group of a catch-up copies up to a ring of them in one call.
+
+Besides its disk, a journal needs its ring and about 8 bytes for each block of the disk. A mirror needs 4 bytes for each block, and keeps room for the most that it has ever held back, which after a long outage can be a second disk.
+
+## What's proved
+- A write is refused exactly when it isn't whole blocks inside the disk, and so never because of the ring or the link.
+- The exposure counts a write from the time that it's made. Later writes, merging, the bitmap and sending never make it count for less, and the seconds are rounded up. Only an acknowledgment can take a write out of the count.
+- A write, and any merge that it sets off, leaves the list of groups that are being sent as it was. That their blocks in the ring are untouched is only tested.
+- The mirror's visible disk changes only on a frame that's next in turn and is marked as completing a moment.
+- A write or a message that's refused changes nothing, and no bytes can make the reading of a message panic.
+
+## What's only tested
+- The distant copy always equals the main disk at an earlier moment, and catches up once writes pause and the link works.
+- The blocks of a group that's being sent never change.
+- An acknowledgment takes only applied writes out of the exposure.
+- The bitmap is used only when merging can't make room.
+
+core/journal.tests checks those after every step of generated runs over a hostile link, against a list of every state that the main disk has been in. The ring is also compared with a plain list. Indexes and the ring's bounds are checked at run time.
