@@ -70,7 +70,7 @@ Besides its disk, a journal needs its ring and about 8 bytes for each block of t
 - The exposure counts a write from the time that it's made. Later writes, merging, the bitmap and sending never make it count for less, and the seconds are rounded up. Only an acknowledgment can take a write out of the count.
 - A write, and any merge that it sets off, leaves the list of groups that are being sent as it was. That their blocks in the ring are untouched is only tested.
 - The mirror's visible disk changes only on a frame that's next in turn and is marked as completing a moment.
-- A write or a message that's refused changes nothing, and no bytes can make the reading of a message panic.
+- A write or a message that's refused changes nothing, and no bytes can make the checking of a message panic.
 
 ## What's only tested
 - The distant copy always equals the main disk at an earlier moment, and catches up once writes pause and the link works.

@@ -42,9 +42,8 @@ fn time_load(load: Load, volume: Volume, ring_blocks: Count) {
   if not journal.is_caught_up() or mirror.image() != journal.image() { panic("the disks differ") }
 
   per_write = (written - start).micros() * 1000 / journal.writes
-  Console.print(
-    "{load.title.pad_end(20)}{"{per_write}".pad_start(6)} ns a write, longest round {longest_round.ms()} ms, drained in {drain_time.ms()} ms"
-  )
+  writing = "{per_write} ns a write, longest round {longest_round.ms()} ms"
+  Console.print("{load.title.pad_end(20)}{writing}, drained in {drain_time.ms()} ms")
 }
 
 // Returns the volume and the ring's size in blocks, or none if the arguments make no sense.

@@ -1,8 +1,8 @@
 // The writes that the far site hasn't acknowledged, in groups. From oldest to newest, they're in:
 //
 //   sending   groups that have begun to leave. These never change
-//   unsent    groups that wait their turn. The last one takes new writes, and neighbors are merged as
-//             the ring fills
+//   unsent    groups that wait their turn. The last one takes new writes, and neighbors are merged
+//             as the ring fills
 //   overflow  a bitmap of changed blocks, which takes every write from the first that didn't fit
 //
 // The overflow's contents are only on the main disk, which keeps changing. So it's sent as groups

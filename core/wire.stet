@@ -2,14 +2,16 @@
 //
 //   4 bytes   "FCF1" for a frame, or "FCA1" for an acknowledgment
 //   16 bytes  the volume: its id in 8 bytes, its block size in 4 and its block count in 4
-//   8 bytes   a position, which counts the blocks that the journal has sent, without repeats. A frame
-//             gives that of its first block, and an acknowledgment that of the first one missing
+//   8 bytes   a position, which counts the blocks that the journal has sent, without repeats. A
+//             frame gives that of its first block, and an acknowledgment that of the first one
+//             that's missing
 //   the body  only in a frame
 //   4 bytes   the CRC-32C of all the above
 //
 // A frame's body is:
 //
-//   8 bytes   0, or if the mirror should now apply all that it holds, how many writes that completes
+//   8 bytes   0, or if the mirror should now apply all that it holds, how many writes that
+//             completes
 //   the rest  one or more blocks, each as its number in 4 bytes and then its contents
 
 import crc
