@@ -6,19 +6,40 @@ import random
 import ./backlog { Group }
 import ./mirror { Mirror }
 
-const block_size = 3
-const block_count = 16
-const volume = Volume { id: 7, block_size, block_count }
-
-type Block = Int where 0 <= it < block_count
 type Few = Int where 1 <= it <= 4
 type RingSize = Int where 1 <= it <= 40
 type Fate = arrives | is_lost | is_repeated | is_damaged
 
-// The number in a `carry` or an `answer` picks one of the messages that are on their way.
-type Step = write(Block, Few) | wait(u8) | send | carry(u8, Fate) | answer(u8, Fate)
+// The sizes lie on both sides of the ring's, and of a word of the bitmap.
+table Shape | block_size: Count | block_count: Count {
+  small     | 3                 | 16
+  one_byte  | 1                 | 1
+  one_block | 64                | 1
+  tiny      | 1                 | 5
+  sectors   | 512               | 3
+  one_word  | 4                 | 64
+  long      | 2                 | 131
+}
 
-data Setup { ring_blocks: RingSize, frame_blocks: Few, window_blocks: RingSize?, interval_ms: u8 }
+// A write's first block wraps around the disk, and it stops at the disk's end. The number in a
+// `carry` or an `answer` picks one of the messages that are on their way.
+type Step =
+  | write(u8, Few)
+  | write_many(u8, u8)
+  | wait(u8)
+  | send
+  | carry(u8, Fate)
+  | answer(u8, Fate)
+
+data Setup {
+  shape: Shape,
+  id: Int,
+  ring_blocks: RingSize,
+  frame_blocks: Few,
+  has_large_frames: Bool,
+  window_blocks: RingSize?,
+  interval_ms: u8,
+}
 
 // A group as it was when it began to leave, with its entries.
 data Departure { group: Group, entries: List<(u32, List<u8>)> }
@@ -41,9 +62,15 @@ data World {
 }
 
 fn World.new(setup: Setup) -> World {
+  volume = Volume {
+    id: setup.id,
+    block_size: setup.shape.block_size,
+    block_count: setup.shape.block_count,
+  }
+
   options = Options {
     ring_blocks: setup.ring_blocks,
-    frame_blocks: setup.frame_blocks,
+    frame_blocks: setup.frame_blocks * if setup.has_large_frames { 16 } else { 1 },
     window_blocks: setup.window_blocks,
     group_interval: Duration.from_ms(setup.interval_ms),
     resend_after: 500ms,
@@ -53,14 +80,15 @@ fn World.new(setup: Setup) -> World {
     journal: Journal(volume, options),
     mirror: Mirror(volume),
     now: Clock.monotonic(),
-    history: [List.filled(block_size * block_count, u8(0))],
+    history: [List.filled(volume.block_size * volume.block_count, u8(0))],
   }
 }
 
 fn World.step(edit self, step: Step) {
   applied_before = @mirror.applied_writes
   match step {
-    :write(block, count) => @write(block, min(count, block_count - block))
+    :write(block, count) => @write(block, count)
+    :write_many(block, extra) => @write(block, 1 + Int(extra))
     :wait(ms) => @now += Duration.from_ms(ms)
     :send => @send()
     :carry(pick, fate) => if arrival(edit @frames, pick, fate) is some(frame) {
@@ -102,10 +130,12 @@ fn World.check_exposure(self) {
 
 fn World.age_of_writes_after(self, count: Size) -> Duration { @now - (@times.get(count) else @now) }
 
-// No two writes have the same contents, so a stale block can't pass for a fresh one.
-fn World.write(edit self, block: Block, count: Int) {
+fn World.write(edit self, pick: Int, most: Int) {
+  Volume { block_size, block_count, .. } = @journal.volume
+  block = pick % block_count
+  count = min(most, block_count - block)
   number = @history.size
-  data = List<List<u8>>.filled_by(count, i => [u8(number % 256), u8(number / 256), u8(i)]).flatten()
+  data = List<List<u8>>.filled_by(count, i => contents(number, i, block_size)).flatten()
   needs_bitmap = @journal.status().bitmap_blocks > 0
     or @least_room_needed(block, count) > @journal.options.ring_blocks
   @journal.write(block, data, @now)
@@ -117,9 +147,16 @@ fn World.write(edit self, block: Block, count: Int) {
   @times.push(@now)
 }
 
+// No two blocks of three bytes or more are written with the same contents, so a stale or misplaced
+// one can't pass for a fresh one.
+fn contents(write_number: Int, index: Int, block_size: Count) -> List<u8> {
+  stamp = [write_number + 37 * index, write_number / 256, index]
+  List.filled_by(block_size, at => u8.wrap(stamp[at % 3] + at / 3))
+}
+
 // The ring has to hold what's being sent, and one version of each block that's unsent or in this
 // write.
-fn World.least_room_needed(self, first_block: Block, count: Int) -> Int {
+fn World.least_room_needed(self, first_block: Int, count: Int) -> Int {
   ring = @journal.backlog.ring
   boundary = @departures.last()?.group.end else 0
   var blocks = Set.of(@entries(boundary, ring.end).map(entry => Int(entry.0)))
@@ -171,7 +208,7 @@ fn World.heal(edit self) {
   @frames.clear()
   @acks.clear()
   @now += 500ms
-  for _ in 0..@journal.options.ring_blocks + block_count {
+  for _ in 0..@journal.options.ring_blocks + @journal.volume.block_count {
     for step in [Step.send, :carry(0, :arrives), :answer(0, :arrives)] { @step(step) }
   }
 
@@ -192,7 +229,7 @@ test "the rules hold through long spells of heavy and light load" (setup: Setup,
   for _ in 0..12 {
     load = rng.float()
     trouble = rng.float().powi(3)
-    busy_blocks = 1 + rng.below(block_count)
+    busy_blocks = 1 + rng.below(setup.shape.block_count)
     for _ in 0..50 {
       world.step(random_step(edit rng, load, trouble, busy_blocks))
     }
@@ -204,7 +241,9 @@ test "the rules hold through long spells of heavy and light load" (setup: Setup,
 fn random_step(edit rng: random.Rng, load: F64, trouble: F64, busy_blocks: Int) -> Step {
   if rng.chance(0.15) { return :wait(u8(rng.below(256))) }
   if rng.chance(load) {
-    return :write(rng.below(busy_blocks), max(1, rng.between(-4, 4)))
+    block = u8(rng.below(busy_blocks))
+    if rng.chance(0.02) { return :write_many(block, u8(rng.below(256))) }
+    return :write(block, max(1, rng.between(-4, 4)))
   }
 
   pick = if rng.chance(trouble) { u8(rng.below(256)) } else { 0 }
