@@ -110,6 +110,9 @@ pub fn Journal.next_frame(edit self, edit frame: List<u8>, now: MonotonicTime) -
     if (old @backlog).reaches_back_to(time) { @backlog.reaches_back_to(time) }
   }
 
+  // Otherwise one time that was far ahead would put off sending again until the clock reached it.
+  @waiting_since = min(@waiting_since, now)
+
   acknowledged = @backlog.ring.start
   if @cursor == acknowledged or now - @waiting_since >= @options.resend_after {
     @cursor = acknowledged

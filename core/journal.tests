@@ -10,6 +10,14 @@ type Few = Int where 1 <= it <= 4
 type RingSize = Int where 1 <= it <= 40
 type Fate = arrives | is_lost | is_repeated | is_damaged
 
+// A caller may pass times out of order, by a little or by a lot.
+table Jump  | by_how_much: Duration {
+  just_back | -1us
+  back      | -300ms
+  far_back  | -24h * 36_500
+  far_ahead | 24h * 36_500
+}
+
 // The sizes lie on both sides of the ring's, and of a word of the bitmap.
 table Shape | block_size: Count | block_count: Count {
   small     | 3                 | 16
@@ -27,6 +35,7 @@ type Step =
   | write(u8, Few)
   | write_many(u8, u8)
   | wait(u8)
+  | jump(Jump)
   | send
   | carry(u8, Fate)
   | answer(u8, Fate)
@@ -90,6 +99,7 @@ fn World.step(edit self, step: Step) {
     :write(block, count) => @write(block, count)
     :write_many(block, extra) => @write(block, 1 + Int(extra))
     :wait(ms) => @now += Duration.from_ms(ms)
+    :jump(jump) => @now += jump.by_how_much
     :send => @send()
     :carry(pick, fate) => if arrival(edit @frames, pick, fate) is some(frame) {
       if fate is :is_damaged {
@@ -128,7 +138,9 @@ fn World.check_exposure(self) {
   expect @journal.is_caught_up() == (@confirmed == @times.size)
 }
 
-fn World.age_of_writes_after(self, count: Size) -> Duration { @now - (@times.get(count) else @now) }
+fn World.age_of_writes_after(self, count: Size) -> Duration {
+  max(@now - (@times[count..].min() else @now), 0s)
+}
 
 fn World.write(edit self, pick: Int, most: Int) {
   Volume { block_size, block_count, .. } = @journal.volume
@@ -202,9 +214,10 @@ fn arrival(edit link: List<List<u8>>, pick: u8, fate: Fate) -> List<u8>? {
   if fate is :is_lost { none } else { message }
 }
 
-// The writes stop and the link heals, so the mirror has to catch up, at a block or more for each
-// frame.
+// The writes stop, and the link loses all that it has and then heals. One timeout later, the mirror
+// has to catch up, at a block or more for each frame.
 fn World.heal(edit self) {
+  @step(:send)
   @frames.clear()
   @acks.clear()
   @now += 500ms
@@ -240,6 +253,7 @@ test "the rules hold through long spells of heavy and light load" (setup: Setup,
 
 fn random_step(edit rng: random.Rng, load: F64, trouble: F64, busy_blocks: Int) -> Step {
   if rng.chance(0.15) { return :wait(u8(rng.below(256))) }
+  if rng.chance(0.1 * trouble) { return :jump(Jump.all[rng.below(Jump.all.size)]) }
   if rng.chance(load) {
     block = u8(rng.below(busy_blocks))
     if rng.chance(0.02) { return :write_many(block, u8(rng.below(256))) }

@@ -38,3 +38,12 @@ test "nothing is sent again while acknowledgments keep coming" {
 
   expect sites.far() == "abcd"
 }
+
+test "one time that's far ahead doesn't put off sending again" {
+  var sites = Sites(), lost = List<u8>()
+  sites.write(0, "ab")
+  expect sites.journal.next_frame(edit lost, sites.now + 24h)
+  expect sites.send() is none
+  sites.now += 1s
+  expect sites.drain() == ["ab"]
+}
