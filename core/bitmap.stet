@@ -7,21 +7,57 @@ pub type Bitmap {
   pub readonly count: Size = 0,
   // Where the search for the next block begins.
   sweep: Size = 0,
+  // Proofs can't count a BitSet, so they count this.
+  marked: ProofOnly<SpecSet<Int>> = proof_only(SpecSet<Int>()),
+}
+  claim every block: Int { @changed.has(block) == @marked.has(block) }
+  claim @count == @marked.size()
+
+pub spec fn Bitmap.has(self, block: Int) -> Bool { @marked.has(block) }
+
+pub fn Bitmap.new() -> Bitmap {
+  claim result.count == 0 and every block: Int { not result.has(block) }
+
+  Bitmap {}
 }
 
-pub fn Bitmap.new() -> Bitmap { Bitmap {} }
-
 pub fn Bitmap.mark(edit self, first_block: Size, count: Size) {
-  @count += @changed.add_range(first_block, first_block + count)
+  claim every block: Int {
+    @has(block) == ((old self).has(block) or first_block <= block < first_block + count)
+  }
+
+  claim @count >= old @count and (count == 0 or @count > 0)
+
+  for block in first_block..first_block + count {
+    invariant every other: Int { @changed.has(other) == @marked.has(other) }
+    invariant every other: Int {
+      @marked.has(other) == ((old self).has(other) or first_block <= other < block)
+    }
+
+    invariant @count == @marked.size()
+      and @count >= old @count
+      and (block == first_block or @count > 0)
+
+    if @changed.add(block) { @count += 1 }
+    @marked = proof_only(@marked.with_key(block))
+  }
 }
 
 // Unmarks a block and returns it. This sweeps across the disk and then starts over, so a block that
 // keeps changing can't hold up the others.
 pub fn Bitmap.take_next(edit self) -> Size {
   require @count > 0
+  claim (old self).has(result) and @count == old @count - 1
+  claim every block: Int { @has(block) == ((old self).has(block) and block != result) }
+
+  // A count of 0 can be trusted, since it's what ends a catch-up.
+  claim if @count == 0 {
+    every block: Int { not @has(block) }
+  }
 
   block = @changed.first_from(@sweep) else @changed.first_from(0) else panic("count is too high")
   @changed.remove(block)
+  @marked = proof_only(@marked.without(block))
   @count -= 1
   @sweep = block + 1
   block

@@ -1,5 +1,7 @@
 // A simulated disk, which is a row of equal blocks in memory.
 
+import ./image { Image, blank, blocks_of, written }
+
 // A size or a number of blocks. Frames carry these in 32 bits.
 pub type Count = Int where 1 <= it < 1 << 31
 
@@ -13,17 +15,30 @@ pub data Volume {
 }
 
 pub type Disk { pub readonly block_size: Count, pub readonly bytes: List<u8> }
+  claim @bytes.size % @block_size == 0
+
+pub spec fn Disk.blocks(self) -> Image { blocks_of(@bytes, @block_size) }
 
 // Returns a disk of zeros.
 pub fn Disk.new(block_size: Count, block_count: Size) -> Disk {
+  claim result.block_size == block_size and result.blocks() == blank(block_size, block_count)
+
   Disk { block_size, bytes: List.filled(block_size * block_count, u8(0)) }
 }
 
-pub fn Disk.read(self, block: Size) -> [u8] { @bytes.chunk(block, @block_size) }
+pub fn Disk.read(self, block: Size) -> [u8] {
+  claim block < @blocks().size and result == @blocks()[block]
+
+  @bytes.chunk(block, @block_size)
+}
 
 // Stores `data`, which may cover several blocks, from the start of `first_block`.
 pub fn Disk.write(edit self, first_block: Size, data: [u8]) {
   require first_block * @block_size + data.size <= @bytes.size
+  claim @block_size == old @block_size
+  claim if data.size % @block_size == 0 {
+    @blocks() == written((old self).blocks(), first_block, blocks_of(data, @block_size))
+  }
 
   start = first_block * @block_size
   @bytes[start..start + data.size].copy_from(data)
