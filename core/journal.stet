@@ -60,6 +60,10 @@ pub type Journal {
   // How many writes the main disk has taken.
   pub readonly writes: Size = 0,
 }
+  // The ring never grows, whatever the link does.
+  claim @backlog.ring.capacity() == @options.ring_blocks
+  // No call merges a group that's being sent, or changes its blocks.
+  claim every method { @backlog.keeps_what_left(old @backlog) }
 
 pub fn Journal.new(volume: Volume, options: Options = Options {}) -> Journal {
   Journal {

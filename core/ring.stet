@@ -4,6 +4,7 @@
 // `end`. The ring doesn't know where groups begin, so its caller says.
 
 import ./disk { Count, Disk, Volume }
+import ./image { Entry, Image, blank, blocks_of, replay, stored, written }
 
 // Every cell owns one buffer, even while it holds no entry. So there's no free list, and entries
 // are moved by swapping cells, without copying any block's contents.
@@ -17,9 +18,51 @@ pub type Ring {
   latest: List<Size>,
   pub readonly start: Size = 0,
   pub readonly end: Size = 0,
+  // The entry at each position, including those that have been released.
+  pub readonly log: ProofOnly<List<Entry>> = proof_only([]),
 } where cells.size > 0 and start <= end <= start + cells.size
+  // No two cells share a buffer.
+  claim every cell in @cells { cell.buffer < @buffers.blocks().size }
+  claim every j in 0..@cells.size {
+    every i in 0..j { @cells[i].buffer != @cells[j].buffer }
+  }
+  // The cells and their buffers hold the log's entries, from `start` on.
+  claim @log.size == @end
+  claim every position in @start..@end {
+    cell = @cells[slot(position, @cells.size)]
+    @log[position].block == cell.block and @log[position].data == @buffers.blocks()[cell.buffer]
+  }
+  claim every position in @start..@end { 0 <= @log[position].block < @latest.size }
+  claim @latest.size < 1 << 31
+  // The ring never grows.
+  claim every method { @is_sized_like(old self) }
+
+pub spec fn Ring.is_sized_like(self, other: Ring) -> Bool {
+  @cells.size == other.cells.size
+    and @block_size() == other.block_size()
+    and @block_count() == other.block_count()
+}
+
+pub spec fn Ring.block_size(self) -> Int { @buffers.block_size }
+pub spec fn Ring.block_count(self) -> Int { @latest.size }
+
+// Returns the disk that the entries before this position make, if they're stored in order.
+pub spec fn Ring.image_at(self, position: Int) -> Image {
+  require 0 <= position <= @log.size
+
+  replay(blank(@block_size(), @block_count()), @log[..position])
+}
+
+// Whether `latest` is right about the entries before `end`. It's wrong about later ones in the
+// middle of a merge.
+pub spec fn Ring.is_indexed_to(self, end: Int) -> Bool {
+  end <= @end and every position in @start..end { @latest[@log[position].block] >= position }
+}
 
 pub fn Ring.new(volume: Volume, capacity: Count) -> Ring {
+  claim result.end == 0 and result.capacity() == capacity
+  claim result.block_size() == volume.block_size and result.block_count() == volume.block_count
+
   Ring {
     cells: List.filled_by(capacity, buffer => Cell { block: 0, buffer: u32(buffer) }),
     buffers: Disk.new(volume.block_size, capacity),
@@ -34,6 +77,8 @@ pub fn Ring.room(self) -> Size { @capacity() - @used() }
 // Returns an entry's block number and contents.
 pub fn Ring.entry(self, position: Size) -> (u32, [u8]) {
   require @start <= position < @end
+  claim result.0 == @log[position].block and result.1 == @log[position].data
+  claim result.0 < @block_count() and result.1.size == @block_size()
 
   cell = @cells[@index(position)]
   (cell.block, @buffers.read(cell.buffer))
@@ -58,13 +103,50 @@ pub fn Ring.put(edit self, first_block: Size, data: [u8], group_start: Size) {
   require group_start >= @start, data.size % @buffers.block_size == 0
   require first_block + data.size / @buffers.block_size <= @latest.size
   require @can_put(first_block, data.size / @buffers.block_size, group_start)
+  proved require @is_indexed_to(@end) and group_start <= @end
+  claim @is_indexed_to(@end) and @start == old @start
+  claim @end >= old @end and (data.size == 0 or @end > group_start)
+  claim @log[..group_start] == (old @log)[..group_start]
+  claim @image_at(@end)
+    == written((old self).image_at(old @end), first_block, blocks_of(data, @block_size()))
 
-  var block = first_block
-  for contents in data.chunks(@buffers.block_size) {
-    position = @find(block, group_start, @end) else { @append(block) }
-    @buffers.write(@cells[@index(position)].buffer, contents)
-    block += 1
+  spec blocks = blocks_of(data, @block_size())
+  for i in 0..data.size / @buffers.block_size {
+    invariant @is_indexed_to(@end) and @start == old @start
+    invariant @end >= old @end and (i == 0 or @end > group_start)
+    invariant @log[..group_start] == (old @log)[..group_start]
+    invariant @image_at(@end) == written((old self).image_at(old @end), first_block, blocks[..i])
+
+    prove blocks[i] == data.chunk(i, @buffers.block_size)
+    @put_block(first_block + i, data.chunk(i, @buffers.block_size), group_start)
   }
+}
+
+fn Ring.put_block(edit self, block: Size, contents: [u8], group_start: Size) {
+  proved require @is_indexed_to(@end) and @start <= group_start <= @end
+  proved require contents.size == @block_size() and block < @block_count()
+  claim @is_indexed_to(@end) and @start == old @start
+  claim @end >= old @end and @end > group_start
+  claim @log[..group_start] == (old @log)[..group_start]
+  claim @image_at(@end) == stored((old self).image_at(old @end), Entry { block, data: contents })
+
+  position = @find(block, group_start, @end) else { @append(block) }
+  spec entry = Entry { block, data: contents }
+  proof image.replace_last_version(blank(@block_size(), @block_count()), @log, position, entry)
+  @overwrite(position, contents)
+}
+
+fn Ring.overwrite(edit self, position: Size, contents: [u8]) {
+  proved require @start <= position < @end and contents.size == @block_size()
+  claim @start == old @start and @end == old @end and @latest == old @latest
+  claim @log == (old @log).with_item_at(position, Entry {
+    block: (old @log)[position].block,
+    data: contents,
+  })
+
+  @buffers.write(@cells[@index(position)].buffer, contents)
+  @log =
+    proof_only(@log.with_item_at(position, Entry { block: @log[position].block, data: contents }))
 }
 
 // Moves the entries from `from` up to `to` back to `target`, and keeps only the last version of
@@ -72,44 +154,97 @@ pub fn Ring.put(edit self, first_block: Size, data: [u8], group_start: Size) {
 // later entry too, in order, and then `truncate`.
 pub fn Ring.fold(edit self, from: Size, to: Size, target: Size) -> Size {
   require @start <= target <= from <= to <= @end
+  proved require @is_indexed_to(target)
+  claim @start == old @start and @end == old @end
+  claim target <= result <= to and (from == to or result > target)
+  claim @is_indexed_to(result)
+  claim @log[..target] == (old @log)[..target] and @log[to..] == (old @log)[to..]
+  claim @image_at(result) == replay((old self).image_at(target), (old @log)[from..to])
 
   var next = target
   for position in from..to {
-    source = @index(position)
-    block = @cells[source].block
-    if @find(block, target, next) is some(earlier) {
-      @cells.swap(@index(earlier), source)
-    } else {
-      @cells.swap(@index(next), source)
-      @latest[block] = next
-      next += 1
-    }
+    invariant @start == old @start and @end == old @end
+    invariant target <= next <= position and (position == from or next > target)
+    invariant @is_indexed_to(next)
+    invariant @log[..target] == (old @log)[..target] and @log[position..] == (old @log)[position..]
+    invariant @image_at(next) == replay((old self).image_at(target), (old @log)[from..position])
+
+    prove @log[position] == (old @log)[position]
+    prove (old @log)[from..position + 1] == (old @log)[from..position] + [@log[position]]
+    next = @fold_one(position, target, next)
   }
 
   next
 }
 
+// Moves one entry into the run from `target` up to `next`, and returns where that now ends.
+inline fn Ring.fold_one(edit self, position: Size, target: Size, next: Size) -> Size {
+  proved require @start <= target <= next <= position < @end and @is_indexed_to(next)
+  claim @start == old @start and @end == old @end
+  claim next <= result <= next + 1 and result > target and @is_indexed_to(result)
+  claim @log[..target] == (old @log)[..target]
+    and @log[position + 1..] == (old @log)[position + 1..]
+  claim @image_at(result) == stored((old self).image_at(next), (old @log)[position])
+
+  block = @cells[@index(position)].block
+  if @find(block, target, next) is some(earlier) {
+    proof image.replace_last_version(
+      blank(@block_size(), @block_count()),
+      @log[..next],
+      earlier,
+      @log[position],
+    )
+    @swap(earlier, position)
+    prove @log[..next] == (old @log)[..next].with_item_at(earlier, (old @log)[position])
+    return next
+  }
+
+  @swap(next, position)
+  prove @log[..next + 1] == (old @log)[..next] + [(old @log)[position]]
+  @latest[block] = next
+  next + 1
+}
+
+inline fn Ring.swap(edit self, a: Size, b: Size) {
+  proved require @start <= a <= b < @end
+  claim @start == old @start and @end == old @end and @latest == old @latest
+  claim @log == (old @log).with_item_at(a, (old @log)[b]).with_item_at(b, (old @log)[a])
+
+  @cells.swap(@index(a), @index(b))
+  @log = proof_only(@log.with_item_at(a, @log[b]).with_item_at(b, @log[a]))
+}
+
 // Frees the entries from `position` on.
 pub fn Ring.truncate(edit self, position: Size) {
   require @start <= position <= @end
+  claim @start == old @start and @end == position and @log == (old @log)[..position]
+  claim if (old self).is_indexed_to(position) { @is_indexed_to(position) }
 
   @end = position
+  @log = proof_only(@log[..position])
 }
 
 // Frees the entries before `position`.
 pub fn Ring.release(edit self, position: Size) {
   require @start <= position <= @end
+  claim @start == position and @end == old @end and @log == old @log
+  claim if (old self).is_indexed_to(@end) { @is_indexed_to(@end) }
 
   @start = position
 }
 
 fn Ring.append(edit self, block: Size) -> Size {
   require @room() > 0
+  claim result == old @end and @end == result + 1 and @start == old @start
+  claim @log[..result] == old @log and @log[result].block == block
+  claim if (old self).is_indexed_to(result) { @is_indexed_to(@end) }
 
   position = @end
-  @cells[@index(position)].block = u32(block)
+  index = @index(position)
+  @cells[index].block = u32(block)
   @latest[block] = position
   @end += 1
+  @log = proof_only(@log + [Entry { block, data: @buffers.blocks()[@cells[index].buffer] }])
   position
 }
 
@@ -119,4 +254,25 @@ fn Ring.find(self, block: Size, from: Size, to: Size) -> Size? {
   if from <= position < to and @cells[@index(position)].block == block { position } else { none }
 }
 
-fn Ring.index(self, position: Size) -> Size { position % @cells.size }
+fn Ring.index(self, position: Size) -> Size {
+  claim result == slot(position, @cells.size)
+
+  position % @cells.size
+}
+
+spec fn slot(position: Int, capacity: Int) -> Int {
+  opaque
+
+  require position >= 0, capacity > 0
+  claim 0 <= result < capacity
+
+  position % capacity
+}
+
+proof fn slots_differ(a: Int, b: Int, capacity: Int) {
+  about slot(a, capacity), slot(b, capacity)
+
+  require 0 <= a < b < a + capacity
+
+  claim slot(a, capacity) != slot(b, capacity)
+}
