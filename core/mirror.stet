@@ -35,7 +35,11 @@ pub fn Mirror.receive(edit self, message: [u8]) -> List<u8> fails BadMessage {
 
   frame = wire.read_frame(message, @volume)
   if frame.position == @received {
-    frame.each_block((block, data) => @stage.put(block, data))
+    for index in 0..frame.block_count() {
+      (block, data) = frame.entry(index)
+      @stage.put(block, data)
+    }
+
     @received += frame.block_count()
     if frame.completes is some(writes) {
       @stage.move_to(edit @disk)

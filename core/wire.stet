@@ -16,13 +16,19 @@
 
 import crc
 import ./disk { Volume }
+import ./image { Entry, blocks_of }
 
 const frame_tag = "FCF1"
 const ack_tag = "FCA1"
+const position_start = 20
 const header_size = 28
 const checksum_size = 4
 const writes_size = 8
 const number_size = 4
+const entries_start = header_size + writes_size
+
+// The largest position or number of writes, which is the largest Size.
+const max_size = 1 << 56
 
 pub type BadMessage = damaged | wrong_volume | malformed
 
@@ -36,6 +42,80 @@ BadMessage is Shown {
   }
 }
 
+// What a frame says, for the claims. `writes` is 0 if it completes no moment.
+pub spec data Delivery { position: Int, writes: Int, entries: List<Entry> }
+
+// Whether these bytes are a frame for this volume.
+pub spec fn is_frame(message: [u8], volume: Volume) -> Bool {
+  opaque
+
+  is_sealed(message)
+    and is_draft(unsealed(message), volume)
+    and can_deliver(delivery(message, volume), volume)
+}
+
+pub spec fn can_deliver(delivery: Delivery, volume: Volume) -> Bool {
+  delivery.entries.size > 0 and every entry in delivery.entries { entry.block < volume.block_count }
+}
+
+pub spec fn delivery(message: [u8], volume: Volume) -> Delivery {
+  drafted(unsealed(message), volume)
+}
+
+// Whether these bytes are a frame's header and some whole blocks, with no checksum.
+pub spec fn is_draft(bytes: [u8], volume: Volume) -> Bool {
+  has_header(bytes, frame_tag, volume)
+    and bytes.size >= entries_start
+    and number_at(bytes, header_size) <= max_size
+    and (bytes.size - entries_start) % (number_size + volume.block_size) == 0
+}
+
+pub spec fn drafted(bytes: [u8], volume: Volume) -> Delivery {
+  Delivery {
+    position: number_at(bytes, position_start),
+    writes: number_at(bytes, header_size),
+    entries: entries_in(bytes[min(entries_start, bytes.size)..], number_size + volume.block_size),
+  }
+}
+
+// Whether these bytes are an acknowledgment for this volume.
+pub spec fn is_ack(message: [u8], volume: Volume) -> Bool {
+  opaque
+
+  is_sealed(message)
+    and has_header(unsealed(message), ack_tag, volume)
+    and unsealed(message).size == header_size
+}
+
+pub spec fn acknowledged(message: [u8]) -> Int { number_at(unsealed(message), position_start) }
+
+pub spec fn is_sealed(message: [u8]) -> Bool {
+  message.size >= checksum_size
+    and message.load_le32(message.size - checksum_size) == crc.crc32c_of(0, unsealed(message))
+}
+
+pub spec fn unsealed(message: [u8]) -> [u8] { message[..max(message.size - checksum_size, 0)] }
+
+spec fn has_header(bytes: [u8], tag: [u8], volume: Volume) -> Bool {
+  bytes.size >= header_size
+    and bytes[..4] == tag
+    and bytes.load_le64(4) == u64.wrap(volume.id)
+    and bytes.load_le32(12) == volume.block_size
+    and bytes.load_le32(16) == volume.block_count
+    and number_at(bytes, position_start) <= max_size
+}
+
+spec fn number_at(bytes: [u8], at: Int) -> Int {
+  if 0 <= at <= bytes.size - 8 { bytes.load_le64(at) } else { 0 }
+}
+
+spec fn entries_in(bytes: [u8], entry_size: Int) -> List<Entry> {
+  require entry_size > number_size
+
+  blocks_of(bytes, entry_size)
+    .map(entry => Entry { block: entry.load_le32(0), data: entry[number_size..] })
+}
+
 // A frame that has been checked. It borrows the message that it was read from.
 pub type Frame {
   pub readonly position: Size,
@@ -46,44 +126,106 @@ pub type Frame {
   entries: [u8],
 }
 
-pub fn Frame.block_count(self) -> Size { @entries.size / @entry_size }
+pub spec fn Frame.delivery(self) -> Delivery {
+  Delivery {
+    position: @position,
+    writes: @completes else 0,
+    entries: entries_in(@entries, @entry_size),
+  }
+}
 
-// Calls visit with the number and the contents of each block.
-pub fn Frame.each_block(self, visit: fn(Size, [u8])) {
-  for entry in @entries.chunks(@entry_size) { visit(entry.load_le32(0), entry[number_size..]) }
+pub spec fn Frame.block_size(self) -> Int { @entry_size - number_size }
+
+pub fn Frame.block_count(self) -> Size {
+  claim result == @delivery().entries.size
+
+  @entries.size / @entry_size
+}
+
+// Returns the number and the contents of one of the frame's blocks.
+pub fn Frame.entry(self, index: Size) -> (u32, [u8]) {
+  require index < @block_count()
+  claim Entry { block: result.0, data: result.1 } == @delivery().entries[index]
+  claim result.1.size == @block_size()
+
+  entry = @entries.chunk(index, @entry_size)
+  (entry.load_le32(0), entry[number_size..])
 }
 
 // Replaces `out` with the start of a frame. Add its blocks with `put_block`, and then `seal` it.
 pub fn begin_frame(edit out: List<u8>, volume: Volume, position: Size, completes: Size?) {
   require completes != 0
+  claim is_draft(out, volume)
+  claim drafted(out, volume) == Delivery { position, writes: completes else 0, entries: [] }
 
   put_header(edit out, frame_tag, volume, position)
   out.put_le64(u64(completes else 0))
 }
 
 pub fn put_block(edit out: List<u8>, block: u32, data: [u8]) {
+  claim every volume: Volume {
+    if is_draft(old out, volume) and data.size == volume.block_size {
+      before = drafted(old out, volume)
+      is_draft(out, volume)
+        and drafted(out, volume)
+          == Delivery { ..before, entries: before.entries + [Entry { block, data }] }
+    }
+  }
+
   out.put_le32(block)
   out.extend(data)
+
+  spec entry = out[old out.size..]
+  prove entry.load_le32(0) == block and entry[number_size..] == data
+  proof if old out.size >= entries_start and (old out.size - entries_start) % entry.size == 0 {
+    prove out[entries_start..] == (old out)[entries_start..] + entry
+    image.one_more_block((old out)[entries_start..], entry)
+  }
 }
 
-pub fn seal(edit out: List<u8>) { out.put_le32(crc.crc32c(0, out)) }
+pub fn seal(edit out: List<u8>) {
+  claim is_sealed(out) and unsealed(out) == old out
+
+  out.put_le32(crc.crc32c(0, out))
+}
 
 pub fn read_frame(message: [u8], volume: Volume) -> Frame fails BadMessage {
   claim never panics
+  claim succeeds == is_frame(message, volume)
+  claim if succeeds {
+    result.delivery() == delivery(message, volume)
+      and result.block_size() == volume.block_size
+      and result.completes != 0
+      and can_deliver(result.delivery(), volume)
+  }
 
   (position, body) = open(message, frame_tag, volume)
   writes = size_at(body, 0)
   entries = body[writes_size..]
   entry_size = number_size + volume.block_size
   if entries.is_empty() or entries.size % entry_size != 0 { fail :malformed }
-  for at in 0..entries.size by entry_size {
-    if entries.le32(at) is not some(block) or block >= volume.block_count { fail :malformed }
+
+  frame = Frame {
+    position,
+    completes: if writes == 0 { none } else { writes },
+    entry_size,
+    entries,
   }
 
-  Frame { position, completes: if writes == 0 { none } else { writes }, entry_size, entries }
+  prove entries == unsealed(message)[entries_start..]
+  prove frame.delivery() == delivery(message, volume)
+  for index in 0..frame.block_count() {
+    invariant every i in 0..index { frame.delivery().entries[i].block < volume.block_count }
+
+    if frame.entry(index).0 >= volume.block_count { fail :malformed }
+  }
+
+  frame
 }
 
 pub fn ack(volume: Volume, position: Size) -> List<u8> {
+  claim is_ack(result, volume) and acknowledged(result) == position
+
   var out = List<u8>()
   put_header(edit out, ack_tag, volume, position)
   seal(edit out)
@@ -93,6 +235,8 @@ pub fn ack(volume: Volume, position: Size) -> List<u8> {
 // Returns the position of the first block that the mirror is missing.
 pub fn read_ack(message: [u8], volume: Volume) -> Size fails BadMessage {
   claim never panics
+  claim succeeds == is_ack(message, volume)
+  claim if succeeds { result == acknowledged(message) }
 
   (position, body) = open(message, ack_tag, volume)
   if not body.is_empty() { fail :malformed }
@@ -100,6 +244,10 @@ pub fn read_ack(message: [u8], volume: Volume) -> Size fails BadMessage {
 }
 
 fn put_header(edit out: List<u8>, tag: Str, volume: Volume, position: Size) {
+  proved require tag.size == 4
+  claim out.size == header_size and has_header(out, tag, volume)
+  claim number_at(out, position_start) == position
+
   out.clear()
   out.extend(tag)
   out.put_le64(u64.wrap(volume.id))
@@ -110,6 +258,13 @@ fn put_header(edit out: List<u8>, tag: Str, volume: Volume, position: Size) {
 
 // Checks what both kinds of message share, and returns the position and the body.
 fn open(message: [u8], tag: Str, volume: Volume) -> (Size, [u8]) fails BadMessage {
+  proved require tag.size == 4
+  claim succeeds == (is_sealed(message) and has_header(unsealed(message), tag, volume))
+  claim if succeeds {
+    result.0 == number_at(unsealed(message), position_start)
+      and result.1 == unsealed(message)[header_size..]
+  }
+
   end = message.size - checksum_size
   if end < header_size or message.load_le32(end) != crc.crc32c(0, message[..end]) { fail :damaged }
   if not message.starts_with(tag) { fail :malformed }
@@ -119,10 +274,13 @@ fn open(message: [u8], tag: Str, volume: Volume) -> (Size, [u8]) fails BadMessag
     and message.load_le32(16) == volume.block_count
   if not is_ours { fail :wrong_volume }
 
-  (size_at(message, 20), message[header_size..end])
+  (size_at(message, position_start), message[header_size..end])
 }
 
 fn size_at(bytes: [u8], at: Size) -> Size fails BadMessage {
+  claim succeeds == (at + 8 <= bytes.size and number_at(bytes, at) <= max_size)
+  claim if succeeds { result == number_at(bytes, at) }
+
   number = bytes.le_i64(at) else fail :malformed
   Size.of(number) else fail :malformed
 }

@@ -34,7 +34,11 @@ test "a frame reads back as it was written" {
   expect frame.position == 5 and frame.completes == completes and frame.block_count() == 2
 
   var blocks = ""
-  frame.each_block((block, data) => blocks.add("{block}={data.utf8_lossy()} "))
+  for index in 0..frame.block_count() {
+    (block, data) = frame.entry(index)
+    blocks.add("{block}={data.utf8_lossy()} ")
+  }
+
   expect blocks == "3=ab 0=cd "
 }
 
