@@ -1,7 +1,8 @@
 // The far site. It sets blocks aside as they arrive, and shows none of them until a frame says that
 // together they make up a moment of the main disk.
 
-import ./disk { Disk, Volume }
+import ./disk { Count, Disk, Volume }
+import ./image { Entry, Image, blank, blocks_of, replay, stored }
 import ./wire { BadMessage, Frame }
 
 pub type Mirror {
@@ -13,10 +14,28 @@ pub type Mirror {
   // The visible disk equals the main disk just after this many writes.
   pub readonly applied_writes: Size = 0,
 }
+  claim @disk.block_size == @volume.block_size and @stage.block_size == @volume.block_size
+  claim @disk.blocks().size == @volume.block_count and @stage.place_of.size == @volume.block_count
+  claim every method { @volume == old @volume }
+
+pub spec fn Mirror.is_for(self, volume: Volume) -> Bool { @volume == volume }
+
+// The position of the next block that's expected.
+pub spec fn Mirror.position(self) -> Int { @received }
+
+pub spec fn Mirror.visible(self) -> Image { @disk.blocks() }
+
+// What the visible disk would be with the blocks that are held back.
+pub spec fn Mirror.pending(self) -> Image { @stage.over(@disk.blocks()) }
 
 pub fn Mirror.new(volume: Volume) -> Mirror {
+  claim result.is_for(volume) and result.position() == 0 and result.applied_writes == 0
+  claim result.visible() == blank(volume.block_size, volume.block_count)
+  claim result.pending() == result.visible()
+
   disk = Disk.new(volume.block_size, volume.block_count)
-  Mirror { volume, disk, stage: Stage { place_of: List.filled(volume.block_count, u32(0)) } }
+  stage = Stage { block_size: volume.block_size, place_of: List.filled(volume.block_count, u32(0)) }
+  Mirror { volume, disk, stage }
 }
 
 // Borrows the whole visible disk.
@@ -33,13 +52,30 @@ pub fn Mirror.receive(edit self, message: [u8]) -> List<u8> fails BadMessage {
     @image() == (old self).image() and @applied_writes == old @applied_writes
   }
 
+  // That frame's blocks are stored over those that came before. If it completes a moment, they all
+  // become visible.
+  spec delivery = wire.delivery(message, old @volume)
+  claim succeeds == wire.is_frame(message, @volume)
+  claim if succeeds and delivery.position == old @received {
+    @received == old @received + delivery.entries.size
+      and @pending() == replay((old self).pending(), delivery.entries)
+      and if delivery.writes > 0 {
+        @visible() == @pending() and @applied_writes == delivery.writes
+      } else {
+        @visible() == (old self).visible() and @applied_writes == old @applied_writes
+      }
+  } else {
+    identical(self, old self)
+  }
+
+  // It acknowledges just what it has.
+  claim if succeeds {
+    wire.is_ack(result, @volume) and wire.acknowledged(result) == @received
+  }
+
   frame = wire.read_frame(message, @volume)
   if frame.position == @received {
-    for index in 0..frame.block_count() {
-      (block, data) = frame.entry(index)
-      @stage.put(block, data)
-    }
-
+    @stage.put_all(frame, proof_only(@disk.blocks()))
     @received += frame.block_count()
     if frame.completes is some(writes) {
       @stage.move_to(edit @disk)
@@ -57,18 +93,78 @@ spec fn ends_group(frame: Frame, expected: Size) -> Bool {
 // The blocks that have arrived and aren't visible yet. It keeps only the latest version of each, so
 // it never outgrows the disk.
 type Stage {
+  block_size: Count,
   blocks: List<u32> = [],
   contents: List<u8> = [],
   // For each block of the disk, its index in `blocks`. This is never cleared, so an index only
   // counts if `blocks` agrees.
   place_of: List<u32>,
 }
+  claim every place, block in @blocks { block < @place_of.size and @place_of[block] == place }
+  claim @contents.size == @blocks.size * @block_size
+  claim every method {
+    @block_size == old @block_size and @place_of.size == old @place_of.size
+  }
+
+spec fn Stage.has(self, block: Int) -> Bool {
+  0 <= block < @place_of.size
+    and @place_of[block] < @blocks.size
+    and @blocks[@place_of[block]] == block
+}
+
+spec fn Stage.held(self) -> Image {
+  claim result.size == @blocks.size
+
+  blocks_of(@contents, @block_size)
+}
+
+// Returns the image with the staged blocks in place of its own.
+spec fn Stage.over(self, image: Image) -> Image {
+  opaque
+
+  claim result.size == image.size
+  claim every block in 0..image.size {
+    result[block] == if @has(block) { @held()[@place_of[block]] } else { image[block] }
+  }
+
+  range_list(0, image.size)
+    .map(block => if @has(block) { @held()[@place_of[block]] } else { image[block] })
+}
+
+fn Stage.put_all(edit self, frame: Frame, under: ProofOnly<Image>) {
+  proved require frame.block_size() == @block_size
+  claim @over(under) == replay((old self).over(under), frame.delivery().entries)
+
+  spec entries = frame.delivery().entries
+  for index in 0..frame.block_count() {
+    invariant @block_size == old @block_size and @place_of.size == old @place_of.size
+    invariant @over(under) == replay((old self).over(under), entries[..index])
+
+    spec before = self
+    (block, data) = frame.entry(index)
+    @put(block, data)
+    prove @over(under) == stored(before.over(under), entries[index])
+    prove entries[..index + 1] == entries[..index] + [entries[index]]
+  }
+}
 
 fn Stage.put(edit self, block: Size, data: [u8]) {
+  proved require data.size == @block_size
+  claim @has(block) and @held()[@place_of[block]] == data
+  claim every other in 0..@place_of.size {
+    if other != block {
+      @has(other) == (old self).has(other)
+        and if @has(other) {
+          @held()[@place_of[other]] == (old self).held()[(old @place_of)[other]]
+        }
+    }
+  }
+
   place = @place_of[block]
   if @blocks.get(place) == u32(block) {
     @contents.chunk(place, data.size).copy_from(data)
   } else {
+    proof image.one_more_block(@contents, data)
     @place_of[block] = u32(@blocks.size)
     @blocks.push(u32(block))
     @contents.extend(data)
@@ -76,7 +172,25 @@ fn Stage.put(edit self, block: Size, data: [u8]) {
 }
 
 fn Stage.move_to(edit self, edit disk: Disk) {
-  for place, block in @blocks { disk.write(block, @contents.chunk(place, disk.block_size)) }
+  proved require disk.block_size == @block_size and disk.blocks().size == @place_of.size
+  claim disk.block_size == @block_size and disk.blocks() == (old self).over((old disk).blocks())
+  claim @blocks.is_empty()
+
+  for place, block in @blocks {
+    invariant disk.block_size == @block_size and disk.blocks().size == @place_of.size
+    invariant every other in 0..@place_of.size {
+      disk.blocks()[other]
+        == if @has(other) and @place_of[other] < place {
+          @held()[@place_of[other]]
+        } else {
+          (old disk).blocks()[other]
+        }
+    }
+
+    prove @contents.chunk(place, disk.block_size) == @held()[place]
+    disk.write(block, @contents.chunk(place, disk.block_size))
+  }
+
   @blocks.clear()
   @contents.clear()
 }
