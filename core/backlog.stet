@@ -12,7 +12,8 @@
 
 import ./bitmap { Bitmap }
 import ./disk { Count, Disk, Volume }
-import ./ring { Ring }
+import ./image { Image, blank, blocks_of, written }
+import ./ring { Ring, image_in_parts, same_images }
 
 // A run of the ring's entries, in which no block appears twice.
 pub data Group {
@@ -37,6 +38,8 @@ pub type Backlog {
   pub readonly sending: Deque<Group> = Deque(),
   pub readonly unsent: Deque<Group> = Deque(),
   pub readonly overflow: Overflow? = none,
+  // The main disk after each number of writes, from 0.
+  pub readonly history: ProofOnly<List<Image>>,
 }
   // The groups lie end to end, and cover the ring. Part of the first may have been released.
   claim are_in_a_row(@sending.items())
@@ -44,10 +47,38 @@ pub type Backlog {
   claim @sending.is_empty() or @sending[0].start <= @ring.start
   claim cover(@unsent.items(), @boundary(), @ring.end)
   claim @ring.is_indexed_to(@ring.end)
-  claim @overflow is not some(overflow) or overflow.bitmap.count > 0
+  // A group that completes a moment makes the main disk of that moment.
+  claim every group in @sending.items() { ends_at_its_moment(group, @ring, @history) }
+  claim every group in @unsent.items() { ends_at_its_moment(group, @ring, @history) }
+  // No write is lost: the ring has each block's last version, unless that block is marked.
+  claim @history.size > 0
+  claim match @overflow {
+    none => @ring.image_at(@ring.end) == @history[@history.size - 1]
+    some(overflow) => overflow.bitmap.count > 0
+      and overflow.completes == @history.size - 1
+      and overflow.completes > 0
+      and lacks_only(@ring, overflow.bitmap, @history[@history.size - 1])
+  }
   claim every method {
     @keeps_what_left(old self) and @ring.is_sized_like(old @ring)
   }
+
+spec fn ends_at_its_moment(group: Group, ring: Ring, history: [Image]) -> Bool {
+  group.completes is not some(writes)
+    or (0 < writes < history.size
+      and group.end <= ring.end
+      and ring.image_at(group.end) == history[writes])
+}
+
+// Whether the ring's entries make this disk, apart from the blocks that are marked.
+spec fn lacks_only(ring: Ring, marked: Bitmap, disk: Image) -> Bool {
+  disk.size == ring.block_count() and every block in 0..disk.size {
+    marked.has(block) or ring.image_at(ring.end)[block] == disk[block]
+  }
+}
+
+// The main disk as it is now.
+pub spec fn Backlog.latest(self) -> Image { @history[@history.size - 1] }
 
 spec fn are_in_a_row(groups: [Group]) -> Bool {
   (every group in groups { group.start < group.end })
@@ -85,8 +116,13 @@ pub fn Backlog.new(volume: Volume, ring_blocks: Count, group_interval: Duration)
   claim result.is_empty() and result.ring.end == 0 and result.ring.capacity() == ring_blocks
   claim result.ring.block_size() == volume.block_size
   claim result.ring.block_count() == volume.block_count
+  claim result.history == [blank(volume.block_size, volume.block_count)]
 
-  Backlog { group_interval, ring: Ring.new(volume, ring_blocks) }
+  Backlog {
+    group_interval,
+    ring: Ring.new(volume, ring_blocks),
+    history: proof_only([blank(volume.block_size, volume.block_count)]),
+  }
 }
 
 // The position at which the groups that are being sent end, and the unsent ones begin.
@@ -96,14 +132,27 @@ pub fn Backlog.is_empty(self) -> Bool {
   @sending.is_empty() and @unsent.is_empty() and @overflow is none
 }
 
+pub spec fn Backlog.is_next(self, write: Write) -> Bool {
+  write.number == @history.size
+    and write.count > 0
+    and write.data.size == write.count * @ring.block_size()
+    and write.first_block + write.count <= @ring.block_count()
+}
+
+pub spec fn Backlog.after(self, write: Write) -> Image {
+  written(@latest(), write.first_block, blocks_of(write.data, @ring.block_size()))
+}
+
 pub fn Backlog.record(edit self, write: Write) {
-  proved require write.count > 0 and write.data.size > 0
+  proved require @is_next(write)
+  claim @history == old @history + [(old self).after(write)]
   claim identical(@sending, old @sending) and @ring.start == old @ring.start
   claim @reaches_back_to(write.time)
   claim every time: MonotonicTime {
     if (old self).reaches_back_to(time) { @reaches_back_to(time) }
   }
 
+  spec disk = @after(write)
   if @overflow is none {
     if @add_to_ring(write) { return }
     @overflow = Overflow { bitmap: Bitmap(), oldest: write.time, completes: write.number }
@@ -113,12 +162,14 @@ pub fn Backlog.record(edit self, write: Write) {
   overflow.bitmap.mark(write.first_block, write.count)
   overflow.oldest = min(overflow.oldest, write.time)
   overflow.completes = write.number
+  @history = proof_only(@history + [disk])
 }
 
 // Puts all of a write in one group, so that the far site never shows a part of it. Returns false if
 // there's no room, even after merging.
 fn Backlog.add_to_ring(edit self, write: Write) -> Bool {
-  proved require write.data.size > 0
+  proved require @is_next(write) and @overflow is none
+  claim @history == if result { old @history + [(old self).after(write)] } else { old @history }
   claim identical(@sending, old @sending) and @ring.start == old @ring.start
   claim identical(@overflow, old @overflow)
   claim if result { @reaches_back_to(write.time) }
@@ -131,7 +182,11 @@ fn Backlog.add_to_ring(edit self, write: Write) -> Bool {
   start = open?.start else @ring.end
   if not @ring.can_put(write.first_block, write.count, start) { return false }
 
+  spec disk = @after(write)
+  spec before = @ring
   @ring.put(write.first_block, write.data, start)
+  proof same_images(before, @ring, start)
+  @history = proof_only(@history + [disk])
   var group = Group { start, end: @ring.end, oldest: write.time, completes: write.number }
   if open is some(earlier) {
     group = earlier.joined_with(group)
@@ -155,6 +210,7 @@ fn Backlog.open_group(self, write: Write) -> Group? {
 // Merging starts when the ring would be over three quarters full, and stops at half full, or when
 // there's nothing left to merge. The gap means that many writes share the cost of each merge.
 fn Backlog.make_room(edit self, incoming: Size) {
+  claim @history == old @history
   claim identical(@sending, old @sending) and @ring.start == old @ring.start
   claim identical(@overflow, old @overflow)
   claim every time: MonotonicTime {
@@ -164,7 +220,7 @@ fn Backlog.make_room(edit self, incoming: Size) {
   if 4 * (@ring.used() + incoming) <= 3 * @ring.capacity() { return }
   while @unsent.size > 1 and @is_over_half_full(incoming) {
     invariant identical(@sending, old @sending) and @ring.start == old @ring.start
-    invariant identical(@overflow, old @overflow)
+    invariant identical(@overflow, old @overflow) and @history == old @history
     invariant @keeps_what_left(old self) and @ring.is_sized_like(old @ring)
     invariant every time: MonotonicTime {
       if (old self).reaches_back_to(time) { @reaches_back_to(time) }
@@ -180,6 +236,7 @@ fn Backlog.is_over_half_full(self, incoming: Size) -> Bool {
 
 // Merges the unsent groups in pairs, which halves their number, and closes up the gaps in the ring.
 fn Backlog.merge_neighbors(edit self) {
+  claim @history == old @history
   claim identical(@sending, old @sending) and @ring.start == old @ring.start
   claim identical(@overflow, old @overflow)
   claim every time: MonotonicTime {
@@ -189,6 +246,7 @@ fn Backlog.merge_neighbors(edit self) {
   boundary = @boundary()
   groups = replace(edit @unsent, Deque()).into_list()
   @unsent = merged_in_pairs(edit @ring, groups, boundary)
+  proof same_images(old @ring, @ring, boundary)
 }
 
 // Takes the ring's last groups, which begin at `boundary`.
@@ -202,6 +260,13 @@ fn merged_in_pairs(edit ring: Ring, groups: [Group], boundary: Size) -> Deque<Gr
   claim ring.log[..boundary] == (old ring.log)[..boundary]
   claim result.size == groups.size.ceil_div(2)
   claim every i in 0..groups.size { result[i / 2].oldest <= groups[i].oldest }
+  claim every pair in 0..result.size {
+    later = groups[min(2 * pair + 1, groups.size - 1)]
+    result[pair].completes == later.completes
+      and ring.image_at(result[pair].end) == (old ring).image_at(later.end)
+  }
+
+  claim ring.image_at(ring.end) == (old ring).image_at(old ring.end)
 
   var merged = Deque<Group>(), start = boundary
   for pair in 0..groups.size.ceil_div(2) {
@@ -214,20 +279,35 @@ fn merged_in_pairs(edit ring: Ring, groups: [Group], boundary: Size) -> Deque<Gr
     invariant start <= done and ring.is_indexed_to(start)
     invariant ring.log[..boundary] == (old ring.log)[..boundary]
     invariant every i in 0..min(2 * pair, groups.size) { merged[i / 2].oldest <= groups[i].oldest }
+    invariant ring.log[done..] == (old ring.log)[done..]
+    invariant ring.image_at(start) == (old ring).image_at(done)
+    invariant every i in 0..pair {
+      later = groups[min(2 * i + 1, groups.size - 1)]
+      merged[i].completes == later.completes
+        and ring.image_at(merged[i].end) == (old ring).image_at(later.end)
+    }
 
     group = groups[2 * pair].joined_with(groups[min(2 * pair + 1, groups.size - 1)])
+    spec before = ring
+    prove ring.log[group.start..group.end] == (old ring.log)[group.start..group.end]
     end = ring.fold(group.start, group.end, start)
+    proof same_images(before, ring, start)
+    proof image_in_parts(old ring, group.start, group.end)
     merged.push_back(Group { ..group, start, end })
     start = end
   }
 
+  spec folded = ring
   ring.truncate(start)
+  proof same_images(folded, ring, start)
   merged
 }
 
 // Fixes the contents of the next group, so that it can be sent. Returns false if there isn't one
 // yet.
 pub fn Backlog.begin_sending(edit self, disk: Disk, piece_blocks: Count) -> Bool {
+  proved require disk.blocks() == @latest() and disk.block_size == @ring.block_size()
+  claim @history == old @history
   claim every time: MonotonicTime {
     if (old self).reaches_back_to(time) { @reaches_back_to(time) }
   }
@@ -243,6 +323,8 @@ pub fn Backlog.begin_sending(edit self, disk: Disk, piece_blocks: Count) -> Bool
 // and otherwise it's a piece of at most `piece_blocks`.
 fn Backlog.begin_sending_overflow(edit self, disk: Disk, piece_blocks: Count) -> Bool {
   proved require @unsent.is_empty()
+  proved require disk.blocks() == @latest() and disk.block_size == @ring.block_size()
+  claim @history == old @history
   claim every time: MonotonicTime {
     if (old self).reaches_back_to(time) { @reaches_back_to(time) }
   }
@@ -259,6 +341,7 @@ fn Backlog.begin_sending_overflow(edit self, disk: Disk, piece_blocks: Count) ->
 
   start = @ring.end
   copy_marked(edit @ring, edit overflow.bitmap, disk, count)
+  proof same_images(old @ring, @ring, start)
   completes = if is_last { overflow.completes } else { none }
   @sending.push_back(Group { start, end: @ring.end, oldest: overflow.oldest, completes })
   if is_last { @overflow = none }
@@ -268,6 +351,9 @@ fn Backlog.begin_sending_overflow(edit self, disk: Disk, piece_blocks: Count) ->
 // Unmarks this many blocks, and copies them from the main disk to the end of the ring.
 fn copy_marked(edit ring: Ring, edit bitmap: Bitmap, disk: Disk, count: Size) {
   proved require count > 0 and ring.is_indexed_to(ring.end)
+  proved require disk.block_size == ring.block_size() and lacks_only(ring, bitmap, disk.blocks())
+  claim lacks_only(ring, bitmap, disk.blocks())
+  claim if bitmap.count == 0 { ring.image_at(ring.end) == disk.blocks() }
   claim ring.start == old ring.start
     and ring.is_sized_like(old ring)
     and ring.is_indexed_to(ring.end)
@@ -283,6 +369,7 @@ fn copy_marked(edit ring: Ring, edit bitmap: Bitmap, disk: Disk, count: Size) {
       and (copied == 0 or ring.end > start)
       and ring.log[..start] == old ring.log
     invariant bitmap.count == old bitmap.count - copied
+    invariant lacks_only(ring, bitmap, disk.blocks())
 
     block = bitmap.take_next()
     ring.put(block, disk.read(block), start)
@@ -309,7 +396,7 @@ pub fn Backlog.sending_at(self, position: Size) -> Group {
 // Forgets the entries before `position`, which the far site has, and the groups that end by then.
 pub fn Backlog.release(edit self, position: Size) {
   require @ring.start <= position <= @boundary()
-  claim @ring.start == position and @boundary() == old @boundary()
+  claim @ring.start == position and @boundary() == old @boundary() and @history == old @history
 
   @ring.release(position)
   while @sending.first() is some(group) and group.end <= position {

@@ -12,6 +12,8 @@ pub type Bitmap {
 }
   claim every block: Int { @changed.has(block) == @marked.has(block) }
   claim @count == @marked.size()
+  // A count of 0 can be trusted, since it's what ends a catch-up.
+  claim every block: Int { @count > 0 or not @marked.has(block) }
 
 pub spec fn Bitmap.has(self, block: Int) -> Bool { @marked.has(block) }
 
@@ -49,11 +51,6 @@ pub fn Bitmap.take_next(edit self) -> Size {
   require @count > 0
   claim (old self).has(result) and @count == old @count - 1
   claim every block: Int { @has(block) == ((old self).has(block) and block != result) }
-
-  // A count of 0 can be trusted, since it's what ends a catch-up.
-  claim if @count == 0 {
-    every block: Int { not @has(block) }
-  }
 
   block = @changed.first_from(@sweep) else @changed.first_from(0) else panic("count is too high")
   @changed.remove(block)

@@ -60,6 +60,11 @@ pub type Journal {
   // How many writes the main disk has taken.
   pub readonly writes: Size = 0,
 }
+  claim @disk.block_size == @volume.block_size and @disk.blocks().size == @volume.block_count
+  claim @backlog.ring.block_size() == @volume.block_size
+  claim @backlog.ring.block_count() == @volume.block_count
+  // The backlog knows of every write.
+  claim @backlog.history.size == @writes + 1 and @backlog.latest() == @disk.blocks()
   // The ring never grows, whatever the link does.
   claim @backlog.ring.capacity() == @options.ring_blocks
   // No call merges a group that's being sent, or changes its blocks.

@@ -276,3 +276,23 @@ proof fn slots_differ(a: Int, b: Int, capacity: Int) {
 
   claim slot(a, capacity) != slot(b, capacity)
 }
+
+pub proof fn same_images(a: Ring, b: Ring, end: Int) {
+  require a.is_sized_like(b), 0 <= end <= min(a.end, b.end), a.log[..end] == b.log[..end]
+  claim every position in 0..=end { a.image_at(position) == b.image_at(position) } by {
+    prove a.log[..position] == b.log[..position]
+  }
+}
+
+pub proof fn image_in_parts(ring: Ring, from: Int, to: Int) {
+  require 0 <= from <= to <= ring.end
+  claim ring.image_at(to) == replay(ring.image_at(from), ring.log[from..to])
+
+  prove ring.log[..to] == ring.log[..from] + ring.log[from..to]
+
+  image.replay_in_parts(
+    blank(ring.block_size(), ring.block_count()),
+    ring.log[..from],
+    ring.log[from..to],
+  )
+}
