@@ -5,7 +5,9 @@
 
 import ./backlog { Backlog, Write }
 import ./disk { Count, Disk, Volume }
-import ./wire { BadMessage }
+import ./image { Image, blank, blocks_of, written }
+import ./ring { Ring, same_images }
+import ./wire { BadMessage, Delivery }
 
 pub type Timeout = Duration where it > 0s
 
@@ -65,12 +67,77 @@ pub type Journal {
   claim @backlog.ring.block_count() == @volume.block_count
   // The backlog knows of every write.
   claim @backlog.history.size == @writes + 1 and @backlog.latest() == @disk.blocks()
+  claim @backlog.ring.start <= @cursor <= @sent <= @backlog.boundary()
   // The ring never grows, whatever the link does.
   claim @backlog.ring.capacity() == @options.ring_blocks
   // No call merges a group that's being sent, or changes its blocks.
   claim every method { @backlog.keeps_what_left(old @backlog) }
+  claim every method { @follows(old self) }
+
+internal spec fn Journal.is_for(self, volume: Volume) -> Bool { @volume == volume }
+
+// The main disk after each number of writes, from 0.
+internal spec fn Journal.history(self) -> List<Image> { @backlog.history }
+
+// The disk that the blocks before this position make, whether or not it's one of those moments.
+internal spec fn Journal.image_at(self, position: Int) -> Image {
+  require 0 <= position <= @furthest_sent()
+
+  @backlog.ring.image_at(position)
+}
+
+internal spec fn Journal.furthest_sent(self) -> Int { @sent }
+
+// Whether a frame tells the truth: it has the blocks that were sent at its position, and if it says
+// that they complete a moment, they do.
+internal spec fn Journal.stands_by(self, frame: Delivery) -> Bool {
+  end = frame.position + frame.entries.size
+  frame.position >= 0
+    and end <= @sent
+    and frame.entries == @backlog.ring.log[frame.position..end]
+    and 0 <= frame.writes <= @writes
+    and (frame.writes == 0 or @image_at(end) == @history()[frame.writes])
+}
+
+// Whether this could be the same journal later on, which has taken back nothing that it has said.
+internal spec fn Journal.follows(self, before: Journal) -> Bool {
+  @volume == before.volume
+    and @options == before.options
+    and @sent >= before.sent
+    and @writes >= before.writes
+    and @history()[..=before.writes] == before.history()
+    and @backlog.ring.log[..before.sent] == before.backlog.ring.log[..before.sent]
+}
+
+// A frame stays true however long it takes to arrive.
+internal proof fn frames_stay_true(
+  before: Journal,
+  after: Journal,
+  frames: [List<u8>],
+  volume: Volume,
+) {
+  require after.follows(before)
+  require every frame in frames { before.stands_by(wire.delivery(frame, volume)) }
+  claim every frame in frames { after.stands_by(wire.delivery(frame, volume)) }
+  claim every position in 0..=before.furthest_sent() {
+    after.image_at(position) == before.image_at(position)
+  }
+
+  same_images(before.backlog.ring, after.backlog.ring, before.sent)
+}
+
+internal proof fn frame_leads_on(journal: Journal, frame: Delivery) {
+  require journal.stands_by(frame)
+  claim image.replay(journal.image_at(frame.position), frame.entries)
+    == journal.image_at(frame.position + frame.entries.size)
+
+  ring.image_in_parts(journal.backlog.ring, frame.position, frame.position + frame.entries.size)
+}
 
 pub fn Journal.new(volume: Volume, options: Options = Options {}) -> Journal {
+  claim result.is_for(volume) and result.writes == 0 and result.furthest_sent() == 0
+  claim result.history() == [blank(volume.block_size, volume.block_count)]
+
   Journal {
     volume,
     options,
@@ -93,6 +160,15 @@ pub fn Journal.write(edit self, first_block: Int, data: [u8], now: MonotonicTime
   claim if fails { identical(self, old self) }
   claim identical(@backlog.sending, old @backlog.sending)
 
+  // The main disk changes in just those blocks.
+  claim if succeeds and data.size > 0 {
+    @writes == old @writes + 1
+      and @disk.blocks()
+        == written((old @disk).blocks(), first_block, blocks_of(data, @volume.block_size))
+  } else {
+    identical(self, old self)
+  }
+
   // The exposure counts this write, and still counts the ones that merging or overflow has
   // replaced.
   claim if succeeds and data.size > 0 { @backlog.reaches_back_to(now) }
@@ -114,6 +190,11 @@ pub fn Journal.write(edit self, first_block: Int, data: [u8], now: MonotonicTime
 // now. Call it only when the link can take a frame, since a group can't be merged once it has begun
 // to leave.
 pub fn Journal.next_frame(edit self, edit frame: List<u8>, now: MonotonicTime) -> Bool {
+  claim @writes == old @writes and @image() == (old self).image()
+  claim if result {
+    wire.is_frame(frame, @volume) and @stands_by(wire.delivery(frame, @volume))
+  }
+
   // Sending a write doesn't take it out of the exposure.
   claim every time: MonotonicTime {
     if (old @backlog).reaches_back_to(time) { @backlog.reaches_back_to(time) }
@@ -135,21 +216,38 @@ pub fn Journal.next_frame(edit self, edit frame: List<u8>, now: MonotonicTime) -
 
   group = @backlog.sending_at(@cursor)
   end = min(@cursor + @options.frame_blocks, group.end)
-  wire.begin_frame(
-    edit frame,
-    @volume,
-    @cursor,
-    if end == group.end { group.completes } else { none },
-  )
-  for position in @cursor..end {
-    (block, data) = @backlog.ring.entry(position)
+  completes = if end == group.end { group.completes } else { none }
+  fill_frame(edit frame, @volume, @backlog.ring, @cursor, end, completes)
+  @cursor = end
+  @sent = max(@sent, end)
+  true
+}
+
+fn fill_frame(
+  edit frame: List<u8>,
+  volume: Volume,
+  ring: Ring,
+  from: Size,
+  to: Size,
+  completes: Size?,
+) {
+  proved require ring.start <= from < to <= ring.end
+  proved require ring.block_size() == volume.block_size and ring.block_count() == volume.block_count
+  claim wire.is_frame(frame, volume)
+  claim wire.delivery(frame, volume)
+    == Delivery { position: from, writes: completes else 0, entries: ring.log[from..to] }
+
+  wire.begin_frame(edit frame, volume, from, completes)
+  for position in from..to {
+    invariant wire.is_draft(frame, volume)
+    invariant wire.drafted(frame, volume)
+      == Delivery { position: from, writes: completes else 0, entries: ring.log[from..position] }
+
+    (block, data) = ring.entry(position)
     wire.put_block(edit frame, block, data)
   }
 
   wire.seal(edit frame)
-  @cursor = end
-  @sent = max(@sent, end)
-  true
 }
 
 fn Journal.window(self) -> Size { @options.window_blocks else @options.ring_blocks.ceil_div(4) }
@@ -157,6 +255,8 @@ fn Journal.window(self) -> Size { @options.window_blocks else @options.ring_bloc
 // Takes an answer from the mirror, and frees what that has received. A late or repeated one is
 // ignored.
 pub fn Journal.acknowledge(edit self, message: [u8], now: MonotonicTime) fails BadMessage {
+  claim succeeds == (wire.is_ack(message, @volume) and wire.acknowledged(message) <= @sent)
+  claim @writes == old @writes and @image() == (old self).image()
   claim if fails { identical(self, old self) }
 
   position = wire.read_ack(message, @volume)

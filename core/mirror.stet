@@ -18,15 +18,15 @@ pub type Mirror {
   claim @disk.blocks().size == @volume.block_count and @stage.place_of.size == @volume.block_count
   claim every method { @volume == old @volume }
 
-pub spec fn Mirror.is_for(self, volume: Volume) -> Bool { @volume == volume }
+internal spec fn Mirror.is_for(self, volume: Volume) -> Bool { @volume == volume }
 
 // The position of the next block that's expected.
-pub spec fn Mirror.position(self) -> Int { @received }
+internal spec fn Mirror.position(self) -> Int { @received }
 
-pub spec fn Mirror.visible(self) -> Image { @disk.blocks() }
+internal spec fn Mirror.visible(self) -> Image { @disk.blocks() }
 
 // What the visible disk would be with the blocks that are held back.
-pub spec fn Mirror.pending(self) -> Image { @stage.over(@disk.blocks()) }
+internal spec fn Mirror.pending(self) -> Image { @stage.over(@disk.blocks()) }
 
 pub fn Mirror.new(volume: Volume) -> Mirror {
   claim result.is_for(volume) and result.position() == 0 and result.applied_writes == 0

@@ -1,0 +1,89 @@
+// The rules that are about both sites together. This file is only here for its proofs.
+//
+// Its functions make the real calls, on the real bytes, and may be called in any order and with any
+// times. The link keeps every message that was ever sent, and may hand over any of them, at any
+// time, as often as it likes or never. It may also hand over any other bytes, as long as they don't
+// pass for one of this volume's messages. That's the one thing assumed, and the checksum's job.
+
+import ./disk { Volume }
+import ./image { blocks_of }
+import ./journal { BadWrite, Journal, Options }
+import ./mirror { Mirror }
+import ./wire { BadMessage }
+
+pub type Sites {
+  volume: Volume,
+  journal: Journal,
+  mirror: Mirror,
+  frames: List<List<u8>> = [],
+  acks: List<List<u8>> = [],
+  // The main disk's bytes after each number of writes, from 0.
+  history: ProofOnly<List<List<u8>>>,
+}
+  // Rule 1. The distant copy is the main disk as it was at an earlier moment, byte for byte.
+  claim @history.size == @journal.writes + 1 and @journal.image() == @history[@journal.writes]
+  claim @mirror.applied_writes <= @journal.writes
+  claim @mirror.image() == @history[@mirror.applied_writes]
+  // The past isn't rewritten.
+  claim every method { (old @history).is_prefix_of(@history) }
+  // The rest is why those hold.
+  claim @journal.is_for(@volume) and @mirror.is_for(@volume)
+  claim every writes, bytes in @history {
+    bytes.size % @volume.block_size == 0
+      and blocks_of(bytes, @volume.block_size) == @journal.history()[writes]
+  }
+  claim @mirror.position() <= @journal.furthest_sent()
+  claim @mirror.pending() == @journal.image_at(@mirror.position())
+  claim every frame in @frames { wire.is_frame(frame, @volume) }
+  claim every frame in @frames { @journal.stands_by(wire.delivery(frame, @volume)) }
+  claim every ack in @acks {
+    wire.is_ack(ack, @volume) and wire.acknowledged(ack) <= @mirror.position()
+  }
+
+pub fn Sites.new(volume: Volume, options: Options) -> Sites {
+  main_site = Journal(volume, options)
+  far_site = Mirror(volume)
+  proof image.same_blocks_same_bytes(far_site.image(), main_site.image(), volume.block_size)
+  spec zeros = main_site.image()
+  Sites { volume, journal: main_site, mirror: far_site, history: proof_only([zeros]) }
+}
+
+pub fn Sites.write(edit self, first_block: Int, data: [u8], now: MonotonicTime) fails BadWrite {
+  @journal.write(first_block, data, now)
+  proof journal.frames_stay_true(old @journal, @journal, @frames, @volume)
+  if not data.is_empty() { @history = proof_only(@history + [@journal.image()]) }
+}
+
+pub fn Sites.send(edit self, take buffer: List<u8>, now: MonotonicTime) {
+  var frame = buffer
+  has_frame = @journal.next_frame(edit frame, now)
+  proof journal.frames_stay_true(old @journal, @journal, @frames, @volume)
+  if has_frame { @frames.push(frame) }
+}
+
+pub fn Sites.deliver_frame(edit self, message: [u8]) fails BadMessage {
+  proved require @frames.has(message) or not wire.is_frame(message, @volume)
+
+  // A frame that the journal made is never refused.
+  claim succeeds == @frames.has(message)
+
+  ack = @mirror.receive(message)
+  @acks.push(ack)
+
+  proof journal.frame_leads_on(@journal, wire.delivery(message, @volume))
+  proof image.same_blocks_same_bytes(
+    @mirror.image(),
+    @history[@mirror.applied_writes],
+    @volume.block_size,
+  )
+}
+
+pub fn Sites.deliver_ack(edit self, message: [u8], now: MonotonicTime) fails BadMessage {
+  proved require @acks.has(message) or not wire.is_ack(message, @volume)
+
+  // An acknowledgment that the mirror made is never refused.
+  claim succeeds == @acks.has(message)
+
+  @journal.acknowledge(message, now)
+  proof journal.frames_stay_true(old @journal, @journal, @frames, @volume)
+}
