@@ -29,6 +29,14 @@ fn Group.joined_with(self, later: Group) -> Group {
   Group { ..later, start: @start, oldest: min(@oldest, later.oldest) }
 }
 
+spec fn Group.last_write(self) -> Int { @completes else 0 }
+
+spec fn Group.counts(self, write: Int, time: MonotonicTime) -> Bool {
+  @oldest <= time and write <= @last_write()
+}
+
+spec fn Group.includes(self, other: Group) -> Bool { @counts(other.last_write(), other.oldest) }
+
 // `oldest` and `completes` are as in a Group.
 pub data Overflow { bitmap: Bitmap, oldest: MonotonicTime, completes: Size }
 
@@ -40,6 +48,9 @@ pub type Backlog {
   pub readonly overflow: Overflow? = none,
   // The main disk after each number of writes, from 0.
   pub readonly history: ProofOnly<List<Image>>,
+  // For each position up to the boundary, how many writes the far site has applied once it has the
+  // entries before that.
+  pub readonly applied: ProofOnly<List<Int>> = proof_only([0]),
 }
   // The groups lie end to end, and cover the ring. Part of the first may have been released.
   claim are_in_a_row(@sending.items())
@@ -50,6 +61,18 @@ pub type Backlog {
   // A group that completes a moment makes the main disk of that moment.
   claim every group in @sending.items() { ends_at_its_moment(group, @ring, @history) }
   claim every group in @unsent.items() { ends_at_its_moment(group, @ring, @history) }
+  // The far site applies writes only at the end of such a group, and never goes back.
+  claim @applied.size == @boundary() + 1 and @applied[0] == 0
+  claim every writes in @applied { 0 <= writes < @history.size }
+  claim every j in 0..@applied.size {
+    every i in 0..j { @applied[i] <= @applied[j] }
+  }
+  claim every group in @sending.items() { is_applied_at_its_end(group, @applied) }
+  claim every group in @unsent.items() { group.last_write() > @applied[@boundary()] }
+  claim are_in_order(@unsent.items())
+  claim @overflow is not some(overflow)
+    or (overflow.completes > @applied[@boundary()]
+      and every group in @unsent.items() { group.last_write() < overflow.completes })
   // No write is lost: the ring has each block's last version, unless that block is marked.
   claim @history.size > 0
   claim match @overflow {
@@ -70,6 +93,23 @@ spec fn ends_at_its_moment(group: Group, ring: Ring, history: [Image]) -> Bool {
       and ring.image_at(group.end) == history[writes])
 }
 
+spec fn is_applied_at_its_end(group: Group, applied: [Int]) -> Bool {
+  group.start < group.end < applied.size
+    and (every position in group.start..group.end { applied[position] == applied[group.start] })
+    and applied[group.end] == (group.completes else applied[group.start])
+}
+
+spec fn applied_through(applied: [Int], group: Group) -> List<Int> {
+  opaque
+
+  require applied.size == group.start + 1, group.start < group.end
+  claim result.size == group.end + 1 and result[..applied.size] == applied
+  claim is_applied_at_its_end(group, result)
+
+  before = applied[group.start]
+  applied + range_list(group.start + 1, group.end).map(_ => before) + [group.completes else before]
+}
+
 // Whether the ring's entries make this disk, apart from the blocks that are marked.
 spec fn lacks_only(ring: Ring, marked: Bitmap, disk: Image) -> Bool {
   disk.size == ring.block_count() and every block in 0..disk.size {
@@ -88,6 +128,12 @@ spec fn are_in_a_row(groups: [Group]) -> Bool {
     }
 }
 
+spec fn are_in_order(groups: [Group]) -> Bool {
+  every j in 0..groups.size {
+    every i in 0..j { groups[i].last_write() < groups[j].last_write() }
+  }
+}
+
 spec fn cover(groups: [Group], from: Int, to: Int) -> Bool {
   are_in_a_row(groups)
     and (every group in groups { from <= group.start and group.end <= to })
@@ -103,6 +149,7 @@ spec fn cover(groups: [Group], from: Int, to: Int) -> Bool {
 pub spec fn Backlog.keeps_what_left(self, before: Backlog) -> Bool {
   @boundary() >= before.boundary()
     and @ring.start >= before.ring.start
+    and @applied[..=before.boundary()] == before.applied
     and @ring.log[..before.boundary()] == before.ring.log[..before.boundary()]
     and every group in before.sending.items() {
       group.end <= @ring.start or @sending.items().has(group)
@@ -147,10 +194,8 @@ pub fn Backlog.record(edit self, write: Write) {
   proved require @is_next(write)
   claim @history == old @history + [(old self).after(write)]
   claim identical(@sending, old @sending) and @ring.start == old @ring.start
-  claim @reaches_back_to(write.time)
-  claim every time: MonotonicTime {
-    if (old self).reaches_back_to(time) { @reaches_back_to(time) }
-  }
+  claim @counts(write.number, write.time)
+  claim @counts_all_of(old self)
 
   spec disk = @after(write)
   if @overflow is none {
@@ -172,10 +217,8 @@ fn Backlog.add_to_ring(edit self, write: Write) -> Bool {
   claim @history == if result { old @history + [(old self).after(write)] } else { old @history }
   claim identical(@sending, old @sending) and @ring.start == old @ring.start
   claim identical(@overflow, old @overflow)
-  claim if result { @reaches_back_to(write.time) }
-  claim every time: MonotonicTime {
-    if (old self).reaches_back_to(time) { @reaches_back_to(time) }
-  }
+  claim if result { @counts(write.number, write.time) }
+  claim @counts_all_of(old self)
 
   @make_room(write.count)
   open = @open_group(write)
@@ -213,18 +256,14 @@ fn Backlog.make_room(edit self, incoming: Size) {
   claim @history == old @history
   claim identical(@sending, old @sending) and @ring.start == old @ring.start
   claim identical(@overflow, old @overflow)
-  claim every time: MonotonicTime {
-    if (old self).reaches_back_to(time) { @reaches_back_to(time) }
-  }
+  claim @counts_all_of(old self)
 
   if 4 * (@ring.used() + incoming) <= 3 * @ring.capacity() { return }
   while @unsent.size > 1 and @is_over_half_full(incoming) {
     invariant identical(@sending, old @sending) and @ring.start == old @ring.start
     invariant identical(@overflow, old @overflow) and @history == old @history
     invariant @keeps_what_left(old self) and @ring.is_sized_like(old @ring)
-    invariant every time: MonotonicTime {
-      if (old self).reaches_back_to(time) { @reaches_back_to(time) }
-    }
+    invariant @counts_all_of(old self)
 
     @merge_neighbors()
   }
@@ -239,9 +278,7 @@ fn Backlog.merge_neighbors(edit self) {
   claim @history == old @history
   claim identical(@sending, old @sending) and @ring.start == old @ring.start
   claim identical(@overflow, old @overflow)
-  claim every time: MonotonicTime {
-    if (old self).reaches_back_to(time) { @reaches_back_to(time) }
-  }
+  claim @counts_all_of(old self)
 
   boundary = @boundary()
   groups = replace(edit @unsent, Deque()).into_list()
@@ -252,14 +289,14 @@ fn Backlog.merge_neighbors(edit self) {
 // Takes the ring's last groups, which begin at `boundary`.
 fn merged_in_pairs(edit ring: Ring, groups: [Group], boundary: Size) -> Deque<Group> {
   proved require ring.start <= boundary and ring.is_indexed_to(ring.end)
-  proved require cover(groups, boundary, ring.end)
+  proved require cover(groups, boundary, ring.end) and are_in_order(groups)
   claim ring.start == old ring.start
     and ring.is_sized_like(old ring)
     and ring.is_indexed_to(ring.end)
-  claim cover(result.items(), boundary, ring.end)
+  claim cover(result.items(), boundary, ring.end) and are_in_order(result.items())
   claim ring.log[..boundary] == (old ring.log)[..boundary]
   claim result.size == groups.size.ceil_div(2)
-  claim every i in 0..groups.size { result[i / 2].oldest <= groups[i].oldest }
+  claim every i in 0..groups.size { result[i / 2].includes(groups[i]) }
   claim every pair in 0..result.size {
     later = groups[min(2 * pair + 1, groups.size - 1)]
     result[pair].completes == later.completes
@@ -278,7 +315,8 @@ fn merged_in_pairs(edit ring: Ring, groups: [Group], boundary: Size) -> Deque<Gr
     invariant merged.size == pair and cover(merged.items(), boundary, start)
     invariant start <= done and ring.is_indexed_to(start)
     invariant ring.log[..boundary] == (old ring.log)[..boundary]
-    invariant every i in 0..min(2 * pair, groups.size) { merged[i / 2].oldest <= groups[i].oldest }
+    invariant every i in 0..min(2 * pair, groups.size) { merged[i / 2].includes(groups[i]) }
+    invariant are_in_order(merged.items())
     invariant ring.log[done..] == (old ring.log)[done..]
     invariant ring.image_at(start) == (old ring).image_at(done)
     invariant every i in 0..pair {
@@ -308,14 +346,15 @@ fn merged_in_pairs(edit ring: Ring, groups: [Group], boundary: Size) -> Deque<Gr
 pub fn Backlog.begin_sending(edit self, disk: Disk, piece_blocks: Count) -> Bool {
   proved require disk.blocks() == @latest() and disk.block_size == @ring.block_size()
   claim @history == old @history
-  claim every time: MonotonicTime {
-    if (old self).reaches_back_to(time) { @reaches_back_to(time) }
-  }
+  claim @counts_all_of(old self)
 
   claim @ring.start == old @ring.start and result == (@boundary() > old @boundary())
 
   group = @unsent.pop_front() else return @begin_sending_overflow(disk, piece_blocks)
+  prove every i in 0..@unsent.size { @unsent[i] == (old @unsent)[i + 1] }
+  prove every later in @unsent.items() { group.last_write() < later.last_write() }
   @sending.push_back(group)
+  @applied = proof_only(applied_through(@applied, group))
   true
 }
 
@@ -325,9 +364,7 @@ fn Backlog.begin_sending_overflow(edit self, disk: Disk, piece_blocks: Count) ->
   proved require @unsent.is_empty()
   proved require disk.blocks() == @latest() and disk.block_size == @ring.block_size()
   claim @history == old @history
-  claim every time: MonotonicTime {
-    if (old self).reaches_back_to(time) { @reaches_back_to(time) }
-  }
+  claim @counts_all_of(old self)
 
   claim @ring.start == old @ring.start and result == (@boundary() > old @boundary())
 
@@ -343,7 +380,9 @@ fn Backlog.begin_sending_overflow(edit self, disk: Disk, piece_blocks: Count) ->
   copy_marked(edit @ring, edit overflow.bitmap, disk, count)
   proof same_images(old @ring, @ring, start)
   completes = if is_last { overflow.completes } else { none }
-  @sending.push_back(Group { start, end: @ring.end, oldest: overflow.oldest, completes })
+  group = Group { start, end: @ring.end, oldest: overflow.oldest, completes }
+  @sending.push_back(group)
+  @applied = proof_only(applied_through(@applied, group))
   if is_last { @overflow = none }
   true
 }
@@ -397,6 +436,7 @@ pub fn Backlog.sending_at(self, position: Size) -> Group {
 pub fn Backlog.release(edit self, position: Size) {
   require @ring.start <= position <= @boundary()
   claim @ring.start == position and @boundary() == old @boundary() and @history == old @history
+  claim @frees_only_sent(old self)
 
   @ring.release(position)
   while @sending.first() is some(group) and group.end <= position {
@@ -440,8 +480,35 @@ spec fn is_by(event: MonotonicTime?, time: MonotonicTime) -> Bool {
 }
 
 // Whether the backlog stands for a write that was made at this time or earlier.
-pub spec fn Backlog.reaches_back_to(self, time: MonotonicTime) -> Bool {
-  @sending.any(group => group.oldest <= time)
-    or @unsent.any(group => group.oldest <= time)
-    or (@overflow is some(overflow) and overflow.oldest <= time)
+pub spec fn Backlog.reaches_back_to(self, time: MonotonicTime) -> Bool { @counts(0, time) }
+
+// Whether a part of the backlog is at least this old, and completes this write or a later one. So
+// it stays until the write is applied.
+pub spec fn Backlog.counts(self, write: Int, time: MonotonicTime) -> Bool {
+  (any group in @sending.items() { group.counts(write, time) })
+    or (any group in @unsent.items() { group.counts(write, time) })
+    or (@overflow is some(overflow) and overflow.oldest <= time and write <= overflow.completes)
+}
+
+pub spec fn Backlog.counts_all_of(self, before: Backlog) -> Bool {
+  every write: Int {
+    every time: MonotonicTime {
+      if before.counts(write, time) { @counts(write, time) }
+    }
+  }
+}
+
+// Whether all that has gone is the groups that end by the ring's start, and the only writes that
+// are no longer counted are those that the far site has applied by then.
+pub spec fn Backlog.frees_only_sent(self, before: Backlog) -> Bool {
+  identical(@unsent, before.unsent)
+    and identical(@overflow, before.overflow)
+    and @ring.log == before.ring.log
+    and @sending.size <= before.sending.size
+    and @sending.items() == before.sending.items()[before.sending.size - @sending.size..]
+    and every write: Int {
+      every time: MonotonicTime {
+        if before.counts(write, time) and write > @applied[@ring.start] { @counts(write, time) }
+      }
+    }
 }

@@ -88,6 +88,21 @@ internal spec fn Journal.image_at(self, position: Int) -> Image {
 
 internal spec fn Journal.furthest_sent(self) -> Int { @sent }
 
+// How many writes the mirror has applied once it has the blocks before this position.
+internal spec fn Journal.applied_at(self, position: Int) -> Int {
+  require 0 <= position <= @furthest_sent()
+
+  @backlog.applied[position]
+}
+
+// The position before which everything is acknowledged.
+internal spec fn Journal.acknowledged(self) -> Int { @backlog.ring.start }
+
+// Whether the exposure goes back to this time, and will until this write is acknowledged.
+internal spec fn Journal.counts(self, write: Int, time: MonotonicTime) -> Bool {
+  @backlog.counts(write, time)
+}
+
 // Whether a frame tells the truth: it has the blocks that were sent at its position, and if it says
 // that they complete a moment, they do.
 internal spec fn Journal.stands_by(self, frame: Delivery) -> Bool {
@@ -97,6 +112,8 @@ internal spec fn Journal.stands_by(self, frame: Delivery) -> Bool {
     and frame.entries == @backlog.ring.log[frame.position..end]
     and 0 <= frame.writes <= @writes
     and (frame.writes == 0 or @image_at(end) == @history()[frame.writes])
+    and @applied_at(end)
+      == if frame.writes == 0 { @applied_at(frame.position) } else { frame.writes }
 }
 
 // Whether this could be the same journal later on, which has taken back nothing that it has said.
@@ -107,6 +124,7 @@ internal spec fn Journal.follows(self, before: Journal) -> Bool {
     and @writes >= before.writes
     and @history()[..=before.writes] == before.history()
     and @backlog.ring.log[..before.sent] == before.backlog.ring.log[..before.sent]
+    and @backlog.applied[..=before.sent] == before.backlog.applied[..=before.sent]
 }
 
 // A frame stays true however long it takes to arrive.
@@ -172,6 +190,8 @@ pub fn Journal.write(edit self, first_block: Int, data: [u8], now: MonotonicTime
   // The exposure counts this write, and still counts the ones that merging or overflow has
   // replaced.
   claim if succeeds and data.size > 0 { @backlog.reaches_back_to(now) }
+  claim if succeeds and data.size > 0 { @counts(@writes, now) }
+  claim @backlog.counts_all_of(old @backlog) and @acknowledged() == (old self).acknowledged()
   claim every time: MonotonicTime {
     if (old @backlog).reaches_back_to(time) { @backlog.reaches_back_to(time) }
   }
@@ -196,6 +216,7 @@ pub fn Journal.next_frame(edit self, edit frame: List<u8>, now: MonotonicTime) -
   }
 
   // Sending a write doesn't take it out of the exposure.
+  claim @backlog.counts_all_of(old @backlog) and @acknowledged() == (old self).acknowledged()
   claim every time: MonotonicTime {
     if (old @backlog).reaches_back_to(time) { @backlog.reaches_back_to(time) }
   }
@@ -259,6 +280,14 @@ pub fn Journal.acknowledge(edit self, message: [u8], now: MonotonicTime) fails B
   claim @writes == old @writes and @image() == (old self).image()
   claim if fails { identical(self, old self) }
 
+  // It frees the ring up to the message's position, and nothing else. A write leaves the exposure
+  // only if a mirror that has got that far has applied it.
+  claim if succeeds {
+    @acknowledged() == max((old self).acknowledged(), wire.acknowledged(message))
+  }
+
+  claim @backlog.frees_only_sent(old @backlog)
+
   position = wire.read_ack(message, @volume)
   if position > @sent { fail :malformed }
   if position <= @backlog.ring.start { return }
@@ -274,6 +303,8 @@ pub fn Journal.exposure(self, now: MonotonicTime) -> Duration {
   claim every time: MonotonicTime {
     if @backlog.reaches_back_to(time) { result >= now - time }
   }
+
+  claim result >= 0s and (result == 0s or not @is_caught_up())
 
   oldest = @backlog.oldest() else return 0s
   max(now - oldest, 0s)

@@ -19,13 +19,18 @@ pub type Sites {
   acks: List<List<u8>> = [],
   // The main disk's bytes after each number of writes, from 0.
   history: ProofOnly<List<List<u8>>>,
+  // When each write was made. Those that the mirror lacks are from `applied_writes` on.
+  times: ProofOnly<List<MonotonicTime>> = proof_only([]),
 }
   // Rule 1. The distant copy is the main disk as it was at an earlier moment, byte for byte.
   claim @history.size == @journal.writes + 1 and @journal.image() == @history[@journal.writes]
   claim @mirror.applied_writes <= @journal.writes
   claim @mirror.image() == @history[@mirror.applied_writes]
-  // The past isn't rewritten.
+  // The copy never goes back to an earlier moment, and the past isn't rewritten.
+  claim every method { @mirror.applied_writes >= old @mirror.applied_writes }
   claim every method { (old @history).is_prefix_of(@history) }
+  // Nothing is freed until the mirror has it.
+  claim @journal.acknowledged() <= @mirror.position()
   // The rest is why those hold.
   claim @journal.is_for(@volume) and @mirror.is_for(@volume)
   claim every writes, bytes in @history {
@@ -34,6 +39,9 @@ pub type Sites {
   }
   claim @mirror.position() <= @journal.furthest_sent()
   claim @mirror.pending() == @journal.image_at(@mirror.position())
+  claim @mirror.applied_writes == @journal.applied_at(@mirror.position())
+  claim @times.size == @journal.writes
+  claim every i in @mirror.applied_writes..@times.size { @journal.counts(i + 1, @times[i]) }
   claim every frame in @frames { wire.is_frame(frame, @volume) }
   claim every frame in @frames { @journal.stands_by(wire.delivery(frame, @volume)) }
   claim every ack in @acks {
@@ -51,7 +59,10 @@ pub fn Sites.new(volume: Volume, options: Options) -> Sites {
 pub fn Sites.write(edit self, first_block: Int, data: [u8], now: MonotonicTime) fails BadWrite {
   @journal.write(first_block, data, now)
   proof journal.frames_stay_true(old @journal, @journal, @frames, @volume)
-  if not data.is_empty() { @history = proof_only(@history + [@journal.image()]) }
+  if not data.is_empty() {
+    @history = proof_only(@history + [@journal.image()])
+    @times = proof_only(@times + [now])
+  }
 }
 
 pub fn Sites.send(edit self, take buffer: List<u8>, now: MonotonicTime) {
@@ -86,4 +97,19 @@ pub fn Sites.deliver_ack(edit self, message: [u8], now: MonotonicTime) fails Bad
 
   @journal.acknowledge(message, now)
   proof journal.frames_stay_true(old @journal, @journal, @frames, @volume)
+}
+
+// Rule 3. The exposure is never less than the age of a write that the mirror hasn't applied.
+pub proof fn exposure_is_never_understated(sites: Sites, now: MonotonicTime) {
+  claim every made in sites.times[sites.mirror.applied_writes..] {
+    sites.journal.exposure(now) >= now - made
+      and sites.journal.seconds_at_risk(now) * 1_000_000 >= (now - made).micros()
+  }
+}
+
+// A journal never says that it has caught up while the disks differ.
+pub proof fn caught_up_means_equal(sites: Sites) {
+  require sites.journal.is_caught_up()
+  claim sites.mirror.applied_writes == sites.journal.writes
+  claim sites.mirror.image() == sites.journal.image()
 }
