@@ -179,6 +179,13 @@ pub fn Backlog.is_empty(self) -> Bool {
   @sending.is_empty() and @unsent.is_empty() and @overflow is none
 }
 
+// The most blocks that are still to be acknowledged, if there are no more writes.
+pub spec fn Backlog.blocks_left(self) -> Int {
+  claim result >= 0 and (result == 0) == @is_empty()
+
+  @ring.end - @ring.start + if @overflow is some(overflow) { overflow.bitmap.count } else { 0 }
+}
+
 pub spec fn Backlog.is_next(self, write: Write) -> Bool {
   write.number == @history.size
     and write.count > 0
@@ -349,6 +356,8 @@ pub fn Backlog.begin_sending(edit self, disk: Disk, piece_blocks: Count) -> Bool
   claim @counts_all_of(old self)
 
   claim @ring.start == old @ring.start and result == (@boundary() > old @boundary())
+  claim @blocks_left() <= (old self).blocks_left()
+  claim result or @is_empty() or not @sending.is_empty()
 
   group = @unsent.pop_front() else return @begin_sending_overflow(disk, piece_blocks)
   prove every i in 0..@unsent.size { @unsent[i] == (old @unsent)[i + 1] }
@@ -367,6 +376,8 @@ fn Backlog.begin_sending_overflow(edit self, disk: Disk, piece_blocks: Count) ->
   claim @counts_all_of(old self)
 
   claim @ring.start == old @ring.start and result == (@boundary() > old @boundary())
+  claim @blocks_left() <= (old self).blocks_left()
+  claim result or @is_empty() or not @sending.is_empty()
 
   edit overflow = @overflow else return false
   is_last = overflow.bitmap.count <= @ring.room()
@@ -396,7 +407,7 @@ fn copy_marked(edit ring: Ring, edit bitmap: Bitmap, disk: Disk, count: Size) {
   claim ring.start == old ring.start
     and ring.is_sized_like(old ring)
     and ring.is_indexed_to(ring.end)
-  claim ring.end > old ring.end and ring.log[..old ring.end] == old ring.log
+  claim old ring.end < ring.end <= old ring.end + count and ring.log[..old ring.end] == old ring.log
   claim bitmap.count == old bitmap.count - count
 
   start = ring.end
@@ -404,7 +415,7 @@ fn copy_marked(edit ring: Ring, edit bitmap: Bitmap, disk: Disk, count: Size) {
     invariant ring.start == old ring.start
       and ring.is_sized_like(old ring)
       and ring.is_indexed_to(ring.end)
-    invariant ring.end >= start
+    invariant start <= ring.end <= start + copied
       and (copied == 0 or ring.end > start)
       and ring.log[..start] == old ring.log
     invariant bitmap.count == old bitmap.count - copied

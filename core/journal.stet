@@ -98,6 +98,14 @@ internal spec fn Journal.applied_at(self, position: Int) -> Int {
 // The position before which everything is acknowledged.
 internal spec fn Journal.acknowledged(self) -> Int { @backlog.ring.start }
 
+internal spec fn Journal.blocks_left(self) -> Int { @backlog.blocks_left() }
+internal spec fn Journal.timeout(self) -> Duration { @options.resend_after }
+
+// Whether the wait for an acknowledgment has run out.
+internal spec fn Journal.is_overdue(self, now: MonotonicTime) -> Bool {
+  now - @waiting_since >= @timeout()
+}
+
 // Whether the exposure goes back to this time, and will until this write is acknowledged.
 internal spec fn Journal.counts(self, write: Int, time: MonotonicTime) -> Bool {
   @backlog.counts(write, time)
@@ -214,6 +222,17 @@ pub fn Journal.next_frame(edit self, edit frame: List<u8>, now: MonotonicTime) -
   claim if result {
     wire.is_frame(frame, @volume) and @stands_by(wire.delivery(frame, @volume))
   }
+
+  // A wait runs out within the timeout, and then the first unacknowledged block is sent.
+  claim every later: MonotonicTime {
+    if later - now >= @timeout() { @is_overdue(later) }
+  }
+
+  claim if (old self).is_overdue(now) and not @is_caught_up() {
+    result and wire.delivery(frame, @volume).position == @acknowledged()
+  }
+
+  claim @blocks_left() <= (old self).blocks_left()
 
   // Sending a write doesn't take it out of the exposure.
   claim @backlog.counts_all_of(old @backlog) and @acknowledged() == (old self).acknowledged()

@@ -113,3 +113,23 @@ pub proof fn caught_up_means_equal(sites: Sites) {
   claim sites.mirror.applied_writes == sites.journal.writes
   claim sites.mirror.image() == sites.journal.image()
 }
+
+// Rule 4. Whatever the link has lost, a journal that's asked for a frame, and again one timeout
+// later, gets nearer to catching up if that frame and its answer arrive. `blocks_left` is never
+// negative, so that can't go on forever.
+pub fn Sites.retry(edit self, now: MonotonicTime, later: MonotonicTime) {
+  proved require later - now >= @journal.timeout()
+  claim succeeds
+  claim @journal.is_caught_up() or @journal.blocks_left() < (old @journal).blocks_left()
+
+  @send([], now)
+  @send([], later)
+  if @journal.is_caught_up() { return }
+  spec before = @journal
+  prove before.blocks_left() <= (old @journal).blocks_left()
+  prove wire.delivery(@frames[@frames.size - 1], @volume).position == before.acknowledged()
+  @deliver_frame(@frames[@frames.size - 1])
+  prove @mirror.position() > before.acknowledged()
+  @deliver_ack(@acks[@acks.size - 1], later)
+  prove @journal.acknowledged() > before.acknowledged()
+}

@@ -105,7 +105,8 @@ pub fn Ring.put(edit self, first_block: Size, data: [u8], group_start: Size) {
   require @can_put(first_block, data.size / @buffers.block_size, group_start)
   proved require @is_indexed_to(@end) and group_start <= @end
   claim @is_indexed_to(@end) and @start == old @start
-  claim @end >= old @end and (data.size == 0 or @end > group_start)
+  claim old @end <= @end <= old @end + data.size / @block_size()
+  claim data.size == 0 or @end > group_start
   claim @log[..group_start] == (old @log)[..group_start]
   claim @image_at(@end)
     == written((old self).image_at(old @end), first_block, blocks_of(data, @block_size()))
@@ -113,7 +114,7 @@ pub fn Ring.put(edit self, first_block: Size, data: [u8], group_start: Size) {
   spec blocks = blocks_of(data, @block_size())
   for i in 0..data.size / @buffers.block_size {
     invariant @is_indexed_to(@end) and @start == old @start
-    invariant @end >= old @end and (i == 0 or @end > group_start)
+    invariant old @end <= @end <= old @end + i and (i == 0 or @end > group_start)
     invariant @log[..group_start] == (old @log)[..group_start]
     invariant @image_at(@end) == written((old self).image_at(old @end), first_block, blocks[..i])
 
@@ -126,7 +127,7 @@ fn Ring.put_block(edit self, block: Size, contents: [u8], group_start: Size) {
   proved require @is_indexed_to(@end) and @start <= group_start <= @end
   proved require contents.size == @block_size() and block < @block_count()
   claim @is_indexed_to(@end) and @start == old @start
-  claim @end >= old @end and @end > group_start
+  claim old @end <= @end <= old @end + 1 and @end > group_start
   claim @log[..group_start] == (old @log)[..group_start]
   claim @image_at(@end) == stored((old self).image_at(old @end), Entry { block, data: contents })
 
