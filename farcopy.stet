@@ -5,6 +5,8 @@
 
 pub module
 
+must only panic explicitly
+
 import ./core/disk
 import ./core/journal
 import ./core/mirror

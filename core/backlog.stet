@@ -112,9 +112,11 @@ spec fn applied_through(applied: [Int], group: Group) -> List<Int> {
 
 // Whether the ring's entries make this disk, apart from the blocks that are marked.
 spec fn lacks_only(ring: Ring, marked: Bitmap, disk: Image) -> Bool {
-  disk.size == ring.block_count() and every block in 0..disk.size {
-    marked.has(block) or ring.image_at(ring.end)[block] == disk[block]
-  }
+  disk.size == ring.block_count()
+    and (every block: Int { not marked.has(block) or 0 <= block < disk.size })
+    and every block in 0..disk.size {
+      marked.has(block) or ring.image_at(ring.end)[block] == disk[block]
+    }
 }
 
 // The main disk as it is now.
@@ -400,7 +402,7 @@ fn Backlog.begin_sending_overflow(edit self, disk: Disk, piece_blocks: Count) ->
 
 // Unmarks this many blocks, and copies them from the main disk to the end of the ring.
 fn copy_marked(edit ring: Ring, edit bitmap: Bitmap, disk: Disk, count: Size) {
-  proved require count > 0 and ring.is_indexed_to(ring.end)
+  proved require 0 < count <= min(bitmap.count, ring.room()) and ring.is_indexed_to(ring.end)
   proved require disk.block_size == ring.block_size() and lacks_only(ring, bitmap, disk.blocks())
   claim lacks_only(ring, bitmap, disk.blocks())
   claim if bitmap.count == 0 { ring.image_at(ring.end) == disk.blocks() }

@@ -11,6 +11,7 @@ pub type Bitmap {
   marked: ProofOnly<SpecSet<Int>> = proof_only(SpecSet<Int>()),
 }
   claim every block: Int { @changed.has(block) == @marked.has(block) }
+  claim every block in @marked.keys() { 0 <= block < 1 << 31 }
   claim @count == @marked.size()
   // A count of 0 can be trusted, since it's what ends a catch-up.
   claim every block: Int { @count > 0 or not @marked.has(block) }
@@ -24,6 +25,7 @@ pub fn Bitmap.new() -> Bitmap {
 }
 
 pub fn Bitmap.mark(edit self, first_block: Size, count: Size) {
+  proved require first_block + count < 1 << 31
   claim every block: Int {
     @has(block) == ((old self).has(block) or first_block <= block < first_block + count)
   }
@@ -31,6 +33,7 @@ pub fn Bitmap.mark(edit self, first_block: Size, count: Size) {
   claim @count >= old @count and (count == 0 or @count > 0)
 
   for block in first_block..first_block + count {
+    invariant every other in @marked.keys() { 0 <= other < 1 << 31 }
     invariant every other: Int { @changed.has(other) == @marked.has(other) }
     invariant every other: Int {
       @marked.has(other) == ((old self).has(other) or first_block <= other < block)
@@ -49,9 +52,11 @@ pub fn Bitmap.mark(edit self, first_block: Size, count: Size) {
 // keeps changing can't hold up the others.
 pub fn Bitmap.take_next(edit self) -> Size {
   require @count > 0
+  claim never panics
   claim (old self).has(result) and @count == old @count - 1
   claim every block: Int { @has(block) == ((old self).has(block) and block != result) }
 
+  prove @marked.has(@marked.keys()[0])
   block = @changed.first_from(@sweep) else @changed.first_from(0) else panic("count is too high")
   @changed.remove(block)
   @marked = proof_only(@marked.without(block))

@@ -20,14 +20,15 @@ pub type Disk { pub readonly block_size: Count, pub readonly bytes: List<u8> }
 pub spec fn Disk.blocks(self) -> Image { blocks_of(@bytes, @block_size) }
 
 // Returns a disk of zeros.
-pub fn Disk.new(block_size: Count, block_count: Size) -> Disk {
+pub fn Disk.new(block_size: Count, block_count: Count) -> Disk {
   claim result.block_size == block_size and result.blocks() == blank(block_size, block_count)
 
   Disk { block_size, bytes: List.filled(block_size * block_count, u8(0)) }
 }
 
 pub fn Disk.read(self, block: Size) -> [u8] {
-  claim block < @blocks().size and result == @blocks()[block]
+  proved require block < @blocks().size
+  claim result == @blocks()[block]
 
   @bytes.chunk(block, @block_size)
 }

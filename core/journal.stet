@@ -271,7 +271,7 @@ fn fill_frame(
   to: Size,
   completes: Size?,
 ) {
-  proved require ring.start <= from < to <= ring.end
+  proved require ring.start <= from < to <= ring.end and completes != 0
   proved require ring.block_size() == volume.block_size and ring.block_count() == volume.block_count
   claim wire.is_frame(frame, volume)
   claim wire.delivery(frame, volume)

@@ -76,7 +76,7 @@ pub fn Mirror.receive(edit self, message: [u8]) -> List<u8> fails BadMessage {
   frame = wire.read_frame(message, @volume)
   if frame.position == @received {
     @stage.put_all(frame, proof_only(@disk.blocks()))
-    @received += frame.block_count()
+    @received = Size.of(@received + frame.block_count()) else panic("over 2^56 blocks received")
     if frame.completes is some(writes) {
       @stage.move_to(edit @disk)
       @applied_writes = writes
@@ -101,6 +101,7 @@ type Stage {
   place_of: List<u32>,
 }
   claim every place, block in @blocks { block < @place_of.size and @place_of[block] == place }
+  claim @place_of.size < 1 << 31
   claim @contents.size == @blocks.size * @block_size
   claim every method {
     @block_size == old @block_size and @place_of.size == old @place_of.size
@@ -133,6 +134,7 @@ spec fn Stage.over(self, image: Image) -> Image {
 
 fn Stage.put_all(edit self, frame: Frame, under: ProofOnly<Image>) {
   proved require frame.block_size() == @block_size
+  proved require every entry in frame.delivery().entries { entry.block < @place_of.size }
   claim @over(under) == replay((old self).over(under), frame.delivery().entries)
 
   spec entries = frame.delivery().entries
@@ -149,7 +151,7 @@ fn Stage.put_all(edit self, frame: Frame, under: ProofOnly<Image>) {
 }
 
 fn Stage.put(edit self, block: Size, data: [u8]) {
-  proved require data.size == @block_size
+  proved require data.size == @block_size and block < @place_of.size
   claim @has(block) and @held()[@place_of[block]] == data
   claim every other in 0..@place_of.size {
     if other != block {
@@ -164,6 +166,7 @@ fn Stage.put(edit self, block: Size, data: [u8]) {
   if @blocks.get(place) == u32(block) {
     @contents.chunk(place, data.size).copy_from(data)
   } else {
+    proof pigeonhole_in_range(@blocks, other => other, 0, @place_of.size)
     proof image.one_more_block(@contents, data)
     @place_of[block] = u32(@blocks.size)
     @blocks.push(u32(block))

@@ -87,14 +87,30 @@ pub fn Ring.entry(self, position: Size) -> (u32, [u8]) {
 // Whether the last group, which begins at `group_start`, can take this run of blocks. Those that it
 // already has need no more room.
 pub fn Ring.can_put(self, first_block: Size, count: Size, group_start: Size) -> Bool {
+  proved require first_block + count <= @block_count() and group_start >= @start
+  claim result == (@lacking(first_block, first_block + count, group_start) <= @room())
+
   if count <= @room() { return true }
 
   var needed = 0
   for block in first_block..first_block + count {
+    invariant needed == @lacking(first_block, block, group_start)
+
     if @find(block, group_start, @end) is none { needed += 1 }
   }
 
   needed <= @room()
+}
+
+// How many of the blocks from `first` up to `end` aren't in the last group.
+pub spec fn Ring.lacking(self, first: Int, end: Int, group_start: Int) -> Int {
+  range_list(first, end).count(block => not @group_has(block, group_start))
+}
+
+spec fn Ring.group_has(self, block: Int, group_start: Int) -> Bool {
+  0 <= block < @latest.size
+    and group_start <= @latest[block] < @end
+    and @log[@latest[block]].block == block
 }
 
 // Adds a run of blocks to the last group, which begins at `group_start`. A block that the group
@@ -102,7 +118,8 @@ pub fn Ring.can_put(self, first_block: Size, count: Size, group_start: Size) -> 
 pub fn Ring.put(edit self, first_block: Size, data: [u8], group_start: Size) {
   require group_start >= @start, data.size % @buffers.block_size == 0
   require first_block + data.size / @buffers.block_size <= @latest.size
-  require @can_put(first_block, data.size / @buffers.block_size, group_start)
+  proved require @lacking(first_block, first_block + data.size / @block_size(), group_start)
+    <= @room()
   proved require @is_indexed_to(@end) and group_start <= @end
   claim @is_indexed_to(@end) and @start == old @start
   claim old @end <= @end <= old @end + data.size / @block_size()
@@ -117,15 +134,31 @@ pub fn Ring.put(edit self, first_block: Size, data: [u8], group_start: Size) {
     invariant old @end <= @end <= old @end + i and (i == 0 or @end > group_start)
     invariant @log[..group_start] == (old @log)[..group_start]
     invariant @image_at(@end) == written((old self).image_at(old @end), first_block, blocks[..i])
+    invariant @lacking(first_block + i, first_block + blocks.size, group_start) <= @room()
 
     prove blocks[i] == data.chunk(i, @buffers.block_size)
+    spec before = self
+    proof lacking_from_first(self, first_block + i, first_block + blocks.size, group_start)
     @put_block(first_block + i, data.chunk(i, @buffers.block_size), group_start)
+    proof lacking_the_same(
+      before,
+      self,
+      first_block + i + 1,
+      first_block + blocks.size,
+      group_start,
+    )
   }
 }
 
 fn Ring.put_block(edit self, block: Size, contents: [u8], group_start: Size) {
   proved require @is_indexed_to(@end) and @start <= group_start <= @end
   proved require contents.size == @block_size() and block < @block_count()
+  proved require @room() > 0 or @group_has(block, group_start)
+  claim every other: Int {
+    other == block or @group_has(other, group_start) == (old self).group_has(other, group_start)
+  }
+
+  claim (@end == old @end) == (old self).group_has(block, group_start)
   claim @is_indexed_to(@end) and @start == old @start
   claim old @end <= @end <= old @end + 1 and @end > group_start
   claim @log[..group_start] == (old @log)[..group_start]
@@ -236,6 +269,7 @@ pub fn Ring.release(edit self, position: Size) {
 
 fn Ring.append(edit self, block: Size) -> Size {
   require @room() > 0
+  proved require block < @block_count()
   claim result == old @end and @end == result + 1 and @start == old @start
   claim @log[..result] == old @log and @log[result].block == block
   claim if (old self).is_indexed_to(result) { @is_indexed_to(@end) }
@@ -251,6 +285,8 @@ fn Ring.append(edit self, block: Size) -> Size {
 
 // Returns the position at which a block was last put, if it's in this range.
 fn Ring.find(self, block: Size, from: Size, to: Size) -> Size? {
+  proved require block < @block_count()
+
   position = @latest[block]
   if from <= position < to and @cells[@index(position)].block == block { position } else { none }
 }
@@ -296,4 +332,19 @@ pub proof fn image_in_parts(ring: Ring, from: Int, to: Int) {
     ring.log[..from],
     ring.log[from..to],
   )
+}
+
+proof fn lacking_from_first(ring: Ring, first: Int, end: Int, group_start: Int) {
+  require first < end
+  claim ring.lacking(first, end, group_start)
+    == ring.lacking(first + 1, end, group_start)
+      + if ring.group_has(first, group_start) { 0 } else { 1 }
+}
+
+proof fn lacking_the_same(a: Ring, b: Ring, first: Int, end: Int, group_start: Int) {
+  require every block in first..end {
+    a.group_has(block, group_start) == b.group_has(block, group_start)
+  }
+
+  claim a.lacking(first, end, group_start) == b.lacking(first, end, group_start)
 }
