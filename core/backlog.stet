@@ -268,14 +268,7 @@ fn Backlog.make_room(edit self, incoming: Size) {
   claim @counts_all_of(old self)
 
   if 4 * (@ring.used() + incoming) <= 3 * @ring.capacity() { return }
-  while @unsent.size > 1 and @is_over_half_full(incoming) {
-    invariant identical(@sending, old @sending) and @ring.start == old @ring.start
-    invariant identical(@overflow, old @overflow) and @history == old @history
-    invariant @keeps_what_left(old self) and @ring.is_sized_like(old @ring)
-    invariant @counts_all_of(old self)
-
-    @merge_neighbors()
-  }
+  while @unsent.size > 1 and @is_over_half_full(incoming) { @merge_neighbors() }
 }
 
 fn Backlog.is_over_half_full(self, incoming: Size) -> Bool {
@@ -318,12 +311,7 @@ fn merged_in_pairs(edit ring: Ring, groups: [Group], boundary: Size) -> Deque<Gr
   for pair in 0..groups.size.ceil_div(2) {
     spec done = if 2 * pair < groups.size { groups[2 * pair].start } else { ring.end }
 
-    invariant ring.start == old ring.start
-      and ring.end == old ring.end
-      and ring.is_sized_like(old ring)
     invariant merged.size == pair and cover(merged.items(), boundary, start)
-    invariant start <= done and ring.is_indexed_to(start)
-    invariant ring.log[..boundary] == (old ring.log)[..boundary]
     invariant every i in 0..min(2 * pair, groups.size) { merged[i / 2].includes(groups[i]) }
     invariant are_in_order(merged.items())
     invariant ring.log[done..] == (old ring.log)[done..]
@@ -335,18 +323,13 @@ fn merged_in_pairs(edit ring: Ring, groups: [Group], boundary: Size) -> Deque<Gr
     }
 
     group = groups[2 * pair].joined_with(groups[min(2 * pair + 1, groups.size - 1)])
-    spec before = ring
-    prove ring.log[group.start..group.end] == (old ring.log)[group.start..group.end]
     end = ring.fold(group.start, group.end, start)
-    proof same_images(before, ring, start)
     proof image_in_parts(old ring, group.start, group.end)
     merged.push_back(Group { ..group, start, end })
     start = end
   }
 
-  spec folded = ring
   ring.truncate(start)
-  proof same_images(folded, ring, start)
   merged
 }
 
@@ -362,7 +345,6 @@ pub fn Backlog.begin_sending(edit self, disk: Disk, piece_blocks: Count) -> Bool
   claim result or @is_empty() or not @sending.is_empty()
 
   group = @unsent.pop_front() else return @begin_sending_overflow(disk, piece_blocks)
-  prove every i in 0..@unsent.size { @unsent[i] == (old @unsent)[i + 1] }
   prove every later in @unsent.items() { group.last_write() < later.last_write() }
   @sending.push_back(group)
   @applied = proof_only(applied_through(@applied, group))
@@ -436,7 +418,6 @@ pub fn Backlog.sending_at(self, position: Size) -> Group {
   var low = 0, high = @sending.size - 1
   while low < high {
     invariant 0 <= low <= high < @sending.size
-    invariant @sending[low].start <= position < @sending[high].end
 
     middle = (low + high) / 2
     if position < @sending[middle].end { high = middle } else { low = middle + 1 }
@@ -456,7 +437,6 @@ pub fn Backlog.release(edit self, position: Size) {
     spec released = old @sending.size - @sending.size
 
     invariant released >= 0 and @sending.items() == (old @sending).items()[released..]
-    invariant every i in 0..released { (old @sending)[i].end <= position }
 
     @sending.pop_front()
   }

@@ -33,16 +33,6 @@ pub fn Bitmap.mark(edit self, first_block: Size, count: Size) {
   claim @count >= old @count and (count == 0 or @count > 0)
 
   for block in first_block..first_block + count {
-    invariant every other in @marked.keys() { 0 <= other < 1 << 31 }
-    invariant every other: Int { @changed.has(other) == @marked.has(other) }
-    invariant every other: Int {
-      @marked.has(other) == ((old self).has(other) or first_block <= other < block)
-    }
-
-    invariant @count == @marked.size()
-      and @count >= old @count
-      and (block == first_block or @count > 0)
-
     if @changed.add(block) { @count += 1 }
     @marked = proof_only(@marked.with_key(block))
   }
@@ -56,7 +46,6 @@ pub fn Bitmap.take_next(edit self) -> Size {
   claim (old self).has(result) and @count == old @count - 1
   claim every block: Int { @has(block) == ((old self).has(block) and block != result) }
 
-  prove @marked.has(@marked.keys()[0])
   block = @changed.first_from(@sweep) else @changed.first_from(0) else panic("count is too high")
   @changed.remove(block)
   @marked = proof_only(@marked.without(block))

@@ -57,10 +57,6 @@ pub spec fn block_at(bytes: [u8], block_size: Int, block: Int) -> [u8] {
   bytes[block * block_size..block * block_size + block_size]
 }
 
-pub proof fn replay_in_parts(image: Image, first: [Entry], second: [Entry]) {
-  claim replay(image, first + second) == replay(replay(image, first), second)
-}
-
 // Replacing a block's last version does the same as adding a version at the end.
 pub proof fn replace_last_version(image: Image, entries: [Entry], at: Int, entry: Entry) {
   require 0 <= at < entries.size, entries[at].block == entry.block
@@ -79,9 +75,7 @@ pub proof fn same_blocks_same_bytes(a: [u8], b: [u8], block_size: Int) {
   require blocks_of(a, block_size) == blocks_of(b, block_size)
   claim a == b
 
-  prove a.size == b.size
   prove every at in 0..a.size { a[at] == b[at] } by {
     prove blocks_of(a, block_size)[at / block_size][at % block_size] == a[at]
-    prove blocks_of(b, block_size)[at / block_size][at % block_size] == b[at]
   }
 }

@@ -148,16 +148,12 @@ internal proof fn frames_stay_true(
   claim every position in 0..=before.furthest_sent() {
     after.image_at(position) == before.image_at(position)
   }
-
-  same_images(before.backlog.ring, after.backlog.ring, before.sent)
 }
 
 internal proof fn frame_leads_on(journal: Journal, frame: Delivery) {
   require journal.stands_by(frame)
   claim image.replay(journal.image_at(frame.position), frame.entries)
     == journal.image_at(frame.position + frame.entries.size)
-
-  ring.image_in_parts(journal.backlog.ring, frame.position, frame.position + frame.entries.size)
 }
 
 pub fn Journal.new(volume: Volume, options: Options = Options {}) -> Journal {

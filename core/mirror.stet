@@ -139,14 +139,10 @@ fn Stage.put_all(edit self, frame: Frame, under: ProofOnly<Image>) {
 
   spec entries = frame.delivery().entries
   for index in 0..frame.block_count() {
-    invariant @block_size == old @block_size and @place_of.size == old @place_of.size
     invariant @over(under) == replay((old self).over(under), entries[..index])
 
-    spec before = self
     (block, data) = frame.entry(index)
     @put(block, data)
-    prove @over(under) == stored(before.over(under), entries[index])
-    prove entries[..index + 1] == entries[..index] + [entries[index]]
   }
 }
 

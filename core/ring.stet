@@ -94,8 +94,6 @@ pub fn Ring.can_put(self, first_block: Size, count: Size, group_start: Size) -> 
 
   var needed = 0
   for block in first_block..first_block + count {
-    invariant needed == @lacking(first_block, block, group_start)
-
     if @find(block, group_start, @end) is none { needed += 1 }
   }
 
@@ -130,23 +128,12 @@ pub fn Ring.put(edit self, first_block: Size, data: [u8], group_start: Size) {
 
   spec blocks = blocks_of(data, @block_size())
   for i in 0..data.size / @buffers.block_size {
-    invariant @is_indexed_to(@end) and @start == old @start
-    invariant old @end <= @end <= old @end + i and (i == 0 or @end > group_start)
-    invariant @log[..group_start] == (old @log)[..group_start]
     invariant @image_at(@end) == written((old self).image_at(old @end), first_block, blocks[..i])
     invariant @lacking(first_block + i, first_block + blocks.size, group_start) <= @room()
 
     prove blocks[i] == data.chunk(i, @buffers.block_size)
-    spec before = self
     proof lacking_from_first(self, first_block + i, first_block + blocks.size, group_start)
     @put_block(first_block + i, data.chunk(i, @buffers.block_size), group_start)
-    proof lacking_the_same(
-      before,
-      self,
-      first_block + i + 1,
-      first_block + blocks.size,
-      group_start,
-    )
   }
 }
 
@@ -197,14 +184,10 @@ pub fn Ring.fold(edit self, from: Size, to: Size, target: Size) -> Size {
 
   var next = target
   for position in from..to {
-    invariant @start == old @start and @end == old @end
-    invariant target <= next <= position and (position == from or next > target)
-    invariant @is_indexed_to(next)
-    invariant @log[..target] == (old @log)[..target] and @log[position..] == (old @log)[position..]
+    // What's been folded does to the disk just what the entries that it came from did.
     invariant @image_at(next) == replay((old self).image_at(target), (old @log)[from..position])
+    invariant @log[..target] == (old @log)[..target] and @log[position..] == (old @log)[position..]
 
-    prove @log[position] == (old @log)[position]
-    prove (old @log)[from..position + 1] == (old @log)[from..position] + [@log[position]]
     next = @fold_one(position, target, next)
   }
 
@@ -229,12 +212,10 @@ inline fn Ring.fold_one(edit self, position: Size, target: Size, next: Size) -> 
       @log[position],
     )
     @swap(earlier, position)
-    prove @log[..next] == (old @log)[..next].with_item_at(earlier, (old @log)[position])
     return next
   }
 
   @swap(next, position)
-  prove @log[..next + 1] == (old @log)[..next] + [(old @log)[position]]
   @latest[block] = next
   next + 1
 }
@@ -316,22 +297,12 @@ proof fn slots_differ(a: Int, b: Int, capacity: Int) {
 
 pub proof fn same_images(a: Ring, b: Ring, end: Int) {
   require a.is_sized_like(b), 0 <= end <= min(a.end, b.end), a.log[..end] == b.log[..end]
-  claim every position in 0..=end { a.image_at(position) == b.image_at(position) } by {
-    prove a.log[..position] == b.log[..position]
-  }
+  claim every position in 0..=end { a.image_at(position) == b.image_at(position) }
 }
 
 pub proof fn image_in_parts(ring: Ring, from: Int, to: Int) {
   require 0 <= from <= to <= ring.end
   claim ring.image_at(to) == replay(ring.image_at(from), ring.log[from..to])
-
-  prove ring.log[..to] == ring.log[..from] + ring.log[from..to]
-
-  image.replay_in_parts(
-    blank(ring.block_size(), ring.block_count()),
-    ring.log[..from],
-    ring.log[from..to],
-  )
 }
 
 proof fn lacking_from_first(ring: Ring, first: Int, end: Int, group_start: Int) {
@@ -339,12 +310,4 @@ proof fn lacking_from_first(ring: Ring, first: Int, end: Int, group_start: Int) 
   claim ring.lacking(first, end, group_start)
     == ring.lacking(first + 1, end, group_start)
       + if ring.group_has(first, group_start) { 0 } else { 1 }
-}
-
-proof fn lacking_the_same(a: Ring, b: Ring, first: Int, end: Int, group_start: Int) {
-  require every block in first..end {
-    a.group_has(block, group_start) == b.group_has(block, group_start)
-  }
-
-  claim a.lacking(first, end, group_start) == b.lacking(first, end, group_start)
 }

@@ -174,13 +174,6 @@ pub fn put_block(edit out: List<u8>, block: u32, data: [u8]) {
 
   out.put_le32(block)
   out.extend(data)
-
-  spec entry = out[old out.size..]
-  prove entry.load_le32(0) == block and entry[number_size..] == data
-  proof if old out.size >= entries_start and (old out.size - entries_start) % entry.size == 0 {
-    prove out[entries_start..] == (old out)[entries_start..] + entry
-    image.one_more_block((old out)[entries_start..], entry)
-  }
 }
 
 pub fn seal(edit out: List<u8>) {
@@ -212,11 +205,8 @@ pub fn read_frame(message: [u8], volume: Volume) -> Frame fails BadMessage {
     entries,
   }
 
-  prove entries == unsealed(message)[entries_start..]
   prove frame.delivery() == delivery(message, volume)
   for index in 0..frame.block_count() {
-    invariant every i in 0..index { frame.delivery().entries[i].block < volume.block_count }
-
     if frame.entry(index).0 >= volume.block_count { fail :malformed }
   }
 
