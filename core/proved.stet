@@ -5,6 +5,8 @@
 // time, as often as it likes or never. It may also hand over any other bytes, as long as they don't
 // pass for one of this volume's messages. That's the one thing assumed, and the checksum's job.
 
+must only panic explicitly
+
 import ./disk { Volume }
 import ./image { blocks_of }
 import ./journal { BadWrite, Journal, Options }
@@ -66,6 +68,17 @@ pub fn Sites.write(edit self, first_block: Int, data: [u8], now: MonotonicTime) 
 }
 
 pub fn Sites.send(edit self, take buffer: List<u8>, now: MonotonicTime) {
+  claim @journal.blocks_left() <= (old @journal).blocks_left()
+  claim @journal.timeout() == (old @journal).timeout()
+  claim every later: MonotonicTime {
+    if later - now >= @journal.timeout() { @journal.is_overdue(later) }
+  }
+
+  claim if (old @journal).is_overdue(now) and not @journal.is_caught_up() {
+    @frames.last() is some(last)
+      and wire.delivery(last, @volume).position == @journal.acknowledged()
+  }
+
   var frame = buffer
   has_frame = @journal.next_frame(edit frame, now)
   proof journal.frames_stay_true(old @journal, @journal, @frames, @volume)
@@ -77,6 +90,10 @@ pub fn Sites.deliver_frame(edit self, message: [u8]) fails BadMessage {
 
   // A frame that the journal made is never refused.
   claim succeeds == @frames.has(message)
+  claim identical(@journal, old @journal)
+  claim if succeeds and wire.delivery(message, @volume).position == @journal.acknowledged() {
+    @acks.last() is some(last) and wire.acknowledged(last) > @journal.acknowledged()
+  }
 
   ack = @mirror.receive(message)
   @acks.push(ack)
@@ -94,6 +111,9 @@ pub fn Sites.deliver_ack(edit self, message: [u8], now: MonotonicTime) fails Bad
 
   // An acknowledgment that the mirror made is never refused.
   claim succeeds == @acks.has(message)
+  claim if succeeds and wire.acknowledged(message) > (old @journal).acknowledged() {
+    @journal.blocks_left() < (old @journal).blocks_left()
+  }
 
   @journal.acknowledge(message, now)
   proof journal.frames_stay_true(old @journal, @journal, @frames, @volume)
@@ -125,11 +145,6 @@ pub fn Sites.retry(edit self, now: MonotonicTime, later: MonotonicTime) {
   @send([], now)
   @send([], later)
   if @journal.is_caught_up() { return }
-  spec before = @journal
-  prove before.blocks_left() <= (old @journal).blocks_left()
-  prove wire.delivery(@frames[@frames.size - 1], @volume).position == before.acknowledged()
   @deliver_frame(@frames[@frames.size - 1])
-  prove @mirror.position() > before.acknowledged()
   @deliver_ack(@acks[@acks.size - 1], later)
-  prove @journal.acknowledged() > before.acknowledged()
 }
