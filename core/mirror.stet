@@ -1,6 +1,8 @@
 // The far site. It sets blocks aside as they arrive, and shows none of them until a frame says that
 // together they make up a moment of the main disk.
 
+part specs/mirror
+
 import ./disk { Count, Disk, Volume }
 import ./image { Entry, Image, blank, blocks_of, replay, stored }
 import ./wire { BadMessage, Frame }
@@ -17,16 +19,6 @@ pub type Mirror {
   claim @disk.block_size == @volume.block_size and @stage.block_size == @volume.block_size
   claim @disk.blocks().size == @volume.block_count and @stage.place_of.size == @volume.block_count
   claim every method { @volume == old @volume }
-
-internal spec fn Mirror.is_for(self, volume: Volume) -> Bool { @volume == volume }
-
-// The position of the next block that's expected.
-internal spec fn Mirror.position(self) -> Int { @received }
-
-internal spec fn Mirror.visible(self) -> Image { @disk.blocks() }
-
-// What the visible disk would be with the blocks that are held back.
-internal spec fn Mirror.pending(self) -> Image { @stage.over(@disk.blocks()) }
 
 pub fn Mirror.new(volume: Volume) -> Mirror {
   claim result.is_for(volume) and result.position() == 0 and result.applied_writes == 0
@@ -52,8 +44,8 @@ pub fn Mirror.receive(edit self, message: [u8]) -> List<u8> fails BadMessage {
     @image() == (old self).image() and @applied_writes == old @applied_writes
   }
 
-  // That frame's blocks are stored over those that came before. If it completes a moment, they all
-  // become visible.
+  // The next frame's blocks are stored over those that came before. If it completes a moment, they
+  // all become visible.
   spec delivery = wire.delivery(message, old @volume)
   claim succeeds == wire.is_frame(message, @volume)
   claim if succeeds and delivery.position == old @received {
@@ -86,10 +78,6 @@ pub fn Mirror.receive(edit self, message: [u8]) -> List<u8> fails BadMessage {
   wire.ack(@volume, @received)
 }
 
-spec fn ends_group(frame: Frame, expected: Size) -> Bool {
-  frame.position == expected and frame.completes is not none
-}
-
 // The blocks that have arrived and aren't visible yet. It keeps only the latest version of each, so
 // it never outgrows the disk.
 type Stage {
@@ -106,31 +94,6 @@ type Stage {
   claim every method {
     @block_size == old @block_size and @place_of.size == old @place_of.size
   }
-
-spec fn Stage.has(self, block: Int) -> Bool {
-  0 <= block < @place_of.size
-    and @place_of[block] < @blocks.size
-    and @blocks[@place_of[block]] == block
-}
-
-spec fn Stage.held(self) -> Image {
-  claim result.size == @blocks.size
-
-  blocks_of(@contents, @block_size)
-}
-
-// Returns the image with the staged blocks in place of its own.
-spec fn Stage.over(self, image: Image) -> Image {
-  opaque
-
-  claim result.size == image.size
-  claim every block in 0..image.size {
-    result[block] == if @has(block) { @held()[@place_of[block]] } else { image[block] }
-  }
-
-  range_list(0, image.size)
-    .map(block => if @has(block) { @held()[@place_of[block]] } else { image[block] })
-}
 
 fn Stage.put_all(edit self, frame: Frame, under: ProofOnly<Image>) {
   proved require frame.block_size() == @block_size

@@ -3,6 +3,8 @@
 // Each entry has a position, which counts up forever, and the ring holds those from `start` up to
 // `end`. The ring doesn't know where groups begin, so its caller says.
 
+part specs/ring
+
 import ./disk { Count, Disk, Volume }
 import ./image { Entry, Image, blank, blocks_of, replay, stored, written }
 
@@ -36,28 +38,6 @@ pub type Ring {
   claim @latest.size < 1 << 31
   // The ring never grows.
   claim every method { @is_sized_like(old self) }
-
-pub spec fn Ring.is_sized_like(self, other: Ring) -> Bool {
-  @cells.size == other.cells.size
-    and @block_size() == other.block_size()
-    and @block_count() == other.block_count()
-}
-
-pub spec fn Ring.block_size(self) -> Int { @buffers.block_size }
-pub spec fn Ring.block_count(self) -> Int { @latest.size }
-
-// Returns the disk that the entries before this position make, if they're stored in order.
-pub spec fn Ring.image_at(self, position: Int) -> Image {
-  require 0 <= position <= @log.size
-
-  replay(blank(@block_size(), @block_count()), @log[..position])
-}
-
-// Whether `latest` is right about the entries before `end`. It's wrong about later ones in the
-// middle of a merge.
-pub spec fn Ring.is_indexed_to(self, end: Int) -> Bool {
-  end <= @end and every position in @start..end { @latest[@log[position].block] >= position }
-}
 
 pub fn Ring.new(volume: Volume, capacity: Count) -> Ring {
   claim result.end == 0 and result.capacity() == capacity
@@ -98,17 +78,6 @@ pub fn Ring.can_put(self, first_block: Size, count: Size, group_start: Size) -> 
   }
 
   needed <= @room()
-}
-
-// How many of the blocks from `first` up to `end` aren't in the last group.
-pub spec fn Ring.lacking(self, first: Int, end: Int, group_start: Int) -> Int {
-  range_list(first, end).count(block => not @group_has(block, group_start))
-}
-
-spec fn Ring.group_has(self, block: Int, group_start: Int) -> Bool {
-  0 <= block < @latest.size
-    and group_start <= @latest[block] < @end
-    and @log[@latest[block]].block == block
 }
 
 // Adds a run of blocks to the last group, which begins at `group_start`. A block that the group
@@ -276,38 +245,4 @@ fn Ring.index(self, position: Size) -> Size {
   claim result == slot(position, @cells.size)
 
   position % @cells.size
-}
-
-spec fn slot(position: Int, capacity: Int) -> Int {
-  opaque
-
-  require position >= 0, capacity > 0
-  claim 0 <= result < capacity
-
-  position % capacity
-}
-
-proof fn slots_differ(a: Int, b: Int, capacity: Int) {
-  about slot(a, capacity), slot(b, capacity)
-
-  require 0 <= a < b < a + capacity
-
-  claim slot(a, capacity) != slot(b, capacity)
-}
-
-pub proof fn same_images(a: Ring, b: Ring, end: Int) {
-  require a.is_sized_like(b), 0 <= end <= min(a.end, b.end), a.log[..end] == b.log[..end]
-  claim every position in 0..=end { a.image_at(position) == b.image_at(position) }
-}
-
-pub proof fn image_in_parts(ring: Ring, from: Int, to: Int) {
-  require 0 <= from <= to <= ring.end
-  claim ring.image_at(to) == replay(ring.image_at(from), ring.log[from..to])
-}
-
-proof fn lacking_from_first(ring: Ring, first: Int, end: Int, group_start: Int) {
-  require first < end
-  claim ring.lacking(first, end, group_start)
-    == ring.lacking(first + 1, end, group_start)
-      + if ring.group_has(first, group_start) { 0 } else { 1 }
 }

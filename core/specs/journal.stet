@@ -1,0 +1,85 @@
+// The words and lemmas that the journal's claims use. None of this is compiled.
+
+part of journal
+
+internal spec fn Journal.is_for(self, volume: Volume) -> Bool { @volume == volume }
+
+// The main disk after each number of writes, from 0.
+internal spec fn Journal.history(self) -> List<Image> { @backlog.history }
+
+// The disk that the blocks before this position make, whether or not it's one of those moments.
+internal spec fn Journal.image_at(self, position: Int) -> Image {
+  require 0 <= position <= @furthest_sent()
+
+  @backlog.ring.image_at(position)
+}
+
+internal spec fn Journal.furthest_sent(self) -> Int { @sent }
+
+// How many writes the mirror has applied once it has the blocks before this position.
+internal spec fn Journal.applied_at(self, position: Int) -> Int {
+  require 0 <= position <= @furthest_sent()
+
+  @backlog.applied[position]
+}
+
+// The position before which everything is acknowledged.
+internal spec fn Journal.acknowledged(self) -> Int { @backlog.ring.start }
+
+internal spec fn Journal.blocks_left(self) -> Int { @backlog.blocks_left() }
+internal spec fn Journal.timeout(self) -> Duration { @options.resend_after }
+
+// Whether the wait for an acknowledgment has run out.
+internal spec fn Journal.is_overdue(self, now: MonotonicTime) -> Bool {
+  now - @waiting_since >= @timeout()
+}
+
+// Whether the exposure goes back to this time, and will until this write is acknowledged.
+internal spec fn Journal.counts(self, write: Int, time: MonotonicTime) -> Bool {
+  @backlog.counts(write, time)
+}
+
+// Whether a frame tells the truth: it has the blocks that were sent at its position, and if it says
+// that they complete a moment, they do.
+internal spec fn Journal.stands_by(self, frame: Delivery) -> Bool {
+  end = frame.position + frame.entries.size
+  frame.position >= 0
+    and end <= @sent
+    and frame.entries == @backlog.ring.log[frame.position..end]
+    and 0 <= frame.writes <= @writes
+    and (frame.writes == 0 or @image_at(end) == @history()[frame.writes])
+    and @applied_at(end)
+      == if frame.writes == 0 { @applied_at(frame.position) } else { frame.writes }
+}
+
+// Whether this could be the same journal later on, which has taken back nothing that it has said.
+internal spec fn Journal.follows(self, before: Journal) -> Bool {
+  @volume == before.volume
+    and @options == before.options
+    and @sent >= before.sent
+    and @writes >= before.writes
+    and @history()[..=before.writes] == before.history()
+    and @backlog.ring.log[..before.sent] == before.backlog.ring.log[..before.sent]
+    and @backlog.applied[..=before.sent] == before.backlog.applied[..=before.sent]
+}
+
+// A frame stays true however long it takes to arrive.
+internal proof fn frames_stay_true(
+  before: Journal,
+  after: Journal,
+  frames: [List<u8>],
+  volume: Volume,
+) {
+  require after.follows(before)
+  require every frame in frames { before.stands_by(wire.delivery(frame, volume)) }
+  claim every frame in frames { after.stands_by(wire.delivery(frame, volume)) }
+  claim every position in 0..=before.furthest_sent() {
+    after.image_at(position) == before.image_at(position)
+  }
+}
+
+internal proof fn frame_leads_on(journal: Journal, frame: Delivery) {
+  require journal.stands_by(frame)
+  claim image.replay(journal.image_at(frame.position), frame.entries)
+    == journal.image_at(frame.position + frame.entries.size)
+}

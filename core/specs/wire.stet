@@ -1,0 +1,87 @@
+// The words and lemmas that the messages' claims use. None of this is compiled.
+
+part of wire
+
+// What a frame says, for the claims. `writes` is 0 if it completes no moment.
+pub spec data Delivery { position: Int, writes: Int, entries: List<Entry> }
+
+// Whether these bytes are a frame for this volume.
+pub spec fn is_frame(message: [u8], volume: Volume) -> Bool {
+  opaque
+
+  is_sealed(message)
+    and is_draft(unsealed(message), volume)
+    and can_deliver(delivery(message, volume), volume)
+}
+
+pub spec fn can_deliver(delivery: Delivery, volume: Volume) -> Bool {
+  delivery.entries.size > 0 and every entry in delivery.entries { entry.block < volume.block_count }
+}
+
+pub spec fn delivery(message: [u8], volume: Volume) -> Delivery {
+  drafted(unsealed(message), volume)
+}
+
+// Whether these bytes are a frame's header and some whole blocks, with no checksum.
+pub spec fn is_draft(bytes: [u8], volume: Volume) -> Bool {
+  has_header(bytes, frame_tag, volume)
+    and bytes.size >= entries_start
+    and number_at(bytes, header_size) <= max_size
+    and (bytes.size - entries_start) % (number_size + volume.block_size) == 0
+}
+
+pub spec fn drafted(bytes: [u8], volume: Volume) -> Delivery {
+  Delivery {
+    position: number_at(bytes, position_start),
+    writes: number_at(bytes, header_size),
+    entries: entries_in(bytes[min(entries_start, bytes.size)..], number_size + volume.block_size),
+  }
+}
+
+// Whether these bytes are an acknowledgment for this volume.
+pub spec fn is_ack(message: [u8], volume: Volume) -> Bool {
+  opaque
+
+  is_sealed(message)
+    and has_header(unsealed(message), ack_tag, volume)
+    and unsealed(message).size == header_size
+}
+
+pub spec fn acknowledged(message: [u8]) -> Int { number_at(unsealed(message), position_start) }
+
+pub spec fn is_sealed(message: [u8]) -> Bool {
+  message.size >= checksum_size
+    and message.load_le32(message.size - checksum_size) == crc.crc32c_of(0, unsealed(message))
+}
+
+pub spec fn unsealed(message: [u8]) -> [u8] { message[..max(message.size - checksum_size, 0)] }
+
+spec fn has_header(bytes: [u8], tag: [u8], volume: Volume) -> Bool {
+  bytes.size >= header_size
+    and bytes[..4] == tag
+    and bytes.load_le64(4) == u64.wrap(volume.id)
+    and bytes.load_le32(12) == volume.block_size
+    and bytes.load_le32(16) == volume.block_count
+    and number_at(bytes, position_start) <= max_size
+}
+
+spec fn number_at(bytes: [u8], at: Int) -> Int {
+  if 0 <= at <= bytes.size - 8 { bytes.load_le64(at) } else { 0 }
+}
+
+spec fn entries_in(bytes: [u8], entry_size: Int) -> List<Entry> {
+  require entry_size > number_size
+
+  blocks_of(bytes, entry_size)
+    .map(entry => Entry { block: entry.load_le32(0), data: entry[number_size..] })
+}
+
+pub spec fn Frame.delivery(self) -> Delivery {
+  Delivery {
+    position: @position,
+    writes: @completes else 0,
+    entries: entries_in(@entries, @entry_size),
+  }
+}
+
+pub spec fn Frame.block_size(self) -> Int { @entry_size - number_size }
