@@ -17,7 +17,7 @@
 - A block's size, and the number of blocks in a disk or a ring, are each below 2^31.
 - The exposure goes by acknowledgments, so it includes their trip back. It's never negative, and the oldest time counts even if times were passed out of order.
 - Sending pauses while a quarter of the ring is unacknowledged, and starts over from the first unacknowledged block after a second with no progress. Both are options.
-- If `next_frame` is passed a time from before that second began, the second begins again at that time.
+- If `next_frame` is passed a time from before the wait for an acknowledgment began, the wait begins again at that time.
 - While the ring is over half full and has just one unsent group, that group takes every write, however old it is.
 - A catch-up from the bitmap always ends once the marked blocks fit in half of the ring, even if they keep being rewritten.
 - The mirror ignores a frame that's repeated or early, but still answers it.

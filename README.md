@@ -66,16 +66,28 @@ Most of that time is spent copying blocks. A merge copies none, but the last gro
 Besides its disk, a journal needs its ring and about 8 bytes for each block of the disk. A mirror needs 4 bytes for each block, and keeps room for the most that it has ever held back, which after a long outage can be a second disk.
 
 ## What's proved
-- A write is refused exactly when it isn't whole blocks inside the disk, and so never because of the ring or the link.
-- The exposure counts a write from the time that it's made. Later writes, merging, the bitmap and sending never make it count for less, and the seconds are rounded up. Only an acknowledgment can take a write out of the count.
-- A write, and any merge that it sets off, leaves the list of groups that are being sent as it was. That their blocks in the ring are untouched is only tested.
-- The mirror's visible disk changes only on a frame that's next in turn and is marked as completing a moment.
-- A write or a message that's refused changes nothing, and no bytes can make the checking of a message panic.
+These hold for every disk, every option, and any calls in any order, with times in any order. core/proved.stet joins a real journal to a real mirror by a link that may lose, repeat, delay and reorder their messages, and states the rules that are about both.
+
+- **The distant copy is the main disk as it was after `applied_writes` writes, byte for byte.** So it never shows part of a write. It never goes back to an earlier moment either.
+- **No call merges a group that's being sent, or changes its blocks.** The group stays until all of it is acknowledged, and a frame that's sent again has the same blocks at the same positions.
+- **The exposure is never less than the age of a write that the mirror hasn't applied,** and the seconds are rounded up.
+- **An acknowledgment frees only blocks that the mirror has.** It leaves the unsent groups and the bitmap alone, and takes only applied writes out of the exposure.
+- **No write is lost.** When the journal says that it has caught up, the disks are equal and the exposure is 0. Until then, if writes pause and you keep asking for frames, the first unacknowledged block is sent again after the timeout, and fewer blocks are left once that frame and its answer arrive.
+- A write is refused exactly when it isn't whole blocks inside the disk, and so never because of the ring or the link. Otherwise it changes just those blocks of the main disk. The ring never gets more room for blocks than it began with.
+- A message that the other site made is never refused. A write or a message that's refused changes nothing.
+- No index, sum or conversion in the package fails, whatever bytes it's given, apart from the counts below.
+
+### Where the proofs stop
+- **They assume that the link never turns a message into another valid one, or forges one.** CRC-32C makes that unlikely by accident, at about one in four billion damaged messages, but can't rule it out.
+- They're about one pair that starts together, with the same `Volume`. A site that restarts, or another pair with the same id, isn't covered.
+- They take the times that you pass as true.
+- They're about calls that return. Memory can run out, and it's only tested that each call ends. The counts of writes and of blocks are checked at run time, and panic past 2^56.
 
 ## What's only tested
-- The distant copy always equals the main disk at an earlier moment, and catches up once writes pause and the link works.
-- The blocks of a group that's being sent never change.
-- An acknowledgment takes only applied writes out of the exposure.
-- The bitmap is used only when merging can't make room.
+- The exposure is no more than it has to be: just the age of the oldest write that isn't acknowledged.
+- When groups begin and are merged, and that the bitmap is used only when merging can't make room.
+- The window, the size of frames, and that nothing is sent again before the timeout.
+- A catch-up from the bitmap ends even while half a ring of blocks keeps being rewritten.
+- A flipped bit or a cut message is noticed, and the bytes of a message are as core/wire.stet describes them.
 
-core/journal.tests checks those after every step of generated runs over a hostile link, against a list of every state that the main disk has been in. The ring is also compared with a plain list. Indexes and the ring's bounds are checked at run time.
+core/journal.tests checks the first of those, the use of the bitmap and the five rules of NOTES.md in generated runs over a hostile link, against a list of every state that the main disk has been in. The runs use seven disks, of 1 to 131 blocks of 1 to 512 bytes, with writes of up to the whole disk, and times that jump back and ahead. The rest have examples, and the ring is also compared with a plain list.
