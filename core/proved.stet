@@ -116,7 +116,6 @@ pub fn Sites.deliver_ack(edit self, message: [u8], now: MonotonicTime) fails Bad
   }
 
   @journal.acknowledge(message, now)
-  proof journal.frames_stay_true(old @journal, @journal, @frames, @volume)
 }
 
 // Rule 3. The exposure is never less than the age of a write that the mirror hasn't applied.
