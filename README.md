@@ -81,7 +81,7 @@ These hold for every disk, every option, and any calls in any order, with times 
 - **They assume that the link never turns a message into another valid one, or forges one.** CRC-32C makes that unlikely by accident, at about one in four billion damaged messages, but can't rule it out.
 - They're about one pair that starts together, with the same `Volume`. A site that restarts, or another pair with the same id, isn't covered.
 - They take the times that you pass as true.
-- They're about calls that return. Memory can run out, and it's only tested that each call ends. The counts of writes and of blocks are checked at run time, and panic past 2^56.
+- They're about calls that return. Memory can run out, and it's only tested that merging comes to an end. The counts of writes and of blocks are checked at run time, and panic past 2^56.
 
 ## What's only tested
 - The exposure is no more than it has to be: just the age of the oldest write that isn't acknowledged.

@@ -148,6 +148,13 @@ pub fn Journal.next_frame(edit self, edit frame: List<u8>, now: MonotonicTime) -
     result and wire.delivery(frame, @volume).position == @acknowledged()
   }
 
+  // Asking for frames in the meantime doesn't put that off.
+  claim @is_caught_up()
+    or (result and wire.delivery(frame, @volume).position == @acknowledged())
+    or every later: MonotonicTime {
+      if (old self).is_overdue(later) { @is_overdue(later) }
+    }
+
   claim @blocks_left() <= (old self).blocks_left()
 
   // Sending a write doesn't take it out of the exposure.
@@ -222,6 +229,9 @@ pub fn Journal.acknowledge(edit self, message: [u8], now: MonotonicTime) fails B
   }
 
   claim @backlog.frees_only_sent(old @backlog)
+
+  // One that frees nothing can't put off sending again.
+  claim if @acknowledged() == (old self).acknowledged() { identical(self, old self) }
 
   position = wire.read_ack(message, @volume)
   if position > @sent { fail :malformed }
