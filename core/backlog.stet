@@ -12,7 +12,6 @@
 
 part specs/backlog
 
-import hint
 import ./bitmap { Bitmap }
 import ./disk { Count, Disk, Volume }
 import ./image { Image, blank, blocks_of, written }
@@ -134,8 +133,6 @@ fn Backlog.add_to_ring(edit self, write: Write) -> Bool {
   claim if result { @counts(write.number, write.time) }
   claim @counts_all_of(old self)
 
-  // This keeps `record` small enough to inline, which matters with small blocks.
-  hint.no_inline()
   @make_room(write.count)
   open = @open_group(write)
   start = open?.start else @ring.end
