@@ -118,6 +118,14 @@ pub fn Sites.deliver_ack(edit self, message: [u8], now: MonotonicTime) fails Bad
   @journal.acknowledge(message, now)
 }
 
+// A message that has lost its end, or run on into other bytes, never passes for another one. That
+// doesn't rest on the checksum, which a block's contents can give any value.
+pub proof fn length_is_never_mistaken(shorter: [u8], longer: [u8], volume: Volume) {
+  require shorter.size < longer.size and shorter == longer[..shorter.size]
+  claim not (wire.is_frame(shorter, volume) and wire.is_frame(longer, volume))
+  claim not (wire.is_ack(shorter, volume) and wire.is_ack(longer, volume))
+}
+
 // Rule 3. The exposure is never less than the age of a write that the mirror hasn't applied.
 pub proof fn exposure_is_never_understated(sites: Sites, now: MonotonicTime) {
   claim every made in sites.times[sites.mirror.applied_writes..] {
