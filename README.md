@@ -43,7 +43,7 @@ fn main() {
 | `journal.image()`, `mirror.image()` | Borrows a site's whole disk. |
 | `journal.writes`, `mirror.applied_writes` | The far disk is the main one as it was after `applied_writes` of its `writes`. |
 
-Messages don't carry their length, so on a stream, send that first. Their format is in core/wire.stet. Its checksum catches accidents but not forgery, so use a private link.
+Each call takes one whole message, so on a stream, send its length first. Their format is in core/wire.stet. Its checksum catches accidents but not forgery, so use a private link.
 
 demo/main.stet plays a bank's day, with a busy spell, a cut link and a last silence. Build it with `stet build demo/main.stet -o tmp/demo`, and run `tmp/demo`.
 
@@ -74,6 +74,7 @@ These hold for every disk, every option, and any calls in any order, with times 
 - **An acknowledgment frees only blocks that the mirror has.** It leaves the unsent groups and the bitmap alone, and takes only applied writes out of the exposure.
 - **No write is lost.** When the journal says that it has caught up, the disks are equal and the exposure is 0. Until then, if writes pause and you keep asking for frames, the first unacknowledged block is sent again after the timeout, and fewer blocks are left once that frame and its answer arrive.
 - A write is refused exactly when it isn't whole blocks inside the disk, and so never because of the ring or the link. Otherwise it changes just those blocks of the main disk. The ring never gets more room for blocks than it began with.
+- A message that has lost its end, or has other bytes after it, is always refused, whatever its blocks hold.
 - A message that the other site made is never refused. A write or a message that's refused changes nothing.
 - No index, sum or conversion in the package fails, whatever bytes it's given, apart from the counts below.
 
@@ -88,6 +89,6 @@ These hold for every disk, every option, and any calls in any order, with times 
 - When groups begin and are merged, and that the bitmap is used only when merging can't make room.
 - The window, the size of frames, and that nothing is sent again before the timeout.
 - A catch-up from the bitmap ends even while half a ring of blocks keeps being rewritten.
-- A flipped bit or a cut message is noticed, and the bytes of a message are as core/wire.stet describes them.
+- A flipped bit is noticed, and the bytes of a message are as core/wire.stet describes them.
 
 core/journal.tests checks the first of those, the use of the bitmap and the five rules of NOTES.md in generated runs over a hostile link, against a list of every state that the main disk has been in. The runs use seven disks, of 1 to 131 blocks of 1 to 512 bytes, with writes of up to the whole disk, and times that jump back and ahead. The rest have examples, and the ring is also compared with a plain list.

@@ -200,9 +200,9 @@ fn fill_frame(
   claim wire.delivery(frame, volume)
     == Delivery { position: from, writes: completes else 0, entries: ring.log[from..to] }
 
-  wire.begin_frame(edit frame, volume, from, completes)
+  wire.begin_frame(edit frame, volume, from, completes, to - from)
   for position in from..to {
-    invariant wire.is_draft(frame, volume)
+    invariant wire.is_draft(frame, volume) and wire.stated_count(frame) == to - from
     invariant wire.drafted(frame, volume)
       == Delivery { position: from, writes: completes else 0, entries: ring.log[from..position] }
 

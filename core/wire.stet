@@ -1,6 +1,6 @@
 // The two messages that cross the link. Numbers are little-endian.
 //
-//   4 bytes   "FCF1" for a frame, or "FCA1" for an acknowledgment
+//   4 bytes   "FCF2" for a frame, or "FCA1" for an acknowledgment
 //   16 bytes  the volume: its id in 8 bytes, its block size in 4 and its block count in 4
 //   8 bytes   a position, which counts the blocks that the journal has sent, without repeats. A
 //             frame gives that of its first block, and an acknowledgment that of the first one
@@ -12,6 +12,7 @@
 //
 //   8 bytes   0, or if the mirror should now apply all that it holds, how many writes that
 //             completes
+//   8 bytes   how many blocks follow
 //   the rest  one or more blocks, each as its number in 4 bytes and then its contents
 
 part specs/wire
@@ -20,14 +21,16 @@ import crc
 import ./disk { Volume }
 import ./image { Entry, blocks_of }
 
-const frame_tag = "FCF1"
+const frame_tag = "FCF2"
 const ack_tag = "FCA1"
 const position_start = 20
 const header_size = 28
 const checksum_size = 4
 const writes_size = 8
+const count_size = 8
 const number_size = 4
-const entries_start = header_size + writes_size
+const count_start = header_size + writes_size
+const entries_start = count_start + count_size
 
 // The largest position or number of writes, which is the largest Size.
 const max_size = 1 << 56
@@ -70,14 +73,22 @@ pub fn Frame.entry(self, index: Size) -> (u32, [u8]) {
   (entry.load_le32(0), entry[number_size..])
 }
 
-// Replaces `out` with the start of a frame. Add its blocks with `put_block`, and then `seal` it.
-pub fn begin_frame(edit out: List<u8>, volume: Volume, position: Size, completes: Size?) {
+// Replaces `out` with the start of a frame. Add `count` blocks with `put_block`, and then `seal`
+// it.
+pub fn begin_frame(
+  edit out: List<u8>,
+  volume: Volume,
+  position: Size,
+  completes: Size?,
+  count: Size,
+) {
   require completes != 0
-  claim is_draft(out, volume)
+  claim is_draft(out, volume) and stated_count(out) == count
   claim drafted(out, volume) == Delivery { position, writes: completes else 0, entries: [] }
 
   put_header(edit out, frame_tag, volume, position)
   out.put_le64(u64(completes else 0))
+  out.put_le64(u64(count))
 }
 
 pub fn put_block(edit out: List<u8>, block: u32, data: [u8]) {
@@ -85,6 +96,7 @@ pub fn put_block(edit out: List<u8>, block: u32, data: [u8]) {
     if is_draft(old out, volume) and data.size == volume.block_size {
       before = drafted(old out, volume)
       is_draft(out, volume)
+        and stated_count(out) == stated_count(old out)
         and drafted(out, volume)
           == Delivery { ..before, entries: before.entries + [Entry { block, data }] }
     }
@@ -112,9 +124,13 @@ pub fn read_frame(message: [u8], volume: Volume) -> Frame fails BadMessage {
 
   (position, body) = open(message, frame_tag, volume)
   writes = size_at(body, 0)
-  entries = body[writes_size..]
+  count = size_at(body, writes_size)
+  entries = body[writes_size + count_size..]
   entry_size = number_size + volume.block_size
   if entries.is_empty() or entries.size % entry_size != 0 { fail :malformed }
+
+  // The checksum alone could miss a cut, since a block's contents can give it any value.
+  if entries.size / entry_size != count { fail :damaged }
 
   frame = Frame {
     position,

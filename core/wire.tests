@@ -5,7 +5,7 @@ const volume = Volume { id: 7, block_size: 2, block_count: 4 }
 // Builds a sealed frame, for these tests and the mirror's.
 pub fn frame_of(of: Volume, position: Size, completes: Size?, blocks: [(u32, Str)]) -> List<u8> {
   var out = List<u8>()
-  begin_frame(edit out, of, position, completes)
+  begin_frame(edit out, of, position, completes, blocks.size)
   for (block, data) in blocks { put_block(edit out, block, data) }
   seal(edit out)
   out
@@ -22,8 +22,8 @@ fn sealed(bytes: [u8]) -> List<u8> {
 
 test "the format, worked by hand" {
   place = "0700000000000000" + "02000000" + "04000000" + "0500000000000000"
-  body = "0900000000000000" + "030000006162" + "000000006364"
-  expect sample() == sealed(concat(["FCF1", codec.from_hex(place + body) else panic("hex")]))
+  body = "0900000000000000" + "0200000000000000" + "030000006162" + "000000006364"
+  expect sample() == sealed(concat(["FCF2", codec.from_hex(place + body) else panic("hex")]))
   expect ack(volume, 5) == sealed(concat(["FCA1", codec.from_hex(place) else panic("hex")]))
 }
 
@@ -55,6 +55,13 @@ test "a flipped bit or a cut is noticed anywhere" {
       expect read_frame(message, volume) fails :damaged
     }
   }
+}
+
+test "a frame with fewer or more blocks than it states is refused, even with a good checksum" {
+  whole = sample()[..sample().size - checksum_size]
+  last_block = whole.size - number_size - volume.block_size
+  expect read_frame(sealed(whole[..last_block]), volume) fails :damaged
+  expect read_frame(sealed(concat([whole, whole[last_block..]])), volume) fails :damaged
 }
 
 test "another volume's messages are refused" {

@@ -11,6 +11,7 @@ pub spec fn is_frame(message: [u8], volume: Volume) -> Bool {
 
   is_sealed(message)
     and is_draft(unsealed(message), volume)
+    and delivery(message, volume).entries.size == stated_count(unsealed(message))
     and can_deliver(delivery(message, volume), volume)
 }
 
@@ -29,6 +30,9 @@ pub spec fn is_draft(bytes: [u8], volume: Volume) -> Bool {
     and number_at(bytes, header_size) <= max_size
     and (bytes.size - entries_start) % (number_size + volume.block_size) == 0
 }
+
+// How many blocks a frame says that it has.
+pub spec fn stated_count(bytes: [u8]) -> Int { number_at(bytes, count_start) }
 
 pub spec fn drafted(bytes: [u8], volume: Volume) -> Delivery {
   Delivery {
