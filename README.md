@@ -43,6 +43,8 @@ fn main() {
 | `journal.image()`, `mirror.image()` | Borrows a site's whole disk. |
 | `journal.writes`, `mirror.applied_writes` | The far disk is the main one as it was after `applied_writes` of its `writes`. |
 
+Neither site can be copied, since two with one id would mix their messages. To keep what a disk holds, write `copy mirror.image()`.
+
 Each call takes one whole message, so on a stream, send its length first. Their format is in core/wire.stet. Its checksum catches accidents but not forgery, so use a private link.
 
 demo/main.stet plays a bank's day, with a busy spell, a cut link and a last silence. Build it with `stet build demo/main.stet -o tmp/demo`, and run `tmp/demo`.

@@ -50,7 +50,8 @@ pub data Status {
   bitmap_blocks: Size = 0,
 }
 
-pub type Journal {
+// It can't be copied, since a mirror would mix the frames of two journals with one id.
+pub unique type Journal {
   volume: Volume,
   options: Options,
   disk: Disk,

@@ -7,7 +7,8 @@ import ./disk { Count, Disk, Volume }
 import ./image { Entry, Image, blank, blocks_of, replay, stored }
 import ./wire { BadMessage, Frame }
 
-pub type Mirror {
+// It can't be copied, since one copy would acknowledge writes that the other lacks.
+pub unique type Mirror {
   volume: Volume,
   disk: Disk,
   stage: Stage,
