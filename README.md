@@ -74,8 +74,8 @@ These hold for every disk, every option, and any calls in any order, with times 
 - **No call merges a group that's being sent, or changes its blocks.** The group stays until all of it is acknowledged, and a frame that's sent again has the same blocks at the same positions.
 - **The exposure is never less than the age of a write that the mirror hasn't applied,** and the seconds are rounded up.
 - **An acknowledgment frees only blocks that the mirror has.** It leaves the unsent groups and the bitmap alone, and takes only applied writes out of the exposure.
-- **No write is lost.** When the journal says that it has caught up, the disks are equal and the exposure is 0. Until then, if writes pause and you keep asking for frames, the first unacknowledged block is sent again after the timeout, and fewer blocks are left once that frame and its answer arrive.
-- A write is refused exactly when it isn't whole blocks inside the disk, and so never because of the ring or the link. Otherwise it changes just those blocks of the main disk. The ring never gets more room for blocks than it began with.
+- **No write is lost.** When the journal says that it has caught up, the disks are equal and the exposure is 0. Until then, if you keep asking for frames, the first unacknowledged block is sent again after the timeout that you chose, and more writes don't put that off. If writes pause, fewer blocks are left once that frame and its answer arrive.
+- A write is refused exactly when it isn't whole blocks inside the disk, and so never because of the ring or the link. Otherwise it changes just those blocks of the main disk. The ring never gets more room for blocks than you gave it.
 - A message that has lost its end, or has other bytes after it, is always refused, whatever its blocks hold.
 - A message that the other site made is never refused. A write or a message that's refused changes nothing.
 - No index, sum or conversion in the package fails, whatever bytes it's given, apart from the counts below.

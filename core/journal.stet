@@ -79,6 +79,7 @@ pub unique type Journal {
 
 pub fn Journal.new(volume: Volume, options: Options = Options {}) -> Journal {
   claim result.is_for(volume) and result.writes == 0 and result.furthest_sent() == 0
+  claim result.options == options
   claim result.history() == [blank(volume.block_size, volume.block_count)]
 
   Journal {
@@ -102,6 +103,9 @@ pub fn Journal.write(edit self, first_block: Int, data: [u8], now: MonotonicTime
       and first_block * @volume.block_size + data.size <= @volume.block_count * @volume.block_size)
   claim if fails { identical(self, old self) }
   claim identical(@backlog.sending, old @backlog.sending)
+
+  // Writes that never pause can't put off sending again, or set back what's being sent.
+  claim @waiting_since == old @waiting_since and @cursor == old @cursor
 
   // The main disk changes in just those blocks.
   claim if succeeds and data.size > 0 {

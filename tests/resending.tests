@@ -15,6 +15,18 @@ test "a lost frame is sent again after the timeout, as it was" {
   expect sites.drain() == ["cb"]
 }
 
+test "writes that never pause don't put off sending again" {
+  var sites = Sites()
+  sites.write(0, "ab")
+  lost = sites.send() else panic("no frame")
+  for _ in 0..10 {
+    sites.now += 100ms
+    sites.write(2, "c")
+  }
+
+  expect sites.send() == lost
+}
+
 test "after a lost acknowledgment, sending skips to what the mirror lacks" {
   var sites = Sites(Options { frame_blocks: 1 })
   sites.write(0, "abcd")
