@@ -78,13 +78,13 @@ These hold for every disk, every option, and any calls in any order, with times 
 - A write is refused exactly when it isn't whole blocks inside the disk, and so never because of the ring or the link. Otherwise it changes just those blocks of the main disk. The ring never gets more room for blocks than you gave it.
 - A message that has lost its end, or has other bytes after it, is always refused, whatever its blocks hold.
 - A message that the other site made is never refused. A write or a message that's refused changes nothing.
-- No index, sum or conversion in the package fails, whatever bytes it's given, apart from the counts below.
+- Writing, sending, receiving, acknowledging and asking for the exposure always come to an end, and never panic, whatever bytes they're given, apart from the counts below. No index, sum or conversion fails elsewhere in the package either.
 
 ### Where the proofs stop
 - **They assume that the link never turns a message into another valid one, or forges one.** CRC-32C makes that unlikely by accident, at about one in four billion damaged messages, but can't rule it out.
 - They're about one pair that starts together, with the same `Volume`. A site that restarts, or another pair with the same id, isn't covered.
 - They take the times that you pass as true.
-- They're about calls that return. Memory can run out, and it's only tested that merging comes to an end. The counts of writes and of blocks are checked at run time, and panic past 2^56.
+- Memory can run out. The counts of writes and of blocks are checked at run time, and panic past 2^56.
 
 ## What's only tested
 - The exposure is no more than it has to be: just the age of the oldest write that isn't acknowledged.

@@ -172,7 +172,11 @@ fn Backlog.make_room(edit self, incoming: Size) {
   claim @counts_all_of(old self)
 
   if 4 * (@ring.used() + incoming) <= 3 * @ring.capacity() { return }
-  while @unsent.size > 1 and @is_over_half_full(incoming) { @merge_neighbors() }
+  while @unsent.size > 1 and @is_over_half_full(incoming) {
+    decreases @unsent.size
+
+    @merge_neighbors()
+  }
 }
 
 fn Backlog.is_over_half_full(self, incoming: Size) -> Bool {
@@ -181,6 +185,7 @@ fn Backlog.is_over_half_full(self, incoming: Size) -> Bool {
 
 // Merges the unsent groups in pairs, which halves their number, and closes up the gaps in the ring.
 fn Backlog.merge_neighbors(edit self) {
+  claim @unsent.size == (old @unsent.size).ceil_div(2)
   claim @history == old @history
   claim identical(@sending, old @sending) and @ring.start == old @ring.start
   claim identical(@overflow, old @overflow)

@@ -1,6 +1,7 @@
 // The blocks that have changed, at one bit each, for when the ring has no room for their contents.
 
 import bitset { BitSet }
+import ./disk { counted_up }
 
 pub type Bitmap {
   changed: BitSet = BitSet.new(),
@@ -33,7 +34,7 @@ pub fn Bitmap.mark(edit self, first_block: Size, count: Size) {
   claim @count >= old @count and (count == 0 or @count > 0)
 
   for block in first_block..first_block + count {
-    if @changed.add(block) { @count += 1 }
+    if @changed.add(block) { @count = counted_up(@count, 1) }
     @marked = proof_only(@marked.with_key(block))
   }
 }

@@ -5,6 +5,11 @@ import ./image { Image, blank, blocks_of, written }
 // A size or a number of blocks. Frames carry these in 32 bits.
 pub type Count = Int where 1 <= it < 1 << 31
 
+// Adds to a running count of writes or blocks. It's the one place where a site's calls may panic.
+pub fn counted_up(count: Size, by: Size) -> Size {
+  Size.of(count + by) else panic("a count is past 2^56")
+}
+
 // What the two sites agree on beforehand. Both disks start as zeros.
 pub data Volume {
   // Names one journal and its mirror. Give each new pair an id that no earlier one has had, so that

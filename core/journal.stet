@@ -6,7 +6,7 @@
 part specs/journal
 
 import ./backlog { Backlog, Write }
-import ./disk { Count, Disk, Volume }
+import ./disk { Count, Disk, Volume, counted_up }
 import ./image { Image, blank, blocks_of, written }
 import ./ring { Ring, same_images }
 import ./wire { BadMessage, Delivery }
@@ -96,6 +96,9 @@ pub fn Journal.image(self) -> [u8] { @disk.bytes }
 // Writes whole blocks to the main disk, from `first_block` on. The distant copy will show all of
 // them or none. Empty data changes nothing, and doesn't count as a write.
 pub fn Journal.write(edit self, first_block: Int, data: [u8], now: MonotonicTime) fails BadWrite {
+  claim never panics except [counted_up]
+  claim terminates
+
   // Only the write itself can be at fault, and never the state of the link or the ring.
   claim succeeds
     == (data.size % @volume.block_size == 0
@@ -130,7 +133,7 @@ pub fn Journal.write(edit self, first_block: Int, data: [u8], now: MonotonicTime
   if not (0 <= first_block <= @volume.block_count - count) { fail :outside_disk }
   if count == 0 { return }
 
-  @writes += 1
+  @writes = counted_up(@writes, 1)
   @backlog.record(Write { number: @writes, time: now, first_block, count, data })
   @disk.write(first_block, data)
 }
@@ -139,6 +142,8 @@ pub fn Journal.write(edit self, first_block: Int, data: [u8], now: MonotonicTime
 // now. Call it only when the link can take a frame, since a group can't be merged once it has begun
 // to leave.
 pub fn Journal.next_frame(edit self, edit frame: List<u8>, now: MonotonicTime) -> Bool {
+  claim never panics except [counted_up]
+  claim terminates
   claim @writes == old @writes and @image() == (old self).image()
   claim if result {
     wire.is_frame(frame, @volume) and @stands_by(wire.delivery(frame, @volume))
@@ -223,6 +228,8 @@ fn Journal.window(self) -> Size { @options.window_blocks else @options.ring_bloc
 // Takes an answer from the mirror, and frees what that has received. A late or repeated one is
 // ignored.
 pub fn Journal.acknowledge(edit self, message: [u8], now: MonotonicTime) fails BadMessage {
+  claim never panics
+  claim terminates
   claim succeeds == (wire.is_ack(message, @volume) and wire.acknowledged(message) <= @sent)
   claim @writes == old @writes and @image() == (old self).image()
   claim if fails { identical(self, old self) }
@@ -250,6 +257,8 @@ pub fn Journal.acknowledge(edit self, message: [u8], now: MonotonicTime) fails B
 // Returns the age of the oldest write that the mirror isn't known to have applied, or 0 if there's
 // none. That's how much work would be lost if this site went silent now.
 pub fn Journal.exposure(self, now: MonotonicTime) -> Duration {
+  claim never panics
+  claim terminates
   claim every time: MonotonicTime {
     if @backlog.reaches_back_to(time) { result >= now - time }
   }
@@ -262,6 +271,8 @@ pub fn Journal.exposure(self, now: MonotonicTime) -> Duration {
 
 // Returns the exposure in whole seconds, rounded up.
 pub fn Journal.seconds_at_risk(self, now: MonotonicTime) -> Int {
+  claim never panics
+  claim terminates
   claim (result - 1) * 1_000_000 < @exposure(now).micros() <= result * 1_000_000
 
   @exposure(now).micros().ceil_div(1_000_000)

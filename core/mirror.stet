@@ -3,7 +3,7 @@
 
 part specs/mirror
 
-import ./disk { Count, Disk, Volume }
+import ./disk { Count, Disk, Volume, counted_up }
 import ./image { Entry, Image, blank, blocks_of, replay, stored }
 import ./wire { BadMessage, Frame }
 
@@ -38,6 +38,8 @@ pub fn Mirror.image(self) -> [u8] { @disk.bytes }
 // repeat or is ahead of its turn is ignored, but still answered, since an earlier answer may have
 // been lost.
 pub fn Mirror.receive(edit self, message: [u8]) -> List<u8> fails BadMessage {
+  claim never panics except [counted_up]
+  claim terminates
   claim if fails { identical(self, old self) }
 
   // Only the frame that's next in turn and ends a group can change what's visible.
@@ -69,7 +71,7 @@ pub fn Mirror.receive(edit self, message: [u8]) -> List<u8> fails BadMessage {
   frame = wire.read_frame(message, @volume)
   if frame.position == @received {
     @stage.put_all(frame, proof_only(@disk.blocks()))
-    @received = Size.of(@received + frame.block_count()) else panic("over 2^56 blocks received")
+    @received = counted_up(@received, frame.block_count())
     if frame.completes is some(writes) {
       @stage.move_to(edit @disk)
       @applied_writes = writes

@@ -5,7 +5,7 @@
 
 part specs/ring
 
-import ./disk { Count, Disk, Volume }
+import ./disk { Count, Disk, Volume, counted_up }
 import ./image { Entry, Image, blank, blocks_of, replay, stored, written }
 
 // Every cell owns one buffer, even while it holds no entry. So there's no free list, and entries
@@ -228,7 +228,7 @@ fn Ring.append(edit self, block: Size) -> Size {
   index = @index(position)
   @cells[index].block = u32(block)
   @latest[block] = position
-  @end += 1
+  @end = counted_up(@end, 1)
   @log = proof_only(@log + [Entry { block, data: @buffers.blocks()[@cells[index].buffer] }])
   position
 }
