@@ -64,12 +64,6 @@ pub proof fn replace_last_version(image: Image, entries: [Entry], at: Int, entry
   claim replay(image, entries.with_item_at(at, entry)) == stored(replay(image, entries), entry)
 }
 
-pub proof fn one_more_block(bytes: [u8], block: [u8]) {
-  require block.size > 0, bytes.size % block.size == 0
-  claim (bytes + block).size % block.size == 0
-  claim blocks_of(bytes + block, block.size) == blocks_of(bytes, block.size) + [block]
-}
-
 pub proof fn same_blocks_same_bytes(a: [u8], b: [u8], block_size: Int) {
   require block_size > 0, a.size % block_size == 0, b.size % block_size == 0
   require blocks_of(a, block_size) == blocks_of(b, block_size)

@@ -129,7 +129,6 @@ fn Stage.put(edit self, block: Size, data: [u8]) {
     @contents.chunk(place, data.size).copy_from(data)
   } else {
     proof pigeonhole_in_range(@blocks, other => other, 0, @place_of.size)
-    proof image.one_more_block(@contents, data)
     @place_of[block] = u32(@blocks.size)
     @blocks.push(u32(block))
     @contents.extend(data)
