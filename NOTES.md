@@ -1,8 +1,10 @@
 # Notes
 
 ## Open questions
-- **Should the main disk slow down when the link can't keep up?** SPEC.md doesn't say, and here it never does. So while writes outrun the link, over more blocks than half the ring holds, the distant copy may stay at its last consistent moment, and the exposure then keeps growing.
-- **Does either site have to survive a restart?** SPEC.md speaks of simulated writes, so both disks and the ring are in memory, and nothing is saved. If either site is lost, start a new pair with a new id, and write the disk through it again. A site that starts afresh under its old id isn't reliably noticed.
+- **Should the main disk slow down when the link can't keep up?** SPEC.md doesn't say, and here it never does. So while writes outrun the link, over more blocks than half the ring holds, the distant copy may stay at its last consistent moment, and the exposure then keeps growing. The alternatives are to slow the writes, or to keep old versions of blocks during a catch-up, which can take a second disk.
+- **Does either site have to survive a restart?** SPEC.md speaks of simulated writes, so both disks and the ring are in memory, and nothing is saved. If either site is lost, start a new pair with a new id, and write the disk through it again. A site that starts afresh under its old id isn't reliably noticed, and breaks the rules below. A new journal can mix its blocks into the surviving copy, and then say that it has caught up. A new mirror stays empty, and the exposure leaves out all that the old one had. The alternative is for each site to draw a random number when it starts, and to refuse a partner whose number has changed.
+- **Does it have to keep up over a link that often loses or reorders frames?** SPEC.md doesn't say. Here the mirror drops a frame that's early, so each loss or overtaking stops the copy for a timeout. The rules still hold, but a fast link can then fall behind without limit (README.md has figures). The alternative is for the mirror to keep early frames, and say which it lacks.
+- **Does it have to withstand more than random damage?** Messages have a CRC-32C and no key. That doesn't notice a forgery. Nor does it notice if a block that ends in its own CRC-32C is swapped for another such block. The alternative is a keyed checksum.
 
 ## Rules that must always hold
 1. The distant copy is usable: it equals the main disk at some earlier moment, byte for byte, whatever the link loses, repeats, reorders or damages.

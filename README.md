@@ -1,7 +1,7 @@
 # farcopy
 A circular journal that ships a simulated disk's writes to a faraway copy, which is usable whenever the main site goes silent. It also reports how many seconds of work are at risk.
 
-A `Journal` is the main site and a `Mirror` is the far one. Neither does any input or output, or reads a clock: you carry their messages over any link, and pass the time. The link may lose, repeat, reorder or damage messages.
+A `Journal` is the main site and a `Mirror` is the far one. Neither does any input or output, or reads a clock: you carry their messages over any link, and pass the time. The link may lose, repeat, reorder or damage messages, though it has to be fairly clean to keep up.
 
 ## Using it
 Add the package with `stet add path/to/this/folder bank/farcopy`.
@@ -65,6 +65,14 @@ Build bench/main.stet like the demo. With the arguments `2048 256 4096`, it make
 
 Most of that time is spent copying blocks. A merge copies none, but the last group of a catch-up copies up to a ring of them in one call.
 
+Each frame that's lost, or overtaken by a later one, stops the copy for `resend_after`. So use a link that keeps order and resends by itself, such as TCP. These are five simulated minutes of 1,000 scattered writes a second, with the default options, over a link that takes a frame every millisecond and has a round trip of 20 ms:
+
+| Link | Most seconds at risk |
+|-|-|
+| Clean | 1 |
+| Loses 1% of frames | 18 |
+| Loses none, but delays each frame by up to 2 ms more, which reorders them | 296, and growing |
+
 Besides its disk, a journal needs its ring and about 8 bytes for each block of the disk. A mirror needs 4 bytes for each block, and keeps room for the most that it has ever held back, which after a long outage can be a second disk.
 
 ## What's proved
@@ -81,8 +89,8 @@ These hold for every disk, every option, and any calls in any order, with times 
 - Writing, sending, receiving, acknowledging and asking for the exposure always come to an end, and never panic, whatever bytes they're given, apart from the counts below. No index, sum or conversion fails elsewhere in the package either.
 
 ### Where the proofs stop
-- **They assume that the link never turns a message into another valid one, or forges one.** CRC-32C makes that unlikely by accident, at about one in four billion damaged messages, but can't rule it out.
-- They're about one pair that starts together, with the same `Volume`. A site that restarts, or another pair with the same id, isn't covered.
+- **They assume that the link never turns a message into another valid one, or forges one.** CRC-32C makes that unlikely by accident, at about one in four billion randomly damaged messages, but can't rule it out. NOTES.md has a kind of damage that it always misses.
+- They're about one pair that starts together, with the same `Volume`. A site that restarts, or another pair with the same id, isn't covered, and can spoil the copy.
 - They take the times that you pass as true.
 - Memory can run out. The counts of writes and of blocks are checked at run time, and panic past 2^56.
 
