@@ -1,13 +1,17 @@
 // Two sites with a tiny disk, for the examples in this folder. Each block is one letter.
 
-import farcopy { Journal, Mirror, Options, Volume }
+import farcopy { Count, Journal, Mirror, Options, Volume }
 
-pub const volume = Volume { id: 7, block_size: 1, block_count: 12 }
+pub data Sites { volume: Volume, journal: Journal, mirror: Mirror, now: MonotonicTime }
 
-pub data Sites { journal: Journal, mirror: Mirror, now: MonotonicTime }
-
-pub fn Sites.new(options: Options = Options {}) -> Sites {
-  Sites { journal: Journal(volume, options), mirror: Mirror(volume), now: Clock.monotonic() }
+pub fn Sites.new(options: Options = Options {}, block_count: Count = 12) -> Sites {
+  volume = Volume { id: 7, block_size: 1, block_count }
+  Sites {
+    volume,
+    journal: Journal(volume, options),
+    mirror: Mirror(volume),
+    now: Clock.monotonic(),
+  }
 }
 
 pub fn Sites.write(edit self, first_block: Int, letters: Str) {
@@ -25,6 +29,12 @@ pub fn Sites.deliver(edit self, frame: [u8]) { @journal.acknowledge(@mirror.rece
 // Carries one frame there and its answer back.
 pub fn Sites.carry(edit self) {
   @deliver(@send() else panic("the journal has nothing to send"))
+}
+
+// Makes a write, and at once carries its frame and the answer.
+pub fn Sites.put(edit self, first_block: Int, letters: Str) {
+  @write(first_block, letters)
+  @carry()
 }
 
 // Carries frames until there are no more, and returns what the mirror showed after each.
