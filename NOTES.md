@@ -23,4 +23,5 @@
 - While the ring is over half full and has just one unsent group, that group takes every write, however old it is.
 - A catch-up from the bitmap always ends once the marked blocks fit in half of the ring, even if they keep being rewritten.
 - The mirror ignores a frame that's repeated or early, but still answers it.
+- A mirror belongs to the first journal whose frame it answers. It refuses any other journal's frames, and a journal refuses an answer that was meant for another, both with `wrong_journal`. Damage and another volume are reported first.
 - A message for another volume is refused, and so is an acknowledgment of blocks that were never sent.

@@ -4,7 +4,7 @@ A circular journal that ships a simulated disk's writes to a faraway copy, which
 A `Journal` is the main site and a `Mirror` is the far one. Neither does any input or output, or reads a clock: you carry their messages over any link, and pass the time. The link may lose, repeat, reorder or damage messages, though it has to be fairly clean to keep up.
 
 ## Using it
-Add the package with `stet add path/to/this/folder bank/farcopy`.
+Add the package with `stet add path/to/this/folder bank/farcopy`. A site draws a random id when it starts, so write `may use Random` below the package's entry in package.stet.
 
 ```stet
 import bank/farcopy { Journal, Mirror, Volume }

@@ -3,14 +3,19 @@
 // It does no input or output, and reads no clock. Its caller moves the messages, and passes the
 // time.
 
+pub module  // Only a pub module's types can use a port, and a journal draws its id.
+
 part specs/journal
 
 import ./backlog { Backlog, Write }
-import ./disk { Count, Disk, Volume, counted_up }
+import ./disk { Disk, counted_up }
 import ./image { Image, blank, blocks_of, written }
 import ./ring { Ring, same_images }
-import ./wire { BadMessage, Delivery }
+import ./wire { Answer, Delivery, SiteId }
 
+pub type Volume = disk.Volume
+pub type Count = disk.Count
+pub type BadMessage = wire.BadMessage
 pub type Timeout = Duration where it > 0s
 
 pub data Options {
@@ -53,6 +58,7 @@ pub data Status {
 // It can't be copied, since a mirror would mix the frames of two journals with one id.
 pub unique type Journal {
   volume: Volume,
+  id: SiteId,
   options: Options,
   disk: Disk,
   backlog: Backlog,
@@ -77,13 +83,14 @@ pub unique type Journal {
   claim every method { @backlog.keeps_what_left(old @backlog) }
   claim every method { @follows(old self) }
 
-pub fn Journal.new(volume: Volume, options: Options = Options {}) -> Journal {
+pub fn Journal.new(volume: Volume, options: Options = Options {}) -> Journal uses Random {
   claim result.is_for(volume) and result.writes == 0 and result.furthest_sent() == 0
   claim result.options == options
   claim result.history() == [blank(volume.block_size, volume.block_count)]
 
   Journal {
     volume,
+    id: wire.new_site_id(),
     options,
     disk: Disk.new(volume.block_size, volume.block_count),
     backlog: Backlog.new(volume, options.ring_blocks, options.group_interval),
@@ -190,7 +197,7 @@ pub fn Journal.next_frame(edit self, edit frame: List<u8>, now: MonotonicTime) -
   group = @backlog.sending_at(@cursor)
   end = min(@cursor + @options.frame_blocks, group.end)
   completes = if end == group.end { group.completes } else { none }
-  fill_frame(edit frame, @volume, @backlog.ring, @cursor, end, completes)
+  fill_frame(edit frame, @volume, @id, @backlog.ring, @cursor, end, completes)
   @cursor = end
   @sent = max(@sent, end)
   true
@@ -199,6 +206,7 @@ pub fn Journal.next_frame(edit self, edit frame: List<u8>, now: MonotonicTime) -
 fn fill_frame(
   edit frame: List<u8>,
   volume: Volume,
+  journal_id: SiteId,
   ring: Ring,
   from: Size,
   to: Size,
@@ -207,14 +215,22 @@ fn fill_frame(
   proved require ring.start <= from < to <= ring.end and completes != 0
   proved require ring.block_size() == volume.block_size and ring.block_count() == volume.block_count
   claim wire.is_frame(frame, volume)
-  claim wire.delivery(frame, volume)
-    == Delivery { position: from, writes: completes else 0, entries: ring.log[from..to] }
+  claim wire.delivery(frame, volume) == Delivery {
+    journal_id,
+    position: from,
+    writes: completes else 0,
+    entries: ring.log[from..to],
+  }
 
-  wire.begin_frame(edit frame, volume, from, completes, to - from)
+  wire.begin_frame(edit frame, volume, journal_id, from, completes, to - from)
   for position in from..to {
     invariant wire.is_draft(frame, volume) and wire.stated_count(frame) == to - from
-    invariant wire.drafted(frame, volume)
-      == Delivery { position: from, writes: completes else 0, entries: ring.log[from..position] }
+    invariant wire.drafted(frame, volume) == Delivery {
+      journal_id,
+      position: from,
+      writes: completes else 0,
+      entries: ring.log[from..position],
+    }
 
     (block, data) = ring.entry(position)
     wire.put_block(edit frame, block, data)
@@ -226,11 +242,14 @@ fn fill_frame(
 fn Journal.window(self) -> Size { @options.window_blocks else @options.ring_blocks.ceil_div(4) }
 
 // Takes an answer from the mirror, and frees what that has received. A late or repeated one is
-// ignored.
+// ignored, and one that was meant for another journal is refused.
 pub fn Journal.acknowledge(edit self, message: [u8], now: MonotonicTime) fails BadMessage {
   claim never panics
   claim terminates
-  claim succeeds == (wire.is_ack(message, @volume) and wire.acknowledged(message) <= @sent)
+  claim succeeds
+    == (wire.is_ack(message, @volume)
+      and wire.addressee(message) == @id
+      and wire.acknowledged(message) <= @sent)
   claim @writes == old @writes and @image() == (old self).image()
   claim if fails { identical(self, old self) }
 
@@ -245,7 +264,8 @@ pub fn Journal.acknowledge(edit self, message: [u8], now: MonotonicTime) fails B
   // One that frees nothing can't put off sending again.
   claim if @acknowledged() == (old self).acknowledged() { identical(self, old self) }
 
-  position = wire.read_ack(message, @volume)
+  Answer { journal_id, position } = wire.read_ack(message, @volume)
+  if journal_id != @id { fail :wrong_journal }
   if position > @sent { fail :malformed }
   if position <= @backlog.ring.start { return }
 

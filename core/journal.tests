@@ -268,3 +268,16 @@ fn random_step(edit rng: random.Rng, load: F64, trouble: F64, busy_blocks: Int) 
     else => :answer(pick, fate)
   }
 }
+
+test "an acknowledgment of blocks that were never sent is refused" {
+  volume = Volume { id: 7, block_size: 1, block_count: 4 }
+  now = Clock.monotonic()
+  var journal = Journal(volume), mirror = Mirror(volume), frame = List<u8>()
+  journal.write(0, "cd", now)
+  too_soon = wire.ack(volume, Answer { journal_id: journal.id, position: 2 })
+  expect journal.acknowledge(too_soon, now) fails :malformed
+
+  expect journal.next_frame(edit frame, now)
+  journal.acknowledge(mirror.receive(frame), now)
+  expect mirror.image() == "cd\0\0" and journal.is_caught_up()
+}

@@ -5,11 +5,13 @@ part specs/mirror
 
 import ./disk { Count, Disk, Volume, counted_up }
 import ./image { Entry, Image, blank, blocks_of, replay, stored }
-import ./wire { BadMessage, Frame }
+import ./wire { Answer, BadMessage, Frame, SiteId }
 
 // It can't be copied, since one copy would acknowledge writes that the other lacks.
 pub unique type Mirror {
   volume: Volume,
+  // The journal that it belongs to, which is the first whose frame it answered.
+  journal_id: SiteId? = none,
   disk: Disk,
   stage: Stage,
   // The position of the next block that's expected.
@@ -20,6 +22,7 @@ pub unique type Mirror {
   claim @disk.block_size == @volume.block_size and @stage.block_size == @volume.block_size
   claim @disk.blocks().size == @volume.block_count and @stage.place_of.size == @volume.block_count
   claim every method { @volume == old @volume }
+  claim every method { old @journal_id is none or @journal_id == old @journal_id }
 
 pub fn Mirror.new(volume: Volume) -> Mirror {
   claim result.is_for(volume) and result.position() == 0 and result.applied_writes == 0
@@ -36,7 +39,7 @@ pub fn Mirror.image(self) -> [u8] { @disk.bytes }
 
 // Takes a frame from the journal, and returns an acknowledgment to send back. A frame that's a
 // repeat or is ahead of its turn is ignored, but still answered, since an earlier answer may have
-// been lost.
+// been lost. Once it has answered one journal, it refuses any other's frames.
 pub fn Mirror.receive(edit self, message: [u8]) -> List<u8> fails BadMessage {
   claim never panics except [counted_up]
   claim terminates
@@ -50,7 +53,8 @@ pub fn Mirror.receive(edit self, message: [u8]) -> List<u8> fails BadMessage {
   // The next frame's blocks are stored over those that came before. If it completes a moment, they
   // all become visible.
   spec delivery = wire.delivery(message, old @volume)
-  claim succeeds == wire.is_frame(message, @volume)
+  claim succeeds == (wire.is_frame(message, @volume) and (old self).is_open_to(delivery.journal_id))
+  claim if succeeds { @belongs_to(delivery.journal_id) }
   claim if succeeds and delivery.position == old @received {
     @received == old @received + delivery.entries.size
       and @pending() == replay((old self).pending(), delivery.entries)
@@ -60,15 +64,20 @@ pub fn Mirror.receive(edit self, message: [u8]) -> List<u8> fails BadMessage {
         @visible() == (old self).visible() and @applied_writes == old @applied_writes
       }
   } else {
-    identical(self, old self)
+    identical(self, Mirror { ..old self, journal_id: @journal_id })
   }
 
   // It acknowledges just what it has.
   claim if succeeds {
-    wire.is_ack(result, @volume) and wire.acknowledged(result) == @received
+    wire.is_ack(result, @volume)
+      and wire.addressee(result) == delivery.journal_id
+      and wire.acknowledged(result) == @received
   }
 
   frame = wire.read_frame(message, @volume)
+  if @journal_id is some(own) and own != frame.journal_id { fail :wrong_journal }
+  @journal_id = frame.journal_id
+
   if frame.position == @received {
     @stage.put_all(frame, proof_only(@disk.blocks()))
     @received = counted_up(@received, frame.block_count())
@@ -78,7 +87,7 @@ pub fn Mirror.receive(edit self, message: [u8]) -> List<u8> fails BadMessage {
     }
   }
 
-  wire.ack(@volume, @received)
+  wire.ack(@volume, Answer { journal_id: frame.journal_id, position: @received })
 }
 
 // The blocks that have arrived and aren't visible yet. It keeps only the latest version of each, so

@@ -4,7 +4,7 @@ const volume = Volume { id: 7, block_size: 2, block_count: 3 }
 
 // Returns the position that the mirror acknowledges.
 fn Mirror.deliver(edit self, position: Size, completes: Size?, blocks: [(u32, Str)]) -> Size {
-  wire.read_ack(@receive(frame_of(volume, position, completes, blocks)), volume)
+  wire.read_ack(@receive(frame_of(volume, position, completes, blocks)), volume).position
 }
 
 fn Mirror.shows(self) -> Text { @image().utf8_lossy().replace("\0", ".") }

@@ -1,10 +1,11 @@
 // The two messages that cross the link. Numbers are little-endian.
 //
-//   4 bytes   "FCF2" for a frame, or "FCA1" for an acknowledgment
+//   4 bytes   "FCF3" for a frame, or "FCA2" for an acknowledgment
 //   16 bytes  the volume: its id in 8 bytes, its block size in 4 and its block count in 4
 //   8 bytes   a position, which counts the blocks that the journal has sent, without repeats. A
 //             frame gives that of its first block, and an acknowledgment that of the first one
 //             that's missing
+//   8 bytes   the id of the journal that made the frame, or that the acknowledgment is for
 //   the body  only in a frame
 //   4 bytes   the CRC-32C of all the above
 //
@@ -17,14 +18,16 @@
 
 part specs/wire
 
+import clock { random_id }
 import crc
 import ./disk { Volume }
 import ./image { Entry, blocks_of }
 
-const frame_tag = "FCF2"
-const ack_tag = "FCA1"
+const frame_tag = "FCF3"
+const ack_tag = "FCA2"
 const position_start = 20
-const header_size = 28
+const journal_id_start = 28
+const header_size = 36
 const checksum_size = 4
 const writes_size = 8
 const count_size = 8
@@ -35,13 +38,19 @@ const entries_start = count_start + count_size
 // The largest position or number of writes, which is the largest Size.
 const max_size = 1 << 56
 
-pub type BadMessage = damaged | wrong_volume | malformed
+// Tells a site from every other with the same Volume, such as the one that ran before a restart.
+pub type SiteId = u64
+
+pub fn new_site_id() -> SiteId { u64(random_id(Int.max_value())) }
+
+pub type BadMessage = damaged | wrong_volume | wrong_journal | malformed
 
 BadMessage is Shown {
   fn text(self) -> Text {
     match self {
       :damaged => "the message is incomplete, or doesn't match its checksum"
       :wrong_volume => "the message is for another volume"
+      :wrong_journal => "the message is from or for another journal, such as one that restarted"
       :malformed => "the message is intact, but isn't one that the other site could have sent"
     }
   }
@@ -49,6 +58,7 @@ BadMessage is Shown {
 
 // A frame that has been checked. It borrows the message that it was read from.
 pub type Frame {
+  pub readonly journal_id: SiteId,
   pub readonly position: Size,
   // How many writes the far disk has once it applies this frame, or none if it has to wait for
   // more.
@@ -78,15 +88,17 @@ pub fn Frame.entry(self, index: Size) -> (u32, [u8]) {
 pub fn begin_frame(
   edit out: List<u8>,
   volume: Volume,
+  journal_id: SiteId,
   position: Size,
   completes: Size?,
   count: Size,
 ) {
   require completes != 0
   claim is_draft(out, volume) and stated_count(out) == count
-  claim drafted(out, volume) == Delivery { position, writes: completes else 0, entries: [] }
+  claim drafted(out, volume)
+    == Delivery { journal_id, position, writes: completes else 0, entries: [] }
 
-  put_header(edit out, frame_tag, volume, position)
+  put_header(edit out, frame_tag, volume, journal_id, position)
   out.put_le64(u64(completes else 0))
   out.put_le64(u64(count))
 }
@@ -122,7 +134,7 @@ pub fn read_frame(message: [u8], volume: Volume) -> Frame fails BadMessage {
       and can_deliver(result.delivery(), volume)
   }
 
-  (position, body) = open(message, frame_tag, volume)
+  (journal_id, position, body) = open(message, frame_tag, volume)
   writes = size_at(body, 0)
   count = size_at(body, writes_size)
   entries = body[writes_size + count_size..]
@@ -133,6 +145,7 @@ pub fn read_frame(message: [u8], volume: Volume) -> Frame fails BadMessage {
   if entries.size / entry_size != count { fail :damaged }
 
   frame = Frame {
+    journal_id,
     position,
     completes: if writes == 0 { none } else { writes },
     entry_size,
@@ -147,30 +160,33 @@ pub fn read_frame(message: [u8], volume: Volume) -> Frame fails BadMessage {
   frame
 }
 
-pub fn ack(volume: Volume, position: Size) -> List<u8> {
-  claim is_ack(result, volume) and acknowledged(result) == position
+// What an acknowledgment says. `position` is that of the first block that the mirror is missing.
+pub data Answer { journal_id: SiteId, position: Size }
+
+pub fn ack(volume: Volume, answer: Answer) -> List<u8> {
+  claim is_ack(result, volume) and says(result, answer)
 
   var out = List<u8>()
-  put_header(edit out, ack_tag, volume, position)
+  put_header(edit out, ack_tag, volume, answer.journal_id, answer.position)
   seal(edit out)
   out
 }
 
-// Returns the position of the first block that the mirror is missing.
-pub fn read_ack(message: [u8], volume: Volume) -> Size fails BadMessage {
+pub fn read_ack(message: [u8], volume: Volume) -> Answer fails BadMessage {
   claim never panics
   claim succeeds == is_ack(message, volume)
-  claim if succeeds { result == acknowledged(message) }
+  claim if succeeds { says(message, result) }
 
-  (position, body) = open(message, ack_tag, volume)
+  (journal_id, position, body) = open(message, ack_tag, volume)
   if not body.is_empty() { fail :malformed }
-  position
+  Answer { journal_id, position }
 }
 
-fn put_header(edit out: List<u8>, tag: Str, volume: Volume, position: Size) {
+fn put_header(edit out: List<u8>, tag: Str, volume: Volume, journal_id: SiteId, position: Size) {
   proved require tag.size == 4
   claim out.size == header_size and has_header(out, tag, volume)
   claim number_at(out, position_start) == position
+    and number_at(out, journal_id_start) == journal_id
 
   out.clear()
   out.extend(tag)
@@ -178,15 +194,17 @@ fn put_header(edit out: List<u8>, tag: Str, volume: Volume, position: Size) {
   out.put_le32(u32(volume.block_size))
   out.put_le32(u32(volume.block_count))
   out.put_le64(u64(position))
+  out.put_le64(journal_id)
 }
 
-// Checks what both kinds of message share, and returns the position and the body.
-fn open(message: [u8], tag: Str, volume: Volume) -> (Size, [u8]) fails BadMessage {
+// Checks what both kinds of message share, and returns the journal's id, the position and the body.
+fn open(message: [u8], tag: Str, volume: Volume) -> (SiteId, Size, [u8]) fails BadMessage {
   proved require tag.size == 4
   claim succeeds == (is_sealed(message) and has_header(unsealed(message), tag, volume))
   claim if succeeds {
-    result.0 == number_at(unsealed(message), position_start)
-      and result.1 == unsealed(message)[header_size..]
+    result.0 == number_at(unsealed(message), journal_id_start)
+      and result.1 == number_at(unsealed(message), position_start)
+      and result.2 == unsealed(message)[header_size..]
   }
 
   end = message.size - checksum_size
@@ -198,7 +216,7 @@ fn open(message: [u8], tag: Str, volume: Volume) -> (Size, [u8]) fails BadMessag
     and message.load_le32(16) == volume.block_count
   if not is_ours { fail :wrong_volume }
 
-  (size_at(message, position_start), message[header_size..end])
+  (message.load_le64(journal_id_start), size_at(message, position_start), message[header_size..end])
 }
 
 fn size_at(bytes: [u8], at: Size) -> Size fails BadMessage {

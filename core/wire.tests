@@ -2,16 +2,20 @@ import codec
 
 const volume = Volume { id: 7, block_size: 2, block_count: 4 }
 
+const journal_id: SiteId = 0x0b0a
+
 // Builds a sealed frame, for these tests and the mirror's.
 pub fn frame_of(of: Volume, position: Size, completes: Size?, blocks: [(u32, Str)]) -> List<u8> {
   var out = List<u8>()
-  begin_frame(edit out, of, position, completes, blocks.size)
+  begin_frame(edit out, of, journal_id, position, completes, blocks.size)
   for (block, data) in blocks { put_block(edit out, block, data) }
   seal(edit out)
   out
 }
 
 fn sample() -> List<u8> { frame_of(volume, 5, 9, [(3, "ab"), (0, "cd")]) }
+
+fn ack_of(position: Size) -> List<u8> { ack(volume, Answer { journal_id, position }) }
 
 // Gives altered bytes a good checksum, so that they reach the later checks.
 fn sealed(bytes: [u8]) -> List<u8> {
@@ -21,16 +25,17 @@ fn sealed(bytes: [u8]) -> List<u8> {
 }
 
 test "the format, worked by hand" {
-  place = "0700000000000000" + "02000000" + "04000000" + "0500000000000000"
+  place = "0700000000000000" + "02000000" + "04000000" + "0500000000000000" + "0a0b000000000000"
   body = "0900000000000000" + "0200000000000000" + "030000006162" + "000000006364"
-  expect sample() == sealed(concat(["FCF2", codec.from_hex(place + body) else panic("hex")]))
-  expect ack(volume, 5) == sealed(concat(["FCA1", codec.from_hex(place) else panic("hex")]))
+  expect sample() == sealed(concat(["FCF3", codec.from_hex(place + body) else panic("hex")]))
+  expect ack_of(5) == sealed(concat(["FCA2", codec.from_hex(place) else panic("hex")]))
 }
 
 test "a frame reads back as it was written" {
   completes = each(none, some(9))
   message = frame_of(volume, 5, completes, [(3, "ab"), (0, "cd")])
   frame = read_frame(message, volume)
+  expect frame.journal_id == journal_id
   expect frame.position == 5 and frame.completes == completes and frame.block_count() == 2
 
   var blocks = ""
@@ -42,8 +47,8 @@ test "a frame reads back as it was written" {
   expect blocks == "3=ab 0=cd "
 }
 
-test "an acknowledgment reads back as it was written" (any_volume: Volume, position: Size) {
-  expect read_ack(ack(any_volume, position), any_volume) == position
+test "an acknowledgment reads back as it was written" (any_volume: Volume, answer: Answer) {
+  expect read_ack(ack(any_volume, answer), any_volume) == answer
 }
 
 test "a flipped bit or a cut is noticed anywhere" {
@@ -72,7 +77,7 @@ test "another volume's messages are refused" {
   )
 
   expect read_frame(sample(), other) fails :wrong_volume
-  expect read_ack(ack(volume, 1), other) fails :wrong_volume
+  expect read_ack(ack_of(1), other) fails :wrong_volume
 }
 
 test "an intact message that makes no sense is refused" {
@@ -80,8 +85,11 @@ test "an intact message that makes no sense is refused" {
   expect read_frame(frame_of(volume, 0, 1, [(0, "abc")]), volume) fails :malformed
   expect read_frame(frame_of(volume, 0, 1, [(0, "ab"), (4, "cd")]), volume) fails :malformed
   expect read_frame(sealed(sample()[..header_size + 3]), volume) fails :malformed
-  expect read_frame(ack(volume, 0), volume) fails :malformed
+  expect read_frame(ack_of(0), volume) fails :malformed
   expect read_ack(sample(), volume) fails :malformed
-  expect read_ack(sealed(ack(volume, 0)), volume) fails :malformed
-  expect read_ack(sealed(concat([ack(volume, 0)[..27], [0x80]])), volume) fails :malformed
+  expect read_ack(sealed(ack_of(0)), volume) fails :malformed
+  expect read_ack(
+    sealed(concat([ack_of(0)[..27], [0x80], ack_of(0)[28..header_size]])),
+    volume,
+  ) fails :malformed
 }

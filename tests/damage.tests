@@ -1,11 +1,14 @@
+import clock { FakeRandom }
 import crc
 import farcopy { Journal, Mirror, Volume }
 
 const volume = Volume { id: 7, block_size: 4, block_count: 2 }
 
-// Returns the frame that a new journal makes of one write.
+// Returns the frame that a new journal makes of one write. Each of these journals draws the same
+// id.
 fn first_frame(data: [u8]) -> List<u8> {
-  var journal = Journal(volume), frame = List<u8>()
+  var journal = with Random = FakeRandom.new() { Journal(volume) }
+  var frame = List<u8>()
   journal.write(0, data, Clock.monotonic())
   expect journal.next_frame(edit frame, Clock.monotonic())
   frame

@@ -8,9 +8,35 @@ test "a restarted journal can't touch the copy" {
   for (pause, block, letter) in [(10s, 1, "b"), (1s, 2, "c")] {
     sites.now += pause
     sites.write(block, letter)
-    sites.carry() catch _ {}
+    expect sites.mirror.receive(sites.frame()) fails :wrong_journal
   }
 
   expect sites.far() == "a" and sites.mirror.applied_writes == 1
   expect sites.journal.seconds_at_risk(sites.now + 9s) == 10 and not sites.journal.is_caught_up()
+}
+
+test "a restarted journal refuses an answer that was meant for the old one" {
+  var sites = Sites(block_count: 4)
+  sites.write(0, "a")
+  kept = sites.mirror.receive(sites.frame())
+  sites.journal = Journal(sites.volume)
+  sites.now += 10s
+  sites.write(1, "b")
+  if each(true, false) { _ = sites.frame() }
+  expect sites.journal.acknowledge(kept, sites.now) fails :wrong_journal
+  expect sites.journal.seconds_at_risk(sites.now + 10s) == 10
+}
+
+test "another journal's message keeps its error if it's damaged, or for another volume" {
+  var sites = Sites(), stranger = Sites(), elsewhere = Sites(block_count: 4)
+  sites.put(0, "a")
+  stranger.write(0, "b")
+  frame = stranger.frame()
+  ack = stranger.mirror.receive(frame)
+  expect sites.mirror.receive(frame[..frame.size - 1]) fails :damaged
+  expect sites.journal.acknowledge(ack[..ack.size - 1], sites.now) fails :damaged
+
+  elsewhere.put(0, "c")
+  expect elsewhere.mirror.receive(frame) fails :wrong_volume
+  expect elsewhere.journal.acknowledge(ack, sites.now) fails :wrong_volume
 }

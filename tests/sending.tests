@@ -49,12 +49,3 @@ test "a write that doesn't fit the disk is refused, and changes nothing" {
   expect journal.writes == 0 and journal.image().all(byte => byte == 0)
   expect not journal.next_frame(edit frame, now)
 }
-
-test "an acknowledgment of blocks that were never sent is refused" {
-  var old_pair = Sites(), sites = Sites()
-  old_pair.write(0, "ab")
-  ack = old_pair.mirror.receive(old_pair.send() else panic("no frame"))
-  sites.write(0, "cd")
-  expect sites.journal.acknowledge(ack, sites.now) fails :malformed
-  expect sites.drain() == ["cd"]
-}

@@ -24,12 +24,12 @@ pub fn Sites.send(edit self) -> List<u8>? {
   if @journal.next_frame(edit frame, @now) { frame } else { none }
 }
 
+pub fn Sites.frame(edit self) -> List<u8> { @send() else panic("the journal has nothing to send") }
+
 pub fn Sites.deliver(edit self, frame: [u8]) { @journal.acknowledge(@mirror.receive(frame), @now) }
 
 // Carries one frame there and its answer back.
-pub fn Sites.carry(edit self) {
-  @deliver(@send() else panic("the journal has nothing to send"))
-}
+pub fn Sites.carry(edit self) { @deliver(@frame()) }
 
 // Makes a write, and at once carries its frame and the answer.
 pub fn Sites.put(edit self, first_block: Int, letters: Str) {

@@ -86,7 +86,7 @@ fn World.write(edit self, site: Site, block: Int) {
 fn World.carry(edit self, frame: Frame) {
   edit far = @far
   if (far.own_journal else frame.journal) != frame.journal {
-    _ = far.mirror.receive(frame.bytes) catch _ {}
+    expect far.mirror.receive(frame.bytes) fails :wrong_journal
     return
   }
 
@@ -98,7 +98,7 @@ fn World.carry(edit self, frame: Frame) {
 fn World.answer(edit self, answer: Answer, site: Site) {
   edit main = @mains[site]
   if answer.journal != site {
-    main.journal.acknowledge(answer.bytes, @now) catch _ {}
+    expect main.journal.acknowledge(answer.bytes, @now) fails :wrong_journal
     return
   }
 

@@ -43,7 +43,8 @@ internal spec fn Journal.counts(self, write: Int, time: MonotonicTime) -> Bool {
 // that they complete a moment, they do.
 internal spec fn Journal.stands_by(self, frame: Delivery) -> Bool {
   end = frame.position + frame.entries.size
-  frame.position >= 0
+  frame.journal_id == @id
+    and frame.position >= 0
     and end <= @sent
     and frame.entries == @backlog.ring.log[frame.position..end]
     and 0 <= frame.writes <= @writes
@@ -55,6 +56,7 @@ internal spec fn Journal.stands_by(self, frame: Delivery) -> Bool {
 // Whether this could be the same journal later on, which has taken back nothing that it has said.
 internal spec fn Journal.follows(self, before: Journal) -> Bool {
   @volume == before.volume
+    and @id == before.id
     and @options == before.options
     and @sent >= before.sent
     and @writes >= before.writes

@@ -4,6 +4,14 @@ part of mirror
 
 internal spec fn Mirror.is_for(self, volume: Volume) -> Bool { @volume == volume }
 
+internal spec fn Mirror.belongs_to(self, journal_id: Int) -> Bool {
+  @journal_id is some(own) and own == journal_id
+}
+
+internal spec fn Mirror.is_open_to(self, journal_id: Int) -> Bool {
+  @journal_id is none or @belongs_to(journal_id)
+}
+
 // The position of the next block that's expected.
 internal spec fn Mirror.position(self) -> Int { @received }
 

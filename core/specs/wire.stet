@@ -3,7 +3,7 @@
 part of wire
 
 // What a frame says, for the claims. `writes` is 0 if it completes no moment.
-pub spec data Delivery { position: Int, writes: Int, entries: List<Entry> }
+pub spec data Delivery { journal_id: Int, position: Int, writes: Int, entries: List<Entry> }
 
 // Whether these bytes are a frame for this volume.
 pub spec fn is_frame(message: [u8], volume: Volume) -> Bool {
@@ -36,6 +36,7 @@ pub spec fn stated_count(bytes: [u8]) -> Int { number_at(bytes, count_start) }
 
 pub spec fn drafted(bytes: [u8], volume: Volume) -> Delivery {
   Delivery {
+    journal_id: number_at(bytes, journal_id_start),
     position: number_at(bytes, position_start),
     writes: number_at(bytes, header_size),
     entries: entries_in(bytes[min(entries_start, bytes.size)..], number_size + volume.block_size),
@@ -52,6 +53,13 @@ pub spec fn is_ack(message: [u8], volume: Volume) -> Bool {
 }
 
 pub spec fn acknowledged(message: [u8]) -> Int { number_at(unsealed(message), position_start) }
+
+// The id of the journal that an acknowledgment is for.
+pub spec fn addressee(message: [u8]) -> Int { number_at(unsealed(message), journal_id_start) }
+
+pub spec fn says(message: [u8], answer: Answer) -> Bool {
+  addressee(message) == answer.journal_id and acknowledged(message) == answer.position
+}
 
 pub spec fn is_sealed(message: [u8]) -> Bool {
   message.size >= checksum_size
@@ -82,6 +90,7 @@ spec fn entries_in(bytes: [u8], entry_size: Int) -> List<Entry> {
 
 pub spec fn Frame.delivery(self) -> Delivery {
   Delivery {
+    journal_id: @journal_id,
     position: @position,
     writes: @completes else 0,
     entries: entries_in(@entries, @entry_size),
