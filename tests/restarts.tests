@@ -1,4 +1,4 @@
-import farcopy { Journal }
+import farcopy { Journal, Mirror }
 import ./sites { Sites }
 
 test "a restarted journal can't touch the copy" {
@@ -39,4 +39,21 @@ test "another journal's message keeps its error if it's damaged, or for another 
   elsewhere.put(0, "c")
   expect elsewhere.mirror.receive(frame) fails :wrong_volume
   expect elsewhere.journal.acknowledge(ack, sites.now) fails :wrong_volume
+}
+
+test "a restarted mirror's answer puts every write at risk" {
+  var sites = Sites(block_count: 4)
+  sites.put(0, "a")
+  sites.mirror = Mirror(sites.volume)
+  sites.now += 50s
+  expect sites.journal.is_caught_up()
+
+  sites.now += 10s
+  sites.put(1, "b")
+  expect sites.far() == ""
+  expect sites.journal.seconds_at_risk(sites.now + 1s) == 61
+
+  sites.now += 10s
+  sites.write(2, "c")
+  expect sites.journal.seconds_at_risk(sites.now + 10s) == 80
 }
