@@ -2,7 +2,7 @@
 // often. A site that has had no message yet is the same as one that has just restarted, so this
 // covers every restart, and also an old site that goes on running.
 
-import farcopy { Journal, Mirror, Options, Volume }
+import farcopy { Journal, Mirror, Options, Status, Volume }
 import random
 
 const volume = Volume { id: 7, block_size: 1, block_count: 4 }
@@ -11,24 +11,26 @@ type Site = Int where 0 <= it < 3
 type RingSize = Int where 1 <= it <= 8
 
 // The number in a `carry` or an `answer` counts back from the newest message.
-type Step = write(Site, u8) | wait(u8) | send(Site) | carry(u8) | answer(u8, Site)
+type Step = write(Site, u8) | wait(u8) | send(Site) | carry(u8, Site) | answer(u8, Site)
 
 data Main {
   journal: Journal,
   // Its disk after each number of writes, from 0, and when each write was made.
   history: List<List<u8>> = [[0, 0, 0, 0]],
   times: List<MonotonicTime> = [],
+  own_mirror: Site? = none,
+  has_heard_another: Bool = false,
   // The most writes that its own mirror has told it of.
   confirmed: Size = 0,
 }
 
 data Far { mirror: Mirror, own_journal: Site? = none }
 data Frame { bytes: List<u8>, journal: Site }
-data Answer { bytes: List<u8>, journal: Site, applied_writes: Size }
+data Answer { bytes: List<u8>, journal: Site, mirror: Site, applied_writes: Size }
 
 data World {
   mains: List<Main>,
-  far: Far,
+  fars: List<Far>,
   now: MonotonicTime,
   frames: List<Frame> = [],
   answers: List<Answer> = [],
@@ -38,7 +40,7 @@ fn World.new(ring_blocks: RingSize) -> World {
   options = Options { ring_blocks, window_blocks: ring_blocks, frame_blocks: 2 }
   World {
     mains: List.filled_by(3, _ => Main { journal: Journal(volume, options) }),
-    far: Far { mirror: Mirror(volume) },
+    fars: List.filled_by(3, _ => Far { mirror: Mirror(volume) }),
     now: Clock.monotonic(),
   }
 }
@@ -53,20 +55,26 @@ fn World.step(edit self, step: Step) {
         @frames.push(Frame { bytes, journal: site })
       }
     }
-    :carry(back) => if recent(@frames, back) is some(frame) { @carry(frame) }
+    :carry(back, site) => if recent(@frames, back) is some(frame) { @carry(frame, site) }
     :answer(back, site) => if recent(@answers, back) is some(answer) { @answer(answer, site) }
   }
 
   // A far disk is its own journal's disk at some earlier moment.
-  expect @far.mirror.image() == @mains[@far.own_journal else 0].history[@far.mirror.applied_writes]
+  for far in @fars {
+    expect far.mirror.image() == @mains[far.own_journal else 0].history[far.mirror.applied_writes]
+  }
 
-  // A write is at risk until the journal's own mirror has said that it's applied.
+  // A write is at risk until the journal's own mirror has said that it's applied, and again from
+  // when any other mirror answers. Only the journal's own mirror frees anything.
   for main in @mains {
-    at_risk = main.times[main.confirmed..]
+    at_risk = main.times[if main.has_heard_another { 0 } else { main.confirmed }..]
     expect main.journal.exposure(@now) == max(@now - (at_risk.min() else @now), 0s)
     expect main.journal.is_caught_up() == at_risk.is_empty()
+    expect is_idle(main.journal.status()) == (main.confirmed == main.times.size)
   }
 }
+
+fn is_idle(status: Status) -> Bool { status.ring_used == 0 and status.bitmap_blocks == 0 }
 
 fn recent<T: Copy>(messages: [T], back: u8) -> T? {
   if messages.is_empty() { none } else { messages[messages.size - 1 - Int(back) % messages.size] }
@@ -83,8 +91,8 @@ fn World.write(edit self, site: Site, block: Int) {
   main.times.push(@now)
 }
 
-fn World.carry(edit self, frame: Frame) {
-  edit far = @far
+fn World.carry(edit self, frame: Frame, site: Site) {
+  edit far = @fars[site]
   if (far.own_journal else frame.journal) != frame.journal {
     expect far.mirror.receive(frame.bytes) fails :wrong_journal
     return
@@ -92,7 +100,8 @@ fn World.carry(edit self, frame: Frame) {
 
   bytes = far.mirror.receive(frame.bytes)
   far.own_journal = frame.journal
-  @answers.push(Answer { bytes, journal: frame.journal, applied_writes: far.mirror.applied_writes })
+  applied_writes = far.mirror.applied_writes
+  @answers.push(Answer { bytes, journal: frame.journal, mirror: site, applied_writes })
 }
 
 fn World.answer(edit self, answer: Answer, site: Site) {
@@ -102,8 +111,15 @@ fn World.answer(edit self, answer: Answer, site: Site) {
     return
   }
 
+  before = main.journal.status()
   main.journal.acknowledge(answer.bytes, @now)
-  main.confirmed = max(main.confirmed, answer.applied_writes)
+  main.own_mirror = main.own_mirror else answer.mirror
+  if main.own_mirror == answer.mirror {
+    main.confirmed = max(main.confirmed, answer.applied_writes)
+  } else {
+    main.has_heard_another = true
+    expect main.journal.status().ring_used == before.ring_used
+  }
 }
 
 test "no site is misled, whichever others there are" (ring_blocks: RingSize, steps: List<Step>) {
@@ -112,18 +128,19 @@ test "no site is misled, whichever others there are" (ring_blocks: RingSize, ste
 }
 
 // Generated lists seldom let a pair get far before a stranger turns up. Here most steps go to the
-// site that's running, and now and then another takes over.
+// two sites that are running, and now and then another takes over from one.
 test "no site is misled by a restart in a long run" (ring_blocks: RingSize, seed: u32) {
-  var world = World(ring_blocks), rng = random.new(seed), running: Site = 0
+  var world = World(ring_blocks), rng = random.new(seed), main: Site = 0, far: Site = 0
   for _ in 0..300 {
-    if rng.chance(0.01) { running = rng.below(3) }
-    site = if rng.chance(0.02) { rng.below(3) } else { running }
+    if rng.chance(0.01) { main = rng.below(3) }
+    if rng.chance(0.01) { far = rng.below(3) }
+    site = if rng.chance(0.02) { rng.below(3) } else { main }
     back = u8(rng.below(if rng.chance(0.1) { 256 } else { 2 }))
     world.step(match rng.below(8) {
       0 => :wait(u8(rng.below(256)))
       1 => :write(site, u8(rng.below(256)))
       2 | 3 => :send(site)
-      4 | 5 => :carry(back)
+      4 | 5 => :carry(back, if rng.chance(0.01) { rng.below(3) } else { far })
       else => :answer(back, site)
     })
   }
