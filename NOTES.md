@@ -24,4 +24,5 @@
 - A catch-up from the bitmap always ends once the marked blocks fit in half of the ring, even if they keep being rewritten.
 - The mirror ignores a frame that's repeated or early, but still answers it.
 - A mirror belongs to the first journal whose frame it answers. It refuses any other journal's frames, and a journal refuses an answer that was meant for another, both with `wrong_journal`. Damage and another volume are reported first.
+- A journal belongs to the first mirror whose answer it accepts, even one that frees nothing. Any other mirror's answer frees nothing, and means that the copy is lost for good. The journal is then never caught up, and its exposure is the age of the oldest write that it ever took. Otherwise it goes on as before.
 - A message for another volume is refused, and so is an acknowledgment of blocks that were never sent.

@@ -53,6 +53,8 @@ pub data Status {
   unsent_groups: Size,
   // How many blocks are marked in the bitmap. It's 0 unless the ring has overflowed.
   bitmap_blocks: Size = 0,
+  // Whether a second mirror has answered, as one does after a restart. It stays true for good.
+  is_copy_lost: Bool = false,
 }
 
 // It can't be copied, since a mirror would mix the frames of two journals with one id.
@@ -68,6 +70,11 @@ pub unique type Journal {
   sent: Size = 0,
   // When the wait for the next acknowledgment began.
   waiting_since: MonotonicTime = MonotonicTime.distant_past(),
+  // The mirror that it belongs to, which is the first whose answer it accepted.
+  mirror_id: SiteId? = none,
+  is_copy_lost: Bool = false,
+  // The earliest time of any write that it has taken.
+  oldest_write: MonotonicTime? = none,
   // How many writes the main disk has taken.
   pub readonly writes: Size = 0,
 }
@@ -82,6 +89,9 @@ pub unique type Journal {
   // No call merges a group that's being sent, or changes its blocks.
   claim every method { @backlog.keeps_what_left(old @backlog) }
   claim every method { @follows(old self) }
+  // It keeps to one mirror, and a lost copy stays lost.
+  claim every method { old @mirror_id is none or @mirror_id == old @mirror_id }
+  claim every method { @is_copy_lost or not old @is_copy_lost }
 
 pub fn Journal.new(volume: Volume, options: Options = Options {}) -> Journal uses Random {
   claim result.is_for(volume) and result.writes == 0 and result.furthest_sent() == 0
@@ -141,6 +151,7 @@ pub fn Journal.write(edit self, first_block: Int, data: [u8], now: MonotonicTime
   if count == 0 { return }
 
   @writes = counted_up(@writes, 1)
+  @oldest_write = min(@oldest_write else now, now)
   @backlog.record(Write { number: @writes, time: now, first_block, count, data })
   @disk.write(first_block, data)
 }
@@ -161,12 +172,12 @@ pub fn Journal.next_frame(edit self, edit frame: List<u8>, now: MonotonicTime) -
     if later - now >= @timeout() { @is_overdue(later) }
   }
 
-  claim if (old self).is_overdue(now) and not @is_caught_up() {
+  claim if (old self).is_overdue(now) and not @is_idle() {
     result and wire.delivery(frame, @volume).position == @acknowledged()
   }
 
   // Asking for frames in the meantime doesn't put that off.
-  claim @is_caught_up()
+  claim @is_idle()
     or (result and wire.delivery(frame, @volume).position == @acknowledged())
     or every later: MonotonicTime {
       if (old self).is_overdue(later) { @is_overdue(later) }
@@ -242,7 +253,8 @@ fn fill_frame(
 fn Journal.window(self) -> Size { @options.window_blocks else @options.ring_blocks.ceil_div(4) }
 
 // Takes an answer from the mirror, and frees what that has received. A late or repeated one is
-// ignored, and one that was meant for another journal is refused.
+// ignored, and one that was meant for another journal is refused. One from a second mirror frees
+// nothing, and means that the copy is lost.
 pub fn Journal.acknowledge(edit self, message: [u8], now: MonotonicTime) fails BadMessage {
   claim never panics
   claim terminates
@@ -255,18 +267,31 @@ pub fn Journal.acknowledge(edit self, message: [u8], now: MonotonicTime) fails B
 
   // It frees the ring up to the message's position, and nothing else. A write leaves the exposure
   // only if a mirror that has got that far has applied it.
-  claim if succeeds {
+  spec is_own = (old self).is_open_to(wire.answerer(message))
+  claim if succeeds and is_own {
     @acknowledged() == max((old self).acknowledged(), wire.acknowledged(message))
+      and @belongs_to(wire.answerer(message))
+      and @is_copy_lost == old @is_copy_lost
   }
+
+  claim if succeeds and not is_own { identical(self, Journal { ..old self, is_copy_lost: true }) }
 
   claim @backlog.frees_only_sent(old @backlog)
 
   // One that frees nothing can't put off sending again.
-  claim if @acknowledged() == (old self).acknowledged() { identical(self, old self) }
+  claim if @acknowledged() == (old self).acknowledged() {
+    identical(self, Journal { ..old self, mirror_id: @mirror_id, is_copy_lost: @is_copy_lost })
+  }
 
-  Answer { journal_id, position } = wire.read_ack(message, @volume)
+  Answer { journal_id, mirror_id, position } = wire.read_ack(message, @volume)
   if journal_id != @id { fail :wrong_journal }
   if position > @sent { fail :malformed }
+  if @mirror_id is some(own) and own != mirror_id {
+    @is_copy_lost = true
+    return
+  }
+
+  @mirror_id = mirror_id
   if position <= @backlog.ring.start { return }
 
   @backlog.release(position)
@@ -275,17 +300,19 @@ pub fn Journal.acknowledge(edit self, message: [u8], now: MonotonicTime) fails B
 }
 
 // Returns the age of the oldest write that the mirror isn't known to have applied, or 0 if there's
-// none. That's how much work would be lost if this site went silent now.
+// none. That's how much work would be lost if this site went silent now. Once the copy is lost,
+// that's every write.
 pub fn Journal.exposure(self, now: MonotonicTime) -> Duration {
   claim never panics
   claim terminates
   claim every time: MonotonicTime {
-    if @backlog.reaches_back_to(time) { result >= now - time }
+    is_at_risk = if @is_copy_lost { @has_written_by(time) } else { @backlog.reaches_back_to(time) }
+    if is_at_risk { result >= now - time }
   }
 
   claim result >= 0s and (result == 0s or not @is_caught_up())
 
-  oldest = @backlog.oldest() else return 0s
+  oldest = (if @is_copy_lost { @oldest_write } else { @backlog.oldest() }) else return 0s
   max(now - oldest, 0s)
 }
 
@@ -299,7 +326,7 @@ pub fn Journal.seconds_at_risk(self, now: MonotonicTime) -> Int {
 }
 
 // Whether the mirror is known to have applied every write.
-pub fn Journal.is_caught_up(self) -> Bool { @backlog.is_empty() }
+pub fn Journal.is_caught_up(self) -> Bool { @backlog.is_empty() and not @is_copy_lost }
 
 pub fn Journal.status(self) -> Status {
   Status {
@@ -307,5 +334,6 @@ pub fn Journal.status(self) -> Status {
     sending_groups: @backlog.sending.size,
     unsent_groups: @backlog.unsent.size,
     bitmap_blocks: @backlog.overflow?.bitmap.count else 0,
+    is_copy_lost: @is_copy_lost,
   }
 }

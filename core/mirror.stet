@@ -1,15 +1,23 @@
 // The far site. It sets blocks aside as they arrive, and shows none of them until a frame says that
 // together they make up a moment of the main disk.
 
+pub module  // Only a pub module's types can use a port, and a mirror draws its id.
+
 part specs/mirror
 
-import ./disk { Count, Disk, Volume, counted_up }
+import ./disk { Disk, counted_up }
 import ./image { Entry, Image, blank, blocks_of, replay, stored }
-import ./wire { Answer, BadMessage, Frame, SiteId }
+import ./wire { Answer, Frame, SiteId }
+
+pub type Count = disk.Count
+
+pub type Volume = disk.Volume
+pub type BadMessage = wire.BadMessage
 
 // It can't be copied, since one copy would acknowledge writes that the other lacks.
 pub unique type Mirror {
   volume: Volume,
+  id: SiteId,
   // The journal that it belongs to, which is the first whose frame it answered.
   journal_id: SiteId? = none,
   disk: Disk,
@@ -21,17 +29,17 @@ pub unique type Mirror {
 }
   claim @disk.block_size == @volume.block_size and @stage.block_size == @volume.block_size
   claim @disk.blocks().size == @volume.block_count and @stage.place_of.size == @volume.block_count
-  claim every method { @volume == old @volume }
+  claim every method { @volume == old @volume and @id == old @id }
   claim every method { old @journal_id is none or @journal_id == old @journal_id }
 
-pub fn Mirror.new(volume: Volume) -> Mirror {
+pub fn Mirror.new(volume: Volume) -> Mirror uses Random {
   claim result.is_for(volume) and result.position() == 0 and result.applied_writes == 0
   claim result.visible() == blank(volume.block_size, volume.block_count)
   claim result.pending() == result.visible()
 
   disk = Disk.new(volume.block_size, volume.block_count)
   stage = Stage { block_size: volume.block_size, place_of: List.filled(volume.block_count, u32(0)) }
-  Mirror { volume, disk, stage }
+  Mirror { volume, id: wire.new_site_id(), disk, stage }
 }
 
 // Borrows the whole visible disk.
@@ -71,6 +79,7 @@ pub fn Mirror.receive(edit self, message: [u8]) -> List<u8> fails BadMessage {
   claim if succeeds {
     wire.is_ack(result, @volume)
       and wire.addressee(result) == delivery.journal_id
+      and wire.answerer(result) == @id
       and wire.acknowledged(result) == @received
   }
 
@@ -87,7 +96,7 @@ pub fn Mirror.receive(edit self, message: [u8]) -> List<u8> fails BadMessage {
     }
   }
 
-  wire.ack(@volume, Answer { journal_id: frame.journal_id, position: @received })
+  wire.ack(@volume, Answer { journal_id: frame.journal_id, mirror_id: @id, position: @received })
 }
 
 // The blocks that have arrived and aren't visible yet. It keeps only the latest version of each, so

@@ -6,10 +6,10 @@
 //             frame gives that of its first block, and an acknowledgment that of the first one
 //             that's missing
 //   8 bytes   the id of the journal that made the frame, or that the acknowledgment is for
-//   the body  only in a frame
+//   the body
 //   4 bytes   the CRC-32C of all the above
 //
-// A frame's body is:
+// An acknowledgment's body is the id of the mirror that made it, in 8 bytes. A frame's is:
 //
 //   8 bytes   0, or if the mirror should now apply all that it holds, how many writes that
 //             completes
@@ -29,6 +29,7 @@ const position_start = 20
 const journal_id_start = 28
 const header_size = 36
 const checksum_size = 4
+const id_size = 8
 const writes_size = 8
 const count_size = 8
 const number_size = 4
@@ -161,13 +162,14 @@ pub fn read_frame(message: [u8], volume: Volume) -> Frame fails BadMessage {
 }
 
 // What an acknowledgment says. `position` is that of the first block that the mirror is missing.
-pub data Answer { journal_id: SiteId, position: Size }
+pub data Answer { journal_id: SiteId, mirror_id: SiteId, position: Size }
 
 pub fn ack(volume: Volume, answer: Answer) -> List<u8> {
   claim is_ack(result, volume) and says(result, answer)
 
   var out = List<u8>()
   put_header(edit out, ack_tag, volume, answer.journal_id, answer.position)
+  out.put_le64(answer.mirror_id)
   seal(edit out)
   out
 }
@@ -178,8 +180,8 @@ pub fn read_ack(message: [u8], volume: Volume) -> Answer fails BadMessage {
   claim if succeeds { says(message, result) }
 
   (journal_id, position, body) = open(message, ack_tag, volume)
-  if not body.is_empty() { fail :malformed }
-  Answer { journal_id, position }
+  if body.size != id_size { fail :malformed }
+  Answer { journal_id, mirror_id: body.load_le64(0), position }
 }
 
 fn put_header(edit out: List<u8>, tag: Str, volume: Volume, journal_id: SiteId, position: Size) {

@@ -15,7 +15,9 @@ pub fn frame_of(of: Volume, position: Size, completes: Size?, blocks: [(u32, Str
 
 fn sample() -> List<u8> { frame_of(volume, 5, 9, [(3, "ab"), (0, "cd")]) }
 
-fn ack_of(position: Size) -> List<u8> { ack(volume, Answer { journal_id, position }) }
+fn ack_of(position: Size) -> List<u8> {
+  ack(volume, Answer { journal_id, mirror_id: 0x0d0c, position })
+}
 
 // Gives altered bytes a good checksum, so that they reach the later checks.
 fn sealed(bytes: [u8]) -> List<u8> {
@@ -28,7 +30,8 @@ test "the format, worked by hand" {
   place = "0700000000000000" + "02000000" + "04000000" + "0500000000000000" + "0a0b000000000000"
   body = "0900000000000000" + "0200000000000000" + "030000006162" + "000000006364"
   expect sample() == sealed(concat(["FCF3", codec.from_hex(place + body) else panic("hex")]))
-  expect ack_of(5) == sealed(concat(["FCA2", codec.from_hex(place) else panic("hex")]))
+  expect ack_of(5)
+    == sealed(concat(["FCA2", codec.from_hex(place + "0c0d000000000000") else panic("hex")]))
 }
 
 test "a frame reads back as it was written" {
@@ -88,8 +91,9 @@ test "an intact message that makes no sense is refused" {
   expect read_frame(ack_of(0), volume) fails :malformed
   expect read_ack(sample(), volume) fails :malformed
   expect read_ack(sealed(ack_of(0)), volume) fails :malformed
+  expect read_ack(sealed(ack_of(0)[..header_size]), volume) fails :malformed
   expect read_ack(
-    sealed(concat([ack_of(0)[..27], [0x80], ack_of(0)[28..header_size]])),
+    sealed(concat([ack_of(0)[..27], [0x80], ack_of(0)[28..header_size + id_size]])),
     volume,
   ) fails :malformed
 }

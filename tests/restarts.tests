@@ -25,6 +25,7 @@ test "a restarted journal refuses an answer that was meant for the old one" {
   if each(true, false) { _ = sites.frame() }
   expect sites.journal.acknowledge(kept, sites.now) fails :wrong_journal
   expect sites.journal.seconds_at_risk(sites.now + 10s) == 10
+  expect not sites.journal.status().is_copy_lost
 }
 
 test "another journal's message keeps its error if it's damaged, or for another volume" {
@@ -50,10 +51,35 @@ test "a restarted mirror's answer puts every write at risk" {
 
   sites.now += 10s
   sites.put(1, "b")
-  expect sites.far() == ""
+  expect sites.far() == "" and sites.journal.status().is_copy_lost
   expect sites.journal.seconds_at_risk(sites.now + 1s) == 61
 
   sites.now += 10s
   sites.write(2, "c")
   expect sites.journal.seconds_at_risk(sites.now + 10s) == 80
+}
+
+test "only the first mirror's answers free anything, and they don't bring the copy back" {
+  var sites = Sites(block_count: 4)
+  sites.put(0, "a")
+  sites.now += 60s
+  sites.write(1, "b")
+  frame = sites.frame()
+  kept = sites.mirror.receive(frame)
+  sites.mirror = Mirror(sites.volume)
+  sites.deliver(frame)
+  expect sites.journal.status().ring_used == 1
+
+  sites.journal.acknowledge(kept, sites.now)
+  expect sites.journal.status().ring_used == 0 and sites.journal.status().is_copy_lost
+  expect sites.journal.seconds_at_risk(sites.now + 1s) == 61 and not sites.journal.is_caught_up()
+}
+
+test "a mirror that restarts before it has answered has lost nothing" {
+  var sites = Sites(block_count: 4)
+  sites.write(0, "a")
+  sites.mirror = Mirror(sites.volume)
+  sites.carry()
+  expect sites.far() == "a" and sites.journal.is_caught_up()
+  expect not sites.journal.status().is_copy_lost
 }

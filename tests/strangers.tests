@@ -70,6 +70,7 @@ fn World.step(edit self, step: Step) {
     at_risk = main.times[if main.has_heard_another { 0 } else { main.confirmed }..]
     expect main.journal.exposure(@now) == max(@now - (at_risk.min() else @now), 0s)
     expect main.journal.is_caught_up() == at_risk.is_empty()
+    expect main.journal.status().is_copy_lost == main.has_heard_another
     expect is_idle(main.journal.status()) == (main.confirmed == main.times.size)
   }
 }
@@ -118,7 +119,7 @@ fn World.answer(edit self, answer: Answer, site: Site) {
     main.confirmed = max(main.confirmed, answer.applied_writes)
   } else {
     main.has_heard_another = true
-    expect main.journal.status().ring_used == before.ring_used
+    expect main.journal.status() == Status { ..before, is_copy_lost: true }
   }
 }
 

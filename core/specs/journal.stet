@@ -4,6 +4,21 @@ part of journal
 
 internal spec fn Journal.is_for(self, volume: Volume) -> Bool { @volume == volume }
 
+internal spec fn Journal.belongs_to(self, mirror_id: Int) -> Bool {
+  @mirror_id is some(own) and own == mirror_id
+}
+
+internal spec fn Journal.is_open_to(self, mirror_id: Int) -> Bool {
+  @mirror_id is none or @belongs_to(mirror_id)
+}
+
+// Whether it has nothing left to send, even if the copy is lost.
+internal spec fn Journal.is_idle(self) -> Bool { @backlog.is_empty() }
+
+internal spec fn Journal.has_written_by(self, time: MonotonicTime) -> Bool {
+  @oldest_write is some(oldest) and oldest <= time
+}
+
 // The main disk after each number of writes, from 0.
 internal spec fn Journal.history(self) -> List<Image> { @backlog.history }
 

@@ -49,7 +49,7 @@ pub spec fn is_ack(message: [u8], volume: Volume) -> Bool {
 
   is_sealed(message)
     and has_header(unsealed(message), ack_tag, volume)
-    and unsealed(message).size == header_size
+    and unsealed(message).size == header_size + id_size
 }
 
 pub spec fn acknowledged(message: [u8]) -> Int { number_at(unsealed(message), position_start) }
@@ -57,8 +57,13 @@ pub spec fn acknowledged(message: [u8]) -> Int { number_at(unsealed(message), po
 // The id of the journal that an acknowledgment is for.
 pub spec fn addressee(message: [u8]) -> Int { number_at(unsealed(message), journal_id_start) }
 
+// The id of the mirror that made an acknowledgment.
+pub spec fn answerer(message: [u8]) -> Int { number_at(unsealed(message), header_size) }
+
 pub spec fn says(message: [u8], answer: Answer) -> Bool {
-  addressee(message) == answer.journal_id and acknowledged(message) == answer.position
+  addressee(message) == answer.journal_id
+    and answerer(message) == answer.mirror_id
+    and acknowledged(message) == answer.position
 }
 
 pub spec fn is_sealed(message: [u8]) -> Bool {
