@@ -68,6 +68,9 @@ data World {
   // The most writes that an acknowledgment has told the journal of.
   confirmed: Size = 0,
   departures: List<Departure> = [],
+  // The position of each block that has reached the mirror, and the first that hasn't.
+  arrived: Set<Int> = Set(),
+  first_missing: Size = 0,
 }
 
 fn World.new(setup: Setup) -> World {
@@ -106,6 +109,7 @@ fn World.step(edit self, step: Step) {
         expect @mirror.receive(frame) fails :damaged
       } else {
         ack = @mirror.receive(frame)
+        @check_answer(frame, ack)
         @applied_at[ack] = @mirror.applied_writes
         @acks.push(ack)
       }
@@ -126,6 +130,21 @@ fn World.step(edit self, step: Step) {
   expect @journal.status().ring_used <= @journal.options.ring_blocks
   @check_departures()
   @check_exposure()
+}
+
+// No frame that arrives is wasted, whatever the order. An answer covers all that has arrived up to
+// the first gap and nothing beyond, and the mirror shows the last moment that those blocks
+// complete.
+fn World.check_answer(edit self, message: [u8], ack: [u8]) {
+  frame = wire.read_frame(message, @journal.volume)
+  for index in 0..frame.block_count() { @arrived.add(frame.position + index) }
+  while @arrived.has(@first_missing) { @first_missing += 1 }
+  expect wire.read_ack(ack, @journal.volume).position == @first_missing
+
+  shown = @departures.last_where(
+    left => left.group.end <= @first_missing and left.group.completes is not none
+  )
+  expect @mirror.applied_writes == (shown?.group.completes else 0)
 }
 
 // The exposure covers every write that the mirror lacks, and is no more than the journal has to
