@@ -22,7 +22,9 @@
 - If `next_frame` is passed a time from before the wait for an acknowledgment began, the wait begins again at that time.
 - While the ring is over half full and has just one unsent group, that group takes every write, however old it is.
 - A catch-up from the bitmap always ends once the marked blocks fit in half of the ring, even if they keep being rewritten.
-- The mirror ignores a frame that's repeated or early, but still answers it.
+- The mirror keeps a frame that's early, once, and shows and acknowledges nothing of it until all before it have arrived. The call that fills a gap takes every kept frame that then follows. A lost frame waits for the timeout.
+- No mirror keeps more early blocks than its journal's ring holds. A frame that would pass that is dropped.
+- The mirror answers a frame even if it's repeated, early or dropped.
 - A mirror belongs to the first journal whose frame it answers. It refuses any other journal's frames, and a journal refuses an answer that was meant for another, both with `wrong_journal`. Damage and another volume are reported first.
 - A journal belongs to the first mirror whose answer it accepts, even one that frees nothing. Any other mirror's answer frees nothing, and means that the copy is lost for good. The journal is then never caught up, and its exposure is the age of the oldest write that it ever took. Otherwise it goes on as before.
 - A message for another volume is refused, and so is an acknowledgment of blocks that were never sent.

@@ -228,16 +228,18 @@ fn fill_frame(
   claim wire.is_frame(frame, volume)
   claim wire.delivery(frame, volume) == Delivery {
     journal_id,
+    ring_blocks: ring.capacity(),
     position: from,
     writes: completes else 0,
     entries: ring.log[from..to],
   }
 
-  wire.begin_frame(edit frame, volume, journal_id, from, completes, to - from)
+  wire.begin_frame(edit frame, volume, journal_id, ring.capacity(), from, completes, to - from)
   for position in from..to {
     invariant wire.is_draft(frame, volume) and wire.stated_count(frame) == to - from
     invariant wire.drafted(frame, volume) == Delivery {
       journal_id,
+      ring_blocks: ring.capacity(),
       position: from,
       writes: completes else 0,
       entries: ring.log[from..position],

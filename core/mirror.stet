@@ -6,8 +6,9 @@ pub module  // Only a pub module's types can use a port, and a mirror draws its 
 part specs/mirror
 
 import ./disk { Disk, counted_up }
+import ./early { Early }
 import ./image { Entry, Image, blank, blocks_of, replay, stored }
-import ./wire { Answer, Frame, SiteId }
+import ./wire { Answer, Delivery, Frame, SiteId }
 
 pub type Count = disk.Count
 
@@ -22,6 +23,7 @@ pub unique type Mirror {
   journal_id: SiteId? = none,
   disk: Disk,
   stage: Stage,
+  early: Early,
   // The position of the next block that's expected.
   received: Size = 0,
   // The visible disk equals the main disk just after this many writes.
@@ -29,6 +31,7 @@ pub unique type Mirror {
 }
   claim @disk.block_size == @volume.block_size and @stage.block_size == @volume.block_size
   claim @disk.blocks().size == @volume.block_count and @stage.place_of.size == @volume.block_count
+  claim @early.volume == @volume
   claim every method { @volume == old @volume and @id == old @id }
   claim every method { old @journal_id is none or @journal_id == old @journal_id }
 
@@ -39,41 +42,33 @@ pub fn Mirror.new(volume: Volume) -> Mirror uses Random {
 
   disk = Disk.new(volume.block_size, volume.block_count)
   stage = Stage { block_size: volume.block_size, place_of: List.filled(volume.block_count, u32(0)) }
-  Mirror { volume, id: wire.new_site_id(), disk, stage }
+  Mirror { volume, id: wire.new_site_id(), disk, stage, early: Early(volume) }
 }
 
 // Borrows the whole visible disk.
 pub fn Mirror.image(self) -> [u8] { @disk.bytes }
 
-// Takes a frame from the journal, and returns an acknowledgment to send back. A frame that's a
-// repeat or is ahead of its turn is ignored, but still answered, since an earlier answer may have
-// been lost. Once it has answered one journal, it refuses any other's frames.
+// Takes a frame from the journal, and returns an acknowledgment to send back. A frame that's ahead
+// of its turn is kept until all before it have arrived. A repeat is ignored, but still answered,
+// since an earlier answer may have been lost. Once it has answered one journal, it refuses any
+// other's frames.
 pub fn Mirror.receive(edit self, message: [u8]) -> List<u8> fails BadMessage {
   claim never panics except [counted_up]
   claim terminates
   claim if fails { identical(self, old self) }
 
-  // Only the frame that's next in turn and ends a group can change what's visible.
-  claim if succeeds and not ends_group(wire.read_frame(message, @volume), old @received) {
-    @image() == (old self).image() and @applied_writes == old @applied_writes
-  }
-
-  // The next frame's blocks are stored over those that came before. If it completes a moment, they
-  // all become visible.
   spec delivery = wire.delivery(message, old @volume)
   claim succeeds == (wire.is_frame(message, @volume) and (old self).is_open_to(delivery.journal_id))
   claim if succeeds { @belongs_to(delivery.journal_id) }
-  claim if succeeds and delivery.position == old @received {
-    @received == old @received + delivery.entries.size
-      and @pending() == replay((old self).pending(), delivery.entries)
-      and if delivery.writes > 0 {
-        @visible() == @pending() and @applied_writes == delivery.writes
-      } else {
-        @visible() == (old self).visible() and @applied_writes == old @applied_writes
-      }
-  } else {
-    identical(self, Mirror { ..old self, journal_id: @journal_id })
-  }
+
+  // Only the frame that's next in turn moves it on, along with the kept ones that then follow.
+  spec before = (old self).progress()
+  claim @progress()
+    == if succeeds and delivery.position == before.position {
+      before.after(delivery).through(old @early)
+    } else {
+      before
+    }
 
   // It acknowledges just what it has.
   claim if succeeds {
@@ -87,16 +82,34 @@ pub fn Mirror.receive(edit self, message: [u8]) -> List<u8> fails BadMessage {
   if @journal_id is some(own) and own != frame.journal_id { fail :wrong_journal }
   @journal_id = frame.journal_id
 
-  if frame.position == @received {
-    @stage.put_all(frame, proof_only(@disk.blocks()))
-    @received = counted_up(@received, frame.block_count())
-    if frame.completes is some(writes) {
-      @stage.move_to(edit @disk)
-      @applied_writes = writes
+  if frame.position > @received {
+    @early.keep(message, frame)
+  } else if frame.position == @received {
+    @take_next(frame)
+    while @early.take_at(@received) is some(kept) {
+      decreases @early.block_count
+
+      @take_next(wire.read_frame(kept, @volume) catch _ { never })
     }
   }
 
   wire.ack(@volume, Answer { journal_id: frame.journal_id, mirror_id: @id, position: @received })
+}
+
+// Stores the next frame's blocks over those that came before. If it completes a moment, they all
+// become visible.
+fn Mirror.take_next(edit self, frame: Frame) {
+  proved require frame.block_size() == @volume.block_size and frame.completes != 0
+  proved require wire.can_deliver(frame.delivery(), @volume)
+  claim @progress() == (old self).progress().after(frame.delivery())
+  claim identical(@early, old @early) and @journal_id == old @journal_id
+
+  @stage.put_all(frame, proof_only(@disk.blocks()))
+  @received = counted_up(@received, frame.block_count())
+  if frame.completes is some(writes) {
+    @stage.move_to(edit @disk)
+    @applied_writes = writes
+  }
 }
 
 // The blocks that have arrived and aren't visible yet. It keeps only the latest version of each, so

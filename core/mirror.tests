@@ -1,4 +1,4 @@
-import ./wire { frame_of }
+import ./wire { frame_of, ring_blocks }
 
 const volume = Volume { id: 7, block_size: 2, block_count: 3 }
 
@@ -17,13 +17,43 @@ test "nothing is visible until the last frame of a group arrives" {
   expect mirror.shows() == "bbccaa" and mirror.applied_writes == 5
 }
 
-test "a repeated or early frame is answered and ignored" {
+test "a repeated or early frame is answered, and changes nothing that shows" {
   var mirror = Mirror.new(volume)
   expect mirror.deliver(0, 1, [(0, "aa")]) == 1
   expect mirror.deliver(1, 2, [(0, "bb")]) == 2
   expect mirror.deliver(0, 1, [(0, "aa")]) == 2
   expect mirror.deliver(3, 4, [(1, "dd")]) == 2
   expect mirror.shows() == "bb...." and mirror.applied_writes == 2
+}
+
+test "an early frame is kept once, and only until its turn" {
+  var mirror = Mirror.new(volume)
+  for _ in 0..3 { expect mirror.deliver(1, 2, [(1, "bb"), (2, "cc")]) == 0 }
+  expect mirror.early.block_count == 2
+  expect mirror.deliver(0, 1, [(0, "aa")]) == 3
+  expect mirror.deliver(1, 2, [(1, "bb"), (2, "cc")]) == 3
+  expect mirror.early.block_count == 0
+}
+
+test "a mirror that missed the start keeps no more early blocks than the ring holds" {
+  var mirror = Mirror.new(volume)
+  for position in 1..100 by 2 {
+    expect mirror.deliver(position, position, [(1, "bb"), (2, "cc")]) == 0
+    expect mirror.early.block_count == min(position + 1, ring_blocks)
+  }
+
+  expect mirror.deliver(0, none, [(0, "aa")]) == 1 + ring_blocks
+}
+
+test "an early frame ties the mirror to its journal" {
+  var mirror = Mirror.new(volume), stranger = List<u8>()
+  expect mirror.deliver(1, 2, [(1, "bb")]) == 0
+  wire.begin_frame(edit stranger, volume, 99, ring_blocks, each(0, 2), 3, 1)
+  wire.put_block(edit stranger, 2, "xx")
+  wire.seal(edit stranger)
+  expect mirror.receive(stranger) fails :wrong_journal
+  expect mirror.deliver(0, 1, [(0, "aa")]) == 2
+  expect mirror.shows() == "aabb.."
 }
 
 test "a block that arrives many times is held once, in its latest version" {

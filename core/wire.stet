@@ -14,6 +14,7 @@
 //   8 bytes   0, or if the mirror should now apply all that it holds, how many writes that
 //             completes
 //   8 bytes   how many blocks follow
+//   8 bytes   how many blocks the journal's ring holds
 //   the rest  one or more blocks, each as its number in 4 bytes and then its contents
 
 part specs/wire
@@ -32,9 +33,11 @@ const checksum_size = 4
 const id_size = 8
 const writes_size = 8
 const count_size = 8
+const ring_size = 8
 const number_size = 4
 const count_start = header_size + writes_size
-const entries_start = count_start + count_size
+const ring_start = count_start + count_size
+const entries_start = ring_start + ring_size
 
 // The largest position or number of writes, which is the largest Size.
 const max_size = 1 << 56
@@ -60,6 +63,7 @@ BadMessage is Shown {
 // A frame that has been checked. It borrows the message that it was read from.
 pub type Frame {
   pub readonly journal_id: SiteId,
+  pub readonly ring_blocks: Size,
   pub readonly position: Size,
   // How many writes the far disk has once it applies this frame, or none if it has to wait for
   // more.
@@ -90,6 +94,7 @@ pub fn begin_frame(
   edit out: List<u8>,
   volume: Volume,
   journal_id: SiteId,
+  ring_blocks: Size,
   position: Size,
   completes: Size?,
   count: Size,
@@ -97,11 +102,12 @@ pub fn begin_frame(
   require completes != 0
   claim is_draft(out, volume) and stated_count(out) == count
   claim drafted(out, volume)
-    == Delivery { journal_id, position, writes: completes else 0, entries: [] }
+    == Delivery { journal_id, ring_blocks, position, writes: completes else 0, entries: [] }
 
   put_header(edit out, frame_tag, volume, journal_id, position)
   out.put_le64(u64(completes else 0))
   out.put_le64(u64(count))
+  out.put_le64(u64(ring_blocks))
 }
 
 pub fn put_block(edit out: List<u8>, block: u32, data: [u8]) {
@@ -138,7 +144,8 @@ pub fn read_frame(message: [u8], volume: Volume) -> Frame fails BadMessage {
   (journal_id, position, body) = open(message, frame_tag, volume)
   writes = size_at(body, 0)
   count = size_at(body, writes_size)
-  entries = body[writes_size + count_size..]
+  ring_blocks = size_at(body, writes_size + count_size)
+  entries = body[writes_size + count_size + ring_size..]
   entry_size = number_size + volume.block_size
   if entries.is_empty() or entries.size % entry_size != 0 { fail :malformed }
 
@@ -147,6 +154,7 @@ pub fn read_frame(message: [u8], volume: Volume) -> Frame fails BadMessage {
 
   frame = Frame {
     journal_id,
+    ring_blocks,
     position,
     completes: if writes == 0 { none } else { writes },
     entry_size,

@@ -4,10 +4,12 @@ const volume = Volume { id: 7, block_size: 2, block_count: 4 }
 
 const journal_id: SiteId = 0x0b0a
 
+pub const ring_blocks = 6
+
 // Builds a sealed frame, for these tests and the mirror's.
 pub fn frame_of(of: Volume, position: Size, completes: Size?, blocks: [(u32, Str)]) -> List<u8> {
   var out = List<u8>()
-  begin_frame(edit out, of, journal_id, position, completes, blocks.size)
+  begin_frame(edit out, of, journal_id, ring_blocks, position, completes, blocks.size)
   for (block, data) in blocks { put_block(edit out, block, data) }
   seal(edit out)
   out
@@ -28,7 +30,8 @@ fn sealed(bytes: [u8]) -> List<u8> {
 
 test "the format, worked by hand" {
   place = "0700000000000000" + "02000000" + "04000000" + "0500000000000000" + "0a0b000000000000"
-  body = "0900000000000000" + "0200000000000000" + "030000006162" + "000000006364"
+  body =
+    "0900000000000000" + "0200000000000000" + "0600000000000000" + "030000006162" + "000000006364"
   expect sample() == sealed(concat(["FCF3", codec.from_hex(place + body) else panic("hex")]))
   expect ack_of(5)
     == sealed(concat(["FCA2", codec.from_hex(place + "0c0d000000000000") else panic("hex")]))
@@ -38,7 +41,7 @@ test "a frame reads back as it was written" {
   completes = each(none, some(9))
   message = frame_of(volume, 5, completes, [(3, "ab"), (0, "cd")])
   frame = read_frame(message, volume)
-  expect frame.journal_id == journal_id
+  expect frame.journal_id == journal_id and frame.ring_blocks == ring_blocks
   expect frame.position == 5 and frame.completes == completes and frame.block_count() == 2
 
   var blocks = ""

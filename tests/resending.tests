@@ -12,7 +12,7 @@ test "a lost frame is sent again after the timeout, as it was" {
   sites.now += 1ms
   expect sites.send() == lost
   sites.deliver(lost)
-  expect sites.drain() == ["cb"]
+  expect sites.far() == "cb" and sites.send() is none
 }
 
 test "writes that never pause don't put off sending again" {

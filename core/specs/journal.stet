@@ -59,6 +59,7 @@ internal spec fn Journal.counts(self, write: Int, time: MonotonicTime) -> Bool {
 internal spec fn Journal.stands_by(self, frame: Delivery) -> Bool {
   end = frame.position + frame.entries.size
   frame.journal_id == @id
+    and frame.ring_blocks == @options.ring_blocks
     and frame.position >= 0
     and end <= @sent
     and frame.entries == @backlog.ring.log[frame.position..end]

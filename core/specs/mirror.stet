@@ -20,8 +20,31 @@ internal spec fn Mirror.visible(self) -> Image { @disk.blocks() }
 // What the visible disk would be with the blocks that are held back.
 internal spec fn Mirror.pending(self) -> Image { @stage.over(@disk.blocks()) }
 
-spec fn ends_group(frame: Frame, expected: Size) -> Bool {
-  frame.position == expected and frame.completes is not none
+// How far a mirror has got with the frames that it has taken in turn.
+internal spec data Progress { position: Int, pending: Image, visible: Image, writes: Int }
+
+internal spec fn Mirror.progress(self) -> Progress {
+  Progress {
+    position: @received,
+    pending: @pending(),
+    visible: @visible(),
+    writes: @applied_writes,
+  }
+}
+
+// Only a frame that completes a moment changes what's visible.
+internal spec fn Progress.after(self, frame: Delivery) -> Progress {
+  position = @position + frame.entries.size
+  pending = replay(@pending, frame.entries)
+  if frame.writes == 0 { return Progress { ..self, position, pending } }
+  Progress { position, pending, visible: pending, writes: frame.writes }
+}
+
+// Returns the progress after each early frame that follows without a gap.
+internal spec fn Progress.through(self, early: Early) -> Progress {
+  decreases max((1 << 56) + 1 - @position, 0)
+
+  if early.has(@position) { @after(early.at(@position)).through(early) } else { self }
 }
 
 spec fn Stage.has(self, block: Int) -> Bool {

@@ -3,7 +3,13 @@
 part of wire
 
 // What a frame says, for the claims. `writes` is 0 if it completes no moment.
-pub spec data Delivery { journal_id: Int, position: Int, writes: Int, entries: List<Entry> }
+pub spec data Delivery {
+  journal_id: Int,
+  ring_blocks: Int,
+  position: Int,
+  writes: Int,
+  entries: List<Entry>,
+}
 
 // Whether these bytes are a frame for this volume.
 pub spec fn is_frame(message: [u8], volume: Volume) -> Bool {
@@ -28,6 +34,7 @@ pub spec fn is_draft(bytes: [u8], volume: Volume) -> Bool {
   has_header(bytes, frame_tag, volume)
     and bytes.size >= entries_start
     and number_at(bytes, header_size) <= max_size
+    and number_at(bytes, ring_start) <= max_size
     and (bytes.size - entries_start) % (number_size + volume.block_size) == 0
 }
 
@@ -37,6 +44,7 @@ pub spec fn stated_count(bytes: [u8]) -> Int { number_at(bytes, count_start) }
 pub spec fn drafted(bytes: [u8], volume: Volume) -> Delivery {
   Delivery {
     journal_id: number_at(bytes, journal_id_start),
+    ring_blocks: number_at(bytes, ring_start),
     position: number_at(bytes, position_start),
     writes: number_at(bytes, header_size),
     entries: entries_in(bytes[min(entries_start, bytes.size)..], number_size + volume.block_size),
@@ -96,6 +104,7 @@ spec fn entries_in(bytes: [u8], entry_size: Int) -> List<Entry> {
 pub spec fn Frame.delivery(self) -> Delivery {
   Delivery {
     journal_id: @journal_id,
+    ring_blocks: @ring_blocks,
     position: @position,
     writes: @completes else 0,
     entries: entries_in(@entries, @entry_size),
