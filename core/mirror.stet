@@ -98,7 +98,7 @@ pub fn Mirror.receive(edit self, message: [u8]) -> List<u8> fails BadMessage {
 
 // Stores the next frame's blocks over those that came before. If it completes a moment, they all
 // become visible.
-fn Mirror.take_next(edit self, frame: Frame) {
+inline fn Mirror.take_next(edit self, frame: Frame) {
   proved require frame.block_size() == @volume.block_size and frame.completes != 0
   proved require wire.can_deliver(frame.delivery(), @volume)
   claim @progress() == (old self).progress().after(frame.delivery())

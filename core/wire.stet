@@ -176,6 +176,7 @@ pub fn ack(volume: Volume, answer: Answer) -> List<u8> {
   claim is_ack(result, volume) and says(result, answer)
 
   var out = List<u8>()
+  out.reserve(header_size + id_size + checksum_size)
   put_header(edit out, ack_tag, volume, answer.journal_id, answer.position)
   out.put_le64(answer.mirror_id)
   seal(edit out)
@@ -199,12 +200,13 @@ fn put_header(edit out: List<u8>, tag: Str, volume: Volume, journal_id: SiteId, 
     and number_at(out, journal_id_start) == journal_id
 
   out.clear()
-  out.extend(tag)
-  out.put_le64(u64.wrap(volume.id))
-  out.put_le32(u32(volume.block_size))
-  out.put_le32(u32(volume.block_count))
-  out.put_le64(u64(position))
-  out.put_le64(journal_id)
+  out.grow_to(header_size, 0)
+  out[..4].copy_from(tag)
+  out.store_le64(4, u64.wrap(volume.id))
+  out.store_le32(12, u32(volume.block_size))
+  out.store_le32(16, u32(volume.block_count))
+  out.store_le64(position_start, u64(position))
+  out.store_le64(journal_id_start, journal_id)
 }
 
 // Checks what both kinds of message share, and returns the journal's id, the position and the body.
