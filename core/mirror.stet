@@ -38,7 +38,8 @@ pub unique type Mirror {
 pub fn Mirror.new(volume: Volume) -> Mirror uses Random {
   claim result.is_for(volume) and result.position() == 0 and result.applied_writes == 0
   claim result.visible() == blank(volume.block_size, volume.block_count)
-  claim result.pending() == result.visible()
+  claim result.pending() == result.visible() and result.journal_id is none
+  claim result.early.block_count == 0 and every position: Int { result.early.at(position) is none }
 
   disk = Disk.new(volume.block_size, volume.block_count)
   stage = Stage { block_size: volume.block_size, place_of: List.filled(volume.block_count, u32(0)) }
@@ -70,6 +71,21 @@ pub fn Mirror.receive(edit self, message: [u8]) -> List<u8> fails BadMessage {
       before
     }
 
+  // An early frame is kept if there's room, and stays until its turn.
+  spec is_kept =
+    succeeds and delivery.position > before.position and (old @early).has_room_for(delivery)
+  claim every position: Int {
+    expected = if is_kept and position == delivery.position {
+      some(delivery)
+    } else {
+      (old @early).at(position)
+    }
+
+    @early.at(position) == expected or (position < @received and @early.at(position) is none)
+  }
+
+  claim @early.block_count <= max(old @early.block_count, delivery.ring_blocks)
+
   // It acknowledges just what it has.
   claim if succeeds {
     wire.is_ack(result, @volume)
@@ -87,6 +103,14 @@ pub fn Mirror.receive(edit self, message: [u8]) -> List<u8> fails BadMessage {
   } else if frame.position == @received {
     @take_next(frame)
     while @early.take_at(@received) is some(kept) {
+      invariant @progress().through(old @early) == before.after(delivery).through(old @early)
+      invariant every position: Int {
+        @early.at(position) == (old @early).at(position)
+          or (position < @received and @early.at(position) is none)
+      }
+
+      invariant @early.block_count <= old @early.block_count and @received > old @received
+      invariant @belongs_to(frame.journal_id)
       decreases @early.block_count
 
       @take_next(wire.read_frame(kept, @volume) catch _ { never })

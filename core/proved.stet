@@ -7,11 +7,14 @@
 
 must only panic explicitly
 
+part specs/proved
+
 import ./disk { Volume }
+import ./early { Early }
 import ./image { blocks_of }
 import ./journal { BadWrite, Journal, Options }
-import ./mirror { Mirror }
-import ./wire { BadMessage }
+import ./mirror { Mirror, Progress }
+import ./wire { BadMessage, Delivery }
 
 pub type Sites {
   volume: Volume,
@@ -39,15 +42,18 @@ pub type Sites {
     bytes.size % @volume.block_size == 0
       and blocks_of(bytes, @volume.block_size) == @journal.history()[writes]
   }
-  claim @mirror.position() <= @journal.furthest_sent()
-  claim @mirror.pending() == @journal.image_at(@mirror.position())
-  claim @mirror.applied_writes == @journal.applied_at(@mirror.position())
+  claim @mirror.is_open_to(@journal.site_id()) and @journal.is_open_to(@mirror.site_id())
+  claim not @journal.status().is_copy_lost
+  claim is_in_step(@mirror.progress(), @journal) and are_true(@mirror.kept(), @journal)
   claim @times.size == @journal.writes
   claim every i in @mirror.applied_writes..@times.size { @journal.counts(i + 1, @times[i]) }
   claim every frame in @frames { wire.is_frame(frame, @volume) }
   claim every frame in @frames { @journal.stands_by(wire.delivery(frame, @volume)) }
   claim every ack in @acks {
-    wire.is_ack(ack, @volume) and wire.acknowledged(ack) <= @mirror.position()
+    wire.is_ack(ack, @volume)
+      and wire.addressee(ack) == @journal.site_id()
+      and wire.answerer(ack) == @mirror.site_id()
+      and wire.acknowledged(ack) <= @mirror.position()
   }
 
 pub fn Sites.new(volume: Volume, options: Options) -> Sites {
@@ -98,7 +104,14 @@ pub fn Sites.deliver_frame(edit self, message: [u8]) fails BadMessage {
   ack = @mirror.receive(message)
   @acks.push(ack)
 
-  proof journal.frame_leads_on(@journal, wire.delivery(message, @volume))
+  spec frame = wire.delivery(message, @volume)
+  spec before = (old @mirror).progress()
+  proof {
+    if frame.position == before.position {
+      stays_in_step(before, frame, (old @mirror).kept(), @journal)
+    }
+  }
+
   proof image.same_blocks_same_bytes(
     @mirror.image(),
     @history[@mirror.applied_writes],

@@ -40,7 +40,7 @@ const ring_start = count_start + count_size
 const entries_start = ring_start + ring_size
 
 // The largest position or number of writes, which is the largest Size.
-const max_size = 1 << 56
+pub const max_size = 1 << 56
 
 // Tells a site from every other with the same Volume, such as the one that ran before a restart.
 pub type SiteId = u64

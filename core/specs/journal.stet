@@ -4,6 +4,8 @@ part of journal
 
 internal spec fn Journal.is_for(self, volume: Volume) -> Bool { @volume == volume }
 
+internal spec fn Journal.site_id(self) -> Int { @id }
+
 internal spec fn Journal.belongs_to(self, mirror_id: Int) -> Bool {
   @mirror_id is some(own) and own == mirror_id
 }

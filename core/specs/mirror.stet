@@ -4,6 +4,8 @@ part of mirror
 
 internal spec fn Mirror.is_for(self, volume: Volume) -> Bool { @volume == volume }
 
+internal spec fn Mirror.site_id(self) -> Int { @id }
+
 internal spec fn Mirror.belongs_to(self, journal_id: Int) -> Bool {
   @journal_id is some(own) and own == journal_id
 }
@@ -19,6 +21,8 @@ internal spec fn Mirror.visible(self) -> Image { @disk.blocks() }
 
 // What the visible disk would be with the blocks that are held back.
 internal spec fn Mirror.pending(self) -> Image { @stage.over(@disk.blocks()) }
+
+internal spec fn Mirror.kept(self) -> Early { @early }
 
 // How far a mirror has got with the frames that it has taken in turn.
 internal spec data Progress { position: Int, pending: Image, visible: Image, writes: Int }
@@ -42,9 +46,10 @@ internal spec fn Progress.after(self, frame: Delivery) -> Progress {
 
 // Returns the progress after each early frame that follows without a gap.
 internal spec fn Progress.through(self, early: Early) -> Progress {
-  decreases max((1 << 56) + 1 - @position, 0)
+  decreases max(wire.max_size + 1 - @position, 0)
 
-  if early.has(@position) { @after(early.at(@position)).through(early) } else { self }
+  next = early.at(@position) else return self
+  @after(next).through(early)
 }
 
 spec fn Stage.has(self, block: Int) -> Bool {
