@@ -331,6 +331,8 @@ pub fn Journal.seconds_at_risk(self, now: MonotonicTime) -> Int {
 pub fn Journal.is_caught_up(self) -> Bool { @backlog.is_empty() and not @is_copy_lost }
 
 pub fn Journal.status(self) -> Status {
+  claim result.is_copy_lost == @is_copy_lost
+
   Status {
     ring_used: @backlog.ring.used(),
     sending_groups: @backlog.sending.size,

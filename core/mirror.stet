@@ -10,9 +10,8 @@ import ./early { Early }
 import ./image { Entry, Image, blank, blocks_of, replay, stored }
 import ./wire { Answer, Delivery, Frame, SiteId }
 
-pub type Count = disk.Count
-
 pub type Volume = disk.Volume
+pub type Count = disk.Count
 pub type BadMessage = wire.BadMessage
 
 // It can't be copied, since one copy would acknowledge writes that the other lacks.
@@ -33,6 +32,7 @@ pub unique type Mirror {
   claim @disk.blocks().size == @volume.block_count and @stage.place_of.size == @volume.block_count
   claim @early.volume == @volume
   claim every method { @volume == old @volume and @id == old @id }
+  claim every method { @received >= old @received }
   claim every method { old @journal_id is none or @journal_id == old @journal_id }
 
 pub fn Mirror.new(volume: Volume) -> Mirror uses Random {

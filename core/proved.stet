@@ -2,8 +2,13 @@
 //
 // Its functions make the real calls, on the real bytes, and may be called in any order and with any
 // times. The link keeps every message that was ever sent, and may hand over any of them, at any
-// time, as often as it likes or never. It may also hand over any other bytes, as long as they don't
-// pass for one of this volume's messages. That's the one thing assumed, and the checksum's job.
+// time, as often as it likes or never. It may also hand over any other bytes, including all that
+// other sites with the same Volume could say. The one thing assumed is that those don't pass for a
+// frame with this journal's id, or an answer with this mirror's. That's the job of the checksum,
+// and of drawing the ids at random.
+//
+// The two sites stand for any journal and any mirror, from before or after any restart. So neither
+// has to belong to the other, and each rule says what it needs.
 
 must only panic explicitly
 
@@ -24,39 +29,66 @@ pub type Sites {
   acks: List<List<u8>> = [],
   // The main disk's bytes after each number of writes, from 0.
   history: ProofOnly<List<List<u8>>>,
-  // When each write was made. Those that the mirror lacks are from `applied_writes` on.
+  // When each write was made. Those that its own mirror lacks are from `applied_writes` on.
   times: ProofOnly<List<MonotonicTime>> = proof_only([]),
 }
-  // Rule 1. The distant copy is the main disk as it was at an earlier moment, byte for byte.
+  // Rule 1. The distant copy is its own journal's disk as it was at an earlier moment, byte for
+  // byte.
   claim @history.size == @journal.writes + 1 and @journal.image() == @history[@journal.writes]
-  claim @mirror.applied_writes <= @journal.writes
-  claim @mirror.image() == @history[@mirror.applied_writes]
+  claim if @is_own_journal() {
+    @mirror.applied_writes <= @journal.writes
+      and @mirror.image() == @history[@mirror.applied_writes]
+  }
   // The copy never goes back to an earlier moment, and the past isn't rewritten.
-  claim every method { @mirror.applied_writes >= old @mirror.applied_writes }
+  claim every method {
+    not @is_own_journal() or @mirror.applied_writes >= old @mirror.applied_writes
+  }
   claim every method { (old @history).is_prefix_of(@history) }
-  // Nothing is freed until the mirror has it.
-  claim @journal.acknowledged() <= @mirror.position()
+  // Nothing is freed until the journal's own mirror has it.
+  claim if @is_own_mirror() and @journal.acknowledged() > 0 {
+    @mirror.belongs_to(@journal.site_id()) and @journal.acknowledged() <= @mirror.position()
+  }
+  // A mirror keeps no more early blocks than its journal's ring holds.
+  claim if @is_own_journal() { @mirror.kept().block_count <= @journal.ring_blocks() }
+  // Only another site's message can part a pair.
+  claim every method except [deliver_frame, deliver_ack] { @is_pair() == (old self).is_pair() }
   // The rest is why those hold.
   claim @journal.is_for(@volume) and @mirror.is_for(@volume)
   claim every writes, bytes in @history {
     bytes.size % @volume.block_size == 0
       and blocks_of(bytes, @volume.block_size) == @journal.history()[writes]
   }
-  claim @mirror.is_open_to(@journal.site_id()) and @journal.is_open_to(@mirror.site_id())
-  claim not @journal.status().is_copy_lost
-  claim is_in_step(@mirror.progress(), @journal) and are_true(@mirror.kept(), @journal)
+  claim if @is_own_journal() {
+    is_in_step(@mirror.progress(), @journal) and are_true(@mirror.kept(), @journal)
+  }
   claim @times.size == @journal.writes
-  claim every i in @mirror.applied_writes..@times.size { @journal.counts(i + 1, @times[i]) }
+  claim every i in @journal.applied_at(@journal.acknowledged())..@times.size {
+    @journal.counts(i + 1, @times[i])
+  }
+  claim every made in @times { @journal.has_written_by(made) }
   claim every frame in @frames { wire.is_frame(frame, @volume) }
   claim every frame in @frames { @journal.stands_by(wire.delivery(frame, @volume)) }
   claim every ack in @acks {
     wire.is_ack(ack, @volume)
-      and wire.addressee(ack) == @journal.site_id()
+      and @mirror.belongs_to(wire.addressee(ack))
       and wire.answerer(ack) == @mirror.site_id()
       and wire.acknowledged(ack) <= @mirror.position()
   }
 
+// Whether the mirror belongs to this journal, or to none yet.
+spec fn Sites.is_own_journal(self) -> Bool { @mirror.is_open_to(@journal.site_id()) }
+
+// Whether the journal belongs to this mirror, or to none yet.
+spec fn Sites.is_own_mirror(self) -> Bool { @journal.is_open_to(@mirror.site_id()) }
+
+// Whether neither site has taken another's message, as when neither ever restarts.
+spec fn Sites.is_pair(self) -> Bool {
+  @is_own_journal() and @is_own_mirror() and not @journal.has_lost_copy()
+}
+
 pub fn Sites.new(volume: Volume, options: Options) -> Sites {
+  claim result.is_pair()
+
   main_site = Journal(volume, options)
   far_site = Mirror(volume)
   proof image.same_blocks_same_bytes(far_site.image(), main_site.image(), volume.block_size)
@@ -80,7 +112,7 @@ pub fn Sites.send(edit self, take buffer: List<u8>, now: MonotonicTime) {
     if later - now >= @journal.timeout() { @journal.is_overdue(later) }
   }
 
-  claim if (old @journal).is_overdue(now) and not @journal.is_caught_up() {
+  claim if (old @journal).is_overdue(now) and not @journal.is_idle() {
     @frames.last() is some(last)
       and wire.delivery(last, @volume).position == @journal.acknowledged()
   }
@@ -92,39 +124,54 @@ pub fn Sites.send(edit self, take buffer: List<u8>, now: MonotonicTime) {
 }
 
 pub fn Sites.deliver_frame(edit self, message: [u8]) fails BadMessage {
-  proved require @frames.has(message) or not wire.is_frame(message, @volume)
+  spec frame = wire.delivery(message, old @volume)
+  proved require @frames.has(message)
+    or not wire.is_frame(message, @volume)
+    or wire.delivery(message, @volume).journal_id != @journal.site_id()
 
-  // A frame that the journal made is never refused.
-  claim succeeds == @frames.has(message)
+  // A mirror takes all of its own journal's frames, and no other's.
+  spec is_ours = (old @frames).has(message)
+  claim if is_ours { succeeds == (old self).is_own_journal() }
+  claim if not is_ours and (old @mirror).belongs_to(@journal.site_id()) { fails }
+  claim if (old self).is_pair() and (is_ours or fails) { @is_pair() }
   claim identical(@journal, old @journal)
-  claim if succeeds and wire.delivery(message, @volume).position == @journal.acknowledged() {
+  claim if (old self).is_pair() and is_ours and frame.position == @journal.acknowledged() {
     @acks.last() is some(last) and wire.acknowledged(last) > @journal.acknowledged()
   }
 
   ack = @mirror.receive(message)
   @acks.push(ack)
 
-  spec frame = wire.delivery(message, @volume)
   spec before = (old @mirror).progress()
   proof {
-    if frame.position == before.position {
-      stays_in_step(before, frame, (old @mirror).kept(), @journal)
+    if is_ours {
+      if frame.position == before.position {
+        stays_in_step(before, frame, (old @mirror).kept(), @journal)
+      }
+
+      image.same_blocks_same_bytes(
+        @mirror.image(),
+        @history[@mirror.applied_writes],
+        @volume.block_size,
+      )
     }
   }
-
-  proof image.same_blocks_same_bytes(
-    @mirror.image(),
-    @history[@mirror.applied_writes],
-    @volume.block_size,
-  )
 }
 
 pub fn Sites.deliver_ack(edit self, message: [u8], now: MonotonicTime) fails BadMessage {
-  proved require @acks.has(message) or not wire.is_ack(message, @volume)
+  proved require @acks.has(message)
+    or not wire.is_ack(message, @volume)
+    or wire.answerer(message) != @mirror.site_id()
 
-  // An acknowledgment that the mirror made is never refused.
-  claim succeeds == @acks.has(message)
-  claim if succeeds and wire.acknowledged(message) > (old @journal).acknowledged() {
+  // A journal takes every answer that this mirror gave it, and none that it gave another.
+  spec is_ours = (old @acks).has(message)
+  claim if is_ours { succeeds == @is_own_journal() }
+  claim if (old self).is_pair() and (is_ours or fails) { @is_pair() }
+  claim if succeeds and is_ours and not (old self).is_own_mirror() { @journal.has_lost_copy() }
+  claim if succeeds
+      and is_ours
+      and (old self).is_own_mirror()
+      and wire.acknowledged(message) > (old @journal).acknowledged() {
     @journal.blocks_left() < (old @journal).blocks_left()
   }
 
@@ -139,9 +186,23 @@ pub proof fn length_is_never_mistaken(shorter: [u8], longer: [u8], volume: Volum
   claim not (wire.is_ack(shorter, volume) and wire.is_ack(longer, volume))
 }
 
-// Rule 3. The exposure is never less than the age of a write that the mirror hasn't applied.
+// Rule 3. The exposure is never less than the age of a write that the journal's own mirror hasn't
+// applied.
 pub proof fn exposure_is_never_understated(sites: Sites, now: MonotonicTime) {
-  claim every made in sites.times[sites.mirror.applied_writes..] {
+  require sites.is_own_mirror()
+
+  spec applied = if sites.is_own_journal() { sites.mirror.applied_writes } else { 0 }
+  claim every made in sites.times[applied..] {
+    sites.journal.exposure(now) >= now - made
+      and sites.journal.seconds_at_risk(now) * 1_000_000 >= (now - made).micros()
+  }
+}
+
+// Once a journal has heard from a second mirror, it says so, and counts every write as at risk.
+pub proof fn lost_copy_is_never_hidden(sites: Sites, now: MonotonicTime) {
+  require sites.journal.has_lost_copy()
+  claim sites.journal.status().is_copy_lost and not sites.journal.is_caught_up()
+  claim every made in sites.times {
     sites.journal.exposure(now) >= now - made
       and sites.journal.seconds_at_risk(now) * 1_000_000 >= (now - made).micros()
   }
@@ -149,7 +210,7 @@ pub proof fn exposure_is_never_understated(sites: Sites, now: MonotonicTime) {
 
 // A journal never says that it has caught up while the disks differ.
 pub proof fn caught_up_means_equal(sites: Sites) {
-  require sites.journal.is_caught_up()
+  require sites.is_pair() and sites.journal.is_caught_up()
   claim sites.mirror.applied_writes == sites.journal.writes
   claim sites.mirror.image() == sites.journal.image()
 }
@@ -158,7 +219,7 @@ pub proof fn caught_up_means_equal(sites: Sites) {
 // later, gets nearer to catching up if that frame and its answer arrive. `blocks_left` is never
 // negative, so that can't go on forever.
 pub fn Sites.retry(edit self, now: MonotonicTime, later: MonotonicTime) {
-  proved require later - now >= @journal.timeout()
+  proved require @is_pair() and later - now >= @journal.timeout()
   claim succeeds
   claim @journal.is_caught_up() or @journal.blocks_left() < (old @journal).blocks_left()
 

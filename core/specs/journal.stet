@@ -14,6 +14,8 @@ internal spec fn Journal.is_open_to(self, mirror_id: Int) -> Bool {
   @mirror_id is none or @belongs_to(mirror_id)
 }
 
+internal spec fn Journal.has_lost_copy(self) -> Bool { @is_copy_lost }
+
 // Whether it has nothing left to send, even if the copy is lost.
 internal spec fn Journal.is_idle(self) -> Bool { @backlog.is_empty() }
 
@@ -44,6 +46,7 @@ internal spec fn Journal.applied_at(self, position: Int) -> Int {
 internal spec fn Journal.acknowledged(self) -> Int { @backlog.ring.start }
 
 internal spec fn Journal.blocks_left(self) -> Int { @backlog.blocks_left() }
+internal spec fn Journal.ring_blocks(self) -> Int { @options.ring_blocks }
 internal spec fn Journal.timeout(self) -> Duration { @options.resend_after }
 
 // Whether the wait for an acknowledgment has run out.
