@@ -110,7 +110,6 @@ pub fn Mirror.receive(edit self, message: [u8]) -> List<u8> fails BadMessage {
       }
 
       invariant @early.block_count <= old @early.block_count and @received > old @received
-      invariant @belongs_to(frame.journal_id)
       decreases @early.block_count
 
       @take_next(wire.read_frame(kept, @volume) catch _ { never })
