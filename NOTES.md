@@ -1,19 +1,27 @@
 # Notes
 
 ## Open questions
-- **Should the main disk slow down when the link can't keep up?** SPEC.md doesn't say, and here it never does. So while writes outrun the link, over more blocks than half the ring holds, the distant copy may stay at its last consistent moment, and the exposure then keeps growing. The alternatives are to slow the writes, or to keep old versions of blocks during a catch-up, which can take a second disk.
-- **Does either site have to survive a restart?** SPEC.md speaks of simulated writes, so both disks and the ring are in memory, and nothing is saved. If either site is lost, start a new pair with a new id, and write the disk through it again. A site that starts afresh under its old id isn't reliably noticed, and breaks the rules below. A new journal can mix its blocks into the surviving copy, and then say that it has caught up. A new mirror stays empty, and the exposure leaves out all that the old one had. The alternative is for each site to draw a random number when it starts, and to refuse a partner whose number has changed.
-- **Does it have to keep up over a link that often loses or reorders frames?** SPEC.md doesn't say. Here the mirror drops a frame that's early, so each loss or overtaking stops the copy for a timeout. The rules still hold, but a fast link can then fall behind without limit (README.md has figures). The alternative is for the mirror to keep early frames, and say which it lacks.
-- **Does it have to withstand more than random damage?** Messages have a CRC-32C and no key. That doesn't notice a forgery. Nor does it notice if a block that ends in its own CRC-32C is swapped for another such block. The alternative is a keyed checksum.
+None.
 
 ## Rules that must always hold
+For a pair that never restarts:
+
 1. The distant copy is usable: it equals the main disk at some earlier moment, byte for byte, whatever the link loses, repeats, reorders or damages.
 2. A group that's already being sent is never merged. What it holds doesn't change.
 3. The reported exposure never understates the age of the oldest write that the far side hasn't applied.
 4. No write is lost. Once writes pause and the link works, the distant copy equals the main disk.
 5. A slow or dead link never makes the main disk refuse a write, and never makes the ring grow.
 
+Whichever sites restart, and in whatever order messages arrive:
+
+6. The far disk is its own journal's disk at some earlier moment.
+7. A journal frees only what its own mirror has. Once it has heard from another, it never reports less than the age of its oldest write.
+
 ## Other rules
+- The main disk never slows down for the link. While writes outrun it, over more blocks than half the ring holds, the copy may stay at its last consistent moment, and the exposure keeps growing.
+- Neither site saves anything across a restart. A site draws a random id when it starts, and otherwise uses nothing outside itself.
+- Reordering mustn't hold the copy up. Frequent loss may.
+- The link is private, so the checksum need only catch accidents.
 - Both disks start as zeros. Existing data gets to the mirror by being written through the journal.
 - A write of no bytes changes nothing, and isn't counted.
 - A block's size, and the number of blocks in a disk or a ring, are each below 2^31.
@@ -27,4 +35,4 @@
 - The mirror answers a frame even if it's repeated, early or dropped.
 - A mirror belongs to the first journal whose frame it answers. It refuses any other journal's frames, and a journal refuses an answer that was meant for another, both with `wrong_journal`. Damage and another volume are reported first.
 - A journal belongs to the first mirror whose answer it accepts, even one that frees nothing. Any other mirror's answer frees nothing, and means that the copy is lost for good. The journal is then never caught up, and its exposure is the age of the oldest write that it ever took. Otherwise it goes on as before.
-- A message for another volume is refused, and so is an acknowledgment of blocks that were never sent.
+- A message for another volume is refused, and so is an acknowledgment of blocks that were never sent. A refused message ties no site to another.
