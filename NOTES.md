@@ -17,12 +17,19 @@ Whichever sites restart, and in whatever order messages arrive:
 6. The far disk is its own journal's disk at some earlier moment.
 7. A journal frees only what its own mirror has. Once it has heard from another, it never reports less than the age of its oldest write.
 
+However often the sites change roles:
+
+8. A site that has stepped down shows exactly its old disk, or exactly the new journal's at some earlier moment, and never a mixture. Once the new journal has caught up, the disks are equal.
+9. Apart from that old disk, rules 1 to 7 hold for a journal that started from a disk or took over, and for a mirror that stepped down.
+
 ## Other rules
 - The main disk never slows down for the link. While writes outrun it, over more blocks than half the ring holds, the copy may stay at its last consistent moment, and the exposure keeps growing.
-- Neither site saves anything across a restart. A site draws a random id when it starts, and otherwise uses nothing outside itself.
+- Neither site saves anything across a restart. A site draws a random id when it starts or steps down, and otherwise uses nothing outside itself.
 - Reordering mustn't hold the copy up. Frequent loss may.
 - The link is private, so the checksum need only catch accidents.
-- Both disks start as zeros. Existing data gets to the mirror by being written through the journal.
+- A new mirror's disk is zeros. So is a new journal's, unless it's given contents, which have to be exactly the disk's size.
+- A starting disk is the journal's first write, made at the time that's given. A new mirror is sent every block of it, zeros too. Later writes join it in the bitmap, so the mirror's first moment may be a later one.
+- Such a journal says that there's no copy yet until its own mirror has acknowledged that first write, whether or not the copy is also lost.
 - A write of no bytes changes nothing, and isn't counted.
 - A block's size, and the number of blocks in a disk or a ring, are each below 2^31.
 - The exposure goes by acknowledgments, so it includes their trip back. It's never negative, and the oldest time counts even if times were passed out of order.
@@ -33,6 +40,13 @@ Whichever sites restart, and in whatever order messages arrive:
 - The mirror keeps a frame that's early, once, and shows and acknowledges nothing of it until all before it have arrived. The call that fills a gap takes every kept frame that then follows. A lost frame waits for the timeout.
 - No mirror keeps more early blocks than its journal's ring holds. A frame that would pass that is dropped.
 - The mirror answers a frame even if it's repeated, early or dropped.
-- A mirror belongs to the first journal whose frame it answers. It refuses any other journal's frames, and a journal refuses an answer that was meant for another, both with `wrong_journal`. Damage and another volume are reported first.
+- A new mirror belongs to the first journal whose frame it answers. It refuses any other journal's frames, and a journal refuses an answer that was meant for another, both with `wrong_journal`. Damage and another volume are reported first.
 - A journal belongs to the first mirror whose answer it accepts, even one that frees nothing. Any other mirror's answer frees nothing, and means that the copy is lost for good. The journal is then never caught up, and its exposure is the age of the oldest write that it ever took. Otherwise it goes on as before.
 - A message for another volume is refused, and so is an acknowledgment of blocks that were never sent. A refused message ties no site to another.
+- A mirror with applied writes can take over. It becomes a journal whose starting disk is the one that it showed, and drops what was held back or early. One with none is refused, and carries on.
+- A journal that took over first asks its mirror which blocks it needs, and sends none until it has heard them all. No answer is longer than a full frame, and a lost question or answer waits for the timeout.
+- Only that journal's own mirror takes its blocks. Any other answers them, and goes on showing what it did.
+- A journal can step down at any moment. It becomes a mirror with 0 applied writes, which shows its old disk until one call replaces that with the new journal's.
+- That mirror accepts only the journal that took over from its own mirror, even if the copy was lost. If it had accepted no answer, it belongs to the first journal that it answers of those that took over from a mirror of its. Any other's frames get `wrong_journal`.
+- Rejoining sends only the blocks of writes that the old journal didn't know to be applied, and those written since the takeover. If there are none, it sends block 0.
+- Neither taking over nor stepping down copies the disk.
