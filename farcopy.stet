@@ -20,4 +20,5 @@ pub type Journal = journal.Journal
 pub type Status = journal.Status
 pub type Mirror = mirror.Mirror
 pub type BadWrite = journal.BadWrite
+pub type WrongSize = journal.WrongSize
 pub type BadMessage = wire.BadMessage

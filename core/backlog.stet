@@ -9,6 +9,8 @@
 // that are copied from there into the ring, and a block that changes again is sent again. Those
 // groups don't make up any one moment, so the far site holds them back until the one that empties
 // the bitmap.
+//
+// A disk that the journal starts from is its first write, and begins in the overflow.
 
 part specs/backlog
 
@@ -40,6 +42,9 @@ pub type Backlog {
   pub readonly sending: Deque<Group> = Deque(),
   pub readonly unsent: Deque<Group> = Deque(),
   pub readonly overflow: Overflow? = none,
+  // Where the last group ends that the far site is known to have applied, or 0 if there's none.
+  // Entries from here to the ring's start have reached it, but are held back.
+  pub readonly applied_end: Size = 0,
   // The main disk after each number of writes, from 0.
   pub readonly history: ProofOnly<List<Image>>,
   // For each position up to the boundary, how many writes the far site has applied once it has the
@@ -94,6 +99,32 @@ pub fn Backlog.new(volume: Volume, ring_blocks: Count, group_interval: Duration)
     ring: Ring.new(volume, ring_blocks),
     history: proof_only([blank(volume.block_size, volume.block_count)]),
   }
+}
+
+// Returns a backlog whose one write is the whole of this disk. None of its blocks is marked yet, so
+// `owe` those that the far site may lack before anything is sent.
+pub fn Backlog.starting_from(
+  disk: Disk,
+  now: MonotonicTime,
+  volume: Volume,
+  ring_blocks: Count,
+  group_interval: Duration,
+) -> Backlog {
+  Backlog {
+    group_interval,
+    ring: Ring.new(volume, ring_blocks),
+    overflow: Overflow { bitmap: Bitmap(), oldest: now, completes: 1 },
+    history: proof_only([blank(volume.block_size, volume.block_count), disk.blocks()]),
+  }
+}
+
+// Marks a run of the starting disk's blocks to be sent.
+pub fn Backlog.owe(edit self, first_block: Size, count: Size) {
+  proved require @overflow is not none and @ring.end == 0
+  proved require first_block + count <= @ring.block_count()
+
+  edit overflow = @overflow else never
+  overflow.bitmap.mark(first_block, count)
 }
 
 // The position at which the groups that are being sent end, and the unsent ones begin.
@@ -347,6 +378,7 @@ pub fn Backlog.release(edit self, position: Size) {
 
     invariant released >= 0 and @sending.items() == (old @sending).items()[released..]
 
+    if group.completes is not none { @applied_end = group.end }
     @sending.pop_front()
   }
 }

@@ -10,7 +10,7 @@ pub fn counted_up(count: Size, by: Size) -> Size {
   Size.of(count + by) else panic("a count is past 2^56")
 }
 
-// What the two sites agree on beforehand. Both disks start as zeros.
+// What the two sites agree on beforehand.
 pub data Volume {
   // Names one journal and its mirror. Give each new pair an id that no earlier one has had, so that
   // neither side can mistake another pair's messages for its own.
@@ -29,6 +29,13 @@ pub fn Disk.new(block_size: Count, block_count: Count) -> Disk {
   claim result.block_size == block_size and result.blocks() == blank(block_size, block_count)
 
   Disk { block_size, bytes: List.filled(block_size * block_count, u8(0)) }
+}
+
+// Returns a disk that has these bytes, without copying them.
+pub fn Disk.of(block_size: Count, take bytes: List<u8>) -> Disk {
+  proved require bytes.size % block_size == 0
+
+  Disk { block_size, bytes }
 }
 
 pub fn Disk.read(self, block: Size) -> [u8] {

@@ -45,16 +45,28 @@ BadWrite is Shown {
   }
 }
 
+pub data WrongSize { given: Size, expected: Int }
+
+WrongSize is Shown {
+  fn text(self) -> Text {
+    "the contents are {@given} bytes, and the disk is {@expected}"
+  }
+}
+
 // What a journal holds at one moment, for monitoring.
 pub data Status {
   // How many of the ring's blocks are in use.
   ring_used: Size,
   sending_groups: Size,
   unsent_groups: Size,
-  // How many blocks are marked in the bitmap. It's 0 unless the ring has overflowed.
+  // How many blocks are marked in the bitmap. It's 0 unless the ring has overflowed, or a starting
+  // disk is still to be sent.
   bitmap_blocks: Size = 0,
   // Whether a second mirror has answered, as one does after a restart. It stays true for good.
   is_copy_lost: Bool = false,
+  // Whether it started from a disk that its mirror isn't known to have applied. All of that disk is
+  // then at risk, however short the exposure is.
+  has_no_copy_yet: Bool = false,
 }
 
 // It can't be copied, since a mirror would mix the frames of two journals with one id.
@@ -73,6 +85,7 @@ pub unique type Journal {
   // The mirror that it belongs to, which is the first whose answer it accepted.
   mirror_id: SiteId? = none,
   is_copy_lost: Bool = false,
+  has_starting_disk: Bool = false,
   // The earliest time of any write that it has taken.
   oldest_write: MonotonicTime? = none,
   // How many writes the main disk has taken.
@@ -104,6 +117,43 @@ pub fn Journal.new(volume: Volume, options: Options = Options {}) -> Journal use
     options,
     disk: Disk.new(volume.block_size, volume.block_count),
     backlog: Backlog.new(volume, options.ring_blocks, options.group_interval),
+  }
+}
+
+// Starts from a disk that's already in use, which counts as the first write, made at `now`.
+pub fn Journal.starting_from(
+  volume: Volume,
+  take contents: List<u8>,
+  now: MonotonicTime,
+  options: Options = Options {},
+) -> Journal fails WrongSize uses Random {
+  expected = volume.block_size * volume.block_count
+  if contents.size != expected { fail WrongSize { given: contents.size, expected } }
+
+  disk = Disk.of(volume.block_size, contents)
+  var journal = Journal.with_disk(volume, wire.new_site_id(), disk, now, options)
+  journal.backlog.owe(0, volume.block_count)
+  journal
+}
+
+// Returns a journal whose first write is this disk, with none of its blocks marked yet.
+fn Journal.with_disk(
+  volume: Volume,
+  id: SiteId,
+  take disk: Disk,
+  now: MonotonicTime,
+  options: Options,
+) -> Journal {
+  backlog = Backlog.starting_from(disk, now, volume, options.ring_blocks, options.group_interval)
+  Journal {
+    volume,
+    id,
+    options,
+    disk,
+    backlog,
+    has_starting_disk: true,
+    oldest_write: now,
+    writes: 1,
   }
 }
 
@@ -339,5 +389,6 @@ pub fn Journal.status(self) -> Status {
     unsent_groups: @backlog.unsent.size,
     bitmap_blocks: @backlog.overflow?.bitmap.count else 0,
     is_copy_lost: @is_copy_lost,
+    has_no_copy_yet: @has_starting_disk and @backlog.applied_end == 0,
   }
 }

@@ -14,6 +14,14 @@ pub fn Sites.new(options: Options = Options {}, block_count: Count = 12) -> Site
   }
 }
 
+// The journal starts from these letters, and the mirror is new.
+pub fn Sites.starting_from(letters: Str, options: Options = Options {}) -> Sites {
+  var sites = Sites(options, letters.size)
+  contents = letters.replace(".", "\0").into_bytes()
+  sites.journal = Journal.starting_from(sites.volume, contents, sites.now, options)
+  sites
+}
+
 pub fn Sites.write(edit self, first_block: Int, letters: Str) {
   @journal.write(first_block, letters, @now)
 }
