@@ -59,10 +59,10 @@ pub fn Early.keep(edit self, message: [u8], frame: Frame) {
       }
   }
 
-  claim @block_count <= max(old @block_count, frame.ring_blocks)
+  claim @block_count <= max(old @block_count, frame.sender.ring_blocks)
 
   block_count = frame.block_count()
-  if @frames.has(frame.position) or @block_count + block_count > frame.ring_blocks { return }
+  if @frames.has(frame.position) or @block_count + block_count > frame.sender.ring_blocks { return }
   @frames[frame.position] = Kept { message, block_count }
   @block_count += block_count
 }

@@ -11,7 +11,7 @@ import ./backlog { Backlog, Write }
 import ./disk { Disk, counted_up }
 import ./image { Image, blank, blocks_of, written }
 import ./ring { Ring, same_images }
-import ./wire { Answer, Delivery, SiteId }
+import ./wire { Answer, Delivery, Sender, SiteId }
 
 pub type Volume = disk.Volume
 pub type Count = disk.Count
@@ -258,16 +258,20 @@ pub fn Journal.next_frame(edit self, edit frame: List<u8>, now: MonotonicTime) -
   group = @backlog.sending_at(@cursor)
   end = min(@cursor + @options.frame_blocks, group.end)
   completes = if end == group.end { group.completes } else { none }
-  fill_frame(edit frame, @volume, @id, @backlog.ring, @cursor, end, completes)
+  fill_frame(edit frame, @volume, @sender(), @backlog.ring, @cursor, end, completes)
   @cursor = end
   @sent = max(@sent, end)
   true
 }
 
+fn Journal.sender(self) -> Sender {
+  Sender { journal_id: @id, ring_blocks: @options.ring_blocks }
+}
+
 fn fill_frame(
   edit frame: List<u8>,
   volume: Volume,
-  journal_id: SiteId,
+  sender: Sender,
   ring: Ring,
   from: Size,
   to: Size,
@@ -276,24 +280,13 @@ fn fill_frame(
   proved require ring.start <= from < to <= ring.end and completes != 0
   proved require ring.block_size() == volume.block_size and ring.block_count() == volume.block_count
   claim wire.is_frame(frame, volume)
-  claim wire.delivery(frame, volume) == Delivery {
-    journal_id,
-    ring_blocks: ring.capacity(),
-    position: from,
-    writes: completes else 0,
-    entries: ring.log[from..to],
-  }
+  claim wire.delivery(frame, volume) == sender.delivery(from, completes, ring.log[from..to])
 
-  wire.begin_frame(edit frame, volume, journal_id, ring.capacity(), from, completes, to - from)
+  wire.begin_frame(edit frame, volume, sender, from, completes, to - from)
   for position in from..to {
     invariant wire.is_draft(frame, volume) and wire.stated_count(frame) == to - from
-    invariant wire.drafted(frame, volume) == Delivery {
-      journal_id,
-      ring_blocks: ring.capacity(),
-      position: from,
-      writes: completes else 0,
-      entries: ring.log[from..position],
-    }
+    invariant wire.drafted(frame, volume)
+      == sender.delivery(from, completes, ring.log[from..position])
 
     (block, data) = ring.entry(position)
     wire.put_block(edit frame, block, data)

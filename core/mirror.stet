@@ -62,10 +62,12 @@ pub fn Mirror.receive(edit self, message: [u8]) -> List<u8> fails BadMessage {
   claim succeeds == (wire.is_frame(message, @volume) and (old self).is_open_to(delivery.journal_id))
   claim if succeeds { @belongs_to(delivery.journal_id) }
 
+  spec is_taken = succeeds and (old self).may_take(delivery)
+
   // Only the frame that's next in turn moves it on, along with the kept ones that then follow.
   spec before = (old self).progress()
   claim @progress()
-    == if succeeds and delivery.position == before.position {
+    == if is_taken and delivery.position == before.position {
       before.after(delivery).through(old @early)
     } else {
       before
@@ -73,7 +75,7 @@ pub fn Mirror.receive(edit self, message: [u8]) -> List<u8> fails BadMessage {
 
   // An early frame is kept if there's room, and stays until its turn.
   spec is_kept =
-    succeeds and delivery.position > before.position and (old @early).has_room_for(delivery)
+    is_taken and delivery.position > before.position and (old @early).has_room_for(delivery)
   claim every position: Int {
     expected = if is_kept and position == delivery.position {
       some(delivery)
@@ -95,12 +97,16 @@ pub fn Mirror.receive(edit self, message: [u8]) -> List<u8> fails BadMessage {
   }
 
   frame = wire.read_frame(message, @volume)
-  if @journal_id is some(own) and own != frame.journal_id { fail :wrong_journal }
-  @journal_id = frame.journal_id
+  journal_id = frame.sender.journal_id
+  if @journal_id is some(own) and own != journal_id { fail :wrong_journal }
+  @journal_id = journal_id
 
-  if frame.position > @received {
+  // Blocks that were chosen for another mirror's disk would make a mixture of this one. It still
+  // answers, so that the journal hears that there are two.
+  is_addressed = (frame.sender.recipient else @id) == @id
+  if is_addressed and frame.position > @received {
     @early.keep(message, frame)
-  } else if frame.position == @received {
+  } else if is_addressed and frame.position == @received {
     @take_next(frame)
     while @early.take_at(@received) is some(kept) {
       invariant @progress().through(old @early) == before.after(delivery).through(old @early)
@@ -116,7 +122,7 @@ pub fn Mirror.receive(edit self, message: [u8]) -> List<u8> fails BadMessage {
     }
   }
 
-  wire.ack(@volume, Answer { journal_id: frame.journal_id, mirror_id: @id, position: @received })
+  wire.ack(@volume, Answer { journal_id, mirror_id: @id, position: @received })
 }
 
 // Stores the next frame's blocks over those that came before. If it completes a moment, they all

@@ -1,4 +1,4 @@
-import ./wire { frame_of, ring_blocks }
+import ./wire { Sender, frame_of, ring_blocks }
 
 const volume = Volume { id: 7, block_size: 2, block_count: 3 }
 
@@ -48,7 +48,7 @@ test "a mirror that missed the start keeps no more early blocks than the ring ho
 test "an early frame ties the mirror to its journal" {
   var mirror = Mirror.new(volume), stranger = List<u8>()
   expect mirror.deliver(1, 2, [(1, "bb")]) == 0
-  wire.begin_frame(edit stranger, volume, 99, ring_blocks, each(0, 2), 3, 1)
+  wire.begin_frame(edit stranger, volume, Sender { journal_id: 99, ring_blocks }, each(0, 2), 3, 1)
   wire.put_block(edit stranger, 2, "xx")
   wire.seal(edit stranger)
   expect mirror.receive(stranger) fails :wrong_journal
@@ -72,4 +72,21 @@ test "a frame with one bad block leaves nothing behind" {
   expect mirror.deliver(0, 1, [(1, "aa"), (3, "bb")]) fails :malformed
   expect mirror.deliver(0, 1, [(0, "cc")]) == 1
   expect mirror.shows() == "cc...."
+}
+
+test "blocks for another mirror are answered, and neither shown nor kept" {
+  var mirror = Mirror.new(volume)
+  for_other = Sender { journal_id: 99, ring_blocks, recipient: mirror.id + 1 }
+  for position in [1, 0] {
+    answer = mirror.receive(frame_of(volume, position, 1, [(0, "aa")], for_other))
+    expect wire.read_ack(answer, volume).position == 0
+  }
+
+  expect mirror.shows() == "......" and mirror.early.block_count == 0
+  _ = mirror.receive(frame_of(volume, 0, 1, [(1, "bb")], Sender {
+    ..for_other,
+    recipient: mirror.id,
+  }))
+
+  expect mirror.shows() == "..bb.."
 }

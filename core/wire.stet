@@ -1,6 +1,6 @@
 // The two messages that cross the link. Numbers are little-endian.
 //
-//   4 bytes   "FCF3" for a frame, or "FCA2" for an acknowledgment
+//   4 bytes   "FCF4" for a frame, or "FCA2" for an acknowledgment
 //   16 bytes  the volume: its id in 8 bytes, its block size in 4 and its block count in 4
 //   8 bytes   a position, which counts the blocks that the journal has sent, without repeats. A
 //             frame gives that of its first block, and an acknowledgment that of the first one
@@ -15,6 +15,8 @@
 //             completes
 //   8 bytes   how many blocks follow
 //   8 bytes   how many blocks the journal's ring holds
+//   8 bytes   0, or if the journal took over, the id of the one that it took over from
+//   8 bytes   0, or the id of the only mirror that may take these blocks
 //   the rest  one or more blocks, each as its number in 4 bytes and then its contents
 
 part specs/wire
@@ -24,7 +26,7 @@ import crc
 import ./disk { Volume }
 import ./image { Entry, blocks_of }
 
-const frame_tag = "FCF3"
+const frame_tag = "FCF4"
 const ack_tag = "FCA2"
 const position_start = 20
 const journal_id_start = 28
@@ -37,15 +39,28 @@ const ring_size = 8
 const number_size = 4
 const count_start = header_size + writes_size
 const ring_start = count_start + count_size
-const entries_start = ring_start + ring_size
+const predecessor_start = ring_start + ring_size
+const recipient_start = predecessor_start + id_size
+const entries_start = recipient_start + id_size
 
 // The largest position or number of writes, which is the largest Size.
 pub const max_size = 1 << 56
 
 // Tells a site from every other with the same Volume, such as the one that ran before a restart.
-pub type SiteId = u64
+// It's never 0, which in a message stands for none.
+pub type SiteId = u64 where it > 0
 
-pub fn new_site_id() -> SiteId { u64(random_id(Int.max_value())) }
+pub fn new_site_id() -> SiteId { u64(random_id(Int.max_value())) + 1 }
+
+// What every frame of one journal's blocks says about that journal.
+pub data Sender {
+  journal_id: SiteId,
+  ring_blocks: Size,
+  // The journal that it took over from.
+  predecessor: SiteId? = none,
+  // The only mirror that may take its blocks, if they don't make a whole disk elsewhere.
+  recipient: SiteId? = none,
+}
 
 pub type BadMessage = damaged | wrong_volume | wrong_journal | malformed
 
@@ -62,8 +77,7 @@ BadMessage is Shown {
 
 // A frame that has been checked. It borrows the message that it was read from.
 pub type Frame {
-  pub readonly journal_id: SiteId,
-  pub readonly ring_blocks: Size,
+  pub readonly sender: Sender,
   pub readonly position: Size,
   // How many writes the far disk has once it applies this frame, or none if it has to wait for
   // more.
@@ -93,21 +107,21 @@ pub fn Frame.entry(self, index: Size) -> (u32, [u8]) {
 pub fn begin_frame(
   edit out: List<u8>,
   volume: Volume,
-  journal_id: SiteId,
-  ring_blocks: Size,
+  sender: Sender,
   position: Size,
   completes: Size?,
   count: Size,
 ) {
   require completes != 0
   claim is_draft(out, volume) and stated_count(out) == count
-  claim drafted(out, volume)
-    == Delivery { journal_id, ring_blocks, position, writes: completes else 0, entries: [] }
+  claim drafted(out, volume) == sender.delivery(position, completes, [])
 
-  put_header(edit out, frame_tag, volume, journal_id, position)
+  put_header(edit out, frame_tag, volume, sender.journal_id, position)
   out.put_le64(u64(completes else 0))
   out.put_le64(u64(count))
-  out.put_le64(u64(ring_blocks))
+  out.put_le64(u64(sender.ring_blocks))
+  out.put_le64(sender.predecessor else 0)
+  out.put_le64(sender.recipient else 0)
 }
 
 pub fn put_block(edit out: List<u8>, block: u32, data: [u8]) {
@@ -145,7 +159,9 @@ pub fn read_frame(message: [u8], volume: Volume) -> Frame fails BadMessage {
   writes = size_at(body, 0)
   count = size_at(body, writes_size)
   ring_blocks = size_at(body, writes_size + count_size)
-  entries = body[writes_size + count_size + ring_size..]
+  predecessor = id_at(body, predecessor_start - header_size)
+  recipient = id_at(body, recipient_start - header_size)
+  entries = body[entries_start - header_size..]
   entry_size = number_size + volume.block_size
   if entries.is_empty() or entries.size % entry_size != 0 { fail :malformed }
 
@@ -153,8 +169,7 @@ pub fn read_frame(message: [u8], volume: Volume) -> Frame fails BadMessage {
   if entries.size / entry_size != count { fail :damaged }
 
   frame = Frame {
-    journal_id,
-    ring_blocks,
+    sender: Sender { journal_id, ring_blocks, predecessor, recipient },
     position,
     completes: if writes == 0 { none } else { writes },
     entry_size,
@@ -190,7 +205,8 @@ pub fn read_ack(message: [u8], volume: Volume) -> Answer fails BadMessage {
 
   (journal_id, position, body) = open(message, ack_tag, volume)
   if body.size != id_size { fail :malformed }
-  Answer { journal_id, mirror_id: body.load_le64(0), position }
+  mirror_id = id_at(body, 0) else fail :malformed
+  Answer { journal_id, mirror_id, position }
 }
 
 fn put_header(edit out: List<u8>, tag: Str, volume: Volume, journal_id: SiteId, position: Size) {
@@ -228,7 +244,15 @@ fn open(message: [u8], tag: Str, volume: Volume) -> (SiteId, Size, [u8]) fails B
     and message.load_le32(16) == volume.block_count
   if not is_ours { fail :wrong_volume }
 
-  (message.load_le64(journal_id_start), size_at(message, position_start), message[header_size..end])
+  journal_id = id_at(message, journal_id_start) else fail :malformed
+  (journal_id, size_at(message, position_start), message[header_size..end])
+}
+
+fn id_at(bytes: [u8], at: Size) -> SiteId? fails BadMessage {
+  claim succeeds == (at + id_size <= bytes.size)
+  claim if succeeds { (result else 0) == number_at(bytes, at) }
+
+  SiteId.of(bytes.le64(at) else fail :malformed)
 }
 
 fn size_at(bytes: [u8], at: Size) -> Size fails BadMessage {

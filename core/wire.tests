@@ -6,10 +6,19 @@ const journal_id: SiteId = 0x0b0a
 
 pub const ring_blocks = 6
 
+const plain = Sender { journal_id, ring_blocks }
+const heir = Sender { ..plain, predecessor: 0x0f0e, recipient: 0x0d0c }
+
 // Builds a sealed frame, for these tests and the mirror's.
-pub fn frame_of(of: Volume, position: Size, completes: Size?, blocks: [(u32, Str)]) -> List<u8> {
+pub fn frame_of(
+  of: Volume,
+  position: Size,
+  completes: Size?,
+  blocks: [(u32, Str)],
+  sender: Sender = plain,
+) -> List<u8> {
   var out = List<u8>()
-  begin_frame(edit out, of, journal_id, ring_blocks, position, completes, blocks.size)
+  begin_frame(edit out, of, sender, position, completes, blocks.size)
   for (block, data) in blocks { put_block(edit out, block, data) }
   seal(edit out)
   out
@@ -28,20 +37,26 @@ fn sealed(bytes: [u8]) -> List<u8> {
   out
 }
 
+fn by_hand(tag: Str, hex: Str) -> List<u8> {
+  sealed(concat([tag, codec.from_hex(hex) else panic("hex")]))
+}
+
 test "the format, worked by hand" {
   place = "0700000000000000" + "02000000" + "04000000" + "0500000000000000" + "0a0b000000000000"
-  body =
-    "0900000000000000" + "0200000000000000" + "0600000000000000" + "030000006162" + "000000006364"
-  expect sample() == sealed(concat(["FCF3", codec.from_hex(place + body) else panic("hex")]))
-  expect ack_of(5)
-    == sealed(concat(["FCA2", codec.from_hex(place + "0c0d000000000000") else panic("hex")]))
+  counts = "0900000000000000" + "0200000000000000" + "0600000000000000"
+  blocks = "030000006162" + "000000006364"
+  expect sample() == by_hand("FCF4", place + counts + "00".repeat(16) + blocks)
+  expect frame_of(volume, 5, 9, [(3, "ab"), (0, "cd")], heir)
+    == by_hand("FCF4", place + counts + "0e0f000000000000" + "0c0d000000000000" + blocks)
+  expect ack_of(5) == by_hand("FCA2", place + "0c0d000000000000")
 }
 
 test "a frame reads back as it was written" {
   completes = each(none, some(9))
-  message = frame_of(volume, 5, completes, [(3, "ab"), (0, "cd")])
+  sender = each(plain, heir)
+  message = frame_of(volume, 5, completes, [(3, "ab"), (0, "cd")], sender)
   frame = read_frame(message, volume)
-  expect frame.journal_id == journal_id and frame.ring_blocks == ring_blocks
+  expect frame.sender == sender
   expect frame.position == 5 and frame.completes == completes and frame.block_count() == 2
 
   var blocks = ""
@@ -91,6 +106,8 @@ test "an intact message that makes no sense is refused" {
   expect read_frame(frame_of(volume, 0, 1, [(0, "abc")]), volume) fails :malformed
   expect read_frame(frame_of(volume, 0, 1, [(0, "ab"), (4, "cd")]), volume) fails :malformed
   expect read_frame(sealed(sample()[..header_size + 3]), volume) fails :malformed
+  expect read_frame(sealed(sample()[..entries_start - 1]), volume) fails :malformed
+  expect read_ack(sealed(concat([ack_of(0)[..header_size], [0; 8]])), volume) fails :malformed
   expect read_frame(ack_of(0), volume) fails :malformed
   expect read_ack(sample(), volume) fails :malformed
   expect read_ack(sealed(ack_of(0)), volume) fails :malformed

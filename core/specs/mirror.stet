@@ -14,6 +14,11 @@ internal spec fn Mirror.is_open_to(self, journal_id: Int) -> Bool {
   @journal_id is none or @belongs_to(journal_id)
 }
 
+// Whether a frame's blocks are for any mirror, or for this one.
+internal spec fn Mirror.may_take(self, frame: Delivery) -> Bool {
+  frame.recipient == 0 or frame.recipient == @id
+}
+
 // The position of the next block that's expected.
 internal spec fn Mirror.position(self) -> Int { @received }
 

@@ -2,13 +2,27 @@
 
 part of wire
 
-// What a frame says, for the claims. `writes` is 0 if it completes no moment.
+// What a frame says, for the claims. A number is 0 where the frame has none.
 pub spec data Delivery {
   journal_id: Int,
   ring_blocks: Int,
+  predecessor: Int,
+  recipient: Int,
   position: Int,
   writes: Int,
   entries: List<Entry>,
+}
+
+pub spec fn Sender.delivery(self, position: Int, completes: Size?, entries: [Entry]) -> Delivery {
+  Delivery {
+    journal_id: @journal_id,
+    ring_blocks: @ring_blocks,
+    predecessor: @predecessor else 0,
+    recipient: @recipient else 0,
+    position,
+    writes: completes else 0,
+    entries,
+  }
 }
 
 // Whether these bytes are a frame for this volume.
@@ -45,6 +59,8 @@ pub spec fn drafted(bytes: [u8], volume: Volume) -> Delivery {
   Delivery {
     journal_id: number_at(bytes, journal_id_start),
     ring_blocks: number_at(bytes, ring_start),
+    predecessor: number_at(bytes, predecessor_start),
+    recipient: number_at(bytes, recipient_start),
     position: number_at(bytes, position_start),
     writes: number_at(bytes, header_size),
     entries: entries_in(bytes[min(entries_start, bytes.size)..], number_size + volume.block_size),
@@ -58,6 +74,7 @@ pub spec fn is_ack(message: [u8], volume: Volume) -> Bool {
   is_sealed(message)
     and has_header(unsealed(message), ack_tag, volume)
     and unsealed(message).size == header_size + id_size
+    and answerer(message) != 0
 }
 
 pub spec fn acknowledged(message: [u8]) -> Int { number_at(unsealed(message), position_start) }
@@ -88,6 +105,7 @@ spec fn has_header(bytes: [u8], tag: [u8], volume: Volume) -> Bool {
     and bytes.load_le32(12) == volume.block_size
     and bytes.load_le32(16) == volume.block_count
     and number_at(bytes, position_start) <= max_size
+    and number_at(bytes, journal_id_start) != 0
 }
 
 spec fn number_at(bytes: [u8], at: Int) -> Int {
@@ -102,13 +120,7 @@ spec fn entries_in(bytes: [u8], entry_size: Int) -> List<Entry> {
 }
 
 pub spec fn Frame.delivery(self) -> Delivery {
-  Delivery {
-    journal_id: @journal_id,
-    ring_blocks: @ring_blocks,
-    position: @position,
-    writes: @completes else 0,
-    entries: entries_in(@entries, @entry_size),
-  }
+  @sender.delivery(@position, @completes, entries_in(@entries, @entry_size))
 }
 
 pub spec fn Frame.block_size(self) -> Int { @entry_size - number_size }
