@@ -19,6 +19,15 @@ pub data Volume {
   block_count: Count,
 }
 
+// Neighboring blocks of a disk.
+pub data Run { first_block: u32, count: u32 }
+
+pub spec fn Run.has(self, block: Int) -> Bool { @first_block <= block < @first_block + @count }
+
+pub spec fn lie_within(runs: [Run], block_count: Int) -> Bool {
+  every run in runs { run.first_block + run.count <= block_count }
+}
+
 pub type Disk { pub readonly block_size: Count, pub readonly bytes: List<u8> }
   claim @bytes.size % @block_size == 0
 

@@ -5,7 +5,7 @@ pub module  // Only a pub module's types can use a port, and a mirror draws its 
 
 part specs/mirror
 
-import ./disk { Disk, counted_up }
+import ./disk { Disk, Run, counted_up }
 import ./early { Early }
 import ./image { Entry, Image, blank, blocks_of, replay, stored }
 import ./wire { Answer, Delivery, Frame, SiteId }
@@ -23,6 +23,8 @@ pub unique type Mirror {
   disk: Disk,
   stage: Stage,
   early: Early,
+  // The blocks that a journal that took over has to send it, whatever else it writes.
+  needs: List<Run>,
   // The position of the next block that's expected.
   received: Size = 0,
   // The visible disk equals the main disk just after this many writes.
@@ -43,19 +45,42 @@ pub fn Mirror.new(volume: Volume) -> Mirror uses Random {
 
   disk = Disk.new(volume.block_size, volume.block_count)
   stage = Stage { block_size: volume.block_size, place_of: List.filled(volume.block_count, u32(0)) }
-  Mirror { volume, id: wire.new_site_id(), disk, stage, early: Early(volume) }
+  needs: List<Run> = [Run { first_block: 0, count: u32(volume.block_count) }]
+  Mirror { volume, id: wire.new_site_id(), disk, stage, early: Early(volume), needs }
 }
 
 // Borrows the whole visible disk.
 pub fn Mirror.image(self) -> [u8] { @disk.bytes }
 
-// Takes a frame from the journal, and returns an acknowledgment to send back. A frame that's ahead
+// Takes a frame from the journal, and returns an answer to send back. A frame that's ahead
 // of its turn is kept until all before it have arrived. A repeat is ignored, but still answered,
 // since an earlier answer may have been lost. Once it has answered one journal, it refuses any
 // other's frames.
 pub fn Mirror.receive(edit self, message: [u8]) -> List<u8> fails BadMessage {
   claim never panics except [counted_up]
   claim terminates
+  claim if fails { identical(self, old self) }
+
+  if wire.has_question_tag(message) { @receive_question(message) } else { @receive_blocks(message) }
+}
+
+// Replies with a page of the blocks that it needs.
+fn Mirror.receive_question(edit self, message: [u8]) -> List<u8> fails BadMessage {
+  question = wire.read_question(message, @volume)
+  @join(question.journal_id)
+
+  answer = Answer { journal_id: question.journal_id, mirror_id: @id, position: question.position }
+  rest = @needs[min(question.position, @needs.size)..]
+  wire.reply(@volume, answer, @needs.size, rest.first_items(question.most_runs))
+}
+
+// Ties it to this journal, unless it belongs to another.
+fn Mirror.join(edit self, journal_id: SiteId) fails BadMessage {
+  if @journal_id is some(own) and own != journal_id { fail :wrong_journal }
+  @journal_id = journal_id
+}
+
+fn Mirror.receive_blocks(edit self, message: [u8]) -> List<u8> fails BadMessage {
   claim if fails { identical(self, old self) }
 
   spec delivery = wire.delivery(message, old @volume)
@@ -98,8 +123,7 @@ pub fn Mirror.receive(edit self, message: [u8]) -> List<u8> fails BadMessage {
 
   frame = wire.read_frame(message, @volume)
   journal_id = frame.sender.journal_id
-  if @journal_id is some(own) and own != journal_id { fail :wrong_journal }
-  @journal_id = journal_id
+  @join(journal_id)
 
   // Blocks that were chosen for another mirror's disk would make a mixture of this one. It still
   // answers, so that the journal hears that there are two.

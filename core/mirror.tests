@@ -1,4 +1,4 @@
-import ./wire { Sender, frame_of, ring_blocks }
+import ./wire { Question, Sender, frame_of, question_of, ring_blocks }
 
 const volume = Volume { id: 7, block_size: 2, block_count: 3 }
 
@@ -89,4 +89,18 @@ test "blocks for another mirror are answered, and neither shown nor kept" {
   }))
 
   expect mirror.shows() == "..bb.."
+}
+
+test "a new mirror says that it needs every block, and belongs to the journal that asked" {
+  var mirror = Mirror.new(volume)
+  asked = Question { journal_id: 99, predecessor: 98, position: each(0..3), most_runs: 5 }
+  reply = wire.read_reply(mirror.receive(question_of(volume, asked)), volume)
+  whole: List<Run> = [Run { first_block: 0, count: 3 }]
+  expect reply.total_runs == 1 and reply.runs == if asked.position == 0 { whole } else { [] }
+
+  expect mirror.deliver(0, 1, [(0, "aa")]) fails :wrong_journal
+  expect mirror.receive(question_of(volume, Question {
+    ..asked,
+    journal_id: 97,
+  })) fails :wrong_journal
 }

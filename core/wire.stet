@@ -1,4 +1,5 @@
-// The two messages that cross the link. Numbers are little-endian.
+// The messages that cross the link. Two of them carry every write, and question.stet has two more
+// that follow a takeover. Numbers are little-endian.
 //
 //   4 bytes   "FCF4" for a frame, or "FCA2" for an acknowledgment
 //   16 bytes  the volume: its id in 8 bytes, its block size in 4 and its block count in 4
@@ -19,11 +20,11 @@
 //   8 bytes   0, or the id of the only mirror that may take these blocks
 //   the rest  one or more blocks, each as its number in 4 bytes and then its contents
 
-part specs/wire
+part question, specs/wire
 
 import clock { random_id }
 import crc
-import ./disk { Volume }
+import ./disk { Count, Run, Volume }
 import ./image { Entry, blocks_of }
 
 const frame_tag = "FCF4"
@@ -225,7 +226,7 @@ fn put_header(edit out: List<u8>, tag: Str, volume: Volume, journal_id: SiteId, 
   out.store_le64(journal_id_start, journal_id)
 }
 
-// Checks what both kinds of message share, and returns the journal's id, the position and the body.
+// Checks what all kinds of message share, and returns the journal's id, the position and the body.
 fn open(message: [u8], tag: Str, volume: Volume) -> (SiteId, Size, [u8]) fails BadMessage {
   proved require tag.size == 4
   claim succeeds == (is_sealed(message) and has_header(unsealed(message), tag, volume))

@@ -117,3 +117,53 @@ test "an intact message that makes no sense is refused" {
     volume,
   ) fails :malformed
 }
+
+const question = Question { journal_id, predecessor: 0x0f0e, position: 5, most_runs: 3 }
+const page_head = Answer { journal_id, mirror_id: 0x0d0c, position: 5 }
+const two_runs: List<Run> = [Run { first_block: 0, count: 1 }, Run { first_block: 2, count: 2 }]
+
+// Builds a sealed question, for these tests and the mirror's.
+pub fn question_of(of: Volume, asked: Question) -> List<u8> {
+  var out = List<u8>()
+  put_question(edit out, of, asked)
+  out
+}
+
+test "a question and a reply, worked by hand" {
+  place = "0700000000000000" + "02000000" + "04000000" + "0500000000000000" + "0a0b000000000000"
+  expect question_of(volume, question)
+    == by_hand("FCQ1", place + "0e0f000000000000" + "0300000000000000")
+
+  counts = "0900000000000000" + "0200000000000000"
+  runs = "0000000001000000" + "0200000002000000"
+  expect reply(volume, page_head, 9, two_runs)
+    == by_hand("FCR1", place + "0c0d000000000000" + counts + runs)
+}
+
+test "a question and a reply read back as they were written" (asked: Question, said: Answer) {
+  expect read_question(question_of(volume, asked), volume) == asked
+  runs = two_runs[..each(0..3)]
+  expect read_reply(reply(volume, said, 9, runs), volume)
+    == Reply { answer: said, total_runs: 9, runs }
+}
+
+test "a question or a reply that's cut, too long or outside the disk is refused" {
+  asked = question_of(volume, question)
+  expect read_question(asked[..asked.size - 1], volume) fails :damaged
+  expect read_question(sealed(asked), volume) fails :malformed
+
+  whole = reply(volume, page_head, 9, two_runs)
+  expect read_reply(sealed(whole[..runs_start + run_size]), volume) fails :damaged
+  expect read_reply(sealed(whole), volume) fails :damaged
+  outside = each(Run { first_block: 3, count: 2 }, Run { first_block: 0xffff_ffff, count: 2 })
+  expect read_reply(reply(volume, page_head, 9, [outside]), volume) fails :malformed
+}
+
+test "a full reply is no longer than a full frame" {
+  long = Volume { id: 7, block_size: each(1, 4, 5, 512), block_count: 10_000 }
+  frame_blocks = each(1, 2, 64)
+  runs = List.filled(runs_per_reply(long, frame_blocks), two_runs[0])
+  block = "a".repeat(long.block_size)
+  frame = frame_of(long, 0, none, List.filled(frame_blocks, (u32(0), block[..])))
+  expect reply(long, page_head, 9, runs).size <= frame.size
+}

@@ -1,0 +1,93 @@
+// A journal that has taken over doesn't know what its mirror's disk holds. So its first frames are
+// questions, and the replies list the blocks that the mirror needs, as runs, a page at a time.
+//
+// Both have the header and the checksum that wire.stet describes, with the tag "FCQ1" or "FCR1".
+// Their position is that of the page's first run in the whole list. A question's body is:
+//
+//   8 bytes   the id of the journal that this one took over from
+//   8 bytes   the most runs that the reply may have
+//
+// A reply's is:
+//
+//   8 bytes   the id of the mirror that made it
+//   8 bytes   how many runs the whole list has
+//   8 bytes   how many runs follow
+//   the rest  those runs, each as its first block in 4 bytes and its number of blocks in 4
+
+part of wire
+
+const question_tag = "FCQ1"
+const reply_tag = "FCR1"
+const most_runs_start = header_size + id_size
+const question_size = most_runs_start + count_size
+const total_start = header_size + id_size
+const run_count_start = total_start + count_size
+const runs_start = run_count_start + count_size
+const run_size = 2 * number_size
+
+pub data Question { journal_id: SiteId, predecessor: SiteId, position: Size, most_runs: Size }
+pub data Reply { answer: Answer, total_runs: Size, runs: List<Run> }
+
+// Returns a size for pages that keeps each reply shorter than a frame of this many blocks, so that
+// a link that can carry those can carry these.
+pub fn runs_per_reply(volume: Volume, frame_blocks: Count) -> Size {
+  claim result > 0
+
+  min((frame_blocks * (number_size + volume.block_size)).ceil_div(run_size), volume.block_count)
+}
+
+// These only say which reader to try, and check nothing.
+pub fn has_question_tag(message: [u8]) -> Bool { message.starts_with(question_tag) }
+pub fn has_reply_tag(message: [u8]) -> Bool { message.starts_with(reply_tag) }
+
+// Replaces `out` with a question.
+pub fn put_question(edit out: List<u8>, volume: Volume, question: Question) {
+  put_header(edit out, question_tag, volume, question.journal_id, question.position)
+  out.put_le64(question.predecessor)
+  out.put_le64(u64(question.most_runs))
+  seal(edit out)
+}
+
+pub fn read_question(message: [u8], volume: Volume) -> Question fails BadMessage {
+  (journal_id, position, body) = open(message, question_tag, volume)
+  if body.size != question_size - header_size { fail :malformed }
+  predecessor = id_at(body, 0) else fail :malformed
+  Question { journal_id, predecessor, position, most_runs: size_at(body, id_size) }
+}
+
+pub fn reply(volume: Volume, answer: Answer, total_runs: Size, runs: [Run]) -> List<u8> {
+  var out = List<u8>()
+  put_header(edit out, reply_tag, volume, answer.journal_id, answer.position)
+  out.put_le64(answer.mirror_id)
+  out.put_le64(u64(total_runs))
+  out.put_le64(u64(runs.size))
+  for run in runs {
+    out.put_le32(run.first_block)
+    out.put_le32(run.count)
+  }
+
+  seal(edit out)
+  out
+}
+
+pub fn read_reply(message: [u8], volume: Volume) -> Reply fails BadMessage {
+  (journal_id, position, body) = open(message, reply_tag, volume)
+  mirror_id = id_at(body, 0) else fail :malformed
+  total_runs = size_at(body, total_start - header_size)
+  count = size_at(body, run_count_start - header_size)
+  bytes = body[runs_start - header_size..]
+
+  // As in a frame, the checksum alone could miss a cut.
+  if bytes.size != count * run_size { fail :damaged }
+
+  runs = List.filled_by(count, index => run_at(bytes, index))
+  if runs.any(run => Int(run.first_block) + run.count > volume.block_count) { fail :malformed }
+  Reply { answer: Answer { journal_id, mirror_id, position }, total_runs, runs }
+}
+
+fn run_at(bytes: [u8], index: Size) -> Run {
+  require (index + 1) * run_size <= bytes.size
+
+  start = index * run_size
+  Run { first_block: bytes.load_le32(start), count: bytes.load_le32(start + number_size) }
+}
