@@ -19,6 +19,7 @@ pub type Options = journal.Options
 pub type Journal = journal.Journal
 pub type Status = journal.Status
 pub type Mirror = mirror.Mirror
+pub type Takeover = mirror.Takeover
 pub type BadWrite = journal.BadWrite
 pub type WrongSize = journal.WrongSize
 pub type BadMessage = wire.BadMessage

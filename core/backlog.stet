@@ -15,7 +15,7 @@
 part specs/backlog
 
 import ./bitmap { Bitmap }
-import ./disk { Count, Disk, Volume }
+import ./disk { Count, Disk, Run, Volume, lie_within }
 import ./image { Image, blank, blocks_of, written }
 import ./ring { Ring, image_in_parts, same_images }
 
@@ -118,13 +118,12 @@ pub fn Backlog.starting_from(
   }
 }
 
-// Marks a run of the starting disk's blocks to be sent.
-pub fn Backlog.owe(edit self, first_block: Size, count: Size) {
-  proved require @overflow is not none and @ring.end == 0
-  proved require first_block + count <= @ring.block_count()
+// Marks these blocks of the starting disk to be sent.
+pub fn Backlog.owe(edit self, runs: [Run]) {
+  proved require @is_unbegun() and lie_within(runs, @ring.block_count())
 
   edit overflow = @overflow else never
-  overflow.bitmap.mark(first_block, count)
+  for run in runs { overflow.bitmap.mark(run.first_block, run.count) }
 }
 
 // The position at which the groups that are being sent end, and the unsent ones begin.

@@ -22,6 +22,8 @@ pub data Volume {
 // Neighboring blocks of a disk.
 pub data Run { first_block: u32, count: u32 }
 
+internal fn Volume.all_blocks(self) -> Run { Run { first_block: 0, count: u32(@block_count) } }
+
 pub spec fn Run.has(self, block: Int) -> Bool { @first_block <= block < @first_block + @count }
 
 pub spec fn lie_within(runs: [Run], block_count: Int) -> Bool {

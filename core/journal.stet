@@ -11,7 +11,7 @@ import ./backlog { Backlog, Write }
 import ./disk { Disk, counted_up }
 import ./image { Image, blank, blocks_of, written }
 import ./ring { Ring, same_images }
-import ./wire { Answer, Delivery, Sender, SiteId }
+import ./wire { Answer, Delivery, Question, Sender, SiteId }
 
 pub type Volume = disk.Volume
 pub type Count = disk.Count
@@ -69,6 +69,9 @@ pub data Status {
   has_no_copy_yet: Bool = false,
 }
 
+// How far a journal that took over has got with asking its mirror which blocks to send.
+data Inquiry { runs_heard: Size = 0, is_waiting: Bool = false }
+
 // It can't be copied, since a mirror would mix the frames of two journals with one id.
 pub unique type Journal {
   volume: Volume,
@@ -86,6 +89,10 @@ pub unique type Journal {
   mirror_id: SiteId? = none,
   is_copy_lost: Bool = false,
   has_starting_disk: Bool = false,
+  // The journal that it took over from.
+  predecessor: SiteId? = none,
+  // No block is sent until this has ended.
+  inquiry: Inquiry? = none,
   // The earliest time of any write that it has taken.
   oldest_write: MonotonicTime? = none,
   // How many writes the main disk has taken.
@@ -97,6 +104,7 @@ pub unique type Journal {
   // The backlog knows of every write.
   claim @backlog.history.size == @writes + 1 and @backlog.latest() == @disk.blocks()
   claim @backlog.ring.start <= @cursor <= @sent <= @backlog.boundary()
+  claim @inquiry is none or (@predecessor is not none and @backlog.is_unbegun())
   // The ring never grows, whatever the link does.
   claim @backlog.ring.capacity() == @options.ring_blocks
   // No call merges a group that's being sent, or changes its blocks.
@@ -132,7 +140,23 @@ pub fn Journal.starting_from(
 
   disk = Disk.of(volume.block_size, contents)
   var journal = Journal.with_disk(volume, wire.new_site_id(), disk, now, options)
-  journal.backlog.owe(0, volume.block_count)
+  journal.backlog.owe([volume.all_blocks()])
+  journal
+}
+
+// Returns the journal that a mirror becomes. It keeps the mirror's id, by which the old main site
+// knows it.
+internal fn Journal.succeeding(
+  predecessor: SiteId,
+  volume: Volume,
+  id: SiteId,
+  take disk: Disk,
+  now: MonotonicTime,
+  options: Options,
+) -> Journal {
+  var journal = Journal.with_disk(volume, id, disk, now, options)
+  journal.predecessor = predecessor
+  journal.inquiry = Inquiry {}
   journal
 }
 
@@ -212,6 +236,33 @@ pub fn Journal.write(edit self, first_block: Int, data: [u8], now: MonotonicTime
 pub fn Journal.next_frame(edit self, edit frame: List<u8>, now: MonotonicTime) -> Bool {
   claim never panics except [counted_up]
   claim terminates
+
+  if @inquiry is none { @next_blocks(edit frame, now) } else { @next_question(edit frame, now) }
+}
+
+// Asks for the next page of the blocks that the mirror needs, and again after each timeout.
+fn Journal.next_question(edit self, edit frame: List<u8>, now: MonotonicTime) -> Bool {
+  proved require @inquiry is not none
+
+  @waiting_since = min(@waiting_since, now)
+  edit inquiry = @inquiry else never
+  if inquiry.is_waiting and now - @waiting_since < @options.resend_after { return false }
+
+  inquiry.is_waiting = true
+  @waiting_since = now
+  question = Question {
+    journal_id: @id,
+    predecessor: @predecessor else never,
+    position: inquiry.runs_heard,
+    most_runs: wire.runs_per_reply(@volume, @options.frame_blocks),
+  }
+
+  wire.put_question(edit frame, @volume, question)
+  true
+}
+
+fn Journal.next_blocks(edit self, edit frame: List<u8>, now: MonotonicTime) -> Bool {
+  proved require @inquiry is none
   claim @writes == old @writes and @image() == (old self).image()
   claim if result {
     wire.is_frame(frame, @volume) and @stands_by(wire.delivery(frame, @volume))
@@ -264,8 +315,15 @@ pub fn Journal.next_frame(edit self, edit frame: List<u8>, now: MonotonicTime) -
   true
 }
 
+// A journal that took over may send only some of its disk, so its blocks are for its own mirror
+// alone.
 fn Journal.sender(self) -> Sender {
-  Sender { journal_id: @id, ring_blocks: @options.ring_blocks }
+  Sender {
+    journal_id: @id,
+    ring_blocks: @options.ring_blocks,
+    predecessor: @predecessor,
+    recipient: if @predecessor is none { none } else { @mirror_id },
+  }
 }
 
 fn fill_frame(
@@ -303,6 +361,37 @@ fn Journal.window(self) -> Size { @options.window_blocks else @options.ring_bloc
 pub fn Journal.acknowledge(edit self, message: [u8], now: MonotonicTime) fails BadMessage {
   claim never panics
   claim terminates
+
+  if wire.has_reply_tag(message) { @receive_reply(message) } else { @receive_ack(message, now) }
+}
+
+// Marks the blocks that the mirror needs, if this is the page that's next.
+fn Journal.receive_reply(edit self, message: [u8]) fails BadMessage {
+  reply = wire.read_reply(message, @volume)
+  if reply.answer.journal_id != @id { fail :wrong_journal }
+  if not @hear_from(reply.answer.mirror_id) { return }
+
+  inquiry = @inquiry else return
+  if reply.answer.position != inquiry.runs_heard { return }
+
+  @backlog.owe(reply.runs)
+  runs_heard = inquiry.runs_heard + reply.runs.size
+  @inquiry = if runs_heard < reply.total_runs { Inquiry { runs_heard } } else { none }
+}
+
+// Returns whether a mirror that has answered is its own, as the first one is. Any other means that
+// the copy is lost.
+fn Journal.hear_from(edit self, mirror_id: SiteId) -> Bool {
+  if @mirror_id is some(own) and own != mirror_id {
+    @is_copy_lost = true
+    return false
+  }
+
+  @mirror_id = mirror_id
+  true
+}
+
+fn Journal.receive_ack(edit self, message: [u8], now: MonotonicTime) fails BadMessage {
   claim succeeds
     == (wire.is_ack(message, @volume)
       and wire.addressee(message) == @id
@@ -331,13 +420,7 @@ pub fn Journal.acknowledge(edit self, message: [u8], now: MonotonicTime) fails B
   Answer { journal_id, mirror_id, position } = wire.read_ack(message, @volume)
   if journal_id != @id { fail :wrong_journal }
   if position > @sent { fail :malformed }
-  if @mirror_id is some(own) and own != mirror_id {
-    @is_copy_lost = true
-    return
-  }
-
-  @mirror_id = mirror_id
-  if position <= @backlog.ring.start { return }
+  if not @hear_from(mirror_id) or position <= @backlog.ring.start { return }
 
   @backlog.release(position)
   @cursor = max(@cursor, position)

@@ -8,10 +8,12 @@ part specs/mirror
 import ./disk { Disk, Run, counted_up }
 import ./early { Early }
 import ./image { Entry, Image, blank, blocks_of, replay, stored }
+import ./journal { Journal }
 import ./wire { Answer, Delivery, Frame, SiteId }
 
 pub type Volume = disk.Volume
 pub type Count = disk.Count
+pub type Options = journal.Options
 pub type BadMessage = wire.BadMessage
 
 // It can't be copied, since one copy would acknowledge writes that the other lacks.
@@ -33,6 +35,7 @@ pub unique type Mirror {
   claim @disk.block_size == @volume.block_size and @stage.block_size == @volume.block_size
   claim @disk.blocks().size == @volume.block_count and @stage.place_of.size == @volume.block_count
   claim @early.volume == @volume
+  claim @applied_writes == 0 or @journal_id is not none
   claim every method { @volume == old @volume and @id == old @id }
   claim every method { @received >= old @received }
   claim every method { old @journal_id is none or @journal_id == old @journal_id }
@@ -45,8 +48,20 @@ pub fn Mirror.new(volume: Volume) -> Mirror uses Random {
 
   disk = Disk.new(volume.block_size, volume.block_count)
   stage = Stage { block_size: volume.block_size, place_of: List.filled(volume.block_count, u32(0)) }
-  needs: List<Run> = [Run { first_block: 0, count: u32(volume.block_count) }]
+  needs: List<Run> = [volume.all_blocks()]
   Mirror { volume, id: wire.new_site_id(), disk, stage, early: Early(volume), needs }
+}
+
+// Taking over uses a mirror up, so one that's refused is handed back.
+pub type Takeover = journal(Journal) | refused(Mirror)
+
+// Becomes the main site: a journal that starts from the visible disk, as its first write, made at
+// `now`. What's held back or early is dropped. It's refused if no write has been applied.
+pub fn Mirror.take_over(take self, now: MonotonicTime, options: Options = Options {}) -> Takeover {
+  if @applied_writes == 0 { return :refused(self) }
+
+  Mirror { volume, id, journal_id, disk, .. } = take self
+  :journal(Journal.succeeding(journal_id else never, volume, id, disk, now, options))
 }
 
 // Borrows the whole visible disk.

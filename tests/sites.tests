@@ -56,6 +56,19 @@ pub fn Sites.drain(edit self) -> List<Text> {
   shown
 }
 
+// The far site takes over, and a new mirror stands by. Returns the old journal.
+pub fn Sites.take_over(edit self, options: Options = Options {}) -> Journal {
+  :journal(heir) = replace(edit @mirror, Mirror(@volume)).take_over(@now, options)
+    else panic("the takeover was refused")
+  replace(edit @journal, heir)
+}
+
+pub fn Sites.expect_no_takeover(edit self) {
+  :refused(same) =
+    replace(edit @mirror, Mirror(@volume)).take_over(@now) else panic("the takeover wasn't refused")
+  @mirror = same
+}
+
 pub fn Sites.exposure(self) -> Duration { @journal.exposure(@now) }
 
 pub fn Sites.near(self) -> Text { letters_of(@journal.image()) }

@@ -89,6 +89,9 @@ pub spec fn Backlog.blocks_left(self) -> Int {
   @ring.end - @ring.start + if @overflow is some(overflow) { overflow.bitmap.count } else { 0 }
 }
 
+// Whether every write is in the overflow, and none of that has left.
+pub spec fn Backlog.is_unbegun(self) -> Bool { @ring.end == 0 and @overflow is not none }
+
 pub spec fn Backlog.is_next(self, write: Write) -> Bool {
   write.number == @history.size
     and write.count > 0
