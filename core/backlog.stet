@@ -303,6 +303,9 @@ fn Backlog.begin_sending_overflow(edit self, disk: Disk, piece_blocks: Count) ->
   claim result or @is_empty() or not @sending.is_empty()
 
   edit overflow = @overflow else return false
+
+  // A far site may need no block of a starting disk, but it takes a group to complete that write.
+  if overflow.bitmap.count == 0 { overflow.bitmap.mark(0, 1) }
   is_last = overflow.bitmap.count <= @ring.room()
 
   // Pieces leave half of the ring free, or they could keep the last group from ever fitting.
@@ -380,6 +383,31 @@ pub fn Backlog.release(edit self, position: Size) {
     if group.completes is not none { @applied_end = group.end }
     @sending.pop_front()
   }
+}
+
+// Returns the blocks of every write that the far site isn't known to have applied.
+pub fn Backlog.unconfirmed_runs(self, block_count: Count) -> List<Run> {
+  proved require block_count == @ring.block_count()
+
+  var runs = List<Run>()
+  for block in 0..block_count {
+    if not @is_unconfirmed(block) { continue }
+    if edit runs.last() is some(last) and last.first_block + last.count == block {
+      last.count += 1
+    } else {
+      runs.push(Run { first_block: u32(block), count: 1 })
+    }
+  }
+
+  runs
+}
+
+// A block that was acknowledged may only be held back, so it counts until its group is applied.
+fn Backlog.is_unconfirmed(self, block: Size) -> Bool {
+  proved require block < @ring.block_count()
+
+  @ring.has_put_since(block, @applied_end)
+    or (@overflow is some(overflow) and overflow.bitmap.is_marked(block))
 }
 
 // Returns when the oldest write in the backlog was made, or none if it's empty. This looks at every

@@ -25,6 +25,12 @@ pub fn Bitmap.new() -> Bitmap {
   Bitmap {}
 }
 
+pub fn Bitmap.is_marked(self, block: Size) -> Bool {
+  claim result == @has(block)
+
+  @changed.has(block)
+}
+
 pub fn Bitmap.mark(edit self, first_block: Size, count: Size) {
   proved require first_block + count < 1 << 31
   claim every block: Int {

@@ -10,6 +10,7 @@ part specs/journal
 import ./backlog { Backlog, Write }
 import ./disk { Disk, counted_up }
 import ./image { Image, blank, blocks_of, written }
+import ./mirror { Mirror }
 import ./ring { Ring, same_images }
 import ./wire { Answer, Delivery, Question, Sender, SiteId }
 
@@ -179,6 +180,14 @@ fn Journal.with_disk(
     oldest_write: now,
     writes: 1,
   }
+}
+
+// Gives up being the main site, and becomes a mirror for the journal that took over from its own
+// mirror. It shows this disk, stranded writes and all, until that journal's replaces it whole.
+pub fn Journal.step_down(take self) -> Mirror uses Random {
+  needs = @backlog.unconfirmed_runs(@volume.block_count)
+  Journal { volume, id, mirror_id, disk, .. } = take self
+  Mirror.rejoining(id, mirror_id, volume, disk, needs)
 }
 
 // Borrows the whole main disk.

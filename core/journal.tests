@@ -4,7 +4,6 @@
 
 import random
 import ./backlog { Group }
-import ./mirror { Mirror }
 
 type Few = Int where 1 <= it <= 4
 type RingSize = Int where 1 <= it <= 40

@@ -20,8 +20,11 @@ pub type BadMessage = wire.BadMessage
 pub unique type Mirror {
   volume: Volume,
   id: SiteId,
-  // The journal that it belongs to, which is the first whose frame it answered.
+  // The journal that it belongs to, which is the first whose frame it answered, unless it knew
+  // that when it stepped down.
   journal_id: SiteId? = none,
+  // The journal that it was, if it stepped down. It only answers one that took over from that.
+  former_id: SiteId? = none,
   disk: Disk,
   stage: Stage,
   early: Early,
@@ -29,7 +32,8 @@ pub unique type Mirror {
   needs: List<Run>,
   // The position of the next block that's expected.
   received: Size = 0,
-  // The visible disk equals the main disk just after this many writes.
+  // The visible disk equals the main disk just after this many writes. At 0, it's the disk that
+  // this mirror began with.
   pub readonly applied_writes: Size = 0,
 }
   claim @disk.block_size == @volume.block_size and @stage.block_size == @volume.block_size
@@ -46,9 +50,26 @@ pub fn Mirror.new(volume: Volume) -> Mirror uses Random {
   claim result.pending() == result.visible() and result.journal_id is none
   claim result.early.block_count == 0 and every position: Int { result.early.at(position) is none }
 
-  disk = Disk.new(volume.block_size, volume.block_count)
+  Mirror.with_disk(volume, Disk.new(volume.block_size, volume.block_count), [volume.all_blocks()])
+}
+
+// Returns the mirror that a journal becomes. `successor` is the mirror that the journal belonged
+// to, which keeps its id when it takes over.
+internal fn Mirror.rejoining(
+  former_id: SiteId,
+  successor: SiteId?,
+  volume: Volume,
+  take disk: Disk,
+  take needs: List<Run>,
+) -> Mirror {
+  var mirror = Mirror.with_disk(volume, disk, needs)
+  mirror.former_id = former_id
+  mirror.journal_id = successor
+  mirror
+}
+
+fn Mirror.with_disk(volume: Volume, take disk: Disk, take needs: List<Run>) -> Mirror {
   stage = Stage { block_size: volume.block_size, place_of: List.filled(volume.block_count, u32(0)) }
-  needs: List<Run> = [volume.all_blocks()]
   Mirror { volume, id: wire.new_site_id(), disk, stage, early: Early(volume), needs }
 }
 
@@ -82,15 +103,16 @@ pub fn Mirror.receive(edit self, message: [u8]) -> List<u8> fails BadMessage {
 // Replies with a page of the blocks that it needs.
 fn Mirror.receive_question(edit self, message: [u8]) -> List<u8> fails BadMessage {
   question = wire.read_question(message, @volume)
-  @join(question.journal_id)
+  @join(question.journal_id, question.predecessor)
 
   answer = Answer { journal_id: question.journal_id, mirror_id: @id, position: question.position }
   rest = @needs[min(question.position, @needs.size)..]
   wire.reply(@volume, answer, @needs.size, rest.first_items(question.most_runs))
 }
 
-// Ties it to this journal, unless it belongs to another.
-fn Mirror.join(edit self, journal_id: SiteId) fails BadMessage {
+// Ties it to this journal, unless it belongs to another or is waiting for another.
+fn Mirror.join(edit self, journal_id: SiteId, predecessor: SiteId?) fails BadMessage {
+  if @former_id is not none and predecessor != @former_id { fail :wrong_journal }
   if @journal_id is some(own) and own != journal_id { fail :wrong_journal }
   @journal_id = journal_id
 }
@@ -138,7 +160,7 @@ fn Mirror.receive_blocks(edit self, message: [u8]) -> List<u8> fails BadMessage 
 
   frame = wire.read_frame(message, @volume)
   journal_id = frame.sender.journal_id
-  @join(journal_id)
+  @join(journal_id, frame.sender.predecessor)
 
   // Blocks that were chosen for another mirror's disk would make a mixture of this one. It still
   // answers, so that the journal hears that there are two.

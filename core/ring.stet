@@ -15,8 +15,8 @@ type Cell { block: u32, buffer: u32 }
 pub type Ring {
   cells: List<Cell>,
   buffers: Disk,
-  // For each block of the disk, the position at which it was last put. This is never cleared, so a
-  // position only counts if its cell agrees.
+  // For each block of the disk, one more than the position at which it was last put, or 0 if it
+  // never was. This is never cleared, so it also covers the entries that have been released.
   latest: List<Size>,
   pub readonly start: Size = 0,
   pub readonly end: Size = 0,
@@ -185,7 +185,7 @@ inline fn Ring.fold_one(edit self, position: Size, target: Size, next: Size) -> 
   }
 
   @swap(next, position)
-  @latest[block] = next
+  @latest[block] = next + 1
   next + 1
 }
 
@@ -227,17 +227,24 @@ fn Ring.append(edit self, block: Size) -> Size {
   position = @end
   index = @index(position)
   @cells[index].block = u32(block)
-  @latest[block] = position
   @end = counted_up(@end, 1)
+  @latest[block] = @end
   @log = proof_only(@log + [Entry { block, data: @buffers.blocks()[@cells[index].buffer] }])
   position
+}
+
+// Whether a block was put at this position or a later one, even if that entry has been released.
+pub fn Ring.has_put_since(self, block: Size, position: Size) -> Bool {
+  proved require block < @block_count()
+
+  @latest[block] > position
 }
 
 // Returns the position at which a block was last put, if it's in this range.
 fn Ring.find(self, block: Size, from: Size, to: Size) -> Size? {
   proved require block < @block_count()
 
-  position = @latest[block]
+  position = @latest[block] - 1
   if from <= position < to and @cells[@index(position)].block == block { position } else { none }
 }
 

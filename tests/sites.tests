@@ -63,6 +63,11 @@ pub fn Sites.take_over(edit self, options: Options = Options {}) -> Journal {
   replace(edit @journal, heir)
 }
 
+// The far site takes over, and the main one steps down.
+pub fn Sites.change_roles(edit self, options: Options = Options {}) {
+  @mirror = @take_over(options).step_down()
+}
+
 pub fn Sites.expect_no_takeover(edit self) {
   :refused(same) =
     replace(edit @mirror, Mirror(@volume)).take_over(@now) else panic("the takeover wasn't refused")

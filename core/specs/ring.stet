@@ -21,7 +21,7 @@ pub spec fn Ring.image_at(self, position: Int) -> Image {
 // Whether `latest` is right about the entries before `end`. It's wrong about later ones in the
 // middle of a merge.
 pub spec fn Ring.is_indexed_to(self, end: Int) -> Bool {
-  end <= @end and every position in @start..end { @latest[@log[position].block] >= position }
+  end <= @end and every position in @start..end { @latest[@log[position].block] > position }
 }
 
 // How many of the blocks from `first` up to `end` aren't in the last group.
@@ -31,8 +31,8 @@ pub spec fn Ring.lacking(self, first: Int, end: Int, group_start: Int) -> Int {
 
 spec fn Ring.group_has(self, block: Int, group_start: Int) -> Bool {
   0 <= block < @latest.size
-    and group_start <= @latest[block] < @end
-    and @log[@latest[block]].block == block
+    and group_start < @latest[block] <= @end
+    and @log[@latest[block] - 1].block == block
 }
 
 spec fn slot(position: Int, capacity: Int) -> Int {
