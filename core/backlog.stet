@@ -15,7 +15,7 @@
 part specs/backlog
 
 import ./bitmap { Bitmap }
-import ./disk { Count, Disk, Run, Volume, lie_within }
+import ./disk { Count, Disk, Run, Volume, doubted, lie_within, take_in }
 import ./image { Image, blank, blocks_of, written }
 import ./ring { Ring, image_in_parts, same_images }
 
@@ -72,18 +72,25 @@ pub type Backlog {
   claim @overflow is not some(overflow)
     or (overflow.completes > @applied[@boundary()]
       and every group in @unsent.items() { group.last_write() < overflow.completes })
+  claim every end in 1..@applied.size {
+    @applied[end] == @applied[end - 1] or @ring.image_at(end) == @history[@applied[end]]
+  }
+  claim @applied_end <= @ring.start and @applied[@applied_end] == @applied[@ring.start]
+  claim @applied_end == 0
+    or (@applied[@applied_end] > 0
+      and @ring.image_at(@applied_end) == @history[@applied[@applied_end]])
   // No write is lost: the ring has each block's last version, unless that block is marked.
   claim @history.size > 0
   claim match @overflow {
     none => @ring.image_at(@ring.end) == @history[@history.size - 1]
-    some(overflow) => overflow.bitmap.count > 0
-      and overflow.completes == @history.size - 1
+    some(overflow) => overflow.completes == @history.size - 1
       and overflow.completes > 0
       and lacks_only(@ring, overflow.bitmap, @history[@history.size - 1])
   }
   claim every method {
     @keeps_what_left(old self) and @ring.is_sized_like(old @ring)
   }
+  claim every method except [owe] { @ring.base == old @ring.base }
 
 // Whole blocks that the main disk took at one moment. The first write's number is 1.
 pub data Write { number: Size, time: MonotonicTime, first_block: Size, count: Size, data: [u8] }
@@ -93,6 +100,7 @@ pub fn Backlog.new(volume: Volume, ring_blocks: Count, group_interval: Duration)
   claim result.ring.block_size() == volume.block_size
   claim result.ring.block_count() == volume.block_count
   claim result.history == [blank(volume.block_size, volume.block_count)]
+  claim result.ring.base == result.history[0]
 
   Backlog {
     group_interval,
@@ -110,9 +118,18 @@ pub fn Backlog.starting_from(
   ring_blocks: Count,
   group_interval: Duration,
 ) -> Backlog {
+  proved require disk.blocks().size == volume.block_count
+  claim result.is_unbegun() and result.counts(1, now) and result.ring.capacity() == ring_blocks
+  claim result.ring.block_size() == volume.block_size
+  claim result.ring.block_count() == volume.block_count
+  claim result.history.size == 2 and result.latest() == disk.blocks()
+  claim result.ring.base == disk.blocks()
+
+  var ring = Ring.new(volume, ring_blocks)
+  ring.rebase(proof_only(disk.blocks()))
   Backlog {
     group_interval,
-    ring: Ring.new(volume, ring_blocks),
+    ring,
     overflow: Overflow { bitmap: Bitmap(), oldest: now, completes: 1 },
     history: proof_only([blank(volume.block_size, volume.block_count), disk.blocks()]),
   }
@@ -121,9 +138,20 @@ pub fn Backlog.starting_from(
 // Marks these blocks of the starting disk to be sent.
 pub fn Backlog.owe(edit self, runs: [Run]) {
   proved require @is_unbegun() and lie_within(runs, @ring.block_count())
+  claim @is_unbegun() and @history == old @history and @counts_all_of(old self)
+  claim @ring.base == doubted(old @ring.base, runs)
 
   edit overflow = @overflow else never
-  for run in runs { overflow.bitmap.mark(run.first_block, run.count) }
+  spec before = overflow.bitmap
+  for done, run in runs {
+    invariant every block: Int {
+      overflow.bitmap.has(block) == (before.has(block) or take_in(runs[..done], block))
+    }
+
+    overflow.bitmap.mark(run.first_block, run.count)
+  }
+
+  @ring.rebase(proof_only(doubted(@ring.base, runs)))
 }
 
 // The position at which the groups that are being sent end, and the unsent ones begin.
@@ -138,6 +166,7 @@ pub fn Backlog.record(edit self, write: Write) {
   claim @history == old @history + [(old self).after(write)]
   claim identical(@sending, old @sending) and @ring.start == old @ring.start
   claim @counts(write.number, write.time)
+  claim @is_unbegun() or not (old self).is_unbegun()
   claim @counts_all_of(old self)
 
   spec disk = @after(write)
@@ -305,7 +334,11 @@ fn Backlog.begin_sending_overflow(edit self, disk: Disk, piece_blocks: Count) ->
   edit overflow = @overflow else return false
 
   // A far site may need no block of a starting disk, but it takes a group to complete that write.
-  if overflow.bitmap.count == 0 { overflow.bitmap.mark(0, 1) }
+  if overflow.bitmap.count == 0 {
+    overflow.bitmap.mark(0, 1)
+    prove overflow.bitmap.count == 1
+  }
+
   is_last = overflow.bitmap.count <= @ring.room()
 
   // Pieces leave half of the ring free, or they could keep the last group from ever fitting.
@@ -379,6 +412,11 @@ pub fn Backlog.release(edit self, position: Size) {
     spec released = old @sending.size - @sending.size
 
     invariant released >= 0 and @sending.items() == (old @sending).items()[released..]
+    invariant @applied_end <= position
+      and @applied[@applied_end] == @applied[@sending.first()?.start else old @boundary()]
+    invariant @applied_end == 0
+      or (@applied[@applied_end] > 0
+        and @ring.image_at(@applied_end) == @history[@applied[@applied_end]])
 
     if group.completes is not none { @applied_end = group.end }
     @sending.pop_front()
@@ -388,9 +426,14 @@ pub fn Backlog.release(edit self, position: Size) {
 // Returns the blocks of every write that the far site isn't known to have applied.
 pub fn Backlog.unconfirmed_runs(self, block_count: Count) -> List<Run> {
   proved require block_count == @ring.block_count()
+  claim lie_within(result, block_count)
+  claim every block in 0..block_count { take_in(result, block) == @may_differ(block) }
 
   var runs = List<Run>()
   for block in 0..block_count {
+    invariant lie_within(runs, block)
+    invariant every earlier in 0..block { take_in(runs, earlier) == @may_differ(earlier) }
+
     if not @is_unconfirmed(block) { continue }
     if edit runs.last() is some(last) and last.first_block + last.count == block {
       last.count += 1
@@ -405,6 +448,7 @@ pub fn Backlog.unconfirmed_runs(self, block_count: Count) -> List<Run> {
 // A block that was acknowledged may only be held back, so it counts until its group is applied.
 fn Backlog.is_unconfirmed(self, block: Size) -> Bool {
   proved require block < @ring.block_count()
+  claim result == @may_differ(block)
 
   @ring.has_put_since(block, @applied_end)
     or (@overflow is some(overflow) and overflow.bitmap.is_marked(block))

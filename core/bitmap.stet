@@ -1,7 +1,6 @@
 // The blocks that have changed, at one bit each, for when the ring has no room for their contents.
 
 import bitset { BitSet }
-import ./disk { counted_up }
 
 pub type Bitmap {
   changed: BitSet = BitSet.new(),
@@ -37,10 +36,11 @@ pub fn Bitmap.mark(edit self, first_block: Size, count: Size) {
     @has(block) == ((old self).has(block) or first_block <= block < first_block + count)
   }
 
-  claim @count >= old @count and (count == 0 or @count > 0)
+  claim old @count <= @count <= old @count + count and (count == 0 or @count > 0)
 
   for block in first_block..first_block + count {
-    if @changed.add(block) { @count = counted_up(@count, 1) }
+    proof pigeonhole_in_range(@marked.keys(), other => other, 0, 1 << 31)
+    if @changed.add(block) { @count += 1 }
     @marked = proof_only(@marked.with_key(block))
   }
 }

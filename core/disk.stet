@@ -26,6 +26,22 @@ internal fn Volume.all_blocks(self) -> Run { Run { first_block: 0, count: u32(@b
 
 pub spec fn Run.has(self, block: Int) -> Bool { @first_block <= block < @first_block + @count }
 
+pub spec fn take_in(runs: [Run], block: Int) -> Bool {
+  any run in runs { run.has(block) }
+}
+
+// Returns the image with the blocks of these runs unknown.
+pub spec fn doubted(image: Image, runs: [Run]) -> Image {
+  opaque
+
+  claim result.size == image.size
+  claim every block in 0..image.size {
+    result[block] == if take_in(runs, block) { [] } else { image[block] }
+  }
+
+  range_list(0, image.size).map(block => if take_in(runs, block) { [] } else { image[block] })
+}
+
 pub spec fn lie_within(runs: [Run], block_count: Int) -> Bool {
   every run in runs { run.first_block + run.count <= block_count }
 }
@@ -34,6 +50,10 @@ pub type Disk { pub readonly block_size: Count, pub readonly bytes: List<u8> }
   claim @bytes.size % @block_size == 0
 
 pub spec fn Disk.blocks(self) -> Image { blocks_of(@bytes, @block_size) }
+
+pub spec fn Disk.fits(self, volume: Volume) -> Bool {
+  @block_size == volume.block_size and @blocks().size == volume.block_count
+}
 
 // Returns a disk of zeros.
 pub fn Disk.new(block_size: Count, block_count: Count) -> Disk {

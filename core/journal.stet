@@ -8,7 +8,7 @@ pub module  // Only a pub module's types can use a port, and a journal draws its
 part specs/journal
 
 import ./backlog { Backlog, Write }
-import ./disk { Disk, counted_up }
+import ./disk { Disk, counted_up, doubted, take_in }
 import ./image { Image, blank, blocks_of, written }
 import ./mirror { Mirror }
 import ./ring { Ring, same_images }
@@ -106,6 +106,7 @@ pub unique type Journal {
   claim @backlog.history.size == @writes + 1 and @backlog.latest() == @disk.blocks()
   claim @backlog.ring.start <= @cursor <= @sent <= @backlog.boundary()
   claim @inquiry is none or (@predecessor is not none and @backlog.is_unbegun())
+  claim @predecessor is none or @inquiry is not none or @mirror_id is not none
   // The ring never grows, whatever the link does.
   claim @backlog.ring.capacity() == @options.ring_blocks
   // No call merges a group that's being sent, or changes its blocks.
@@ -119,6 +120,7 @@ pub fn Journal.new(volume: Volume, options: Options = Options {}) -> Journal use
   claim result.is_for(volume) and result.writes == 0 and result.furthest_sent() == 0
   claim result.options == options
   claim result.history() == [blank(volume.block_size, volume.block_count)]
+  claim result.base() == result.history()[0] and result.predecessor is none
 
   Journal {
     volume,
@@ -136,6 +138,13 @@ pub fn Journal.starting_from(
   now: MonotonicTime,
   options: Options = Options {},
 ) -> Journal fails WrongSize uses Random {
+  claim succeeds == ((old contents).size == volume.block_size * volume.block_count)
+  claim if succeeds {
+    result.starts_from(old contents, volume, now, options)
+      and result.predecessor is none
+      and every block in result.base() { block.is_empty() }
+  }
+
   expected = volume.block_size * volume.block_count
   if contents.size != expected { fail WrongSize { given: contents.size, expected } }
 
@@ -155,6 +164,10 @@ internal fn Journal.succeeding(
   now: MonotonicTime,
   options: Options,
 ) -> Journal {
+  proved require disk.fits(volume)
+  claim result.starts_from((old disk).bytes, volume, now, options) and result.is_yet_to_ask()
+  claim result.id == id and result.predecessor == predecessor
+
   var journal = Journal.with_disk(volume, id, disk, now, options)
   journal.predecessor = predecessor
   journal.inquiry = Inquiry {}
@@ -169,6 +182,10 @@ fn Journal.with_disk(
   now: MonotonicTime,
   options: Options,
 ) -> Journal {
+  proved require disk.fits(volume)
+  claim result.starts_from((old disk).bytes, volume, now, options)
+  claim result.id == id and result.predecessor is none and result.base() == result.history()[1]
+
   backlog = Backlog.starting_from(disk, now, volume, options.ring_blocks, options.group_interval)
   Journal {
     volume,
@@ -185,6 +202,22 @@ fn Journal.with_disk(
 // Gives up being the main site, and becomes a mirror for the journal that took over from its own
 // mirror. It shows this disk, stranded writes and all, until that journal's replaces it whole.
 pub fn Journal.step_down(take self) -> Mirror uses Random {
+  claim result.is_for((old self).volume)
+    and result.is_untouched()
+    and result.image() == (old self).image()
+
+  // It's open only to a journal that took over from its own mirror, and so has that one's id.
+  claim every journal_id: Int {
+    every predecessor: Int {
+      result.is_open_to(journal_id, predecessor)
+        == (predecessor == (old self).id and (old self).is_open_to(journal_id))
+    }
+  }
+
+  claim every block in 0..(old self).volume.block_count {
+    take_in(result.needed_runs(), block) == (old self).may_differ(block)
+  }
+
   needs = @backlog.unconfirmed_runs(@volume.block_count)
   Journal { volume, id, mirror_id, disk, .. } = take self
   Mirror.rejoining(id, mirror_id, volume, disk, needs)
@@ -209,6 +242,7 @@ pub fn Journal.write(edit self, first_block: Int, data: [u8], now: MonotonicTime
 
   // Writes that never pause can't put off sending again, or set back what's being sent.
   claim @waiting_since == old @waiting_since and @cursor == old @cursor
+  claim @inquiry == old @inquiry and @base() == (old self).base()
 
   // The main disk changes in just those blocks.
   claim if succeeds and data.size > 0 {
@@ -245,13 +279,37 @@ pub fn Journal.write(edit self, first_block: Int, data: [u8], now: MonotonicTime
 pub fn Journal.next_frame(edit self, edit frame: List<u8>, now: MonotonicTime) -> Bool {
   claim never panics except [counted_up]
   claim terminates
+  claim @writes == old @writes and @image() == (old self).image()
 
-  if @inquiry is none { @next_blocks(edit frame, now) } else { @next_question(edit frame, now) }
+  if @is_asking() { @next_question(edit frame, now) } else { @next_blocks(edit frame, now) }
 }
+
+// Whether it has yet to hear all the blocks that its mirror needs.
+internal fn Journal.is_asking(self) -> Bool { @inquiry is not none }
 
 // Asks for the next page of the blocks that the mirror needs, and again after each timeout.
 fn Journal.next_question(edit self, edit frame: List<u8>, now: MonotonicTime) -> Bool {
-  proved require @inquiry is not none
+  proved require @is_asking()
+  claim identical(self, Journal { ..old self, inquiry: @inquiry, waiting_since: @waiting_since })
+  claim @is_asking() and @runs_heard() == (old self).runs_heard()
+  claim if result {
+    query = wire.query(frame)
+    wire.is_question(frame, @volume)
+      and query.journal_id == @id
+      and query.predecessor == @predecessor_id()
+      and query.position == @runs_heard()
+      and query.most_runs > 0
+  }
+
+  // A wait runs out within the timeout, however often this is called, and then it asks again.
+  claim every later: MonotonicTime {
+    if later - now >= @timeout() { @is_overdue(later) }
+  }
+
+  claim result or not (old self).is_overdue(now)
+  claim result or every later: MonotonicTime {
+    if (old self).is_overdue(later) { @is_overdue(later) }
+  }
 
   @waiting_since = min(@waiting_since, now)
   edit inquiry = @inquiry else never
@@ -271,7 +329,7 @@ fn Journal.next_question(edit self, edit frame: List<u8>, now: MonotonicTime) ->
 }
 
 fn Journal.next_blocks(edit self, edit frame: List<u8>, now: MonotonicTime) -> Bool {
-  proved require @inquiry is none
+  proved require not @is_asking()
   claim @writes == old @writes and @image() == (old self).image()
   claim if result {
     wire.is_frame(frame, @volume) and @stands_by(wire.delivery(frame, @volume))
@@ -370,12 +428,38 @@ fn Journal.window(self) -> Size { @options.window_blocks else @options.ring_bloc
 pub fn Journal.acknowledge(edit self, message: [u8], now: MonotonicTime) fails BadMessage {
   claim never panics
   claim terminates
+  claim if fails { identical(self, old self) }
+  claim @writes == old @writes and @image() == (old self).image()
 
   if wire.has_reply_tag(message) { @receive_reply(message) } else { @receive_ack(message, now) }
 }
 
 // Marks the blocks that the mirror needs, if this is the page that's next.
 fn Journal.receive_reply(edit self, message: [u8]) fails BadMessage {
+  spec page = wire.page(message)
+  claim succeeds == (wire.is_reply(message, @volume) and page.journal_id == @id)
+  claim if fails { identical(self, old self) }
+  claim @writes == old @writes and @image() == (old self).image() and @sent == old @sent
+  claim @backlog.counts_all_of(old @backlog) and @acknowledged() == (old self).acknowledged()
+
+  spec is_own = (old self).is_open_to(page.mirror_id)
+  claim if succeeds and is_own {
+    @belongs_to(page.mirror_id) and @is_copy_lost == old @is_copy_lost
+  }
+
+  claim if succeeds and not is_own { identical(self, Journal { ..old self, is_copy_lost: true }) }
+
+  // Only the page that's next moves it on, and it asks until it has had the last.
+  spec is_next = (old self).is_asking() and page.position == (old self).runs_heard()
+  spec end = page.position + page.runs.size
+  claim if succeeds and is_own and is_next {
+    @base() == doubted((old self).base(), page.runs)
+      and @is_asking() == (end < page.total_runs)
+      and (not @is_asking() or @runs_heard() == end)
+  } else {
+    identical(self, Journal { ..old self, mirror_id: @mirror_id, is_copy_lost: @is_copy_lost })
+  }
+
   reply = wire.read_reply(message, @volume)
   if reply.answer.journal_id != @id { fail :wrong_journal }
   if not @hear_from(reply.answer.mirror_id) { return }
@@ -420,6 +504,7 @@ fn Journal.receive_ack(edit self, message: [u8], now: MonotonicTime) fails BadMe
   claim if succeeds and not is_own { identical(self, Journal { ..old self, is_copy_lost: true }) }
 
   claim @backlog.frees_only_sent(old @backlog)
+  claim @inquiry == old @inquiry and @base() == (old self).base()
 
   // One that frees nothing can't put off sending again.
   claim if @acknowledged() == (old self).acknowledged() {
@@ -467,6 +552,7 @@ pub fn Journal.is_caught_up(self) -> Bool { @backlog.is_empty() and not @is_copy
 
 pub fn Journal.status(self) -> Status {
   claim result.is_copy_lost == @is_copy_lost
+  claim result.has_no_copy_yet == (@has_starting_disk and @applied_at(@acknowledged()) == 0)
 
   Status {
     ring_used: @backlog.ring.used(),

@@ -5,7 +5,7 @@ pub module  // Only a pub module's types can use a port, and a mirror draws its 
 
 part specs/mirror
 
-import ./disk { Disk, Run, counted_up }
+import ./disk { Disk, Run, counted_up, lie_within }
 import ./early { Early }
 import ./image { Entry, Image, blank, blocks_of, replay, stored }
 import ./journal { Journal }
@@ -38,17 +38,18 @@ pub unique type Mirror {
 }
   claim @disk.block_size == @volume.block_size and @stage.block_size == @volume.block_size
   claim @disk.blocks().size == @volume.block_count and @stage.place_of.size == @volume.block_count
-  claim @early.volume == @volume
+  claim @early.volume == @volume and lie_within(@needs, @volume.block_count)
   claim @applied_writes == 0 or @journal_id is not none
   claim every method { @volume == old @volume and @id == old @id }
+  claim every method { @former_id == old @former_id and @needs == old @needs }
   claim every method { @received >= old @received }
   claim every method { old @journal_id is none or @journal_id == old @journal_id }
 
 pub fn Mirror.new(volume: Volume) -> Mirror uses Random {
-  claim result.is_for(volume) and result.position() == 0 and result.applied_writes == 0
+  claim result.is_for(volume) and result.is_untouched()
   claim result.visible() == blank(volume.block_size, volume.block_count)
-  claim result.pending() == result.visible() and result.journal_id is none
-  claim result.early.block_count == 0 and every position: Int { result.early.at(position) is none }
+  claim result.journal_id is none and result.former_id is none
+  claim result.needs == [volume.all_blocks()]
 
   Mirror.with_disk(volume, Disk.new(volume.block_size, volume.block_count), [volume.all_blocks()])
 }
@@ -62,6 +63,12 @@ internal fn Mirror.rejoining(
   take disk: Disk,
   take needs: List<Run>,
 ) -> Mirror {
+  proved require disk.fits(volume) and lie_within(needs, volume.block_count)
+  claim result.is_for(volume) and result.is_untouched() and result.image() == (old disk).bytes
+  claim result.former_id == former_id
+    and result.journal_id == successor
+    and result.needs == old needs
+
   var mirror = Mirror.with_disk(volume, disk, needs)
   mirror.former_id = former_id
   mirror.journal_id = successor
@@ -69,6 +76,10 @@ internal fn Mirror.rejoining(
 }
 
 fn Mirror.with_disk(volume: Volume, take disk: Disk, take needs: List<Run>) -> Mirror {
+  proved require disk.fits(volume) and lie_within(needs, volume.block_count)
+  claim result.is_for(volume) and result.is_untouched() and result.image() == (old disk).bytes
+  claim result.former_id is none and result.journal_id is none and result.needs == old needs
+
   stage = Stage { block_size: volume.block_size, place_of: List.filled(volume.block_count, u32(0)) }
   Mirror { volume, id: wire.new_site_id(), disk, stage, early: Early(volume), needs }
 }
@@ -79,6 +90,17 @@ pub type Takeover = journal(Journal) | refused(Mirror)
 // Becomes the main site: a journal that starts from the visible disk, as its first write, made at
 // `now`. What's held back or early is dropped. It's refused if no write has been applied.
 pub fn Mirror.take_over(take self, now: MonotonicTime, options: Options = Options {}) -> Takeover {
+  claim never panics
+  claim terminates
+  claim match result {
+    :refused(same) => (old self).applied_writes == 0 and identical(same, old self)
+    :journal(heir) => (old self).applied_writes > 0
+      and heir.starts_from((old self).image(), (old self).volume, now, options)
+      and heir.site_id() == (old self).id
+      and (old self).belongs_to(heir.predecessor_id())
+      and heir.is_yet_to_ask()
+  }
+
   if @applied_writes == 0 { return :refused(self) }
 
   Mirror { volume, id, journal_id, disk, .. } = take self
@@ -102,6 +124,22 @@ pub fn Mirror.receive(edit self, message: [u8]) -> List<u8> fails BadMessage {
 
 // Replies with a page of the blocks that it needs.
 fn Mirror.receive_question(edit self, message: [u8]) -> List<u8> fails BadMessage {
+  spec query = wire.query(message)
+  claim succeeds
+    == (wire.is_question(message, @volume)
+      and (old self).is_open_to(query.journal_id, query.predecessor))
+  claim if fails { identical(self, old self) }
+  claim identical(self, Mirror { ..old self, journal_id: @journal_id })
+  claim if succeeds {
+    page = wire.page(result)
+    @belongs_to(query.journal_id)
+      and wire.is_reply(result, @volume)
+      and page.journal_id == query.journal_id
+      and page.position == query.position
+      and @stands_by(page)
+      and (query.most_runs == 0 or query.position >= @needs.size or page.runs.size > 0)
+  }
+
   question = wire.read_question(message, @volume)
   @join(question.journal_id, question.predecessor)
 
@@ -121,7 +159,9 @@ fn Mirror.receive_blocks(edit self, message: [u8]) -> List<u8> fails BadMessage 
   claim if fails { identical(self, old self) }
 
   spec delivery = wire.delivery(message, old @volume)
-  claim succeeds == (wire.is_frame(message, @volume) and (old self).is_open_to(delivery.journal_id))
+  claim succeeds
+    == (wire.is_frame(message, @volume)
+      and (old self).is_open_to(delivery.journal_id, delivery.predecessor))
   claim if succeeds { @belongs_to(delivery.journal_id) }
 
   spec is_taken = succeeds and (old self).may_take(delivery)
@@ -149,6 +189,7 @@ fn Mirror.receive_blocks(edit self, message: [u8]) -> List<u8> fails BadMessage 
   }
 
   claim @early.block_count <= max(old @early.block_count, delivery.ring_blocks)
+  claim is_taken or identical(self, Mirror { ..old self, journal_id: @journal_id })
 
   // It acknowledges just what it has.
   claim if succeeds {
@@ -190,6 +231,7 @@ fn Mirror.receive_blocks(edit self, message: [u8]) -> List<u8> fails BadMessage 
 // become visible.
 inline fn Mirror.take_next(edit self, frame: Frame) {
   proved require frame.block_size() == @volume.block_size and frame.completes != 0
+  proved require @journal_id is not none
   proved require wire.can_deliver(frame.delivery(), @volume)
   claim @progress() == (old self).progress().after(frame.delivery())
   claim identical(@early, old @early) and @journal_id == old @journal_id

@@ -8,16 +8,18 @@
 // and of drawing the ids at random.
 //
 // The two sites stand for any journal and any mirror, from before or after any restart. So neither
-// has to belong to the other, and each rule says what it needs.
+// has to belong to the other, and each rule says what it needs. Sites also begin from a disk that's
+// in use, or from a takeover with a new mirror or the old main site. The rules hold again after
+// each of those, and so however often the roles change.
 
 must only panic explicitly
 
 part specs/proved
 
-import ./disk { Volume }
+import ./disk { Volume, take_in }
 import ./early { Early }
-import ./image { blocks_of }
-import ./journal { BadWrite, Journal, Options }
+import ./image { Image, blocks_of, describes, is_all_known }
+import ./journal { BadWrite, Journal, Options, WrongSize }
 import ./mirror { Mirror, Progress }
 import ./wire { BadMessage, Delivery }
 
@@ -27,13 +29,15 @@ pub type Sites {
   mirror: Mirror,
   frames: List<List<u8>> = [],
   acks: List<List<u8>> = [],
-  // The main disk's bytes after each number of writes, from 0.
+  questions: List<List<u8>> = [],
+  replies: List<List<u8>> = [],
+  // The bytes of the disk that the mirror began with, and then the main disk's after each write.
   history: ProofOnly<List<List<u8>>>,
   // When each write was made. Those that its own mirror lacks are from `applied_writes` on.
   times: ProofOnly<List<MonotonicTime>> = proof_only([]),
 }
-  // Rule 1. The distant copy is its own journal's disk as it was at an earlier moment, byte for
-  // byte.
+  // Rules 1 and 8. The distant copy is the disk that it began with, or its own journal's as it was
+  // at an earlier moment, byte for byte.
   claim @history.size == @journal.writes + 1 and @journal.image() == @history[@journal.writes]
   claim if @is_own_journal() {
     @mirror.applied_writes <= @journal.writes
@@ -46,20 +50,31 @@ pub type Sites {
   claim every method { (old @history).is_prefix_of(@history) }
   // Nothing is freed until the journal's own mirror has it.
   claim if @is_own_mirror() and @journal.acknowledged() > 0 {
-    @mirror.belongs_to(@journal.site_id()) and @journal.acknowledged() <= @mirror.position()
+    @has_joined() and @journal.acknowledged() <= @mirror.position()
   }
   // A mirror keeps no more early blocks than its journal's ring holds.
   claim if @is_own_journal() { @mirror.kept().block_count <= @journal.ring_blocks() }
   // Only another site's message can part a pair.
-  claim every method except [deliver_frame, deliver_ack] { @is_pair() == (old self).is_pair() }
+  claim every method except [deliver_frame, deliver_ack, deliver_question, deliver_reply] {
+    @is_pair() == (old self).is_pair()
+  }
   // The rest is why those hold.
   claim @journal.is_for(@volume) and @mirror.is_for(@volume)
   claim every writes, bytes in @history {
     bytes.size % @volume.block_size == 0
-      and blocks_of(bytes, @volume.block_size) == @journal.history()[writes]
+      and (writes == 0 or blocks_of(bytes, @volume.block_size) == @journal.history()[writes])
   }
-  claim if @is_own_journal() {
-    is_in_step(@mirror.progress(), @journal) and are_true(@mirror.kept(), @journal)
+  claim if @is_own_journal() and @takes_blocks() and not @journal.is_asking() {
+    is_in_step(@mirror.progress(), @journal, @first_disk()) and are_true(@mirror.kept(), @journal)
+  }
+  claim if @is_own_journal() and (@journal.is_asking() or not @takes_blocks()) {
+    @mirror.is_untouched()
+  }
+  claim if @is_own_journal() and @takes_blocks() and @journal.is_asking() {
+    will_know(@journal, @mirror)
+  }
+  claim if @mirror.belongs_to(@journal.site_id()) and @mirror.applied_writes > 0 {
+    @is_own_journal()
   }
   claim @times.size == @journal.writes
   claim every i in @journal.applied_at(@journal.acknowledged())..@times.size {
@@ -73,13 +88,36 @@ pub type Sites {
       and @mirror.belongs_to(wire.addressee(ack))
       and wire.answerer(ack) == @mirror.site_id()
       and wire.acknowledged(ack) <= @mirror.position()
+      and (wire.addressee(ack) != @journal.site_id() or @is_own_journal())
+  }
+  claim every question in @questions {
+    wire.is_question(question, @volume)
+      and wire.query(question).journal_id == @journal.site_id()
+      and wire.query(question).predecessor == @journal.predecessor_id()
+  }
+  claim every reply in @replies {
+    wire.is_reply(reply, @volume)
+      and @mirror.belongs_to(wire.page(reply).journal_id)
+      and @mirror.stands_by(wire.page(reply))
+      and (wire.page(reply).journal_id != @journal.site_id() or @is_own_journal())
   }
 
-// Whether the mirror belongs to this journal, or to none yet.
-spec fn Sites.is_own_journal(self) -> Bool { @mirror.is_open_to(@journal.site_id()) }
+// Whether the mirror belongs to this journal, or to none yet and would accept it.
+spec fn Sites.is_own_journal(self) -> Bool {
+  @mirror.is_open_to(@journal.site_id(), @journal.predecessor_id())
+}
 
 // Whether the journal belongs to this mirror, or to none yet.
 spec fn Sites.is_own_mirror(self) -> Bool { @journal.is_open_to(@mirror.site_id()) }
+
+spec fn Sites.has_joined(self) -> Bool {
+  @is_own_journal() and @mirror.belongs_to(@journal.site_id())
+}
+
+// Whether the journal's blocks are for any mirror, or may be for this one.
+spec fn Sites.takes_blocks(self) -> Bool { @journal.predecessor_id() == 0 or @is_own_mirror() }
+
+spec fn Sites.first_disk(self) -> Image { blocks_of(@history.first() else [], @volume.block_size) }
 
 // Whether neither site has taken another's message, as when neither ever restarts.
 spec fn Sites.is_pair(self) -> Bool {
@@ -94,6 +132,62 @@ pub fn Sites.new(volume: Volume, options: Options) -> Sites {
   proof image.same_blocks_same_bytes(far_site.image(), main_site.image(), volume.block_size)
   spec zeros = main_site.image()
   Sites { volume, journal: main_site, mirror: far_site, history: proof_only([zeros]) }
+}
+
+pub fn Sites.starting_from(
+  volume: Volume,
+  take contents: List<u8>,
+  now: MonotonicTime,
+  options: Options,
+) -> Sites fails WrongSize {
+  claim if succeeds {
+    result.is_pair() and result.history[1..] == [old contents] and result.times == [now]
+  }
+
+  main_site = Journal.starting_from(volume, contents, now, options)
+  far_site = Mirror(volume)
+  history: ProofOnly<List<List<u8>>> = proof_only([far_site.image(), main_site.image()])
+  Sites { volume, journal: main_site, mirror: far_site, history, times: proof_only([now]) }
+}
+
+// The mirror takes over, and gets a new mirror.
+pub fn take_over(take sites: Sites, now: MonotonicTime, options: Options) -> Sites {
+  proved require sites.mirror.applied_writes > 0
+  claim result.is_pair() and result.times == [now]
+  claim result.history[1..] == [(old sites).mirror.image()]
+
+  Sites { volume, mirror: taker, .. } = take sites
+  :journal(main_site) = taker.take_over(now, options) else never
+  far_site = Mirror(volume)
+  history: ProofOnly<List<List<u8>>> = proof_only([far_site.image(), main_site.image()])
+  Sites { volume, journal: main_site, mirror: far_site, history, times: proof_only([now]) }
+}
+
+// The mirror takes over, and the journal steps down. In life either may come long before the other.
+// But neither site accepts the other's messages in between, so the old role's calls can be counted
+// as before this one, and the new role's as after it.
+pub fn change_roles(take sites: Sites, now: MonotonicTime, options: Options) -> Sites {
+  proved require sites.mirror.applied_writes > 0
+  claim result.history == [(old sites).journal.image(), (old sites).mirror.image()]
+  claim result.times == [now] and result.mirror.applied_writes == 0
+
+  // The old site accepts the new journal just if that took over from its own mirror.
+  spec were_own = (old sites).is_own_journal() and (old sites).is_own_mirror()
+  claim result.is_own_journal() == were_own and result.is_pair() == were_own
+
+  proof {
+    if were_own { stranded_blocks_are_listed(sites) }
+  }
+
+  Sites { volume, journal: former, mirror: taker, .. } = take sites
+  :journal(main_site) = taker.take_over(now, options) else never
+  far_site = former.step_down()
+  proof {
+    if were_own { begins_knowing(main_site, far_site) }
+  }
+
+  history: ProofOnly<List<List<u8>>> = proof_only([far_site.image(), main_site.image()])
+  Sites { volume, journal: main_site, mirror: far_site, history, times: proof_only([now]) }
 }
 
 pub fn Sites.write(edit self, first_block: Int, data: [u8], now: MonotonicTime) fails BadWrite {
@@ -112,19 +206,76 @@ pub fn Sites.send(edit self, take buffer: List<u8>, now: MonotonicTime) {
     if later - now >= @journal.timeout() { @journal.is_overdue(later) }
   }
 
+  claim @journal.is_asking() == (old @journal).is_asking()
+    and @runs_left() == (old self).runs_left()
   claim if (old @journal).is_overdue(now) and not @journal.is_idle() {
-    @frames.last() is some(last)
-      and wire.delivery(last, @volume).position == @journal.acknowledged()
+    if @journal.is_asking() {
+      @questions.last() is some(last)
+        and wire.query(last).position == @journal.runs_heard()
+        and wire.query(last).most_runs > 0
+    } else {
+      @frames.last() is some(last)
+        and wire.delivery(last, @volume).position == @journal.acknowledged()
+    }
   }
 
   var frame = buffer
   has_frame = @journal.next_frame(edit frame, now)
   proof journal.frames_stay_true(old @journal, @journal, @frames, @volume)
-  if has_frame { @frames.push(frame) }
+  if not has_frame { return }
+  if wire.has_question_tag(frame) { @questions.push(frame) } else { @frames.push(frame) }
+}
+
+// This takes any bytes that have a question's tag, and `deliver_frame` takes all others.
+pub fn Sites.deliver_question(edit self, message: [u8]) fails BadMessage {
+  spec query = wire.query(message)
+  proved require wire.has_question_tag(message)
+  proved require @questions.has(message)
+    or not wire.is_question(message, @volume)
+    or wire.query(message).journal_id != @journal.site_id()
+
+  spec is_ours = (old @questions).has(message)
+  claim if is_ours { succeeds == (old self).is_own_journal() }
+  claim if not is_ours and (old @mirror).belongs_to(@journal.site_id()) { fails }
+  claim if (old self).is_pair() and (is_ours or fails) { @is_pair() }
+  claim identical(@journal, old @journal) and @runs_left() == (old self).runs_left()
+  claim if succeeds and query.most_runs > 0 {
+    @replies.last() is some(last)
+      and wire.page(last).position == query.position
+      and (wire.page(last).runs.size > 0 or query.position >= wire.page(last).total_runs)
+  }
+
+  reply = @mirror.receive(message)
+  @replies.push(reply)
+}
+
+// This takes any bytes that have a reply's tag, and `deliver_ack` takes all others.
+pub fn Sites.deliver_reply(edit self, message: [u8], now: MonotonicTime) fails BadMessage {
+  spec page = wire.page(message)
+  proved require wire.has_reply_tag(message)
+  proved require @replies.has(message)
+    or not wire.is_reply(message, @volume)
+    or wire.page(message).mirror_id != @mirror.site_id()
+
+  spec is_ours = (old @replies).has(message)
+  claim if is_ours { succeeds == (old self).has_joined() }
+  claim if (old self).is_pair() and (is_ours or fails) { @is_pair() }
+  claim if succeeds and is_ours and not (old self).is_own_mirror() { @journal.has_lost_copy() }
+  claim if succeeds
+      and is_ours
+      and (old self).is_own_mirror()
+      and (old @journal).is_asking()
+      and page.position == (old @journal).runs_heard()
+      and (page.runs.size > 0 or page.position >= page.total_runs) {
+    @runs_left() < (old self).runs_left()
+  }
+
+  @journal.acknowledge(message, now)
 }
 
 pub fn Sites.deliver_frame(edit self, message: [u8]) fails BadMessage {
   spec frame = wire.delivery(message, old @volume)
+  proved require not wire.has_question_tag(message)
   proved require @frames.has(message)
     or not wire.is_frame(message, @volume)
     or wire.delivery(message, @volume).journal_id != @journal.site_id()
@@ -145,8 +296,8 @@ pub fn Sites.deliver_frame(edit self, message: [u8]) fails BadMessage {
   spec before = (old @mirror).progress()
   proof {
     if is_ours {
-      if frame.position == before.position {
-        stays_in_step(before, frame, (old @mirror).kept(), @journal)
+      if @takes_blocks() and frame.position == before.position {
+        stays_in_step(before, frame, (old @mirror).kept(), @journal, @first_disk())
       }
 
       image.same_blocks_same_bytes(
@@ -159,6 +310,7 @@ pub fn Sites.deliver_frame(edit self, message: [u8]) fails BadMessage {
 }
 
 pub fn Sites.deliver_ack(edit self, message: [u8], now: MonotonicTime) fails BadMessage {
+  proved require not wire.has_reply_tag(message)
   proved require @acks.has(message)
     or not wire.is_ack(message, @volume)
     or wire.answerer(message) != @mirror.site_id()
@@ -184,6 +336,8 @@ pub proof fn length_is_never_mistaken(shorter: [u8], longer: [u8], volume: Volum
   require shorter.size < longer.size and shorter == longer[..shorter.size]
   claim not (wire.is_frame(shorter, volume) and wire.is_frame(longer, volume))
   claim not (wire.is_ack(shorter, volume) and wire.is_ack(longer, volume))
+  claim not (wire.is_question(shorter, volume) and wire.is_question(longer, volume))
+  claim not (wire.is_reply(shorter, volume) and wire.is_reply(longer, volume))
 }
 
 // Rule 3. The exposure is never less than the age of a write that the journal's own mirror hasn't
@@ -208,6 +362,14 @@ pub proof fn lost_copy_is_never_hidden(sites: Sites, now: MonotonicTime) {
   }
 }
 
+// A journal that started from a disk says that there's no copy for as long as its own mirror has
+// none.
+pub proof fn missing_copy_is_never_hidden(sites: Sites) {
+  require sites.journal.began_with_disk() and sites.is_own_mirror()
+  claim sites.journal.status().has_no_copy_yet
+    or (sites.is_own_journal() and sites.mirror.applied_writes > 0)
+}
+
 // A journal never says that it has caught up while the disks differ.
 pub proof fn caught_up_means_equal(sites: Sites) {
   require sites.is_pair() and sites.journal.is_caught_up()
@@ -216,16 +378,28 @@ pub proof fn caught_up_means_equal(sites: Sites) {
 }
 
 // Rule 4. Whatever the link has lost, a journal that's asked for a frame, and again one timeout
-// later, gets nearer to catching up if that frame and its answer arrive. `blocks_left` is never
-// negative, so that can't go on forever.
+// later, gets nearer to catching up if that frame and its answer arrive. One that took over first
+// hears more of the mirror's runs, and never asks again once it has them all. Neither `runs_left`
+// nor `blocks_left` is ever negative, so that can't go on forever.
 pub fn Sites.retry(edit self, now: MonotonicTime, later: MonotonicTime) {
   proved require @is_pair() and later - now >= @journal.timeout()
   claim succeeds
-  claim @journal.is_caught_up() or @journal.blocks_left() < (old @journal).blocks_left()
+  claim @is_pair()
+  claim if (old @journal).is_asking() {
+    @runs_left() < (old self).runs_left()
+  } else {
+    not @journal.is_asking()
+      and (@journal.is_caught_up() or @journal.blocks_left() < (old @journal).blocks_left())
+  }
 
   @send([], now)
   @send([], later)
   if @journal.is_caught_up() { return }
-  @deliver_frame(@frames[@frames.size - 1])
-  @deliver_ack(@acks[@acks.size - 1], later)
+  if @journal.is_asking() {
+    @deliver_question(@questions[@questions.size - 1])
+    @deliver_reply(@replies[@replies.size - 1], later)
+  } else {
+    @deliver_frame(@frames[@frames.size - 1])
+    @deliver_ack(@acks[@acks.size - 1], later)
+  }
 }

@@ -42,6 +42,8 @@ pub fn has_reply_tag(message: [u8]) -> Bool { message.starts_with(reply_tag) }
 
 // Replaces `out` with a question.
 pub fn put_question(edit out: List<u8>, volume: Volume, question: Question) {
+  claim is_question(out, volume) and query(out) == question.query()
+
   put_header(edit out, question_tag, volume, question.journal_id, question.position)
   out.put_le64(question.predecessor)
   out.put_le64(u64(question.most_runs))
@@ -49,6 +51,10 @@ pub fn put_question(edit out: List<u8>, volume: Volume, question: Question) {
 }
 
 pub fn read_question(message: [u8], volume: Volume) -> Question fails BadMessage {
+  claim never panics
+  claim succeeds == is_question(message, volume)
+  claim if succeeds { result.query() == query(message) }
+
   (journal_id, position, body) = open(message, question_tag, volume)
   if body.size != question_size - header_size { fail :malformed }
   predecessor = id_at(body, 0) else fail :malformed
@@ -56,12 +62,19 @@ pub fn read_question(message: [u8], volume: Volume) -> Question fails BadMessage
 }
 
 pub fn reply(volume: Volume, answer: Answer, total_runs: Size, runs: [Run]) -> List<u8> {
+  proved require lie_within(runs, volume.block_count)
+  claim is_reply(result, volume) and page(result) == answer.page(total_runs, runs)
+
   var out = List<u8>()
   put_header(edit out, reply_tag, volume, answer.journal_id, answer.position)
   out.put_le64(answer.mirror_id)
   out.put_le64(u64(total_runs))
   out.put_le64(u64(runs.size))
-  for run in runs {
+  spec head = out
+  for done, run in runs {
+    invariant out.size == runs_start + done * run_size and out[..runs_start] == head
+    invariant runs_in(out) == runs[..done]
+
     out.put_le32(run.first_block)
     out.put_le32(run.count)
   }
@@ -71,6 +84,13 @@ pub fn reply(volume: Volume, answer: Answer, total_runs: Size, runs: [Run]) -> L
 }
 
 pub fn read_reply(message: [u8], volume: Volume) -> Reply fails BadMessage {
+  claim never panics
+  claim succeeds == is_reply(message, volume)
+  claim if succeeds {
+    result.answer.page(result.total_runs, result.runs) == page(message)
+      and lie_within(result.runs, volume.block_count)
+  }
+
   (journal_id, position, body) = open(message, reply_tag, volume)
   mirror_id = id_at(body, 0) else fail :malformed
   total_runs = size_at(body, total_start - header_size)

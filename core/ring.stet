@@ -22,6 +22,8 @@ pub type Ring {
   pub readonly end: Size = 0,
   // The entry at each position, including those that have been released.
   pub readonly log: ProofOnly<List<Entry>> = proof_only([]),
+  // The far disk before any entry is stored in it, as far as that's known.
+  pub readonly base: ProofOnly<Image>,
 } where cells.size > 0 and start <= end <= start + cells.size
   // No two cells share a buffer.
   claim every cell in @cells { cell.buffer < @buffers.blocks().size }
@@ -34,20 +36,31 @@ pub type Ring {
     cell = @cells[slot(position, @cells.size)]
     @log[position].block == cell.block and @log[position].data == @buffers.blocks()[cell.buffer]
   }
-  claim every position in @start..@end { 0 <= @log[position].block < @latest.size }
-  claim @latest.size < 1 << 31
+  claim every position in 0..@end { 0 <= @log[position].block < @latest.size }
+  claim 0 < @latest.size < 1 << 31 and @base.size == @latest.size
   // The ring never grows.
   claim every method { @is_sized_like(old self) }
+  claim every method except [rebase] { @base == old @base }
 
 pub fn Ring.new(volume: Volume, capacity: Count) -> Ring {
   claim result.end == 0 and result.capacity() == capacity
   claim result.block_size() == volume.block_size and result.block_count() == volume.block_count
+  claim result.base == blank(volume.block_size, volume.block_count)
 
   Ring {
     cells: List.filled_by(capacity, buffer => Cell { block: 0, buffer: u32(buffer) }),
     buffers: Disk.new(volume.block_size, capacity),
     latest: List.filled(volume.block_count, 0),
+    base: proof_only(blank(volume.block_size, volume.block_count)),
   }
+}
+
+// Changes what the proofs know of the far disk, and does nothing else.
+pub fn Ring.rebase(edit self, base: ProofOnly<Image>) {
+  proved require base.size == @block_count()
+  claim identical(self, Ring { ..old self, base })
+
+  @base = base
 }
 
 pub fn Ring.capacity(self) -> Size { @cells.size }
@@ -122,7 +135,7 @@ fn Ring.put_block(edit self, block: Size, contents: [u8], group_start: Size) {
 
   position = @find(block, group_start, @end) else { @append(block) }
   spec entry = Entry { block, data: contents }
-  proof image.replace_last_version(blank(@block_size(), @block_count()), @log, position, entry)
+  proof image.replace_last_version(@base, @log, position, entry)
   @overwrite(position, contents)
 }
 
@@ -174,12 +187,7 @@ inline fn Ring.fold_one(edit self, position: Size, target: Size, next: Size) -> 
 
   block = @cells[@index(position)].block
   if @find(block, target, next) is some(earlier) {
-    proof image.replace_last_version(
-      blank(@block_size(), @block_count()),
-      @log[..next],
-      earlier,
-      @log[position],
-    )
+    proof image.replace_last_version(@base, @log[..next], earlier, @log[position])
     @swap(earlier, position)
     return next
   }
@@ -236,6 +244,7 @@ fn Ring.append(edit self, block: Size) -> Size {
 // Whether a block was put at this position or a later one, even if that entry has been released.
 pub fn Ring.has_put_since(self, block: Size, position: Size) -> Bool {
   proved require block < @block_count()
+  claim result == @may_have_since(block, position)
 
   @latest[block] > position
 }

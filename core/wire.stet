@@ -20,11 +20,11 @@
 //   8 bytes   0, or the id of the only mirror that may take these blocks
 //   the rest  one or more blocks, each as its number in 4 bytes and then its contents
 
-part question, specs/wire
+part question, specs/question, specs/wire
 
 import clock { random_id }
 import crc
-import ./disk { Count, Run, Volume }
+import ./disk { Count, Run, Volume, lie_within }
 import ./image { Entry, blocks_of }
 
 const frame_tag = "FCF4"

@@ -86,11 +86,33 @@ pub spec fn Backlog.keeps_what_left(self, before: Backlog) -> Bool {
 pub spec fn Backlog.blocks_left(self) -> Int {
   claim result >= 0 and (result == 0) == @is_empty()
 
-  @ring.end - @ring.start + if @overflow is some(overflow) { overflow.bitmap.count } else { 0 }
+  @ring.end
+    - @ring.start
+    + if @overflow is some(overflow) { max(overflow.bitmap.count, 1) } else { 0 }
 }
 
 // Whether every write is in the overflow, and none of that has left.
 pub spec fn Backlog.is_unbegun(self) -> Bool { @ring.end == 0 and @overflow is not none }
+
+// Whether a block is marked, or has been in the ring since the last group that's known to be
+// applied.
+pub spec fn Backlog.may_differ(self, block: Int) -> Bool {
+  @ring.may_have_since(block, @applied_end)
+    or (@overflow is some(overflow) and overflow.bitmap.has(block))
+}
+
+// However far the far site has got, any other block is the same there as on the main disk.
+pub proof fn rest_is_the_same(backlog: Backlog, position: Int, block: Int) {
+  require backlog.applied_end <= position <= backlog.boundary() and backlog.applied[position] > 0
+  require 0 <= block < backlog.ring.block_count() and not backlog.may_differ(block)
+  claim backlog.history[backlog.applied[position]].get(block) == backlog.latest()[block]
+  decreases position
+
+  ring.untouched_since(backlog.ring, block, position)
+  if position > backlog.applied_end and backlog.applied[position - 1] > 0 {
+    rest_is_the_same(backlog, position - 1, block)
+  }
+}
 
 pub spec fn Backlog.is_next(self, write: Write) -> Bool {
   write.number == @history.size

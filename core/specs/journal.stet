@@ -16,6 +16,43 @@ internal spec fn Journal.is_open_to(self, mirror_id: Int) -> Bool {
 
 internal spec fn Journal.has_lost_copy(self) -> Bool { @is_copy_lost }
 
+// The journal that it took over from, or 0.
+internal spec fn Journal.predecessor_id(self) -> Int { @predecessor else 0 }
+
+internal spec fn Journal.runs_heard(self) -> Int { @inquiry?.runs_heard else 0 }
+
+internal spec fn Journal.is_yet_to_ask(self) -> Bool {
+  @is_asking() and @runs_heard() == 0 and @base() == @history()[1]
+}
+
+// What it knows of the disk that its mirror began with.
+internal spec fn Journal.base(self) -> Image { @backlog.ring.base }
+
+internal spec fn Journal.began_with_disk(self) -> Bool { @has_starting_disk }
+
+// Whether it has just started, with this disk as its one write, made at this time.
+internal spec fn Journal.starts_from(
+  self,
+  bytes: [u8],
+  volume: Volume,
+  now: MonotonicTime,
+  options: Options,
+) -> Bool {
+  @is_for(volume)
+    and @options == options
+    and @image() == bytes
+    and @has_starting_disk
+    and @writes == 1
+    and @counts(1, now)
+    and @has_written_by(now)
+    and @backlog.is_unbegun()
+    and @mirror_id is none
+    and not @is_copy_lost
+}
+
+// Whether a block is in a write that its mirror isn't known to have applied.
+internal spec fn Journal.may_differ(self, block: Int) -> Bool { @backlog.may_differ(block) }
+
 // Whether it has nothing left to send, even if the copy is lost.
 internal spec fn Journal.is_idle(self) -> Bool { @backlog.is_empty() }
 
@@ -64,6 +101,9 @@ internal spec fn Journal.counts(self, write: Int, time: MonotonicTime) -> Bool {
 internal spec fn Journal.stands_by(self, frame: Delivery) -> Bool {
   end = frame.position + frame.entries.size
   frame.journal_id == @id
+    and not @is_asking()
+    and frame.predecessor == @predecessor_id()
+    and frame.recipient == (@sender().recipient else 0)
     and frame.ring_blocks == @options.ring_blocks
     and frame.position >= 0
     and end <= @sent
@@ -79,6 +119,10 @@ internal spec fn Journal.follows(self, before: Journal) -> Bool {
   @volume == before.volume
     and @id == before.id
     and @options == before.options
+    and @predecessor == before.predecessor
+    and @has_starting_disk == before.has_starting_disk
+    and (before.is_asking()
+      or (not @is_asking() and @base() == before.base() and @sender() == before.sender()))
     and @sent >= before.sent
     and @writes >= before.writes
     and @history()[..=before.writes] == before.history()
@@ -96,8 +140,10 @@ internal proof fn frames_stay_true(
   require after.follows(before)
   require every frame in frames { before.stands_by(wire.delivery(frame, volume)) }
   claim every frame in frames { after.stands_by(wire.delivery(frame, volume)) }
-  claim every position in 0..=before.furthest_sent() {
-    after.image_at(position) == before.image_at(position)
+  claim if after.base() == before.base() {
+    every position in 0..=before.furthest_sent() {
+      after.image_at(position) == before.image_at(position)
+    }
   }
 }
 
@@ -105,4 +151,19 @@ internal proof fn frame_leads_on(journal: Journal, frame: Delivery) {
   require journal.stands_by(frame)
   claim image.replay(journal.image_at(frame.position), frame.entries)
     == journal.image_at(frame.position + frame.entries.size)
+}
+
+// A mirror that has what's acknowledged, and has applied any write, differs from the main disk only
+// in the blocks that stepping down lists.
+internal proof fn only_those_differ(journal: Journal, position: Int) {
+  require journal.acknowledged() <= position <= journal.furthest_sent()
+  require journal.applied_at(position) > 0
+
+  spec far = journal.history()[journal.applied_at(position)]
+  spec near = journal.history()[journal.writes]
+  claim every block in 0..near.size {
+    journal.may_differ(block) or far.get(block) == near[block]
+  } by {
+    if not journal.may_differ(block) { backlog.rest_is_the_same(journal.backlog, position, block) }
+  }
 }

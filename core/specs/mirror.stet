@@ -10,8 +10,30 @@ internal spec fn Mirror.belongs_to(self, journal_id: Int) -> Bool {
   @journal_id is some(own) and own == journal_id
 }
 
-internal spec fn Mirror.is_open_to(self, journal_id: Int) -> Bool {
-  @journal_id is none or @belongs_to(journal_id)
+// `predecessor` is the journal that this one took over from, or 0.
+internal spec fn Mirror.is_open_to(self, journal_id: Int, predecessor: Int) -> Bool {
+  (@journal_id is none or @belongs_to(journal_id))
+    and (@former_id is not some(former) or former == predecessor)
+}
+
+// Whether it has taken no block.
+internal spec fn Mirror.is_untouched(self) -> Bool {
+  @received == 0
+    and @applied_writes == 0
+    and @pending() == @visible()
+    and @early.block_count == 0
+    and every position: Int { @early.at(position) is none }
+}
+
+internal spec fn Mirror.needed_runs(self) -> List<Run> { @needs }
+
+// Whether a reply tells the truth about the blocks that it needs.
+internal spec fn Mirror.stands_by(self, page: wire.Page) -> Bool {
+  end = page.position + page.runs.size
+  page.mirror_id == @id
+    and page.total_runs == @needs.size
+    and (page.runs.is_empty()
+      or (0 <= page.position and end <= @needs.size and page.runs == @needs[page.position..end]))
 }
 
 // Whether a frame's blocks are for any mirror, or for this one.

@@ -29,6 +29,8 @@ pub spec fn Sender.delivery(self, position: Int, completes: Size?, entries: [Ent
 pub spec fn is_frame(message: [u8], volume: Volume) -> Bool {
   opaque
 
+  claim if result { message.size >= 4 and message[..4] == frame_tag }
+
   is_sealed(message)
     and is_draft(unsealed(message), volume)
     and delivery(message, volume).entries.size == stated_count(unsealed(message))
@@ -70,6 +72,8 @@ pub spec fn drafted(bytes: [u8], volume: Volume) -> Delivery {
 // Whether these bytes are an acknowledgment for this volume.
 pub spec fn is_ack(message: [u8], volume: Volume) -> Bool {
   opaque
+
+  claim if result { message.size >= 4 and message[..4] == ack_tag }
 
   is_sealed(message)
     and has_header(unsealed(message), ack_tag, volume)
