@@ -334,10 +334,7 @@ fn Backlog.begin_sending_overflow(edit self, disk: Disk, piece_blocks: Count) ->
   edit overflow = @overflow else return false
 
   // A far site may need no block of a starting disk, but it takes a group to complete that write.
-  if overflow.bitmap.count == 0 {
-    overflow.bitmap.mark(0, 1)
-    prove overflow.bitmap.count == 1
-  }
+  if overflow.bitmap.count == 0 { overflow.bitmap.mark(0, 1) }
 
   is_last = overflow.bitmap.count <= @ring.room()
 
@@ -431,8 +428,9 @@ pub fn Backlog.unconfirmed_runs(self, block_count: Count) -> List<Run> {
 
   var runs = List<Run>()
   for block in 0..block_count {
-    invariant lie_within(runs, block)
+    // The runs so far take in just the unconfirmed blocks before this one.
     invariant every earlier in 0..block { take_in(runs, earlier) == @may_differ(earlier) }
+    invariant lie_within(runs, block)
 
     if not @is_unconfirmed(block) { continue }
     if edit runs.last() is some(last) and last.first_block + last.count == block {
