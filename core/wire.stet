@@ -117,12 +117,12 @@ pub fn begin_frame(
   claim is_draft(out, volume) and stated_count(out) == count
   claim drafted(out, volume) == sender.delivery(position, completes, [])
 
-  put_header(edit out, frame_tag, volume, sender.journal_id, position)
-  out.put_le64(u64(completes else 0))
-  out.put_le64(u64(count))
-  out.put_le64(u64(sender.ring_blocks))
-  out.put_le64(sender.predecessor else 0)
-  out.put_le64(sender.recipient else 0)
+  put_header(edit out, frame_tag, volume, sender.journal_id, position, entries_start)
+  out.store_le64(header_size, u64(completes else 0))
+  out.store_le64(count_start, u64(count))
+  out.store_le64(ring_start, u64(sender.ring_blocks))
+  out.store_le64(predecessor_start, sender.predecessor else 0)
+  out.store_le64(recipient_start, sender.recipient else 0)
 }
 
 pub fn put_block(edit out: List<u8>, block: u32, data: [u8]) {
@@ -193,8 +193,8 @@ pub fn ack(volume: Volume, answer: Answer) -> List<u8> {
 
   var out = List<u8>()
   out.reserve(header_size + id_size + checksum_size)
-  put_header(edit out, ack_tag, volume, answer.journal_id, answer.position)
-  out.put_le64(answer.mirror_id)
+  put_header(edit out, ack_tag, volume, answer.journal_id, answer.position, header_size + id_size)
+  out.store_le64(header_size, answer.mirror_id)
   seal(edit out)
   out
 }
@@ -210,14 +210,23 @@ pub fn read_ack(message: [u8], volume: Volume) -> Answer fails BadMessage {
   Answer { journal_id, mirror_id, position }
 }
 
-fn put_header(edit out: List<u8>, tag: Str, volume: Volume, journal_id: SiteId, position: Size) {
-  proved require tag.size == 4
-  claim out.size == header_size and has_header(out, tag, volume)
+// Replaces `out` with `size` bytes that begin with a header. Growing it just once makes small
+// messages faster.
+inline fn put_header(
+  edit out: List<u8>,
+  tag: Str,
+  volume: Volume,
+  journal_id: SiteId,
+  position: Size,
+  size: Size = header_size,
+) {
+  proved require tag.size == 4 and size >= header_size
+  claim out.size == size and has_header(out, tag, volume)
   claim number_at(out, position_start) == position
     and number_at(out, journal_id_start) == journal_id
 
   out.clear()
-  out.grow_to(header_size, 0)
+  out.grow_to(size, 0)
   out[..4].copy_from(tag)
   out.store_le64(4, u64.wrap(volume.id))
   out.store_le32(12, u32(volume.block_size))
