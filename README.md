@@ -1,10 +1,10 @@
 # farcopy
-A circular journal that ships a simulated disk's writes to a faraway copy, which is usable whenever the main site goes silent. It also reports how many seconds of work are at risk.
+A circular journal that ships a simulated disk's writes to a faraway copy, which is usable whenever the main site goes silent. It also reports how many seconds of work are at risk. The far site can take over, and the old one can rejoin without being sent the whole disk.
 
 A `Journal` is the main site and a `Mirror` is the far one. Neither does any input or output, or reads a clock: you carry their messages over any link, and pass the time. The link may lose, repeat, reorder or damage messages, though the copy falls behind if it often loses or damages them.
 
 ## Using it
-Add the package with `stet add path/to/this/folder bank/farcopy`. A site draws a random id when it starts, so write `may use Random` below the package's entry in package.stet.
+Add the package with `stet add path/to/this/folder bank/farcopy`. A site draws a random id when it starts or steps down, so write `may use Random` below the package's entry in package.stet.
 
 ```stet
 import bank/farcopy { Journal, Mirror, Volume }
@@ -34,20 +34,71 @@ fn main() {
 | Call | What it does |
 |-|-|
 | `Journal(volume, options)` | Starts the main site. The options, which you can leave out, are described in core/journal.stet. |
+| `Journal.starting_from(volume, contents, now, options)` | Starts it from a disk that's in use. Fails with `WrongSize` unless the contents are the disk's size. |
 | `journal.write(first_block, data, now)` | Writes one or more whole blocks. The far side shows all of them or none. |
 | `journal.next_frame(edit frame, now)` | Makes the next message for the mirror, or returns false. |
-| `mirror.receive(frame)` | Takes a frame, and returns the acknowledgment to send back. |
-| `journal.acknowledge(ack, now)` | Frees what the mirror has received. |
+| `mirror.receive(frame)` | Takes a frame, and returns the answer to send back. |
+| `journal.acknowledge(ack, now)` | Takes an answer, and frees what the mirror has received. |
 | `journal.seconds_at_risk(now)` | The age of the oldest write that isn't known to be applied, rounded up. `exposure(now)` is the exact Duration. |
-| `journal.is_caught_up()`, `journal.status()` | Whether every write is applied, how full the ring and the bitmap are, and whether the copy is lost. |
+| `journal.is_caught_up()`, `journal.status()` | Whether every write is applied, how full the ring and the bitmap are, and whether the copy is lost or there's none yet. |
 | `journal.image()`, `mirror.image()` | Borrows a site's whole disk. |
-| `journal.writes`, `mirror.applied_writes` | The far disk is the main one as it was after `applied_writes` of its `writes`. |
+| `journal.writes`, `mirror.applied_writes` | The far disk is the main one as it was after `applied_writes` of its `writes`. At 0, it's the disk that the mirror began with. |
+| `mirror.take_over(now, options)` | Uses the mirror up, and returns `:journal(it)`. If it has applied no writes, it comes back as `:refused(it)`. |
+| `journal.step_down()` | Uses the journal up, and returns a mirror that still shows its disk. |
 
 Neither site can be copied, since nothing could tell the two apart. To keep what a disk holds, write `copy mirror.image()`.
 
-Each call takes one whole message, so on a stream, send its length first. Their format is in core/wire.stet. Its checksum catches accidents but not forgery, so use a private link. It also always misses it if a block that ends in its own CRC-32C is swapped for another such block.
+Each call takes one whole message, so on a stream, send its length first. Their format is in core/wire.stet and core/question.stet. Its checksum catches accidents but not forgery, so use a private link. It also always misses it if a block that ends in its own CRC-32C is swapped for another such block.
 
 demo/main.stet plays a bank's day, with a busy spell, a cut link and a last silence. Build it with `stet build demo/main.stet -o tmp/demo`, and run `tmp/demo`.
+
+## Starting from a disk that's in use
+The disk that you give `Journal.starting_from` is the journal's first write, made at the time that you pass. So a new mirror shows all of it or none, and the exposure counts from then. The journal takes writes at once, and `status().has_no_copy_yet` is true until it knows that its mirror has applied that first write. The disk is sent from the bitmap, like a catch-up after an outage.
+
+## An earthquake, a takeover and the return
+```stet
+import bank/farcopy { Journal, Mirror, Volume }
+
+fn settle(edit journal: Journal, edit mirror: Mirror) {
+  var frame = List<u8>()
+  while journal.next_frame(edit frame, Clock.monotonic()) {
+    answer = mirror.receive(frame) catch _ { continue }
+    journal.acknowledge(answer, Clock.monotonic()) catch _ { continue }
+  }
+}
+
+fn main() {
+  volume = Volume { id: Random.below(Int.max_value()), block_size: 1, block_count: 4 }
+  var tokyo = Journal.starting_from(volume, copy "ab--".bytes, Clock.monotonic())
+  var osaka = Mirror(volume)
+  settle(edit tokyo, edit osaka)
+
+  // The earthquake cuts the link, and this write is stranded in Tokyo.
+  tokyo.write(2, "c", Clock.monotonic())
+
+  // Osaka takes over from the disk that it showed, and work goes on there.
+  :journal(promoted) = osaka.take_over(Clock.monotonic()) else panic("Osaka had no copy")
+  var osaka_main = promoted
+  osaka_main.write(3, "d", Clock.monotonic())
+
+  // Tokyo comes back, and steps down. Staff can read the stranded write until it has rejoined.
+  var tokyo_far = tokyo.step_down()
+  Console.print(tokyo_far.image().utf8_lossy())  // abc-
+
+  // The same calls now carry the messages the other way. Only blocks 2 and 3 are sent.
+  settle(edit osaka_main, edit tokyo_far)
+  Console.print(tokyo_far.image().utf8_lossy())  // ab-d
+}
+```
+
+1. **The takeover.** The new journal starts from the mirror's visible disk, as above. What was held back or early is dropped. Its first frames ask which blocks its mirror needs, and it belongs to the first one that answers. A new mirror is sent them all. So if you set one up while Tokyo is away, Tokyo's answer would mean that the copy is lost.
+2. **Stepping down.** The old site becomes a mirror with 0 applied writes. It refuses every frame with `wrong_journal`, apart from those of the journal that took over from its own mirror.
+3. **The return.** It's sent only the blocks of writes that it didn't know to be applied, and those written since the takeover, or one block if there are none. One call of `receive` then replaces its old disk with the new journal's, and the stranded writes are gone, so read them before you carry frames. From then on it's an ordinary mirror, and can take over in its turn.
+
+Neither change of role copies the disk. A site that you keep in a field has to be moved out first, so hold it in a variant, as tests/roles.tests does. There are two limits:
+
+- **Nothing stops both sites from taking writes until one steps down.** The old site's are then stranded.
+- **While there's no copy yet, the whole disk is at risk, whatever the seconds say.** They only count from the start or the takeover.
 
 ## If a site restarts
 Neither site saves anything, so a restarted one begins with a disk of zeros. A mirror belongs to the first journal whose frame it answers, and a journal to the first mirror whose answer it accepts.
@@ -57,7 +108,7 @@ Neither site saves anything, so a restarted one begins with a disk of zeros. A m
 
 **A journal learns of a restarted mirror only from an answer.** So an idle one goes on saying that it has caught up until its next write is answered. It can't tell which of two mirrors is the newer, so a late answer from the old one also counts as a lost copy if the new one's came first.
 
-**The remedy for either restart is a new pair with a new id** in its `Volume`. Write the disk through the new journal again, and keep any surviving copy until that has caught up.
+**The remedy for either restart is a new pair with a new id** in its `Volume`. Start its journal from the disk that survived, with `Journal.starting_from(new_volume, copy survivor.image(), now)`, and keep any surviving copy until that has caught up. The same goes for two sites that have both stepped down, since neither can take over.
 
 ## As the link falls behind
 1. **Groups.** Writes go in the ring. A group takes them for 100 ms, or until the link is ready for it. The mirror shows none of a group until it has all of it.
@@ -85,25 +136,33 @@ Frames may arrive in any order, so you can spread them over several routes. The 
 | Loses 1% of frames | 4 |
 | Loses 10% of frames | 11 |
 
-Besides its disk, a journal needs its ring and about 8 bytes for each block of the disk. A mirror needs 4 bytes for each block, and keeps room for the most that it has ever held back, which after a long outage can be a second disk. It also keeps early frames, with at most as many blocks as its journal's ring holds.
+Besides its disk, a journal needs its ring and about 8 bytes for each block of the disk. A mirror needs 4 bytes for each block, and keeps room for the most that it has ever held back, which after a long outage can be a second disk, and is one if it was sent a whole starting disk. One that stepped down keeps a list of the blocks that it needed, at 8 bytes for each run of them. It also keeps early frames, with at most as many blocks as its journal's ring holds.
+
+On a 2 GiB disk of 4 KiB blocks, taking over took under 1 ms and stepping down took 3 ms. The old site's list crosses the link a page at a time, each with its own round trip, and no page is longer than a full frame.
 
 ## What's proved
 These hold for every disk, every option, and any calls in any order, with times in any order. core/proved.stet joins a real journal to a real mirror by a link that may lose, repeat, delay and reorder their messages, and mix in those of any other sites. It states the rules that are about both.
 
-For a pair that never restarts:
+For a pair that never restarts, whether its journal began with zeros, started from a disk or took over, and however often the roles have changed:
 
-- **The distant copy is the main disk as it was after `applied_writes` writes, byte for byte.** So it never shows part of a write. It never goes back to an earlier moment either.
+- **The distant copy is the main disk as it was after `applied_writes` writes, byte for byte,** or at 0 the disk that the mirror began with. So it never shows part of a write. It never goes back to an earlier moment either.
 - **No call merges a group that's being sent, or changes its blocks.** The group stays until all of it is acknowledged, and a frame that's sent again has the same blocks at the same positions.
 - **The exposure is never less than the age of a write that the mirror hasn't applied,** and the seconds are rounded up.
 - **An acknowledgment frees only blocks that the mirror has.** It leaves the unsent groups and the bitmap alone, and takes only applied writes out of the exposure.
-- **No write is lost.** When the journal says that it has caught up, the disks are equal and the exposure is 0. Until then, if you keep asking for frames, the first unacknowledged block is sent again after the timeout that you chose, and more writes don't put that off. If writes pause, fewer blocks are left once that frame and its answer arrive.
+- **No write is lost.** When the journal says that it has caught up, the disks are equal and the exposure is 0. Until then, if you keep asking for frames, the first unacknowledged block is sent again after the timeout that you chose, and more writes don't put that off. If writes pause, fewer blocks are left once that frame and its answer arrive. A journal that took over first repeats its question in the same way, and each answer brings that nearer to its end.
 - A message that the other site made is never refused, and the copy is never reported lost.
+
+For the changes of role:
+
+- **A site that has stepped down shows exactly its old disk, and then exactly the new journal's at some earlier moment.** It's open only to a journal that took over from its own mirror, and the two are then a pair as above.
+- A takeover is refused exactly when no write has been applied, and then changes nothing. Otherwise the journal's disk is the one that the mirror showed, as its one write.
+- A starting disk is refused exactly when it's the wrong size. The journal says that there's no copy yet exactly until its own mirror has acknowledged that write as applied.
 
 Whichever sites restart:
 
-- **The far disk is always its own journal's disk at some earlier moment.** Each site refuses a message from or for another journal.
+- **The far disk is always its own journal's disk at some earlier moment,** or the disk that it began with. Each site refuses a message from or for another journal.
 - **A journal frees only what its own mirror has.** Another mirror's answer changes nothing but to mark the copy as lost, for good. The journal then says so, is never caught up, and never reports less than the age of its oldest write.
-- An early frame changes nothing that shows or is acknowledged. If there's room, it's kept until its turn, and the call that fills a gap takes every kept frame that then follows. No mirror keeps more early blocks than its journal's ring holds.
+- An early frame changes nothing that shows or is acknowledged. If there's room and it isn't meant for another mirror, it's kept until its turn, and the call that fills a gap takes every kept frame that then follows. No mirror keeps more early blocks than its journal's ring holds.
 - A write is refused exactly when it isn't whole blocks inside the disk, and so never because of the ring or the link. Otherwise it changes just those blocks of the main disk. The ring never gets more room for blocks than you gave it.
 - A message that has lost its end, or has other bytes after it, is always refused, whatever its blocks hold.
 - A write or a message that's refused changes nothing.
@@ -113,16 +172,19 @@ Whichever sites restart:
 - **They assume that the link never turns a message into another valid one, or forges one.** CRC-32C makes that unlikely by accident, at about one in four billion randomly damaged messages, but can't rule it out. "Using it" gives a kind of damage that it always misses.
 - They assume that no two sites draw the same id. Each has 63 random bits.
 - Until a restarted mirror's answer arrives, the exposure is about the old mirror, whose copy is gone.
+- They have the takeover and the stepping down happen at one moment. Other orders come to the same, since neither site accepts the other's messages in between, but they're only tested.
 - They take the times that you pass as true.
 - Memory can run out. The counts of writes and of blocks are checked at run time, and panic past 2^56.
 
 ## What's only tested
 - The exposure is no more than it has to be: just the age of the oldest write that isn't acknowledged, or of all if the copy is lost.
 - A restarted site draws a new id, and a refusal has the right error.
+- Rejoining sends only the blocks that may differ, and no answer is longer than a full frame.
+- A site can't be used after it has changed roles. The compiler refuses that, and test/no_copies.sh checks that it does.
 - A journal's own mirror always has room for an early frame, and the copy keeps up over two routes.
 - When groups begin and are merged, and that the bitmap is used only when merging can't make room.
 - The window, the size of frames, and that nothing is sent again before the timeout.
 - A catch-up from the bitmap ends even while half a ring of blocks keeps being rewritten.
-- A flipped bit is noticed, and the bytes of a message are as core/wire.stet describes them.
+- A flipped bit is noticed, and the bytes of a message are as core/wire.stet and core/question.stet describe them.
 
-core/journal.tests checks the first of those, the use of the bitmap, the early frames and the first five rules of NOTES.md in generated runs over a hostile link, against a list of every state that the main disk has been in. The runs use seven disks, of 1 to 131 blocks of 1 to 512 bytes, with writes of up to the whole disk, and times that jump back and ahead. tests/strangers.tests checks the other two rules in generated runs of three journals and three mirrors with one `Volume`. The rest have examples, and the ring is also compared with a plain list.
+core/journal.tests checks the first of those, the use of the bitmap, the early frames and the first five rules of NOTES.md in generated runs over a hostile link, against a list of every state that the main disk has been in. The runs use seven disks, of 1 to 131 blocks of 1 to 512 bytes, with writes of up to the whole disk, and times that jump back and ahead. tests/strangers.tests checks rules 6 and 7 in generated runs of three journals and three mirrors with one `Volume`. tests/roles.tests checks the disks, the exposure, the refusals and the blocks that a rejoin sends, in generated runs of three sites that change roles and restart. test/large_rejoin.stet rejoins a disk of 256 MiB, and one of four million blocks. That a change of role copies no disk was measured by hand. The rest have examples, and the ring is also compared with a plain list.

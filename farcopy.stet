@@ -1,7 +1,8 @@
 // Keeps a distant copy of a disk that's usable whenever the main site goes silent.
 //
 // A Journal at the main site takes the writes, and makes frames. A Mirror at the far site takes the
-// frames, and makes acknowledgments. You carry both kinds of message between them.
+// frames, and makes acknowledgments. You carry both kinds of message between them. A Mirror can
+// take over as a Journal, and a Journal can step down to be its Mirror.
 
 pub module
 

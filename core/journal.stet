@@ -422,9 +422,9 @@ fn fill_frame(
 
 fn Journal.window(self) -> Size { @options.window_blocks else @options.ring_blocks.ceil_div(4) }
 
-// Takes an answer from the mirror, and frees what that has received. A late or repeated one is
-// ignored, and one that was meant for another journal is refused. One from a second mirror frees
-// nothing, and means that the copy is lost.
+// Takes an answer from the mirror, and frees what that has received or notes what it needs. A late
+// or repeated one is ignored, and one that was meant for another journal is refused. One from a
+// second mirror frees nothing, and means that the copy is lost.
 pub fn Journal.acknowledge(edit self, message: [u8], now: MonotonicTime) fails BadMessage {
   claim never panics
   claim terminates

@@ -28,7 +28,7 @@ pub unique type Mirror {
   disk: Disk,
   stage: Stage,
   early: Early,
-  // The blocks that a journal that took over has to send it, whatever else it writes.
+  // The blocks in which its first disk may differ from that of a journal that took over.
   needs: List<Run>,
   // The position of the next block that's expected.
   received: Size = 0,
