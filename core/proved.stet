@@ -129,6 +129,9 @@ pub fn Sites.new(volume: Volume, options: Options) -> Sites {
 
   main_site = Journal(volume, options)
   far_site = Mirror(volume)
+
+  // Both disks are blank, so they have the same bytes. Finding that unaided takes a long search.
+  proof image.same_blocks_same_bytes(far_site.image(), main_site.image(), volume.block_size)
   spec zeros = main_site.image()
   Sites { volume, journal: main_site, mirror: far_site, history: proof_only([zeros]) }
 }
