@@ -22,13 +22,21 @@ However often the sites change roles:
 8. A site that has stepped down shows exactly its old disk, or exactly the new journal's at some earlier moment, and never a mixture. Once the new journal has caught up, the disks are equal.
 9. Apart from that old disk, rules 1 to 7 hold for a journal that started from a disk or took over, and for a mirror that stepped down.
 
+Over a clean link, with no writes meanwhile:
+
+10. A new mirror's first copy carries each block that's in use once, and one empty block at most. A block is empty if all of its bytes are zero.
+
 ## Other rules
 - The main disk never slows down for the link. While writes outrun it, over more blocks than half the ring holds, the copy may stay at its last consistent moment, and the exposure keeps growing.
 - Neither site saves anything across a restart. A site draws a random id when it starts or steps down, and otherwise uses nothing outside itself.
 - Reordering mustn't hold the copy up. Frequent loss may.
 - The link is private, so the checksum need only catch accidents.
 - A new mirror's disk is zeros. So is a new journal's, unless it's given contents, which have to be exactly the disk's size.
-- A starting disk is the journal's first write, made at the time that's given. A new mirror is sent every block of it, zeros too. Later writes join it in the bitmap, so the mirror's first moment may be a later one.
+- A starting disk is the journal's first write, made at the time that's given. It's one even if all of it is empty. Later writes join it in the bitmap, so the mirror's first moment may be a later one.
+- That first copy leaves out each block that's empty when its turn comes, also in a rejoin. But rules 1 and 8 outrank that, so an empty block is sent if the mirror would otherwise show something else there. That happens only if a write empties a block that the mirror was already sent, or one that the old site has and didn't ask for.
+- If all that's left of a first copy is to be left out, the last of those blocks is sent, to end it. One call of `next_frame` passes over any number of empty blocks.
+- The status's count of blocks in the bitmap includes empty ones that haven't had their turn.
+- Writes after the first copy's last group has begun to leave are sent whatever they hold, and so are all those of a journal with no starting disk.
 - Such a journal says that there's no copy yet until its own mirror has acknowledged that first write, whether or not the copy is also lost.
 - A write of no bytes changes nothing, and isn't counted.
 - A block's size, and the number of blocks in a disk or a ring, are each below 2^31.
@@ -48,5 +56,5 @@ However often the sites change roles:
 - Only that journal's own mirror takes its blocks. Any other answers them, and goes on showing what it did.
 - A journal can step down at any moment. It becomes a mirror with 0 applied writes, which shows its old disk until one call replaces that with the new journal's.
 - That mirror accepts only the journal that took over from its own mirror, even if the copy was lost. If it had accepted no answer, it belongs to the first journal that it answers of those that took over from a mirror of its. Any other's frames get `wrong_journal`.
-- Rejoining sends only the blocks of writes that the old journal didn't know to be applied, and those written since the takeover. If there are none, it sends block 0.
+- Rejoining sends only the blocks of writes that the old journal didn't know to be applied, and those written since the takeover. If there are none, it sends block 0. Any block that the old site asked for and wasn't sent becomes empty, in the call that replaces its disk.
 - Neither taking over nor stepping down copies the disk.
