@@ -87,3 +87,13 @@ pub fn Disk.write(edit self, first_block: Size, data: [u8]) {
   start = first_block * @block_size
   @bytes[start..start + data.size].copy_from(data)
 }
+
+// Makes the blocks of these runs empty.
+pub fn Disk.erase(edit self, runs: [Run]) {
+  proved require lie_within(runs, @blocks().size)
+
+  for run in runs {
+    start = run.first_block * @block_size
+    @bytes[start..start + run.count * @block_size].fill(0)
+  }
+}

@@ -28,7 +28,8 @@ pub unique type Mirror {
   disk: Disk,
   stage: Stage,
   early: Early,
-  // The blocks in which its first disk may differ from that of a journal that took over.
+  // The blocks in which its first disk may differ from that of a journal that took over. It's
+  // sent only those that are in use, so it takes the rest to be empty.
   needs: List<Run>,
   // The position of the next block that's expected.
   received: Size = 0,
@@ -239,6 +240,8 @@ inline fn Mirror.take_next(edit self, frame: Frame) {
   @stage.put_all(frame, proof_only(@disk.blocks()))
   @received = counted_up(@received, frame.block_count())
   if frame.completes is some(writes) {
+    // A new mirror's disk is empty already.
+    if @applied_writes == 0 and @former_id is not none { @disk.erase(@needs) }
     @stage.move_to(edit @disk)
     @applied_writes = writes
   }

@@ -104,3 +104,15 @@ test "a new mirror says that it needs every block, and belongs to the journal th
     journal_id: 97,
   })) fails :wrong_journal
 }
+
+test "an old site empties the blocks that it needed and wasn't sent, with its first write only" {
+  needs: List<Run> = [Run { first_block: 1, count: 2 }]
+  var mirror = Mirror.rejoining(98, none, volume, Disk.of(2, copy "xxyyzz".bytes), needs)
+  heir = Sender { journal_id: 99, ring_blocks, predecessor: 98 }
+  _ = mirror.receive(frame_of(volume, 0, none, [(2, "aa")], heir))
+  expect mirror.shows() == "xxyyzz"
+  _ = mirror.receive(frame_of(volume, 1, 1, [(2, "bb")], heir))
+  expect mirror.shows() == "xx..bb"
+  _ = mirror.receive(frame_of(volume, 2, 2, [(0, "cc")], heir))
+  expect mirror.shows() == "cc..bb"
+}

@@ -1,7 +1,8 @@
 // A journal that has taken over doesn't know what its mirror's disk holds. So its first frames are
-// questions, and the replies list the blocks that the mirror needs, as runs, a page at a time.
+// questions, and the replies list the blocks that the mirror needs, as runs, a page at a time. The
+// mirror will make those blocks empty unless it's sent them.
 //
-// Both have the header and the checksum that wire.stet describes, with the tag "FCQ1" or "FCR1".
+// Both have the header and the checksum that wire.stet describes, with the tag "FCQ2" or "FCR2".
 // Their position is that of the page's first run in the whole list. A question's body is:
 //
 //   8 bytes   the id of the journal that this one took over from
@@ -16,8 +17,8 @@
 
 part of wire
 
-const question_tag = "FCQ1"
-const reply_tag = "FCR1"
+const question_tag = "FCQ2"
+const reply_tag = "FCR2"
 const most_runs_start = header_size + id_size
 const question_size = most_runs_start + count_size
 const total_start = header_size + id_size

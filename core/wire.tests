@@ -132,12 +132,12 @@ pub fn question_of(of: Volume, asked: Question) -> List<u8> {
 test "a question and a reply, worked by hand" {
   place = "0700000000000000" + "02000000" + "04000000" + "0500000000000000" + "0a0b000000000000"
   expect question_of(volume, question)
-    == by_hand("FCQ1", place + "0e0f000000000000" + "0300000000000000")
+    == by_hand("FCQ2", place + "0e0f000000000000" + "0300000000000000")
 
   counts = "0900000000000000" + "0200000000000000"
   runs = "0000000001000000" + "0200000002000000"
   expect reply(volume, page_head, 9, two_runs)
-    == by_hand("FCR1", place + "0c0d000000000000" + counts + runs)
+    == by_hand("FCR2", place + "0c0d000000000000" + counts + runs)
 }
 
 test "a question and a reply read back as they were written" (asked: Question, said: Answer) {
