@@ -10,10 +10,12 @@
 // groups don't make up any one moment, so the far site holds them back until the one that empties
 // the bitmap.
 //
-// A disk that the journal starts from is its first write, and begins in the overflow.
+// A disk that the journal starts from is its first write, and begins in the overflow. That first
+// copy leaves out each block that's empty both here and at the far site.
 
 part specs/backlog
 
+import bitset { BitSet }
 import ./bitmap { Bitmap }
 import ./disk { Count, Disk, Run, Volume, doubted, lie_within, take_in }
 import ./image { Image, blank, blocks_of, written }
@@ -34,7 +36,13 @@ fn Group.joined_with(self, later: Group) -> Group {
 }
 
 // `oldest` and `completes` are as in a Group.
-pub data Overflow { bitmap: Bitmap, oldest: MonotonicTime, completes: Size }
+pub data Overflow {
+  bitmap: Bitmap,
+  oldest: MonotonicTime,
+  completes: Size,
+  // In a first copy, the marked blocks that the far site will make empty unless it's sent them.
+  empty_afar: BitSet? = none,
+}
 
 pub type Backlog {
   group_interval: Duration,
@@ -130,18 +138,19 @@ pub fn Backlog.starting_from(
   Backlog {
     group_interval,
     ring,
-    overflow: Overflow { bitmap: Bitmap(), oldest: now, completes: 1 },
+    overflow: Overflow { bitmap: Bitmap(), oldest: now, completes: 1, empty_afar: BitSet.new() },
     history: proof_only([blank(volume.block_size, volume.block_count), disk.blocks()]),
   }
 }
 
-// Marks these blocks of the starting disk to be sent.
+// Marks these blocks of the starting disk, which the far site takes to be empty, to be sent.
 pub fn Backlog.owe(edit self, runs: [Run]) {
   proved require @is_unbegun() and lie_within(runs, @ring.block_count())
   claim @is_unbegun() and @history == old @history and @counts_all_of(old self)
   claim @ring.base == doubted(old @ring.base, runs)
 
   edit overflow = @overflow else never
+  edit empty_afar = overflow.empty_afar else never
   spec before = overflow.bitmap
   for done, run in runs {
     invariant every block: Int {
@@ -149,6 +158,7 @@ pub fn Backlog.owe(edit self, runs: [Run]) {
     }
 
     overflow.bitmap.mark(run.first_block, run.count)
+    for block in run.first_block..run.first_block + run.count { empty_afar.add(block) }
   }
 
   @ring.rebase(proof_only(doubted(@ring.base, runs)))
@@ -319,8 +329,8 @@ pub fn Backlog.begin_sending(edit self, disk: Disk, piece_blocks: Count) -> Bool
   true
 }
 
-// Makes the next group from changed blocks. If they all fit in the ring, that ends the overflow,
-// and otherwise it's a piece of at most `piece_blocks`.
+// Makes the next group from changed blocks. Unless they all fit in the ring, it's a piece of at
+// most `piece_blocks`. The group that leaves none marked ends the overflow.
 fn Backlog.begin_sending_overflow(edit self, disk: Disk, piece_blocks: Count) -> Bool {
   proved require @unsent.is_empty()
   proved require disk.blocks() == @latest() and disk.block_size == @ring.block_size()
@@ -336,16 +346,17 @@ fn Backlog.begin_sending_overflow(edit self, disk: Disk, piece_blocks: Count) ->
   // A far site may need no block of a starting disk, but it takes a group to complete that write.
   if overflow.bitmap.count == 0 { overflow.bitmap.mark(0, 1) }
 
-  is_last = overflow.bitmap.count <= @ring.room()
+  all_fit = overflow.bitmap.count <= @ring.room()
 
   // Pieces leave half of the ring free, or they could keep the last group from ever fitting.
   room_for_pieces = @ring.capacity().ceil_div(2) - @ring.used()
-  count = if is_last { overflow.bitmap.count } else { min(piece_blocks, room_for_pieces) }
-  if count <= 0 { return false }
+  most = if all_fit { overflow.bitmap.count } else { min(piece_blocks, room_for_pieces) }
+  if most <= 0 { return false }
 
   start = @ring.end
-  copy_marked(edit @ring, edit overflow.bitmap, disk, count)
+  copy_marked(edit @ring, edit overflow.bitmap, edit overflow.empty_afar, disk, most)
   proof same_images(old @ring, @ring, start)
+  is_last = overflow.bitmap.count == 0
   completes = if is_last { overflow.completes } else { none }
   group = Group { start, end: @ring.end, oldest: overflow.oldest, completes }
   @sending.push_back(group)
@@ -354,31 +365,46 @@ fn Backlog.begin_sending_overflow(edit self, disk: Disk, piece_blocks: Count) ->
   true
 }
 
-// Unmarks this many blocks, and copies them from the main disk to the end of the ring.
-fn copy_marked(edit ring: Ring, edit bitmap: Bitmap, disk: Disk, count: Size) {
-  proved require 0 < count <= min(bitmap.count, ring.room()) and ring.is_indexed_to(ring.end)
+// Unmarks blocks and copies them from the main disk to the end of the ring, until it has copied
+// `most` or none is left. It passes over those that are empty at both sites.
+fn copy_marked(
+  edit ring: Ring,
+  edit bitmap: Bitmap,
+  edit empty_afar: BitSet?,
+  disk: Disk,
+  most: Size,
+) {
+  proved require 0 < most <= min(bitmap.count, ring.room()) and ring.is_indexed_to(ring.end)
   proved require disk.block_size == ring.block_size() and lacks_only(ring, bitmap, disk.blocks())
   claim lacks_only(ring, bitmap, disk.blocks())
   claim if bitmap.count == 0 { ring.image_at(ring.end) == disk.blocks() }
   claim ring.start == old ring.start
     and ring.is_sized_like(old ring)
     and ring.is_indexed_to(ring.end)
-  claim old ring.end < ring.end <= old ring.end + count and ring.log[..old ring.end] == old ring.log
-  claim bitmap.count == old bitmap.count - count
+  claim old ring.end < ring.end <= old ring.end + most and ring.log[..old ring.end] == old ring.log
+  claim ring.end + bitmap.count <= old ring.end + old bitmap.count
 
   start = ring.end
-  for copied in 0..count {
+  var copied = 0
+  while copied < most and bitmap.count > 0 {
     invariant ring.start == old ring.start
       and ring.is_sized_like(old ring)
       and ring.is_indexed_to(ring.end)
     invariant start <= ring.end <= start + copied
       and (copied == 0 or ring.end > start)
       and ring.log[..start] == old ring.log
-    invariant bitmap.count == old bitmap.count - copied
+    invariant bitmap.count <= old bitmap.count - copied and (copied > 0 or bitmap.count > 0)
     invariant lacks_only(ring, bitmap, disk.blocks())
+    decreases bitmap.count
 
     block = bitmap.take_next()
+    is_needless =
+      edit empty_afar is some(blocks) and blocks.remove(block) and disk.is_empty_at(block)
+
+    // It takes a group to end the first copy, and a group can't be without blocks.
+    if is_needless and (copied > 0 or bitmap.count > 0) { continue }
     ring.put(block, disk.read(block), start)
+    copied += 1
   }
 }
 

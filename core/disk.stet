@@ -76,6 +76,16 @@ pub fn Disk.read(self, block: Size) -> [u8] {
   @bytes.chunk(block, @block_size)
 }
 
+// Whether all of a block's bytes are zero.
+pub fn Disk.is_empty_at(self, block: Size) -> Bool {
+  proved require block < @blocks().size
+
+  // With no early exit, this loop is vectorized.
+  var bits: u8 = 0
+  for byte in @read(block) { bits |= byte }
+  bits == 0
+}
+
 // Stores `data`, which may cover several blocks, from the start of `first_block`.
 pub fn Disk.write(edit self, first_block: Size, data: [u8]) {
   require first_block * @block_size + data.size <= @bytes.size

@@ -61,7 +61,7 @@ pub data Status {
   sending_groups: Size,
   unsent_groups: Size,
   // How many blocks are marked in the bitmap. It's 0 unless the ring has overflowed, or a starting
-  // disk is still to be sent.
+  // disk is still to be sent. Empty blocks count until their turn comes.
   bitmap_blocks: Size = 0,
   // Whether a second mirror has answered, as one does after a restart. It stays true for good.
   is_copy_lost: Bool = false,

@@ -20,7 +20,7 @@ test "a starting disk is the first write, and there's no copy until that's appli
 }
 
 test "a starting disk that's larger than the ring appears all at once" {
-  var sites = Sites.starting_from("ab.d", Options { ring_blocks: 2, frame_blocks: 1 })
+  var sites = Sites.starting_from("abcd", Options { ring_blocks: 2, frame_blocks: 1 })
   sites.now += 5s
   for _ in 0..3 {
     sites.carry()
@@ -29,7 +29,7 @@ test "a starting disk that's larger than the ring appears all at once" {
 
   sites.write(0, "e")
   answer = sites.mirror.receive(sites.frame())
-  expect sites.far() == "ab.d" and sites.journal.status().has_no_copy_yet
+  expect sites.far() == "abcd" and sites.journal.status().has_no_copy_yet
   sites.journal.acknowledge(answer, sites.now)
   expect not sites.journal.status().has_no_copy_yet and not sites.journal.is_caught_up()
 }

@@ -37,7 +37,7 @@ test "what was held back never shows after a takeover, and the new options count
   sites.carry()
   _ = sites.take_over(Options { frame_blocks: 2 })
   sites.write(3, "d")
-  expect sites.near() == "a..d" and sites.drain() == ["", "", "a..d"]
+  expect sites.near() == "a..d" and sites.drain() == ["", "a..d"]
 }
 
 test "a lost question is asked again after the timeout, and not before" {
