@@ -40,7 +40,7 @@ pub data Overflow {
   bitmap: Bitmap,
   oldest: MonotonicTime,
   completes: Size,
-  // In a first copy, the marked blocks that the far site will make empty unless it's sent them.
+  // In a first copy, blocks that the far site will have empty unless it's sent them.
   empty_afar: BitSet? = none,
 }
 
@@ -190,6 +190,20 @@ pub fn Backlog.record(edit self, write: Write) {
   overflow.oldest = min(overflow.oldest, write.time)
   overflow.completes = write.number
   @history = proof_only(@history + [disk])
+}
+
+// Call this before a write reaches the main disk. A block that isn't marked is the same at both
+// sites, so if it's empty now, a first copy can still leave it out if it's empty when its turn
+// comes.
+pub fn Backlog.note_empty_blocks(edit self, disk: Disk, first_block: Size, count: Size) {
+  proved require disk.blocks() == @latest() and disk.block_size == @ring.block_size()
+  proved require first_block + count <= @ring.block_count()
+
+  edit overflow = @overflow else return
+  edit empty_afar = overflow.empty_afar else return
+  for block in first_block..first_block + count {
+    if not overflow.bitmap.is_marked(block) and disk.is_empty_at(block) { empty_afar.add(block) }
+  }
 }
 
 // Puts all of a write in one group, so that the far site never shows a part of it. Returns false if

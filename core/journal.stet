@@ -269,6 +269,7 @@ pub fn Journal.write(edit self, first_block: Int, data: [u8], now: MonotonicTime
 
   @writes = counted_up(@writes, 1)
   @oldest_write = min(@oldest_write else now, now)
+  @backlog.note_empty_blocks(@disk, first_block, count)
   @backlog.record(Write { number: @writes, time: now, first_block, count, data })
   @disk.write(first_block, data)
 }

@@ -96,6 +96,23 @@ test "a block that's emptied after the takeover is sent, since the old site has 
   expect settle(edit sites).blocks == [1] and sites.far() == "a.c"
 }
 
+test "a block that's written after its turn is left out if it's empty again at its next" {
+  var sites = Sites.starting_from("..cdefgh", Options { ring_blocks: 2, frame_blocks: 1 })
+  sites.carry()
+  sites.write(0, "ab")
+  sites.write(0, "\0")
+  expect settle(edit sites).blocks == [3, 4, 5, 6, 7, 1] and sites.far() == ".bcdefgh"
+}
+
+test "a rejoin leaves out zeros that were written over zeros since the takeover" {
+  var sites = Sites(block_count: 8)
+  sites.put(0, "abc")
+  sites.change_roles()
+  sites.write(4, "ef")
+  sites.write(2, "\0".repeat(6))
+  expect settle(edit sites).blocks == [2] and sites.far() == "ab"
+}
+
 test "zeros that overflow the ring are all sent, unless they're in a first copy" {
   options = Options { ring_blocks: 2 }
   var sites = if each(true, false) {
