@@ -11,6 +11,9 @@ const volume = Volume { id: 7, block_size: 1, block_count: 9 }
 type Place = Int where 0 <= it < 3
 type RingSize = Int where 1 <= it <= 12
 type FrameSize = Int where 1 <= it <= 3
+
+// How many quarters of the blocks that are written are empty.
+type Emptiness = Int where 0 <= it <= 3
 type Start = from_zeros | from_disk | as_mirror
 
 // The number in a `deliver` counts back from the newest message for that kind of site.
@@ -33,6 +36,9 @@ data JournalLife {
   has_heard_another: Bool = false,
   // The most writes that its own mirror has told it of.
   confirmed: Size = 0,
+  // The blocks of its first copy so far, with their contents, and whether that has all been sent.
+  copied: List<(Int, u8)> = [],
+  has_sent_copy: Bool = false,
 }
 
 // `former` is the journal that it was.
@@ -45,6 +51,7 @@ data Answer { bytes: List<u8>, journal: Size, mirror: Size, applied_writes: Size
 
 data World {
   options: Options,
+  emptiness: Emptiness,
   now: MonotonicTime,
   sites: List<Site> = [:down, :down, :down],
   journals: List<JournalLife> = [],
@@ -52,11 +59,17 @@ data World {
   frames: List<Frame> = [],
   answers: List<Answer> = [],
   last_byte: u8 = 0,
+  rng: random.Rng = random.new(1),
 }
 
-fn World.new(ring_blocks: RingSize, frame_blocks: FrameSize, start: Start) -> World {
+fn World.new(
+  ring_blocks: RingSize,
+  frame_blocks: FrameSize,
+  emptiness: Emptiness,
+  start: Start,
+) -> World {
   options = Options { ring_blocks, frame_blocks, window_blocks: ring_blocks }
-  var world = World { options, now: Clock.monotonic() }
+  var world = World { options, emptiness, now: Clock.monotonic() }
   for place, kind in [start, :as_mirror, :as_mirror] { world.step(:restart(place, kind)) }
   world
 }
@@ -115,11 +128,11 @@ fn recent<T: Copy>(messages: [T], back: u8) -> T? {
   if messages.is_empty() { none } else { messages[messages.size - 1 - Int(back) % messages.size] }
 }
 
-// Returns bytes that haven't been written lately.
+// Returns bytes that are zero, or haven't been written lately.
 fn World.fresh_bytes(edit self, count: Int) -> List<u8> {
   List.filled_by(count, _ => {
     @last_byte = @last_byte % 255 + 1
-    @last_byte
+    if @rng.below(4) < @emptiness { 0 } else { @last_byte }
   })
 }
 
@@ -184,7 +197,36 @@ fn World.send(edit self, place: Place) {
   if not journal.next_frame(edit bytes, @now) { return }
   :main(_, number) = @sites[place] else return
   @check_blocks_sent(bytes, @journals[number])
+  @check_empty_blocks(bytes, number)
   @frames.push(Frame { bytes, journal: number })
+}
+
+// A first copy has an empty block only if that replaces something, or is all of its last frame.
+fn World.check_empty_blocks(edit self, bytes: [u8], journal: Size) {
+  if wire.has_question_tag(bytes) { return }
+  frame = wire.read_frame(bytes, volume)
+  var life = @journals[journal]
+  if not life.has_starting_disk or life.has_sent_copy or frame.position < life.copied.size {
+    return
+  }
+
+  life.has_sent_copy = frame.completes is not none
+  for index in 0..frame.block_count() {
+    (block, data) = frame.entry(index)
+    replaced = life.copied.last_where(sent => sent.0 == block)?.1 else @kept_afar(life, block)
+    expect data[0] != 0 or replaced != 0 or (life.has_sent_copy and frame.block_count() == 1)
+    life.copied.push((block, data[0]))
+  }
+
+  @journals[journal] = life
+}
+
+// What a journal's mirror may have in a block that it's never sent. An old site keeps those that
+// none of its stranded writes touched.
+fn World.kept_afar(self, life: JournalLife, block: Int) -> u8 {
+  former = @journals[@mirrors[life.own_mirror else return 0].former else return 0]
+  stranded = former.writes[max(former.confirmed, Int(former.has_starting_disk))..]
+  if stranded.any(write => write.blocks.has(block)) { 0 } else { life.writes[0].disk[block] }
 }
 
 // The old main site is sent only the blocks that may differ, or one if there were none when it was
@@ -270,9 +312,10 @@ fn World.heal(edit self, near: Place, far: Place) {
 test "no site is misled, whichever roles they take" (
   ring: RingSize,
   frame: FrameSize,
+  emptiness: Emptiness,
   steps: List<Step>,
 ) {
-  var world = World(ring, frame, :from_disk)
+  var world = World(ring, frame, emptiness, :from_disk)
   world.heal(0, 1)
   for step in steps { world.step(step) }
   for near in 0..3 {
@@ -282,9 +325,14 @@ test "no site is misled, whichever roles they take" (
 
 // Generated lists seldom get as far as a rejoin. Here most steps go to two sites, which change
 // roles again and again, in either order and with other steps in between.
-test "two sites change roles many times" (ring: RingSize, frame: FrameSize, seed: u32) {
+test "two sites change roles many times" (
+  ring: RingSize,
+  frame: FrameSize,
+  emptiness: Emptiness,
+  seed: u32,
+) {
   var rng = random.new(seed), near: Place = 0, far: Place = 1
-  var world = World(ring, frame, if rng.chance(0.5) { :from_zeros } else { :from_disk })
+  var world = World(ring, frame, emptiness, if rng.chance(0.5) { :from_zeros } else { :from_disk })
   for _ in 0..6 {
     world.wander(edit rng, near, far, 60)
     if rng.chance(0.3) or not world.can_take_over(far) { world.heal(near, far) }
