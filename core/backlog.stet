@@ -17,8 +17,8 @@ part specs/backlog
 
 import bitset { BitSet }
 import ./bitmap { Bitmap }
-import ./disk { Count, Disk, Run, Volume, doubted, lie_within, take_in }
-import ./image { Image, blank, blocks_of, written }
+import ./disk { Count, Disk, Run, Volume, erased, lie_within, take_in }
+import ./image { Image, blank, blocks_of, empty_block, written }
 import ./ring { Ring, image_in_parts, same_images }
 
 // A run of the ring's entries, in which no block appears twice.
@@ -95,6 +95,8 @@ pub type Backlog {
       and overflow.completes > 0
       and lacks_only(@ring, overflow.bitmap, @history[@history.size - 1])
   }
+  // A block is only left out if the far site will have it empty.
+  claim @overflow is not some(overflow) or has_empty(@ring, overflow.empty_afar)
   claim every method {
     @keeps_what_left(old self) and @ring.is_sized_like(old @ring)
   }
@@ -147,21 +149,26 @@ pub fn Backlog.starting_from(
 pub fn Backlog.owe(edit self, runs: [Run]) {
   proved require @is_unbegun() and lie_within(runs, @ring.block_count())
   claim @is_unbegun() and @history == old @history and @counts_all_of(old self)
-  claim @ring.base == doubted(old @ring.base, runs)
+  claim @ring.base == erased(old @ring.base, runs, @ring.block_size())
 
   edit overflow = @overflow else never
   edit empty_afar = overflow.empty_afar else never
   spec before = overflow.bitmap
+  spec empty_before = empty_afar
   for done, run in runs {
     invariant every block: Int {
       overflow.bitmap.has(block) == (before.has(block) or take_in(runs[..done], block))
+    }
+
+    invariant every block: Int {
+      not empty_afar.has(block) or empty_before.has(block) or take_in(runs[..done], block)
     }
 
     overflow.bitmap.mark(run.first_block, run.count)
     for block in run.first_block..run.first_block + run.count { empty_afar.add(block) }
   }
 
-  @ring.rebase(proof_only(doubted(@ring.base, runs)))
+  @ring.rebase(proof_only(erased(@ring.base, runs, @ring.block_size())))
 }
 
 // The position at which the groups that are being sent end, and the unsent ones begin.
@@ -192,12 +199,13 @@ pub fn Backlog.record(edit self, write: Write) {
   @history = proof_only(@history + [disk])
 }
 
-// Call this before a write reaches the main disk. A block that isn't marked is the same at both
-// sites, so if it's empty now, a first copy can still leave it out if it's empty when its turn
-// comes.
+// In a first copy, notes which blocks of a write are empty at the far site. Call it before the
+// write is recorded, while each block that isn't marked is the same there as on the main disk.
 pub fn Backlog.note_empty_blocks(edit self, disk: Disk, first_block: Size, count: Size) {
   proved require disk.blocks() == @latest() and disk.block_size == @ring.block_size()
   proved require first_block + count <= @ring.block_count()
+  claim identical(self, Backlog { ..old self, overflow: @overflow })
+  claim @is_unbegun() == (old self).is_unbegun() and @counts_all_of(old self)
 
   edit overflow = @overflow else return
   edit empty_afar = overflow.empty_afar else return
@@ -390,13 +398,15 @@ fn copy_marked(
 ) {
   proved require 0 < most <= min(bitmap.count, ring.room()) and ring.is_indexed_to(ring.end)
   proved require disk.block_size == ring.block_size() and lacks_only(ring, bitmap, disk.blocks())
-  claim lacks_only(ring, bitmap, disk.blocks())
+  proved require has_empty(ring, empty_afar)
+  claim lacks_only(ring, bitmap, disk.blocks()) and has_empty(ring, empty_afar)
   claim if bitmap.count == 0 { ring.image_at(ring.end) == disk.blocks() }
   claim ring.start == old ring.start
     and ring.is_sized_like(old ring)
     and ring.is_indexed_to(ring.end)
   claim old ring.end < ring.end <= old ring.end + most and ring.log[..old ring.end] == old ring.log
   claim ring.end + bitmap.count <= old ring.end + old bitmap.count
+  claim if old empty_afar is none { bitmap.count == old bitmap.count - most }
 
   start = ring.end
   var copied = 0
@@ -408,7 +418,11 @@ fn copy_marked(
       and (copied == 0 or ring.end > start)
       and ring.log[..start] == old ring.log
     invariant bitmap.count <= old bitmap.count - copied and (copied > 0 or bitmap.count > 0)
-    invariant lacks_only(ring, bitmap, disk.blocks())
+    invariant if old empty_afar is none {
+      empty_afar is none and bitmap.count == old bitmap.count - copied
+    }
+
+    invariant lacks_only(ring, bitmap, disk.blocks()) and has_empty(ring, empty_afar)
     decreases bitmap.count
 
     block = bitmap.take_next()

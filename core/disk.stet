@@ -1,6 +1,6 @@
 // A simulated disk, which is a row of equal blocks in memory.
 
-import ./image { Image, blank, blocks_of, written }
+import ./image { Image, blank, blocks_of, empty_block, written }
 
 // A size or a number of blocks. Frames carry these in 32 bits.
 pub type Count = Int where 1 <= it < 1 << 31
@@ -30,16 +30,17 @@ pub spec fn take_in(runs: [Run], block: Int) -> Bool {
   any run in runs { run.has(block) }
 }
 
-// Returns the image with the blocks of these runs unknown.
-pub spec fn doubted(image: Image, runs: [Run]) -> Image {
+// Returns the image with the blocks of these runs empty.
+pub spec fn erased(image: Image, runs: [Run], block_size: Int) -> Image {
   opaque
 
   claim result.size == image.size
   claim every block in 0..image.size {
-    result[block] == if take_in(runs, block) { [] } else { image[block] }
+    result[block] == if take_in(runs, block) { empty_block(block_size) } else { image[block] }
   }
 
-  range_list(0, image.size).map(block => if take_in(runs, block) { [] } else { image[block] })
+  range_list(0, image.size)
+    .map(block => if take_in(runs, block) { empty_block(block_size) } else { image[block] })
 }
 
 pub spec fn lie_within(runs: [Run], block_count: Int) -> Bool {
@@ -79,10 +80,17 @@ pub fn Disk.read(self, block: Size) -> [u8] {
 // Whether all of a block's bytes are zero.
 pub fn Disk.is_empty_at(self, block: Size) -> Bool {
   proved require block < @blocks().size
+  claim result == (@blocks()[block] == empty_block(@block_size))
 
   // With no early exit, this loop is vectorized.
   var bits: u8 = 0
-  for byte in @read(block) { bits |= byte }
+  data = @read(block)
+  for at, byte in data {
+    invariant (bits == 0) == every i in 0..at { data[i] == 0 }
+
+    bits |= byte
+  }
+
   bits == 0
 }
 
@@ -101,8 +109,13 @@ pub fn Disk.write(edit self, first_block: Size, data: [u8]) {
 // Makes the blocks of these runs empty.
 pub fn Disk.erase(edit self, runs: [Run]) {
   proved require lie_within(runs, @blocks().size)
+  claim @block_size == old @block_size
+  claim @blocks() == erased((old self).blocks(), runs, @block_size)
 
-  for run in runs {
+  for done, run in runs {
+    invariant @block_size == old @block_size
+    invariant @blocks() == erased((old self).blocks(), runs[..done], @block_size)
+
     start = run.first_block * @block_size
     @bytes[start..start + run.count * @block_size].fill(0)
   }

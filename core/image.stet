@@ -1,14 +1,15 @@
 // The plain picture of a disk that the claims are written in. None of this is compiled.
 
-// The contents of each block of a disk. No real block is empty, so an empty one stands for contents
-// that aren't known.
+// The contents of each block of a disk.
 pub type Image = List<List<u8>>
 
 // One version of one block.
 pub spec data Entry { block: Int, data: List<u8> }
 
+pub spec fn empty_block(block_size: Int) -> List<u8> { repeated_byte(0, block_size) }
+
 pub spec fn blank(block_size: Int, block_count: Int) -> Image {
-  range_list(0, block_count).map(_ => repeated_byte(0, block_size))
+  range_list(0, block_count).map(_ => empty_block(block_size))
 }
 
 // Returns the image after each of these entries has been stored in it, in order.
@@ -56,23 +57,6 @@ pub spec fn block_at(bytes: [u8], block_size: Int, block: Int) -> [u8] {
   require block_size > 0, 0 <= block < bytes.size / block_size
 
   bytes[block * block_size..block * block_size + block_size]
-}
-
-// Whether each block that's known is as it is in the real image.
-pub spec fn describes(known: Image, real: Image) -> Bool {
-  known.size == real.size
-    and every block in 0..known.size { known[block].is_empty() or known[block] == real[block] }
-}
-
-pub spec fn is_all_known(image: Image) -> Bool {
-  every block in image { not block.is_empty() }
-}
-
-pub proof fn replay_both(known: Image, real: Image, entries: [Entry]) {
-  require describes(known, real)
-  claim describes(replay(known, entries), replay(real, entries))
-
-  if not entries.is_empty() { replay_both(known, real, entries[..entries.size - 1]) }
 }
 
 // Replacing a block's last version does the same as adding a version at the end.

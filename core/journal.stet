@@ -8,7 +8,7 @@ pub module  // Only a pub module's types can use a port, and a journal draws its
 part specs/journal
 
 import ./backlog { Backlog, Write }
-import ./disk { Disk, counted_up, doubted, take_in }
+import ./disk { Disk, counted_up, erased, take_in }
 import ./image { Image, blank, blocks_of, written }
 import ./mirror { Mirror }
 import ./ring { Ring, same_images }
@@ -142,7 +142,7 @@ pub fn Journal.starting_from(
   claim if succeeds {
     result.starts_from(old contents, volume, now, options)
       and result.predecessor is none
-      and every block in result.base() { block.is_empty() }
+      and result.base() == blank(volume.block_size, volume.block_count)
   }
 
   expected = volume.block_size * volume.block_count
@@ -454,7 +454,7 @@ fn Journal.receive_reply(edit self, message: [u8]) fails BadMessage {
   spec is_next = (old self).is_asking() and page.position == (old self).runs_heard()
   spec end = page.position + page.runs.size
   claim if succeeds and is_own and is_next {
-    @base() == doubted((old self).base(), page.runs)
+    @base() == erased((old self).base(), page.runs, @volume.block_size)
       and @is_asking() == (end < page.total_runs)
       and (not @is_asking() or @runs_heard() == end)
   } else {

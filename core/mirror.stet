@@ -5,7 +5,7 @@ pub module  // Only a pub module's types can use a port, and a mirror draws its 
 
 part specs/mirror
 
-import ./disk { Disk, Run, counted_up, lie_within }
+import ./disk { Disk, Run, counted_up, erased, lie_within }
 import ./early { Early }
 import ./image { Entry, Image, blank, blocks_of, replay, stored }
 import ./journal { Journal }
@@ -41,6 +41,7 @@ pub unique type Mirror {
   claim @disk.blocks().size == @volume.block_count and @stage.place_of.size == @volume.block_count
   claim @early.volume == @volume and lie_within(@needs, @volume.block_count)
   claim @applied_writes == 0 or @journal_id is not none
+  claim @former_id is not none or @underlay() == @visible()
   claim every method { @volume == old @volume and @id == old @id }
   claim every method { @former_id == old @former_id and @needs == old @needs }
   claim every method { @received >= old @received }
@@ -49,10 +50,13 @@ pub unique type Mirror {
 pub fn Mirror.new(volume: Volume) -> Mirror uses Random {
   claim result.is_for(volume) and result.is_untouched()
   claim result.visible() == blank(volume.block_size, volume.block_count)
+  claim result.pending() == result.visible()
   claim result.journal_id is none and result.former_id is none
   claim result.needs == [volume.all_blocks()]
 
-  Mirror.with_disk(volume, Disk.new(volume.block_size, volume.block_count), [volume.all_blocks()])
+  Mirror.with_disk(none, volume, Disk.new(volume.block_size, volume.block_count), [
+    volume.all_blocks(),
+  ])
 }
 
 // Returns the mirror that a journal becomes. `successor` is the mirror that the journal belonged
@@ -70,19 +74,25 @@ internal fn Mirror.rejoining(
     and result.journal_id == successor
     and result.needs == old needs
 
-  var mirror = Mirror.with_disk(volume, disk, needs)
-  mirror.former_id = former_id
+  var mirror = Mirror.with_disk(former_id, volume, disk, needs)
   mirror.journal_id = successor
   mirror
 }
 
-fn Mirror.with_disk(volume: Volume, take disk: Disk, take needs: List<Run>) -> Mirror {
+fn Mirror.with_disk(
+  former_id: SiteId?,
+  volume: Volume,
+  take disk: Disk,
+  take needs: List<Run>,
+) -> Mirror {
   proved require disk.fits(volume) and lie_within(needs, volume.block_count)
+  proved require former_id is not none
+    or disk.blocks() == blank(volume.block_size, volume.block_count)
   claim result.is_for(volume) and result.is_untouched() and result.image() == (old disk).bytes
-  claim result.former_id is none and result.journal_id is none and result.needs == old needs
+  claim result.former_id == former_id and result.journal_id is none and result.needs == old needs
 
   stage = Stage { block_size: volume.block_size, place_of: List.filled(volume.block_count, u32(0)) }
-  Mirror { volume, id: wire.new_site_id(), disk, stage, early: Early(volume), needs }
+  Mirror { volume, id: wire.new_site_id(), former_id, disk, stage, early: Early(volume), needs }
 }
 
 // Taking over uses a mirror up, so one that's refused is handed back.
@@ -237,7 +247,7 @@ inline fn Mirror.take_next(edit self, frame: Frame) {
   claim @progress() == (old self).progress().after(frame.delivery())
   claim identical(@early, old @early) and @journal_id == old @journal_id
 
-  @stage.put_all(frame, proof_only(@disk.blocks()))
+  @stage.put_all(frame, proof_only(@underlay()))
   @received = counted_up(@received, frame.block_count())
   if frame.completes is some(writes) {
     // A new mirror's disk is empty already.

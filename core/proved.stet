@@ -18,7 +18,7 @@ part specs/proved
 
 import ./disk { Volume, take_in }
 import ./early { Early }
-import ./image { Image, blocks_of, describes, is_all_known }
+import ./image { Image, blocks_of }
 import ./journal { BadWrite, Journal, Options, WrongSize }
 import ./mirror { Mirror, Progress }
 import ./wire { BadMessage, Delivery }

@@ -22,7 +22,7 @@ pub type Ring {
   pub readonly end: Size = 0,
   // The entry at each position, including those that have been released.
   pub readonly log: ProofOnly<List<Entry>> = proof_only([]),
-  // The far disk before any entry is stored in it, as far as that's known.
+  // The far disk before any entry is stored in it, with the blocks that it needs made empty.
   pub readonly base: ProofOnly<Image>,
 } where cells.size > 0 and start <= end <= start + cells.size
   // No two cells share a buffer.

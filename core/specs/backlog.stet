@@ -43,6 +43,13 @@ spec fn lacks_only(ring: Ring, marked: Bitmap, disk: Image) -> Bool {
     }
 }
 
+// Whether these blocks are empty in the disk that the ring's entries make.
+spec fn has_empty(ring: Ring, blocks: BitSet?) -> Bool {
+  blocks is not some(set) or every block in 0..ring.block_count() {
+    not set.has(block) or ring.image_at(ring.end)[block] == empty_block(ring.block_size())
+  }
+}
+
 // The main disk as it is now.
 pub spec fn Backlog.latest(self) -> Image { @history[@history.size - 1] }
 
@@ -91,8 +98,10 @@ pub spec fn Backlog.blocks_left(self) -> Int {
     + if @overflow is some(overflow) { max(overflow.bitmap.count, 1) } else { 0 }
 }
 
-// Whether every write is in the overflow, and none of that has left.
-pub spec fn Backlog.is_unbegun(self) -> Bool { @ring.end == 0 and @overflow is not none }
+// Whether every write is in a first copy, and none of that has left.
+pub spec fn Backlog.is_unbegun(self) -> Bool {
+  @ring.end == 0 and @overflow is some(overflow) and overflow.empty_afar is not none
+}
 
 // Whether a block is marked, or has been in the ring since the last group that's known to be
 // applied.

@@ -25,7 +25,7 @@ internal spec fn Journal.is_yet_to_ask(self) -> Bool {
   @is_asking() and @runs_heard() == 0 and @base() == @history()[1]
 }
 
-// What it knows of the disk that its mirror began with.
+// The disk that it takes its mirror to store the blocks over.
 internal spec fn Journal.base(self) -> Image { @backlog.ring.base }
 
 internal spec fn Journal.began_with_disk(self) -> Bool { @has_starting_disk }

@@ -20,7 +20,7 @@ internal spec fn Mirror.is_open_to(self, journal_id: Int, predecessor: Int) -> B
 internal spec fn Mirror.is_untouched(self) -> Bool {
   @received == 0
     and @applied_writes == 0
-    and @pending() == @visible()
+    and @pending() == erased(@visible(), @needs, @volume.block_size)
     and @early.block_count == 0
     and every position: Int { @early.at(position) is none }
 }
@@ -46,8 +46,13 @@ internal spec fn Mirror.position(self) -> Int { @received }
 
 internal spec fn Mirror.visible(self) -> Image { @disk.blocks() }
 
+// What the blocks that are held back will be stored over.
+spec fn Mirror.underlay(self) -> Image {
+  if @applied_writes == 0 { erased(@visible(), @needs, @volume.block_size) } else { @visible() }
+}
+
 // What the visible disk would be with the blocks that are held back.
-internal spec fn Mirror.pending(self) -> Image { @stage.over(@disk.blocks()) }
+internal spec fn Mirror.pending(self) -> Image { @stage.over(@underlay()) }
 
 internal spec fn Mirror.kept(self) -> Early { @early }
 

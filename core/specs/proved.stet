@@ -6,20 +6,19 @@ part of proved
 // began with.
 spec fn is_in_step(progress: Progress, main_site: Journal, first_disk: Image) -> Bool {
   0 <= progress.position <= main_site.furthest_sent()
-    and describes(main_site.image_at(progress.position), progress.pending)
+    and progress.pending == main_site.image_at(progress.position)
     and progress.writes == main_site.applied_at(progress.position)
     and progress.visible
       == if progress.writes == 0 { first_disk } else { main_site.history()[progress.writes] }
 }
 
-// Whether the journal is right about each block of the mirror's disk, apart from those that it has
-// yet to hear of.
+// Whether the journal is right about each block that the mirror will store over, apart from those
+// that it has yet to hear of.
 spec fn will_know(main_site: Journal, far_site: Mirror) -> Bool {
   known = main_site.base()
   runs = far_site.needed_runs()
-  known.size == far_site.visible().size and every block in 0..known.size {
-    known[block].is_empty()
-      or known[block] == far_site.visible()[block]
+  known.size == far_site.pending().size and every block in 0..known.size {
+    known[block] == far_site.pending()[block]
       or any i in main_site.runs_heard()..runs.size { runs[i].has(block) }
   }
 }
@@ -45,7 +44,6 @@ proof fn stays_in_step(
   main_site: Journal,
   first_disk: Image,
 ) {
-  require every writes in 1..=main_site.writes { is_all_known(main_site.history()[writes]) }
   require is_in_step(progress, main_site, first_disk) and are_true(kept, main_site)
   require main_site.stands_by(frame)
     and frame.position == progress.position
@@ -55,7 +53,6 @@ proof fn stays_in_step(
   decreases main_site.furthest_sent() - progress.position
 
   journal.frame_leads_on(main_site, frame)
-  image.replay_both(main_site.image_at(progress.position), progress.pending, frame.entries)
   after = progress.after(frame)
   if kept.at(after.position) is some(next) {
     stays_in_step(after, next, kept, main_site, first_disk)
@@ -75,6 +72,7 @@ proof fn stranded_blocks_are_listed(sites: Sites) {
 }
 
 proof fn begins_knowing(main_site: Journal, far_site: Mirror) {
+  require far_site.is_untouched()
   require main_site.runs_heard() == 0 and main_site.base().size == far_site.visible().size
   require every block in 0..main_site.base().size {
     take_in(far_site.needed_runs(), block) or main_site.base()[block] == far_site.visible()[block]
