@@ -113,7 +113,6 @@ pub fn Disk.erase(edit self, runs: [Run]) {
   claim @blocks() == erased((old self).blocks(), runs, @block_size)
 
   for done, run in runs {
-    invariant @block_size == old @block_size
     invariant @blocks() == erased((old self).blocks(), runs[..done], @block_size)
 
     start = run.first_block * @block_size
