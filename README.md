@@ -55,6 +55,12 @@ demo/main.stet plays a bank's day, with a busy spell, a cut link and a last sile
 ## Starting from a disk that's in use
 The disk that you give `Journal.starting_from` is the journal's first write, made at the time that you pass. So a new mirror shows all of it or none, and the exposure counts from then. The journal takes writes at once, and `status().has_no_copy_yet` is true until it knows that its mirror has applied that first write. The disk is sent from the bitmap, like a catch-up after an outage.
 
+**This first copy leaves out each block that's empty, which means all zeros, when its turn comes.** The same goes for a journal that took over. Writes that follow the first copy are sent whatever they hold.
+
+- **Blocks sent.** Over a clean link with no writes meanwhile, a new mirror is sent each block that's in use once, and at most one empty block, to end the copy. So 100,000 blocks with a tenth in use take 10 s at 1,000 blocks a second. A block that's written after its turn gets another. If that write emptied a block that the mirror has, the zeros are sent, or the copy would be wrong.
+- **The mirror's memory.** It holds back the blocks that it's sent until it has them all, and keeps that room. So besides its disk it needs room for the blocks in use, which is a second disk only if they all are.
+- **The status.** `status().bitmap_blocks` includes the empty blocks that haven't had their turn, so it can be far more than will be sent.
+
 ## An earthquake, a takeover and the return
 ```stet
 import bank/farcopy { Journal, Mirror, Volume }
@@ -91,9 +97,9 @@ fn main() {
 }
 ```
 
-1. **The takeover.** The new journal starts from the mirror's visible disk, as above. What was held back or early is dropped. Its first frames ask which blocks its mirror needs, and it belongs to the first one that answers. A new mirror is sent them all. So if you set one up while Tokyo is away, Tokyo's answer would mean that the copy is lost.
+1. **The takeover.** The new journal starts from the mirror's visible disk, as above. What was held back or early is dropped. Its first frames ask which blocks its mirror needs, and it belongs to the first one that answers. A new mirror needs them all, and is sent those in use. So if you set one up while Tokyo is away, Tokyo's answer would mean that the copy is lost.
 2. **Stepping down.** The old site becomes a mirror with 0 applied writes. It refuses every frame with `wrong_journal`, apart from those of the journal that took over from its own mirror.
-3. **The return.** It's sent only the blocks of writes that it didn't know to be applied, and those written since the takeover, or one block if there are none. One call of `receive` then replaces its old disk with the new journal's, and the stranded writes are gone, so read them before you carry frames. From then on it's an ordinary mirror, and can take over in its turn.
+3. **The return.** It's sent only the blocks of writes that it didn't know to be applied, and those written since the takeover, or one block if there are none. Empty ones are left out as above, unless a write since the takeover emptied a block that the old site would keep. One call of `receive` then replaces its old disk with the new journal's, and the stranded writes are gone, so read them before you carry frames. From then on it's an ordinary mirror, and can take over in its turn.
 
 Neither change of role copies the disk. A site that you keep in a field has to be moved out first, so hold it in a variant, as tests/roles.tests does. There are two limits:
 
@@ -126,6 +132,8 @@ Build bench/main.stet like the demo. With the arguments `2048 256 4096`, it make
 
 Most of that time is spent copying blocks. A merge copies none, but the last group of a catch-up copies up to a ring of them in one call.
 
+A first copy has to read each empty block, and one call of `next_frame` passes over a whole stretch of them. On a 2 GiB disk that's all empty, that call took 71 ms. With a tenth of the disk in use, the frames came to 205 MiB, and the pair peaked at 429 MiB more than the main disk, since the mirror's empty blocks were never touched.
+
 Frames may arrive in any order, so you can spread them over several routes. The mirror keeps an early frame, and shows and acknowledges nothing of it until all before it have arrived. But a frame that's lost stops the copy for `resend_after`, so each route should seldom lose one, or resend by itself as TCP does. These are five simulated minutes of 1,000 scattered writes a second, with the default options, over a link that takes a frame every millisecond and has a round trip of 20 ms:
 
 | Link | Most seconds at risk |
@@ -136,7 +144,7 @@ Frames may arrive in any order, so you can spread them over several routes. The 
 | Loses 1% of frames | 4 |
 | Loses 10% of frames | 11 |
 
-Besides its disk, a journal needs its ring and about 8 bytes for each block of the disk. A mirror needs 4 bytes for each block, and keeps room for the most that it has ever held back, which after a long outage can be a second disk, and is one if it was sent a whole starting disk. One that stepped down keeps a list of the blocks that it needed, at 8 bytes for each run of them. It also keeps early frames, with at most as many blocks as its journal's ring holds.
+Besides its disk, a journal needs its ring and about 8 bytes for each block of the disk. A mirror needs 4 bytes for each block, and keeps room for the most that it has ever held back, which is at least a starting disk's blocks in use, and after a long outage can be a second disk. One that stepped down keeps a list of the blocks that it needed, at 8 bytes for each run of them. It also keeps early frames, with at most as many blocks as its journal's ring holds.
 
 On a 2 GiB disk of 4 KiB blocks, taking over took under 1 ms and stepping down took 3 ms. The old site's list crosses the link a page at a time, each with its own round trip, and no page is longer than a full frame.
 
@@ -179,6 +187,7 @@ Whichever sites restart:
 ## What's only tested
 - The exposure is no more than it has to be: just the age of the oldest write that isn't acknowledged, or of all if the copy is lost.
 - A restarted site draws a new id, and a refusal has the right error.
+- A first copy with no writes meanwhile carries each block in use once. Any first copy carries an empty one only to replace something or to end the copy. That the copy is right without the others is proved.
 - Rejoining sends only the blocks that may differ, and no answer is longer than a full frame.
 - A site can't be used after it has changed roles. The compiler refuses that, and test/no_copies.sh checks that it does.
 - A journal's own mirror always has room for an early frame, and the copy keeps up over two routes.
@@ -187,4 +196,4 @@ Whichever sites restart:
 - A catch-up from the bitmap ends even while half a ring of blocks keeps being rewritten.
 - A flipped bit is noticed, and the bytes of a message are as core/wire.stet and core/question.stet describe them.
 
-core/journal.tests checks the first of those, the use of the bitmap, the early frames and the first five rules of NOTES.md in generated runs over a hostile link, against a list of every state that the main disk has been in. The runs use seven disks, of 1 to 131 blocks of 1 to 512 bytes, with writes of up to the whole disk, and times that jump back and ahead. tests/strangers.tests checks rules 6 and 7 in generated runs of three journals and three mirrors with one `Volume`. tests/roles.tests checks the disks, the exposure, the refusals and the blocks that a rejoin sends, in generated runs of three sites that change roles and restart. test/large_rejoin.stet rejoins a disk of 256 MiB, and one of four million blocks. That a change of role copies no disk was measured by hand. The rest have examples, and the ring is also compared with a plain list.
+core/journal.tests checks the first of those, the use of the bitmap, the early frames and the first five rules of NOTES.md in generated runs over a hostile link, against a list of every state that the main disk has been in. The runs use seven disks, of 1 to 131 blocks of 1 to 512 bytes, with writes of up to the whole disk, and times that jump back and ahead. tests/strangers.tests checks rules 6 and 7 in generated runs of three journals and three mirrors with one `Volume`. tests/roles.tests checks the disks, the exposure, the refusals, the blocks that a rejoin sends and the empty ones that a first copy sends, in generated runs of three sites that change roles and restart. tests/empty_blocks.tests checks rule 10 on generated disks. test/large_rejoin.stet rejoins a disk of 256 MiB, and one of four million blocks, and test/large_first_copy.stet copies two large disks that are mostly empty. That a change of role copies no disk was measured by hand. The rest have examples, and the ring is also compared with a plain list.
