@@ -149,45 +149,46 @@ Besides its disk, a journal needs its ring and about 8 bytes for each block of t
 On a 2 GiB disk of 4 KiB blocks, taking over took under 1 ms and stepping down took 3 ms. The old site's list crosses the link a page at a time, each with its own round trip, and no page is longer than a full frame.
 
 ## What's proved
-These hold for every disk, every option, and any calls in any order, with times in any order. core/proved.stet joins a real journal to a real mirror by a link that may lose, repeat, delay and reorder their messages, and mix in those of any other sites. It states the rules that are about both.
+These hold for every disk, every option, and any calls in any order, with times in any order. The link may lose, repeat, delay and reorder messages. The rules that are about both sites are stated in core/proved.stet, for a real journal and a real mirror.
 
-For a pair that never restarts, whether its journal began with zeros, started from a disk or took over, and however often the roles have changed:
+**For a pair.** A journal and its mirror are a pair as long as neither restarts or accepts a message from a third site. The journal may have begun with zeros, started from a disk or taken over. Each change of roles makes a new pair, whose first write is the disk that was taken over.
 
 - **The distant copy is the main disk as it was after `applied_writes` writes, byte for byte,** or at 0 the disk that the mirror began with. So it never shows part of a write. It never goes back to an earlier moment either.
 - **No call merges a group that's being sent, or changes its blocks.** The group stays until all of it is acknowledged, and a frame that's sent again has the same blocks at the same positions.
-- **The exposure is never less than the age of a write that the mirror hasn't applied,** and the seconds are rounded up.
+- **The exposure is never less than the age of a write that the mirror hasn't applied,** and the seconds are rounded up. A starting disk's age counts from the start or the takeover, however old its contents are.
 - **An acknowledgment frees only blocks that the mirror has.** It leaves the unsent groups and the bitmap alone, and takes only applied writes out of the exposure.
-- **No write is lost.** When the journal says that it has caught up, the disks are equal and the exposure is 0. Until then, if you keep asking for frames, the first unacknowledged block is sent again after the timeout that you chose, and more writes don't put that off. If writes pause, fewer blocks are left once that frame and its answer arrive. A journal that took over first repeats its question in the same way, and each answer brings that nearer to its end.
-- A message that the other site made is never refused, and the copy is never reported lost.
+- **No write is lost, once writes pause and the link works.** When the journal says that it has caught up, the disks are equal and the exposure is 0. Until then, if you keep asking for frames, it repeats its first unanswered message after each timeout, even while writes go on. Once they pause, each time that message and its answer arrive brings it nearer to catching up.
+- Neither site refuses an undamaged message that the other made for this pair, and the copy is never reported lost.
 
-For the changes of role:
+**For starting from a disk, and changing roles:**
 
-- **A site that has stepped down shows exactly its old disk, and then exactly the new journal's at some earlier moment.** It's open only to a journal that took over from its own mirror, and the two are then a pair as above.
-- A takeover is refused exactly when no write has been applied, and then changes nothing. Otherwise the journal's disk is the one that the mirror showed, as its one write.
-- A starting disk is refused exactly when it's the wrong size. The journal says that there's no copy yet exactly until its own mirror has acknowledged that write as applied.
+- **A site that has stepped down shows exactly its old disk, and then exactly the new journal's at some earlier moment.** So any of its writes that weren't applied before the takeover are lost. It accepts only a journal that took over from its own mirror.
+- A takeover is refused exactly when no write has been applied, and then changes nothing. Otherwise the new journal starts from the disk that the mirror showed.
+- A starting disk is refused exactly when it's the wrong size. The journal says that there's no copy yet exactly until its own mirror has acknowledged applying that disk.
 
-Whichever sites restart:
+**Even if sites restart, or other sites' messages are mixed in:**
 
-- **The far disk is always its own journal's disk at some earlier moment,** or the disk that it began with. Each site refuses a message from or for another journal.
+- **The far disk is always its own journal's disk at some earlier moment,** or the disk that it began with. A mirror that has answered one journal refuses any other's frames, and a journal refuses an answer that was meant for another.
 - **A journal frees only what its own mirror has.** Another mirror's answer changes nothing but to mark the copy as lost, for good. The journal then says so, is never caught up, and never reports less than the age of its oldest write.
-- An early frame changes nothing that shows or is acknowledged. If there's room and it isn't meant for another mirror, it's kept until its turn, and the call that fills a gap takes every kept frame that then follows. No mirror keeps more early blocks than its journal's ring holds.
-- A write is refused exactly when it isn't whole blocks inside the disk, and so never because of the ring or the link. Otherwise it changes just those blocks of the main disk. The ring never gets more room for blocks than you gave it.
+- A frame that arrives early changes nothing that shows or is acknowledged. If there's room and it isn't meant for another mirror, it's kept, and taken as soon as all before it have arrived. No mirror keeps more early blocks than its journal's ring holds.
+- A write is refused exactly when it isn't whole blocks inside the disk, and so never because of the ring or the link. Otherwise it changes just those blocks of the main disk. The ring never grows.
 - A message that has lost its end, or has other bytes after it, is always refused, whatever its blocks hold.
 - A write or a message that's refused changes nothing.
-- Writing, sending, receiving, acknowledging and asking for the exposure always come to an end, and never panic, whatever bytes they're given, apart from the counts below. No index, sum or conversion fails elsewhere in the package either.
+- Writing, sending, receiving, acknowledging and asking for the exposure always come to an end and never panic, whatever bytes they're given. No index, sum or conversion fails elsewhere in the package either. The two exceptions are last in the list below.
 
 ### Where the proofs stop
 - **They assume that the link never turns a message into another valid one, or forges one.** CRC-32C makes that unlikely by accident, at about one in four billion randomly damaged messages, but can't rule it out. "Using it" gives a kind of damage that it always misses.
+- **They don't say how soon the copy catches up.** It can stand still for as long as writes outrun the link, or the link keeps losing the same frame, as one that drops every 16th can. The exposure then keeps growing.
+- **Until a restarted mirror's answer arrives, the exposure and "caught up" are about the old mirror,** whose copy is gone.
 - They assume that no two sites draw the same id. Each has 63 random bits.
-- Until a restarted mirror's answer arrives, the exposure is about the old mirror, whose copy is gone.
-- They have the takeover and the stepping down happen at one moment. Other orders come to the same, since neither site accepts the other's messages in between, but they're only tested.
+- They have the takeover and the stepping down happen at one moment. Doing one long before the other is only tested.
 - They take the times that you pass as true.
-- Memory can run out. The counts of writes and of blocks are checked at run time, and panic past 2^56.
+- Memory can run out, and the counts of writes and of blocks panic past 2^56.
 
 ## What's only tested
 - The exposure is no more than it has to be: just the age of the oldest write that isn't acknowledged, or of all if the copy is lost.
 - A restarted site draws a new id, and a refusal has the right error.
-- A first copy with no writes meanwhile carries each block in use once. Any first copy carries an empty one only to replace something or to end the copy. That the copy is right without the others is proved.
+- A first copy with no writes meanwhile carries each block in use once. Any first copy carries an empty one only to replace something or to end the copy. It's proved that leaving out empty blocks never makes the copy wrong.
 - Rejoining sends only the blocks that may differ, and no answer is longer than a full frame.
 - A site can't be used after it has changed roles. The compiler refuses that, and test/no_copies.sh checks that it does.
 - A journal's own mirror always has room for an early frame, and the copy keeps up over two routes.
