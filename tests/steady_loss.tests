@@ -1,5 +1,6 @@
 // Links that keep losing frames, but never two in a row.
 
+import farcopy { Mirror, Options }
 import ./link { Link }
 
 test "the copy keeps up when one of two alternating routes dies" {
@@ -27,4 +28,64 @@ test "a burst of writes is copied though every nth frame is lost" {
   }
 
   expect link.journal.is_caught_up() and link.mirror.image() == link.journal.image()
+}
+
+const timeout_ms = 20
+
+type Few = Int where 1 <= it <= 4
+type Blocks = Int where 1 <= it <= 40
+type Pause = Int where 1 <= it <= timeout_ms
+type Start = from_zeros | from_disk | rejoining
+
+data Setup {
+  start: Start,
+  ring_blocks: Blocks,
+  frame_blocks: Few,
+  window_blocks: Blocks?,
+  round_trip_ms: Pause,
+  ms_between_asks: Pause,
+  ms_between_writes: Pause,
+}
+
+fn Setup.link(self) -> Link {
+  options = Options {
+    ring_blocks: @ring_blocks,
+    frame_blocks: @frame_blocks,
+    window_blocks: @window_blocks,
+    resend_after: Duration.from_ms(timeout_ms),
+  }
+
+  var link = Link(60, options, @round_trip_ms, starts_full: @start is :from_disk)
+  if @start is :rejoining {
+    var frame = List<u8>()
+    link.write(0)
+    expect link.journal.next_frame(edit frame, link.now)
+    _ = link.mirror.receive(frame)
+    link.write_at_random(20)
+    :journal(heir) = replace(edit link.mirror, Mirror(link.volume)).take_over(link.now, options)
+      else panic("the takeover was refused")
+    link.mirror = replace(edit link.journal, heir).step_down()
+  }
+
+  link
+}
+
+// The link loses one frame after each of these runs of frames that arrive, over and over.
+test "something new is answered in every four timeouts" (setup: Setup, runs: List<Few>, phase: u8) {
+  losses = runs.flat_map(run => List.filled_by(run + 1, at => at == run))
+  var link = setup.link(), answered = 0, waiting_ms = 0
+  while link.ms < 100 * timeout_ms {
+    if link.ms % setup.ms_between_writes == 0 { link.write_at_random(1) }
+    link.deliver()
+    if link.ms % setup.ms_between_asks == 0 {
+      _ = link.send(is_lost: not losses.is_empty() and losses[(link.frames + phase) % losses.size])
+    }
+
+    before = replace(edit answered, link.blocks_answered + link.runs_answered)
+    status = link.journal.status()
+    is_waiting = status.sending_groups > 0 or status.has_no_copy_yet
+    waiting_ms = if is_waiting and answered == before { waiting_ms + 1 } else { 0 }
+    expect waiting_ms <= 4 * timeout_ms
+    link.tick()
+  }
 }
