@@ -26,6 +26,10 @@ Over a clean link, with no writes meanwhile:
 
 10. A new mirror's first copy carries each block that's in use once, and one empty block at most. A block is empty if all of its bytes are zero.
 
+Over a link that works, for a journal that's asked for frames:
+
+11. Losing one of two alternating routes never stops the copy. If the link never loses two frames in a row, and answers the others within the timeout, something new is acknowledged in every four timeouts.
+
 ## Other rules
 - The main disk never slows down for the link. While writes outrun it, over more blocks than half the ring holds, the copy may stay at its last consistent moment, and the exposure keeps growing.
 - Neither site saves anything across a restart. A site draws a random id when it starts or steps down, and otherwise uses nothing outside itself.
@@ -42,6 +46,7 @@ Over a clean link, with no writes meanwhile:
 - A block's size, and the number of blocks in a disk or a ring, are each below 2^31.
 - The exposure goes by acknowledgments, so it includes their trip back. It's never negative, and the oldest time counts even if times were passed out of order.
 - Sending pauses while a quarter of the ring is unacknowledged, and starts over from the first unacknowledged block after a second with no progress. Both are options.
+- A frame that's sent again goes twice in a row if it's the first unacknowledged one, or has been sent again before. If it was also the last frame to be sent, that counts as the first of the two.
 - If `next_frame` is passed a time from before the wait for an acknowledgment began, the wait begins again at that time.
 - While the ring is over half full and has just one unsent group, that group takes every write, however old it is.
 - A catch-up from the bitmap always ends once the marked blocks fit in half of the ring, even if they keep being rewritten.

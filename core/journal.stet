@@ -73,6 +73,33 @@ pub data Status {
 // How far a journal that took over has got with asking its mirror which blocks to send.
 data Inquiry { runs_heard: Size = 0, is_waiting: Bool = false }
 
+// Chooses the frames that are sent twice in a row. Otherwise a link that loses every second frame,
+// or every sixteenth, could lose the same ones after each timeout.
+data Doubling {
+  // The position of the frame that was made last.
+  last_position: Size = 0,
+  // The furthest that sending again has got.
+  resent: Size = 0,
+}
+
+// Takes note of a frame, and returns whether the next should be the same. That's for a repeat that
+// all the others wait for, or one that has been repeated before. Doubling every repeat would spend
+// two windows of the link on each lost frame.
+fn Doubling.should_follow_with_same(
+  edit self,
+  position: Size,
+  end: Size,
+  acknowledged: Size,
+  sent: Size,
+) -> Bool {
+  is_second_in_a_row = replace(edit @last_position, position) == position
+  if position >= sent { return false }
+
+  was_repeated = position < @resent
+  @resent = max(@resent, end)
+  (position == acknowledged or was_repeated) and not is_second_in_a_row
+}
+
 // It can't be copied, since a mirror would mix the frames of two journals with one id.
 pub unique type Journal {
   volume: Volume,
@@ -84,6 +111,7 @@ pub unique type Journal {
   cursor: Size = 0,
   // The furthest that the cursor has been.
   sent: Size = 0,
+  doubling: Doubling = Doubling {},
   // When the wait for the next acknowledgment began.
   waiting_since: MonotonicTime = MonotonicTime.distant_past(),
   // The mirror that it belongs to, which is the first whose answer it accepted.
@@ -378,7 +406,7 @@ fn Journal.next_blocks(edit self, edit frame: List<u8>, now: MonotonicTime) -> B
   end = min(@cursor + @options.frame_blocks, group.end)
   completes = if end == group.end { group.completes } else { none }
   fill_frame(edit frame, @volume, @sender(), @backlog.ring, @cursor, end, completes)
-  @cursor = end
+  if not @doubling.should_follow_with_same(@cursor, end, acknowledged, @sent) { @cursor = end }
   @sent = max(@sent, end)
   true
 }

@@ -59,3 +59,16 @@ test "one time that's far ahead doesn't put off sending again" {
   sites.now += 1s
   expect sites.drain() == ["ab"]
 }
+
+test "a timeout doubles the first frame, and a second timeout doubles them all" {
+  var sites = Sites(Options { frame_blocks: 1 })
+  sites.write(0, "abc")
+  [a, b, c] = sites.send_all() else panic("not three frames")
+  sites.now += 1s
+  expect sites.send_all() == [a, a, b, c]
+  sites.now += 1s
+  expect sites.send_all() == [a, a, b, b, c, c]
+
+  sites.write(3, "d")
+  expect sites.send_all().size == 1
+}

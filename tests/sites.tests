@@ -34,6 +34,13 @@ pub fn Sites.send(edit self) -> List<u8>? {
 
 pub fn Sites.frame(edit self) -> List<u8> { @send() else panic("the journal has nothing to send") }
 
+// Takes every frame that the journal has.
+pub fn Sites.send_all(edit self) -> List<List<u8>> {
+  var frames = List<List<u8>>()
+  while @send() is some(frame) { frames.push(frame) }
+  frames
+}
+
 pub fn Sites.deliver(edit self, frame: [u8]) { @journal.acknowledge(@mirror.receive(frame), @now) }
 
 // Carries one frame there and its answer back.
