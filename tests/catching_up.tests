@@ -42,3 +42,102 @@ test "a busy pair gets its first copy" {
 
   expect not link.journal.status().has_no_copy_yet
 }
+
+const block_count = 500
+
+type Blocks = Int where 1 <= it <= 100
+type Pause = Int where 1 <= it <= 12
+
+data Setup {
+  ring_blocks: Blocks,
+  frame_blocks: Blocks,
+  window_blocks: Blocks,
+  round_trip_ms: Pause,
+  // The link takes a few frames in each of its turns.
+  ms_between_turns: Pause,
+  frames_per_turn: Pause,
+  // Otherwise it's a catch-up, after a write to each block while the link was down.
+  is_first_copy: Bool,
+}
+
+// An answer is no use until the link's next turn.
+fn Setup.trip_ms(self) -> Int { @round_trip_ms.round_up(@ms_between_turns) }
+
+fn Setup.most_blocks_per_trip(self) -> Int {
+  carried = @trip_ms() / @ms_between_turns * @frames_per_turn * @frame_blocks
+  min(carried, min(@ring_blocks, @window_blocks))
+}
+
+// Returns a pair that has the whole disk to send.
+fn Setup.link(self) -> Link {
+  options = Options {
+    ring_blocks: @ring_blocks,
+    frame_blocks: @frame_blocks,
+    window_blocks: @window_blocks,
+    resend_after: Duration.from_ms(2 * @trip_ms()),
+  }
+
+  var link = Link(block_count, options, @round_trip_ms, starts_full: @is_first_copy)
+  if not @is_first_copy {
+    for block in 0..block_count {
+      link.write(block)
+      _ = link.send(is_lost: true)
+    }
+  }
+
+  link
+}
+
+// Plays the rest of a millisecond, after its writes.
+fn Setup.carry(self, edit link: Link) {
+  link.deliver()
+  if link.ms % @ms_between_turns == 0 {
+    for _ in 0..@frames_per_turn { _ = link.send() }
+  }
+
+  link.tick()
+}
+
+// How long a sixth of the link takes to carry the disk twice.
+fn Setup.ample_ms(self) -> Int {
+  (12 * block_count).ceil_div(@most_blocks_per_trip()) * @trip_ms()
+}
+
+test "a pair with a sixth to spare catches up while writes go on" (setup: Setup, is_bursty: Bool) {
+  set_time_limit(120s)
+  trip_ms = setup.trip_ms()
+  writes_per_trip = setup.most_blocks_per_trip() * 5 / 6
+  var link = setup.link(), written = 0
+
+  // One catch-up's last group can fill the ring and begin another, which has to end too.
+  for _ in 0..3 {
+    goal = link.journal.writes
+    deadline_ms = link.ms + setup.ample_ms()
+    while link.mirror.applied_writes < goal {
+      expect link.ms < deadline_ms
+      due = writes_per_trip * (if is_bursty { link.ms.round_up(trip_ms) } else { link.ms })
+        / trip_ms
+      link.write_at_random(due - replace(edit written, due))
+      setup.carry(edit link)
+    }
+  }
+}
+
+test "a catch-up ends however fast half a ring of blocks is rewritten" (
+  setup: Setup,
+  writes_per_trip: u8,
+) {
+  set_time_limit(120s)
+  var link = setup.link(), written = 0
+  goal = link.journal.writes
+  half = setup.ring_blocks / 2
+  while link.mirror.applied_writes < goal {
+    expect link.ms < setup.ample_ms()
+    while half > 0 and written < writes_per_trip * link.ms / setup.trip_ms() {
+      link.write(written % half * 7)
+      written += 1
+    }
+
+    setup.carry(edit link)
+  }
+}
