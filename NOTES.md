@@ -29,6 +29,7 @@ Over a clean link, with no writes meanwhile:
 Over a link that works, for a journal that's asked for frames:
 
 11. Losing one of two alternating routes never stops the copy. If the link never loses two frames in a row, and answers the others within the timeout, something new is acknowledged in every four timeouts.
+12. A pair with a sixth to spare catches up while writes go on. Once the link stops losing messages, a catch-up or a first copy ends under steady writes, if they come to at most five sixths of what the link carries, and a round trip's writes to at most five sixths of both the window and the ring.
 
 ## Other rules
 - The main disk never slows down for the link. While writes outrun it, over more blocks than half the ring holds, the copy may stay at its last consistent moment, and the exposure keeps growing.
@@ -49,7 +50,8 @@ Over a link that works, for a journal that's asked for frames:
 - A frame that's sent again goes twice in a row if it's the first unacknowledged one, or has been sent again before. If it was also the last frame to be sent, that counts as the first of the two.
 - If `next_frame` is passed a time from before the wait for an acknowledgment began, the wait begins again at that time.
 - While the ring is over half full and has just one unsent group, that group takes every write, however old it is.
-- A catch-up from the bitmap always ends once the marked blocks fit in half of the ring, even if they keep being rewritten.
+- A catch-up from the bitmap always ends once the marked blocks fit in half of the ring, even if they keep being rewritten. It uses the whole ring, but lets half of that empty if writes are outrunning it and the marked blocks would then have a chance to fit.
+- A round trip lasts until the journal is next asked for a frame after the answer.
 - The mirror keeps a frame that's early, once, and shows and acknowledges nothing of it until all before it have arrived. The call that fills a gap takes every kept frame that then follows. A lost frame waits for the timeout.
 - No mirror keeps more early blocks than its journal's ring holds. A frame that would pass that is dropped.
 - The mirror answers a frame even if it's repeated, early or dropped.

@@ -19,6 +19,7 @@ import bitset { BitSet }
 import ./bitmap { Bitmap }
 import ./disk { Count, Disk, Run, Volume, erased, lie_within, take_in }
 import ./image { Image, blank, blocks_of, empty_block, written }
+import ./pace { Pace }
 import ./ring { Ring, image_in_parts, same_images }
 
 // A run of the ring's entries, in which no block appears twice.
@@ -42,6 +43,7 @@ pub data Overflow {
   completes: Size,
   // In a first copy, blocks that the far site will have empty unless it's sent them.
   empty_afar: BitSet? = none,
+  pace: Pace = Pace(),
 }
 
 pub type Backlog {
@@ -194,6 +196,7 @@ pub fn Backlog.record(edit self, write: Write) {
 
   edit overflow = @overflow else never
   overflow.bitmap.mark(write.first_block, write.count)
+  overflow.pace.note_write(write.count, @ring.capacity())
   overflow.oldest = min(overflow.oldest, write.time)
   overflow.completes = write.number
   @history = proof_only(@history + [disk])
@@ -368,12 +371,14 @@ fn Backlog.begin_sending_overflow(edit self, disk: Disk, piece_blocks: Count) ->
   // A far site may need no block of a starting disk, but it takes a group to complete that write.
   if overflow.bitmap.count == 0 { overflow.bitmap.mark(0, 1) }
 
-  all_fit = overflow.bitmap.count <= @ring.room()
+  marked = overflow.bitmap.count
+  most = if marked <= @ring.room() {
+    marked
+  } else {
+    overflow.pace.allow_piece(piece_blocks, marked, @ring.room(), @ring.capacity())
+  }
 
-  // Pieces leave half of the ring free, or they could keep the last group from ever fitting.
-  room_for_pieces = @ring.capacity().ceil_div(2) - @ring.used()
-  most = if all_fit { overflow.bitmap.count } else { min(piece_blocks, room_for_pieces) }
-  if most <= 0 { return false }
+  if most == 0 { return false }
 
   start = @ring.end
   copy_marked(edit @ring, edit overflow.bitmap, edit overflow.empty_afar, disk, most)

@@ -98,9 +98,10 @@ fn Setup.carry(self, edit link: Link) {
   link.tick()
 }
 
-// How long a sixth of the link takes to carry the disk twice.
+// A trip for each frame that was lost, and time for a sixth of the link to carry the disk twice.
 fn Setup.ample_ms(self) -> Int {
-  (12 * block_count).ceil_div(@most_blocks_per_trip()) * @trip_ms()
+  lost_frames = if @is_first_copy { 0 } else { min(@ring_blocks, @window_blocks) }
+  (lost_frames + (12 * block_count).ceil_div(@most_blocks_per_trip())) * @trip_ms()
 }
 
 test "a pair with a sixth to spare catches up while writes go on" (setup: Setup, is_bursty: Bool) {
@@ -117,7 +118,9 @@ test "a pair with a sixth to spare catches up while writes go on" (setup: Setup,
       expect link.ms < deadline_ms
       due = writes_per_trip * (if is_bursty { link.ms.round_up(trip_ms) } else { link.ms })
         / trip_ms
-      link.write_at_random(due - replace(edit written, due))
+
+      // Random writes would be easier, since some would land on blocks that are already marked.
+      for number in replace(edit written, due)..due { link.write(number * 7 % block_count) }
       setup.carry(edit link)
     }
   }

@@ -23,6 +23,9 @@ pub data Link {
   // The blocks and the runs that the answers so far have covered.
   blocks_answered: Int = 0,
   runs_answered: Int = 0,
+  // The furthest that the frames have got, and the position of a question that has had no reply.
+  blocks_sent: Int = 0,
+  open_question: Size? = none,
 }
 
 // If `starts_full`, the journal starts from a disk with no empty block.
@@ -63,6 +66,7 @@ pub fn Link.deliver(edit self) {
     if wire.has_reply_tag(answer) {
       reply = wire.read_reply(answer, @volume)
       @runs_answered = max(@runs_answered, reply.answer.position + reply.runs.size)
+      if @open_question == reply.answer.position { @open_question = none }
     } else {
       @blocks_answered = wire.read_ack(answer, @volume).position
     }
@@ -78,9 +82,20 @@ pub fn Link.send(edit self, is_lost: Bool = false) -> Bool {
   var message = List<u8>()
   if not @journal.next_frame(edit message, @now) { return false }
   @frames += 1
+  if wire.has_question_tag(message) {
+    @open_question = wire.read_question(message, @volume).position
+  } else {
+    frame = wire.read_frame(message, @volume)
+    @blocks_sent = max(@blocks_sent, frame.position + frame.block_count())
+  }
+
   arrives_ms = @ms + @round_trip_ms.ceil_div(2)
   if not is_lost { @outward.push_back(InTransit { message, arrives_ms }) }
   true
+}
+
+pub fn Link.has_unacknowledged_frames(self) -> Bool {
+  @blocks_sent > @blocks_answered or @open_question is not none
 }
 
 pub fn Link.tick(edit self) {

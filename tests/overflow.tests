@@ -19,7 +19,7 @@ test "writes that don't fit go to the bitmap, and follow the ring's groups" {
 test "a write that's larger than the ring appears all at once" {
   var sites = Sites(Options { ring_blocks: 4 })
   sites.write(0, "abcdefghij")
-  expect sites.drain() == ["", "", "", "abcdefghij"]
+  expect sites.drain() == ["", "", "abcdefghij"]
 }
 
 test "blocks that change during a catch-up never show as a mixture" {
@@ -27,14 +27,14 @@ test "blocks that change during a catch-up never show as a mixture" {
   sites.write(0, "aaaaa")
   sites.carry()
   sites.write(0, "bbbbb")
-  expect sites.drain() == ["", "", "", "bbbbb"]
+  expect sites.drain() == ["", "", "bbbbb"]
 }
 
 test "the exposure counts from the bitmap's first write until the catch-up is applied" {
   var sites = Sites(Options { ring_blocks: 2 })
-  sites.write(0, "abcd")
+  sites.write(0, "abcdef")
   sites.now += 5s
-  sites.write(0, "efgh")
+  sites.write(0, "ghijkl")
   for _ in 0..2 {
     sites.carry()
     expect sites.exposure() == 5s and not sites.journal.is_caught_up()
@@ -43,7 +43,7 @@ test "the exposure counts from the bitmap's first write until the catch-up is ap
   last = sites.send() else panic("no frame")
   expect sites.journal.status().bitmap_blocks == 0 and sites.exposure() == 5s
   sites.deliver(last)
-  expect sites.far() == "efgh" and sites.exposure() == 0s
+  expect sites.far() == "ghijkl" and sites.exposure() == 0s
 }
 
 // The window would let pieces fill the ring, since the link always has several on their way.

@@ -82,9 +82,8 @@ test "something new is answered in every four timeouts" (setup: Setup, runs: Lis
     }
 
     before = replace(edit answered, link.blocks_answered + link.runs_answered)
-    status = link.journal.status()
-    is_waiting = status.sending_groups > 0 or status.has_no_copy_yet
-    waiting_ms = if is_waiting and answered == before { waiting_ms + 1 } else { 0 }
+    is_waiting = link.has_unacknowledged_frames() and answered == before
+    waiting_ms = if is_waiting { waiting_ms + 1 } else { 0 }
     expect waiting_ms <= 4 * timeout_ms
     link.tick()
   }
