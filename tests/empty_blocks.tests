@@ -14,9 +14,7 @@ fn settle(edit sites: Sites) -> Traffic {
     expect sites.mirror.image() == before
     sites.deliver(message)
     traffic.bytes += message.size
-    if wire.has_question_tag(message) { continue }
-    frame = wire.read_frame(message, sites.volume)
-    for index in 0..frame.block_count() { traffic.blocks.push(frame.entry(index).0) }
+    if not wire.has_question_tag(message) { traffic.blocks += sites.blocks_in(message) }
   }
 
   expect sites.mirror.image() == sites.journal.image() and sites.journal.is_caught_up()

@@ -1,6 +1,7 @@
 // Two sites with a tiny disk, for the examples in this folder. Each block is one letter.
 
 import farcopy { Count, Journal, Mirror, Options, Volume }
+import /core/wire
 
 pub data Sites { volume: Volume, journal: Journal, mirror: Mirror, now: MonotonicTime }
 
@@ -39,6 +40,11 @@ pub fn Sites.send_all(edit self) -> List<List<u8>> {
   var frames = List<List<u8>>()
   while @send() is some(frame) { frames.push(frame) }
   frames
+}
+
+pub fn Sites.blocks_in(self, message: [u8]) -> List<Int> {
+  frame = wire.read_frame(message, @volume)
+  List.filled_by(frame.block_count(), index => Int(frame.entry(index).0))
 }
 
 pub fn Sites.deliver(edit self, frame: [u8]) { @journal.acknowledge(@mirror.receive(frame), @now) }

@@ -1,0 +1,37 @@
+// Small groups share a frame.
+
+import farcopy { Options }
+import ./link { Link }
+import ./sites { Sites }
+
+test "a light load keeps up on a link that takes five frames a second" {
+  set_time_limit(120s)
+  ms_between_writes = each(125, 10)
+  var link = Link(100_000)
+  while link.ms < 3_600_000 {
+    if link.ms % ms_between_writes == 0 { link.write_at_random(1) }
+    link.deliver()
+    if link.ms % 200 == 0 { _ = link.send() }
+    expect link.seconds_at_risk() <= 1
+    link.tick()
+  }
+}
+
+test "groups share a frame for as long as they fit whole" {
+  var sites = Sites(Options { frame_blocks: 3, resend_after: 1m }, block_count: 8)
+  for (block, letters) in [(0, "a"), (1, "b"), (2, "cd"), (4, "e")] {
+    sites.write(block, letters)
+    sites.now += 1s
+  }
+
+  frames = sites.send_all()
+  expect frames.map(frame => sites.blocks_in(frame)) == [[0, 1], [2, 3, 4]]
+
+  sites.deliver(frames[0])
+  expect sites.far() == "ab" and sites.mirror.applied_writes == 2
+  expect sites.journal.seconds_at_risk(sites.now) == 2
+
+  sites.deliver(frames[1])
+  expect sites.far() == "abcde" and sites.mirror.applied_writes == 4
+  expect sites.journal.is_caught_up()
+}
