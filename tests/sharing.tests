@@ -35,3 +35,36 @@ test "groups share a frame for as long as they fit whole" {
   expect sites.far() == "abcde" and sites.mirror.applied_writes == 4
   expect sites.journal.is_caught_up()
 }
+
+type Few = Int where 1 <= it <= 6
+type FrameSize = Int where 1 <= it <= 12
+
+// Each write is a group of its own, and they often overlap.
+test "no frame leaves behind a group that would have fit" (
+  writes: List<(Few, Few)>,
+  frame_blocks: FrameSize,
+) {
+  var sites = Sites(Options { frame_blocks, group_interval: 0s }), moments: List<Text> = [""]
+  for number, (block, count) in writes {
+    sites.write(block, "{number % 10}".repeat(count))
+    moments.push(sites.near())
+  }
+
+  while not sites.journal.is_caught_up() {
+    first = sites.mirror.applied_writes
+    var sizes = List<Int>()
+    while sites.mirror.applied_writes == first {
+      frame = sites.frame()
+      sizes.push(sites.blocks_in(frame).size)
+      sites.deliver(frame)
+      expect sites.far() == moments[sites.mirror.applied_writes]
+    }
+
+    // Whole groups left in as few frames as would hold them, and several only if that's one.
+    end = sites.mirror.applied_writes
+    blocks = writes[first..end].sum(write => write.1)
+    expect sizes.sum() == blocks and sizes.size == blocks.ceil_div(frame_blocks)
+    expect sizes.all(size => size <= frame_blocks) and (sizes.size == 1 or end == first + 1)
+    if writes.get(end) is some(next) { expect blocks + next.1 > frame_blocks }
+  }
+}
