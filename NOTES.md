@@ -49,6 +49,7 @@ Over a link that works, for a journal that's asked for frames:
 - Sending pauses while a quarter of the ring is unacknowledged, and starts over from the first unacknowledged block after a second with no progress. Both are options.
 - A frame that's sent again goes twice in a row if it's the first unacknowledged one, or has been sent again before. If it was also the last frame to be sent, that counts as the first of the two.
 - If `next_frame` is passed a time from before the wait for an acknowledgment began, the wait begins again at that time.
+- When an unsent group leaves, those behind it share its frame, in order, for as long as they all fit whole. A group that needs several frames shares none. Those that share become one group in the status, keep all their blocks, and show as the last of their moments. Nothing waits for a frame to fill.
 - While the ring is over half full and has just one unsent group, that group takes every write, however old it is.
 - A catch-up from the bitmap always ends once the marked blocks fit in half of the ring, even if they keep being rewritten. It uses the whole ring, but lets half of that empty if writes are outrunning it and the marked blocks would then have a chance to fit.
 - A round trip lasts until the journal is next asked for a frame after the answer.

@@ -22,7 +22,8 @@ import ./image { Image, blank, blocks_of, empty_block, written }
 import ./pace { Pace }
 import ./ring { Ring, image_in_parts, same_images }
 
-// A run of the ring's entries, in which no block appears twice.
+// A run of the ring's entries. No block appears twice, unless it's made of groups that share a
+// frame.
 pub data Group {
   start: Size,
   end: Size,
@@ -336,9 +337,9 @@ fn merged_in_pairs(edit ring: Ring, groups: [Group], boundary: Size) -> Deque<Gr
   merged
 }
 
-// Fixes the contents of the next group, so that it can be sent. Returns false if there isn't one
-// yet.
-pub fn Backlog.begin_sending(edit self, disk: Disk, piece_blocks: Count) -> Bool {
+// Fixes the contents of the next group, along with those that can share its frame, so that it can
+// be sent. Returns false if there isn't one yet.
+pub fn Backlog.begin_sending(edit self, disk: Disk, frame_blocks: Count) -> Bool {
   proved require disk.blocks() == @latest() and disk.block_size == @ring.block_size()
   claim @history == old @history
   claim @counts_all_of(old self)
@@ -347,11 +348,25 @@ pub fn Backlog.begin_sending(edit self, disk: Disk, piece_blocks: Count) -> Bool
   claim @blocks_left() <= (old self).blocks_left()
   claim result or @is_empty() or not @sending.is_empty()
 
-  group = @unsent.pop_front() else return @begin_sending_overflow(disk, piece_blocks)
+  @join_first_groups(frame_blocks)
+  group = @unsent.pop_front() else return @begin_sending_overflow(disk, frame_blocks)
   prove every later in @unsent.items() { group.last_write() < later.last_write() }
   @sending.push_back(group)
   @applied = proof_only(applied_through(@applied, group))
   true
+}
+
+// Joins the unsent groups to the first, in order, while they come to at most this many blocks.
+fn Backlog.join_first_groups(edit self, most_blocks: Count) {
+  claim identical(self, Backlog { ..old self, unsent: @unsent })
+  claim @counts_all_of(old self)
+
+  while @unsent.size > 1 and @unsent[1].end - @unsent[0].start <= most_blocks {
+    decreases @unsent.size
+
+    @unsent[1] = @unsent[0].joined_with(@unsent[1])
+    @unsent.pop_front()
+  }
 }
 
 // Makes the next group from changed blocks. Unless they all fit in the ring, it's a piece of at

@@ -25,7 +25,8 @@ pub data Options {
   // How long a waiting group takes new writes before the next one begins. A group never waits for
   // this if the link is ready for it.
   group_interval: Duration = 100ms,
-  // The most blocks in one frame. A larger group is sent as several frames.
+  // The most blocks in one frame. A larger group is sent as several frames, and smaller ones that
+  // are waiting share one.
   frame_blocks: Count = 64,
   // Sending pauses while this many blocks are unacknowledged, so that the groups behind them can
   // still be merged. It should cover the link's round trip. The default is a quarter of the ring.
