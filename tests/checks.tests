@@ -1,0 +1,55 @@
+// An idle journal checks on its mirror.
+
+import farcopy { Mirror }
+import ./sites { Sites }
+
+fn settled() -> Sites {
+  var sites = Sites(block_count: 8)
+  sites.write(0, "ab")
+  expect sites.drain() == ["ab"]
+  sites
+}
+
+fn expect_all_is_well(sites: Sites) {
+  expect sites.journal.is_caught_up() and sites.journal.writes == 1 and sites.exposure() == 0s
+  expect sites.journal.status() == settled().journal.status()
+  expect sites.near() == "ab" and sites.far() == "ab" and sites.mirror.applied_writes == 1
+}
+
+test "an idle journal makes a check each minute, which changes nothing" {
+  var sites = settled()
+  for is_lost in [true, false, false] {
+    sites.now += 59s
+    expect sites.send() is none
+    expect_all_is_well(sites)
+
+    sites.now += 1s
+    frame = sites.frame()
+    expect sites.blocks_in(frame).is_empty() and sites.send() is none
+    expect_all_is_well(sites)
+
+    if not is_lost { sites.deliver(frame) }
+    expect_all_is_well(sites)
+  }
+}
+
+test "a journal that has taken no write makes no check" {
+  var sites = Sites(block_count: 8)
+  expect sites.send() is none
+  sites.now += 1h
+  expect sites.send() is none
+}
+
+test "a check finds that the mirror has restarted" {
+  var sites = settled()
+  start = sites.now
+  sites.mirror = Mirror(sites.volume)
+  sites.now += 59s
+  expect sites.drain().is_empty() and sites.journal.is_caught_up()
+
+  sites.now += 1s
+  _ = sites.drain()
+  expect sites.far() == "" and sites.mirror.applied_writes == 0
+  expect sites.journal.seconds_at_risk(start + 24h) == 86_400
+  expect sites.journal.status().is_copy_lost and not sites.journal.is_caught_up()
+}
