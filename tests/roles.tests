@@ -20,6 +20,7 @@ type Start = from_zeros | from_disk | as_mirror
 type Step =
   | write(Place, u8)
   | wait(u8)
+  | wait_a_minute
   | send(Place)
   | deliver(Place, u8)
   | change_role(Place)
@@ -39,6 +40,8 @@ data JournalLife {
   // The blocks of its first copy so far, with their contents, and whether that has all been sent.
   copied: List<(Int, u8)> = [],
   has_sent_copy: Bool = false,
+  // The earliest time that it has been asked with, from its last frame on.
+  quiet_since: MonotonicTime = MonotonicTime.distant_past(),
 }
 
 // `former` is the journal that it was.
@@ -78,6 +81,7 @@ fn World.step(edit self, step: Step) {
   match step {
     :write(place, pick) => @write(place, pick)
     :wait(tenths) => @now += 100ms * (Int(tenths) - 50)  // Time may go back too.
+    :wait_a_minute => @now += 1m
     :send(place) => @send(place)
     :deliver(place, back) => if @sites[place] is :main(_, _) {
       if recent(@answers, back) is some(answer) { @answer(place, answer) }
@@ -194,11 +198,26 @@ fn World.write(edit self, place: Place, pick: u8) {
 fn World.send(edit self, place: Place) {
   :main(journal, _) = edit @sites[place] else return
   var bytes = List<u8>()
-  if not journal.next_frame(edit bytes, @now) { return }
+  has_frame = journal.next_frame(edit bytes, @now)
   :main(_, number) = @sites[place] else return
+  @check_idling(if has_frame { bytes } else { none }, number)
+  if not has_frame { return }
   @check_blocks_sent(bytes, @journals[number])
   @check_empty_blocks(bytes, number)
   @frames.push(Frame { bytes, journal: number })
+}
+
+// A frame with no block is made just when a journal that has written and caught up has been quiet
+// for a minute.
+fn World.check_idling(edit self, frame: List<u8>?, journal: Size) {
+  edit life = @journals[journal]
+  is_check = frame is some(bytes)
+    and not wire.has_question_tag(bytes)
+    and wire.read_frame(bytes, volume).block_count() == 0
+  is_settled =
+    0 < life.confirmed and life.confirmed == life.writes.size and not life.has_heard_another
+  expect is_check == (is_settled and @now - life.quiet_since >= 1m)
+  life.quiet_since = if frame is none { min(life.quiet_since, @now) } else { @now }
 }
 
 // A first copy has an empty block only if that replaces something, or is all of its last frame.
@@ -309,6 +328,19 @@ fn World.heal(edit self, near: Place, far: Place) {
   expect @sites[far] is :far(site, _) and site.image() == @journals[journal].disk()
 }
 
+// The mirror restarts. Whatever its journal was doing, and with no more writes, one frame a minute
+// later is enough for it to know.
+fn World.lose_copy(edit self, near: Place, far: Place) {
+  :main(_, journal) = @sites[near] else return
+  if @journals[journal].own_mirror is none { return }
+
+  for step in [Step.restart(far, :as_mirror), :send(near), :wait_a_minute] { @step(step) }
+  @frames.clear()
+  @answers.clear()
+  for step in [Step.send(near), :deliver(far, 0), :deliver(near, 0)] { @step(step) }
+  expect @sites[near] is :main(site, _) and site.status().is_copy_lost
+}
+
 test "no site is misled, whichever roles they take" (
   ring: RingSize,
   frame: FrameSize,
@@ -321,6 +353,18 @@ test "no site is misled, whichever roles they take" (
   for near in 0..3 {
     for far in 0..3 { world.heal(near, far) }
   }
+}
+
+test "a lost copy is noticed within a minute" (
+  ring: RingSize,
+  frame: FrameSize,
+  steps: List<Step>,
+) {
+  var world = World(ring, frame, 1, :from_disk)
+  world.heal(0, 1)
+  for step in steps { world.step(step) }
+  near = each(0..3)
+  world.lose_copy(near, (near + 1) % 3)
 }
 
 // Generated lists seldom get as far as a rejoin. Here most steps go to two sites, which change
@@ -347,6 +391,7 @@ test "two sites change roles many times" (
   }
 
   world.heal(near, far)
+  world.lose_copy(near, far)
 }
 
 fn World.can_take_over(self, place: Place) -> Bool {
@@ -362,6 +407,7 @@ fn World.wander(edit self, edit rng: random.Rng, near: Place, far: Place, most_s
     back = u8(rng.below(if rng.chance(0.1) { 256 } else { 2 }))
     if rng.chance(load) { @step(:write(place, u8(rng.below(256)))) }
     if rng.chance(0.1) { @step(:wait(u8(rng.below(256)))) }
+    if rng.chance(0.02) { @step(:wait_a_minute) }
     @step(if rng.chance(0.4) { :send(place) } else { :deliver(place, back) })
   }
 }
