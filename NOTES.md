@@ -58,6 +58,8 @@ Over a link that works, for a journal that's asked for frames:
 - The mirror answers a frame even if it's repeated, early or dropped.
 - A new mirror belongs to the first journal whose frame it answers. It refuses any other journal's frames, and a journal refuses an answer that was meant for another, both with `wrong_journal`. Damage and another volume are reported first.
 - A journal belongs to the first mirror whose answer it accepts, even one that frees nothing. Any other mirror's answer frees nothing, and means that the copy is lost for good. The journal is then never caught up, and its exposure is the age of the oldest write that it ever took. Otherwise it goes on as before.
+- A journal that has taken a write, and has caught up, makes a check when it's asked for a frame a minute or more after its last one. Asking with a time from before that minute began starts the minute again. So one whose copy is lost makes none.
+- A check is a frame with no block, and is answered or refused like any other. Another mirror's answer means that the copy is lost. Its own mirror's answer, or none, changes nothing, and a lost check waits for the next minute.
 - A message for another volume is refused, and so is an acknowledgment of blocks that were never sent. A refused message ties no site to another.
 - A mirror with applied writes can take over. It becomes a journal whose starting disk is the one that it showed, and drops what was held back or early. One with none is refused, and carries on.
 - A journal that took over first asks its mirror which blocks it needs, and sends none until it has heard them all. No answer is longer than a full frame, and a lost question or answer waits for the timeout.

@@ -18,6 +18,7 @@ pub type Early {
     wire.is_frame(kept.message, @volume)
       and wire.delivery(kept.message, @volume).position == position
       and wire.delivery(kept.message, @volume).entries.size == kept.block_count
+      and kept.block_count > 0
   }
   claim every method { @volume == old @volume }
 
@@ -47,7 +48,7 @@ pub fn Early.new(volume: Volume) -> Early {
 // Keeps the message that `frame` was read from, if there's room. The journal's ring has every block
 // that its own mirror lacks, so only another mirror, such as a restarted one, runs out.
 pub fn Early.keep(edit self, message: [u8], frame: Frame) {
-  proved require wire.is_frame(message, @volume)
+  proved require wire.is_frame(message, @volume) and frame.block_count() > 0
   proved require frame.delivery() == wire.delivery(message, @volume)
   spec is_kept = (old self).has_room_for(frame.delivery())
   claim every position: Int {

@@ -19,6 +19,9 @@ pub type Count = disk.Count
 pub type BadMessage = wire.BadMessage
 pub type Timeout = Duration where it > 0s
 
+// How long a journal that has caught up goes without a frame, before it checks on its mirror.
+const check_after = 1m
+
 pub data Options {
   // How many blocks the ring holds.
   ring_blocks: Count = 4096,
@@ -115,6 +118,8 @@ pub unique type Journal {
   doubling: Doubling = Doubling {},
   // When the wait for the next acknowledgment began.
   waiting_since: MonotonicTime = MonotonicTime.distant_past(),
+  // When the wait for the next check began, which is normally when the last frame was made.
+  quiet_since: MonotonicTime = MonotonicTime.distant_past(),
   // The mirror that it belongs to, which is the first whose answer it accepted.
   mirror_id: SiteId? = none,
   is_copy_lost: Bool = false,
@@ -305,13 +310,32 @@ pub fn Journal.write(edit self, first_block: Int, data: [u8], now: MonotonicTime
 
 // Replaces `frame` with the next message for the mirror, or returns false if there's none to send
 // now. Call it only when the link can take a frame, since a group can't be merged once it has begun
-// to leave.
+// to leave. Keep calling it once the journal has caught up, since it then checks on its mirror.
 pub fn Journal.next_frame(edit self, edit frame: List<u8>, now: MonotonicTime) -> Bool {
   claim never panics except [counted_up]
   claim terminates
   claim @writes == old @writes and @image() == (old self).image()
 
-  if @is_asking() { @next_question(edit frame, now) } else { @next_blocks(edit frame, now) }
+  has_frame = if @is_asking() {
+    @next_question(edit frame, now)
+  } else {
+    @next_blocks(edit frame, now) or @next_check(edit frame, now)
+  }
+
+  @quiet_since = if has_frame { now } else { min(@quiet_since, now) }
+  has_frame
+}
+
+// Makes a frame with no block, if one is due. Its answer shows whether the mirror has restarted.
+fn Journal.next_check(self, edit frame: List<u8>, now: MonotonicTime) -> Bool {
+  proved require not @is_asking()
+  claim if result {
+    wire.is_frame(frame, @volume) and @stands_by(wire.delivery(frame, @volume))
+  }
+
+  if @writes == 0 or not @is_caught_up() or now - @quiet_since < check_after { return false }
+  fill_frame(edit frame, @volume, @sender(), @backlog.ring, @sent, @sent, none)
+  true
 }
 
 // Whether it has yet to hear all the blocks that its mirror needs.
@@ -432,7 +456,8 @@ fn fill_frame(
   to: Size,
   completes: Size?,
 ) {
-  proved require ring.start <= from < to <= ring.end and completes != 0
+  proved require ring.start <= from <= to <= ring.end
+  proved require completes != 0 and (from < to or completes is none)
   proved require ring.block_size() == volume.block_size and ring.block_count() == volume.block_count
   claim wire.is_frame(frame, volume)
   claim wire.delivery(frame, volume) == sender.delivery(from, completes, ring.log[from..to])

@@ -198,6 +198,10 @@ fn World.send(edit self) {
   var frame = List<u8>()
   if not @journal.next_frame(edit frame, @now) { return }
   @frames.push(frame)
+  if wire.read_frame(frame, @journal.volume).block_count() == 0 {
+    expect @journal.is_caught_up()
+    return
+  }
 
   group = @journal.backlog.sending.last() else panic("a frame left with no group")
   if group.start == (@departures.last()?.group.end else 0) {

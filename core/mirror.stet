@@ -215,11 +215,11 @@ fn Mirror.receive_blocks(edit self, message: [u8]) -> List<u8> fails BadMessage 
   @join(journal_id, frame.sender.predecessor)
 
   // Blocks that were chosen for another mirror's disk would make a mixture of this one. It still
-  // answers, so that the journal hears that there are two.
-  is_addressed = (frame.sender.recipient else @id) == @id
-  if is_addressed and frame.position > @received {
+  // answers, so that the journal hears that there are two. That's all that a check is for.
+  has_own_blocks = frame.block_count() > 0 and (frame.sender.recipient else @id) == @id
+  if has_own_blocks and frame.position > @received {
     @early.keep(message, frame)
-  } else if is_addressed and frame.position == @received {
+  } else if has_own_blocks and frame.position == @received {
     @take_next(frame)
     while @early.take_at(@received) is some(kept) {
       invariant @progress().through(old @early) == before.after(delivery).through(old @early)

@@ -45,6 +45,14 @@ test "a mirror that missed the start keeps no more early blocks than the ring ho
   expect mirror.deliver(0, none, [(0, "aa")]) == 1 + ring_blocks
 }
 
+test "a check is answered, and never takes the place of an early frame" {
+  var mirror = Mirror.new(volume)
+  for position in 0..3 { expect mirror.deliver(position, none, []) == 0 }
+  expect mirror.deliver(1, 2, [(1, "bb")]) == 0
+  expect mirror.deliver(0, 1, [(0, "aa")]) == 2
+  expect mirror.shows() == "aabb.."
+}
+
 test "an early frame ties the mirror to its journal" {
   var mirror = Mirror.new(volume), stranger = List<u8>()
   expect mirror.deliver(1, 2, [(1, "bb")]) == 0

@@ -18,7 +18,9 @@
 //   8 bytes   how many blocks the journal's ring holds
 //   8 bytes   0, or if the journal took over, the id of the one that it took over from
 //   8 bytes   0, or the id of the only mirror that may take these blocks
-//   the rest  one or more blocks, each as its number in 4 bytes and then its contents
+//   the rest  the blocks, each as its number in 4 bytes and then its contents
+//
+// A frame with no block is a check, which only asks for an answer. It completes no write.
 
 part question, specs/question, specs/wire
 
@@ -164,7 +166,7 @@ pub fn read_frame(message: [u8], volume: Volume) -> Frame fails BadMessage {
   recipient = id_at(body, recipient_start - header_size)
   entries = body[entries_start - header_size..]
   entry_size = number_size + volume.block_size
-  if entries.is_empty() or entries.size % entry_size != 0 { fail :malformed }
+  if (entries.is_empty() and writes != 0) or entries.size % entry_size != 0 { fail :malformed }
 
   // The checksum alone could miss a cut, since a block's contents can give it any value.
   if entries.size / entry_size != count { fail :damaged }

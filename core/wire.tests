@@ -48,6 +48,8 @@ test "the format, worked by hand" {
   expect sample() == by_hand("FCF4", place + counts + "00".repeat(16) + blocks)
   expect frame_of(volume, 5, 9, [(3, "ab"), (0, "cd")], heir)
     == by_hand("FCF4", place + counts + "0e0f000000000000" + "0c0d000000000000" + blocks)
+  expect frame_of(volume, 5, none, [])
+    == by_hand("FCF4", place + "00".repeat(16) + "0600000000000000" + "00".repeat(16))
   expect ack_of(5) == by_hand("FCA2", place + "0c0d000000000000")
 }
 
@@ -87,6 +89,10 @@ test "a frame with fewer or more blocks than it states is refused, even with a g
   whole = sample()[..sample().size - checksum_size]
   last_block = whole.size - number_size - volume.block_size
   expect read_frame(sealed(whole[..last_block]), volume) fails :damaged
+  expect read_frame(
+    sealed(frame_of(volume, 5, none, [(3, "ab")])[..entries_start]),
+    volume,
+  ) fails :damaged
   expect read_frame(sealed(concat([whole, whole[last_block..]])), volume) fails :damaged
 }
 

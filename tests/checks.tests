@@ -53,3 +53,27 @@ test "a check finds that the mirror has restarted" {
   expect sites.journal.seconds_at_risk(start + 24h) == 86_400
   expect sites.journal.status().is_copy_lost and not sites.journal.is_caught_up()
 }
+
+test "the minute runs from the last frame, or from an earlier time that's passed since" {
+  var sites = settled()
+  if each(true, false) {
+    sites.now += 30s
+    sites.put(2, "c")
+  } else {
+    sites.now -= 24h
+    expect sites.send() is none
+  }
+
+  sites.now += 1m - 1us
+  expect sites.send() is none
+  sites.now += 1us
+  expect sites.send() is not none
+}
+
+test "a check is refused like any other frame" {
+  var sites = settled(), stranger = settled()
+  sites.now += 1m
+  frame = sites.frame()
+  expect stranger.mirror.receive(frame) fails :wrong_journal
+  expect sites.mirror.receive(frame[1..]) fails :damaged
+}

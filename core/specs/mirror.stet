@@ -36,9 +36,9 @@ internal spec fn Mirror.stands_by(self, page: wire.Page) -> Bool {
       or (0 <= page.position and end <= @needs.size and page.runs == @needs[page.position..end]))
 }
 
-// Whether a frame's blocks are for any mirror, or for this one.
+// Whether a frame has blocks, which are for any mirror or for this one.
 internal spec fn Mirror.may_take(self, frame: Delivery) -> Bool {
-  frame.recipient == 0 or frame.recipient == @id
+  frame.entries.size > 0 and (frame.recipient == 0 or frame.recipient == @id)
 }
 
 // The position of the next block that's expected.

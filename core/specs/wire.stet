@@ -38,7 +38,8 @@ pub spec fn is_frame(message: [u8], volume: Volume) -> Bool {
 }
 
 pub spec fn can_deliver(delivery: Delivery, volume: Volume) -> Bool {
-  delivery.entries.size > 0 and every entry in delivery.entries { entry.block < volume.block_count }
+  (delivery.entries.size > 0 or delivery.writes == 0)
+    and every entry in delivery.entries { entry.block < volume.block_count }
 }
 
 pub spec fn delivery(message: [u8], volume: Volume) -> Delivery {
