@@ -122,15 +122,18 @@ Neither site saves anything, so a restarted one begins with a disk of zeros. A m
 3. **The bitmap.** If a write still doesn't fit, it and later ones only mark their blocks. Once the ring's groups have left, the marked blocks are read from the main disk and sent. The mirror holds them back until all that are still marked fit in the ring as one last group, and then applies them together.
 
 ## Speed and memory
-Build bench/main.stet like the demo. With the arguments `2048 256 4096`, it makes random 4 KiB writes to a 2 GiB disk with a 256 MiB ring. On one core of a server, with both sites' work counted:
+Build bench/main.stet like the demo. With the arguments `2048 256 4096`, it makes random 4 KiB writes to a 2 GiB disk with a 256 MiB ring, and then a first copy. It times every call until the copy has caught up. These are from several runs on one core of a server, with both sites' work counted:
 
-| Load | Time per write | Longest pause |
-|-|-|-|
-| The link keeps up | 3.3 µs | 1 ms |
-| A slow link, with merging | 1.7 µs | 7 ms |
-| A slow link, with the bitmap | 1.2 µs | 38 ms |
+| Load | Time per write | The journal's longest call | The mirror's longest call | The same, without huge pages |
+|-|-|-|-|-|
+| The link keeps up | 2.5 µs | 1 ms | 1 ms | 3 ms |
+| A slow link, with merging | 0.8 µs | 2 ms | 10 ms | 6 ms |
+| A slow link, with the bitmap | 1.2 µs | 27 ms | 0.2 s | 1.7 s |
+| A first copy of a full disk | | 19 ms | 0.4 s | 1.0 s |
 
-Most of that time is spent copying blocks. A merge copies none, but the last group of a catch-up copies up to a ring of them in one call.
+**The longest pause is the call of `receive` that ends a first copy or a catch-up, and it can be longer than the timeout.** A user has measured 1.8 s for that first copy. The call copies every block that was held back into the far disk, so it grows in step with their total size, up to the whole disk, and a smaller ring doesn't shorten it. It's slowest where the far disk's memory has never been touched, and in a rejoin it also empties the blocks that the old site asked for. Allow a second for each GiB. If the timeout passes meanwhile, the journal just sends some frames again.
+
+The rest of the time is also mostly spent copying blocks. A merge copies none, but the journal copies up to a ring of them in one call, for the last group of a catch-up.
 
 A first copy has to read each empty block, and one call of `next_frame` passes over a whole stretch of them. On a 2 GiB disk that's all empty, that call took 71 ms. With a tenth of the disk in use, the frames came to 205 MiB, and the pair peaked at 429 MiB more than the main disk, since the mirror's empty blocks were never touched.
 

@@ -14,36 +14,89 @@ table Load   | title: Str           | is_within_ring: Bool | link_blocks: Int {
   overflow   | "slow link, bitmap"  | false                | 8
 }
 
-fn time_load(load: Load, volume: Volume, ring_blocks: Count) {
-  var journal =
-    Journal(volume, Options { ring_blocks, frame_blocks: load.link_blocks, group_interval: 1ms })
-  var mirror = Mirror(volume), rng = random.new(1), frame = List<u8>()
-  var data = rng.bytes(volume.block_size), longest_round = 0s
-  busy_blocks = if load.is_within_ring { ring_blocks.ceil_div(8) } else { volume.block_count }
+type Call = start | write | next_frame | receive | acknowledge
 
-  start = Clock.monotonic()
-  while journal.writes < 4 * volume.block_count {
-    now = Clock.monotonic()
+// Each lap begins where the one before ended, so no pause can fall between two.
+type Stopwatch { now: MonotonicTime, longest: List<Duration> }
+
+fn Stopwatch.new() -> Stopwatch {
+  Stopwatch { now: Clock.monotonic(), longest: List.filled(Call.all.size, 0s) }
+}
+
+fn Stopwatch.lap(edit self, call: Call) {
+  began = replace(edit @now, Clock.monotonic())
+  @longest[Int(call)] = max(@longest[Int(call)], @now - began)
+}
+
+type Pair { journal: Journal, mirror: Mirror, watch: Stopwatch, frame: List<u8> = [] }
+
+fn Pair.new(volume: Volume, take journal: Journal, take watch: Stopwatch) -> Pair {
+  mirror = Mirror(volume)
+  watch.lap(:start)
+  Pair { journal, mirror, watch }
+}
+
+fn Pair.write(edit self, block: Int, data: [u8]) {
+  @journal.write(block, data, @watch.now)
+  @watch.lap(:write)
+}
+
+// Carries one frame there and its answer back, or returns false if there's none.
+fn Pair.carry(edit self) -> Bool {
+  has_frame = @journal.next_frame(edit @frame, @watch.now)
+  @watch.lap(:next_frame)
+  if not has_frame { return false }
+
+  answer = @mirror.receive(@frame)
+  @watch.lap(:receive)
+  @journal.acknowledge(answer, @watch.now)
+  @watch.lap(:acknowledge)
+  true
+}
+
+// Lets the copy catch up, and prints how long that took and the longest call of each kind.
+fn Pair.finish(edit self) {
+  start = @watch.now
+  while @carry() {}
+  if not @journal.is_caught_up() or @mirror.image() != @journal.image() {
+    panic("the disks differ")
+  }
+
+  calls = Call.all.map(call => "{call.name} {@watch.longest[Int(call)].micros().ceil_div(1000)} ms")
+  Console.print("  caught up in {(@watch.now - start).ms()} ms")
+  Console.print("  longest calls: {calls.join(", ")}")
+}
+
+fn time_load(load: Load, volume: Volume, ring_blocks: Count) {
+  options = Options { ring_blocks, frame_blocks: load.link_blocks, group_interval: 1ms }
+  busy_blocks = if load.is_within_ring { ring_blocks.ceil_div(8) } else { volume.block_count }
+  var rng = random.new(1)
+  var data = rng.bytes(volume.block_size)
+  watch = Stopwatch()
+  var pair = Pair(volume, Journal(volume, options), watch)
+
+  start = pair.watch.now
+  while pair.journal.writes < 4 * volume.block_count {
     for _ in 0..writes_per_round {
-      data.store_le64(0, u64(journal.writes))
-      journal.write(rng.below(busy_blocks), data, now)
+      data.store_le64(0, u64(pair.journal.writes))
+      pair.write(rng.below(busy_blocks), data)
     }
 
-    if journal.next_frame(edit frame, now) { journal.acknowledge(mirror.receive(frame), now) }
-    longest_round = max(longest_round, Clock.monotonic() - now)
+    _ = pair.carry()
   }
 
-  written = Clock.monotonic()
-  while journal.next_frame(edit frame, written) {
-    journal.acknowledge(mirror.receive(frame), written)
-  }
+  per_write = (pair.watch.now - start).micros() * 1000 / pair.journal.writes
+  Console.print("{load.title}: {per_write} ns a write")
+  pair.finish()
+}
 
-  drain_time = Clock.monotonic() - written
-  if not journal.is_caught_up() or mirror.image() != journal.image() { panic("the disks differ") }
-
-  per_write = (written - start).micros() * 1000 / journal.writes
-  writing = "{per_write} ns a write, longest round {longest_round.ms()} ms"
-  Console.print("{load.title.pad_end(20)}{writing}, drained in {drain_time.ms()} ms")
+fn time_first_copy(volume: Volume, ring_blocks: Count) {
+  contents = List.filled(volume.block_size * volume.block_count, u8(1))
+  watch = Stopwatch()
+  journal = Journal.starting_from(volume, contents, watch.now, Options { ring_blocks })
+  var pair = Pair(volume, journal, watch)
+  Console.print("first copy of a full disk")
+  pair.finish()
 }
 
 // Returns the volume and the ring's size in blocks, or none if the arguments make no sense.
@@ -64,5 +117,6 @@ fn main() -> u8 {
   }
 
   for load in Load.all { time_load(load, volume, ring_blocks) }
+  time_first_copy(volume, ring_blocks)
   0
 }
