@@ -386,7 +386,8 @@ fn Journal.next_blocks(edit self, edit frame: List<u8>, now: MonotonicTime) -> B
   proved require not @is_asking()
   claim @writes == old @writes and @image() == (old self).image()
   claim if result {
-    wire.is_frame(frame, @volume) and @stands_by(wire.delivery(frame, @volume))
+    delivery = wire.delivery(frame, @volume)
+    wire.is_frame(frame, @volume) and @stands_by(delivery) and delivery.entries.size > 0
   }
 
   // A wait runs out within the timeout, and then the first unacknowledged block is sent.

@@ -9,15 +9,17 @@
 // the first piece can leave, and by less than another while answers are awaited.
 const tolerated_rings = 2
 
+type Lead = Int where 0 <= it <= 6 * tolerated_rings * (1 << 56)
+
 pub type Pace {
   // How far the blocks written are ahead of five sixths of those in pieces, in sixths of a block.
   // It stops at the most that's tolerated.
-  lead: Size = 0,
+  lead: Lead = 0,
 }
 
 pub fn Pace.new() -> Pace { Pace {} }
 
-fn most_lead(ring_blocks: Size) -> Int { 6 * tolerated_rings * ring_blocks }
+fn most_lead(ring_blocks: Size) -> Lead { 6 * tolerated_rings * ring_blocks }
 
 pub fn Pace.note_write(edit self, blocks: Size, ring_blocks: Size) {
   @lead = min(@lead + 6 * blocks, most_lead(ring_blocks))

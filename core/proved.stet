@@ -218,6 +218,7 @@ pub fn Sites.send(edit self, take buffer: List<u8>, now: MonotonicTime) {
     } else {
       @frames.last() is some(last)
         and wire.delivery(last, @volume).position == @journal.acknowledged()
+        and wire.delivery(last, @volume).entries.size > 0
     }
   }
 
@@ -288,9 +289,17 @@ pub fn Sites.deliver_frame(edit self, message: [u8]) fails BadMessage {
   claim if not is_ours and (old @mirror).belongs_to(@journal.site_id()) { fails }
   claim if (old self).is_pair() and (is_ours or fails) { @is_pair() }
   claim identical(@journal, old @journal)
-  claim if (old self).is_pair() and is_ours and frame.position == @journal.acknowledged() {
+
+  spec has_blocks = frame.entries.size > 0
+  claim if (old self).is_pair()
+      and is_ours
+      and has_blocks
+      and frame.position == @journal.acknowledged() {
     @acks.last() is some(last) and wire.acknowledged(last) > @journal.acknowledged()
   }
+
+  // A check changes nothing that the mirror shows or holds back.
+  claim has_blocks or @mirror.progress() == (old @mirror).progress()
 
   ack = @mirror.receive(message)
   @acks.push(ack)
@@ -298,7 +307,7 @@ pub fn Sites.deliver_frame(edit self, message: [u8]) fails BadMessage {
   spec before = (old @mirror).progress()
   proof {
     if is_ours {
-      if @takes_blocks() and frame.position == before.position {
+      if @takes_blocks() and has_blocks and frame.position == before.position {
         stays_in_step(before, frame, (old @mirror).kept(), @journal, @first_disk())
       }
 
