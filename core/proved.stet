@@ -222,6 +222,12 @@ pub fn Sites.send(edit self, take buffer: List<u8>, now: MonotonicTime) {
     }
   }
 
+  claim every later: MonotonicTime { @journal.quiet_for(later) >= later - now }
+  claim if (old @journal).is_caught_up() and @journal.writes > 0 {
+    @journal.is_caught_up()
+      and @frames.size == old @frames.size + Int((old @journal).quiet_for(now) >= 1m)
+  }
+
   var frame = buffer
   has_frame = @journal.next_frame(edit frame, now)
   proof journal.frames_stay_true(old @journal, @journal, @frames, @volume)
@@ -413,4 +419,18 @@ pub fn Sites.retry(edit self, now: MonotonicTime, later: MonotonicTime) {
     @deliver_frame(@frames[@frames.size - 1])
     @deliver_ack(@acks[@acks.size - 1], later)
   }
+}
+
+// An idle journal learns that its mirror has been replaced, if it's asked for a frame, and again a
+// minute later, and that frame and its answer arrive.
+pub fn Sites.check_on_mirror(edit self, now: MonotonicTime, later: MonotonicTime) {
+  proved require @is_own_journal() and not @is_own_mirror()
+  proved require @journal.is_caught_up() and @journal.writes > 0 and later - now >= 1m
+  claim succeeds and @journal.has_lost_copy()
+
+  @send([], now)
+  next = @frames.size
+  @send([], later)
+  @deliver_frame(@frames[next])
+  @deliver_ack(@acks[@acks.size - 1], later)
 }

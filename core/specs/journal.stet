@@ -91,6 +91,9 @@ internal spec fn Journal.is_overdue(self, now: MonotonicTime) -> Bool {
   now - @waiting_since >= @timeout()
 }
 
+// How long it has gone without making a frame.
+internal spec fn Journal.quiet_for(self, now: MonotonicTime) -> Duration { now - @quiet_since }
+
 // Whether the exposure goes back to this time, and will until this write is acknowledged.
 internal spec fn Journal.counts(self, write: Int, time: MonotonicTime) -> Bool {
   @backlog.counts(write, time)
