@@ -1,7 +1,7 @@
 # Notes
 
 ## Open questions
-None.
+- Should new frames also go twice while a route is dead? Rule 11 keeps acknowledgments coming, but only for a window of blocks in every one or two timeouts, since each lost frame waits for one. Heavier writes outrun that, and the far disk then stands still: with the default options, 1,000 scattered writes a second got through and 2,000 didn't. For now no frame is sent again before a timeout, and the remedy is a larger ring and window.
 
 ## Rules that must always hold
 For a pair that never restarts:
@@ -26,7 +26,7 @@ Over a clean link, with no writes meanwhile:
 
 10. A new mirror's first copy carries each block that's in use once, and one empty block at most. A block is empty if all of its bytes are zero.
 
-Over a link that works, for a journal that's asked for frames:
+Over a link that works, for a journal that's asked for a frame at least once in each timeout:
 
 11. Losing one of two alternating routes never stops the copy. If the link never loses two frames in a row, and answers the others within the timeout, something new is acknowledged in every four timeouts.
 12. A pair with a sixth to spare catches up while writes go on. Once the link stops losing messages, a catch-up or a first copy ends under steady writes, if they come to at most five sixths of what the link carries, and a round trip's writes to at most five sixths of both the window and the ring.

@@ -19,7 +19,7 @@ fn main() {
   Console.print("{tokyo.seconds_at_risk(now + 2.5s)} s at risk")  // 3 s at risk
 
   // Ask for a frame whenever the link can take one. Keep asking, since that's also how a lost
-  // frame gets sent again.
+  // frame gets sent again, and how an idle journal checks on its mirror.
   var frame = List<u8>()
   while tokyo.next_frame(edit frame, now + 3s) {
     ack = osaka.receive(frame) catch _ { continue }  // A bad message is as good as a lost one.
@@ -112,14 +112,20 @@ Neither site saves anything, so a restarted one begins with a disk of zeros. A m
 - **A restarted journal** can't touch the copy. The mirror refuses its frames with `wrong_journal`, and it refuses the old journal's answers with the same error.
 - **A restarted mirror** means that the copy is lost. Once a second mirror answers, `journal.status().is_copy_lost` is true for good, the journal is never caught up again, and its exposure is the age of the oldest write that it ever took. It still takes writes and makes frames.
 
-**A journal learns of a restarted mirror only from an answer.** So an idle one goes on saying that it has caught up until its next write is answered. It can't tell which of two mirrors is the newer, so a late answer from the old one also counts as a lost copy if the new one's came first.
+**A journal learns of a restarted mirror only from an answer.** So one that has taken a write, and has caught up, makes a check when you ask for a frame a minute or more after its last one. That's a frame with no block, which you carry like any other. There are three limits:
+
+- **Silence isn't noticed.** If checks are lost or refused, or the mirror is gone, the journal goes on saying that it has caught up, with 0 seconds at risk.
+- **A restarted journal says that it has caught up until its first write,** though its disk is zeros and the far one may not be. It makes no check.
+- **A journal can't tell which of two mirrors is the newer,** so a late answer from the old one also counts as a lost copy if the new one's came first.
 
 **The remedy for either restart is a new pair with a new id** in its `Volume`. Start its journal from the disk that survived, with `Journal.starting_from(new_volume, copy survivor.image(), now)`, and keep any surviving copy until that has caught up. The same goes for two sites that have both stepped down, since neither can take over.
 
 ## As the link falls behind
-1. **Groups.** Writes go in the ring. A group takes them for 100 ms, or until the link is ready for it. The mirror shows none of a group until it has all of it.
+1. **Groups.** Writes go in the ring. A group takes them for 100 ms, or until the link is ready for it. The mirror shows none of a group until it has all of it. When a group leaves in one frame, those behind it share that frame for as long as they all fit whole, and the mirror shows the last of their moments.
 2. **Merging.** When the ring passes three quarters full, unsent neighbors are merged in pairs, keeping each block's last version. That repeats until the ring is half full or one unsent group is left.
 3. **The bitmap.** If a write still doesn't fit, it and later ones only mark their blocks. Once the ring's groups have left, the marked blocks are read from the main disk and sent. The mirror holds them back until all that are still marked fit in the ring as one last group, and then applies them together.
+
+**Leave a sixth to spare.** Once the link stops losing messages, a catch-up or a first copy ends under steady writes, if they come to at most five sixths of what the link carries, and a round trip's writes to at most five sixths of both the window and the ring. Count a round trip until you next ask for a frame. It also ends while half a ring of blocks keeps being rewritten, however fast.
 
 ## Speed and memory
 Build bench/main.stet like the demo. With the arguments `2048 256 4096`, it makes random 4 KiB writes to a 2 GiB disk with a 256 MiB ring, and then a first copy. It times every call until the copy has caught up. These are from several runs on one core of a server, with both sites' work counted:
@@ -144,8 +150,11 @@ Frames may arrive in any order, so you can spread them over several routes. The 
 | Clean | 1 |
 | Delays each frame by up to 2 ms more, which reorders them | 1 |
 | Takes 5 ms longer for every other frame, as two routes might | 1 |
-| Loses 1% of frames | 4 |
-| Loses 10% of frames | 11 |
+| Loses 1% of frames | 2 |
+| Loses 10% of frames | 6 |
+| Loses every other frame, as when one of two routes dies | 29 |
+
+**If the link never loses two frames in a row,** and answers the others within the timeout, something new is acknowledged in every four timeouts. You have to ask for a frame at least once in each. After a timeout the first unacknowledged frame goes twice in a row, and so does any that has been sent again before. Such a link may carry only a window of blocks in every one or two timeouts, and writes can outrun that. With one route dead, 10 writes a second had 2 s at risk and 500 had 4 s. At 2,000 the far disk stood still, and it took a ring of 32,768 blocks, with its larger window, to bring that to 6 s.
 
 Besides its disk, a journal needs its ring and about 8 bytes for each block of the disk. A mirror needs 4 bytes for each block, and keeps room for the most that it has ever held back, which is at least a starting disk's blocks in use, and after a long outage can be a second disk. One that stepped down keeps a list of the blocks that it needed, at 8 bytes for each run of them. It also keeps early frames, with at most as many blocks as its journal's ring holds.
 
@@ -173,7 +182,8 @@ These hold for every disk, every option, and any calls in any order, with times 
 
 - **The far disk is always its own journal's disk at some earlier moment,** or the disk that it began with. A mirror that has answered one journal refuses any other's frames, and a journal refuses an answer that was meant for another.
 - **A journal frees only what its own mirror has.** Another mirror's answer changes nothing but to mark the copy as lost, for good. The journal then says so, is never caught up, and never reports less than the age of its oldest write.
-- A frame that arrives early changes nothing that shows or is acknowledged. If there's room and it isn't meant for another mirror, it's kept, and taken as soon as all before it have arrived. No mirror keeps more early blocks than its journal's ring holds.
+- **An idle journal learns of a restarted mirror.** If it has taken a write and caught up, and you ask for a frame and then again a minute later, it makes one. Once that reaches the restarted mirror and the answer comes back, the copy is reported lost. A check never changes what a mirror shows or holds back.
+- A frame that arrives early changes nothing that shows or is acknowledged. If it has blocks, there's room and it isn't meant for another mirror, it's kept, and taken as soon as all before it have arrived. No mirror keeps more early blocks than its journal's ring holds.
 - A write is refused exactly when it isn't whole blocks inside the disk, and so never because of the ring or the link. Otherwise it changes just those blocks of the main disk. The ring never grows.
 - A message that has lost its end, or has other bytes after it, is always refused, whatever its blocks hold.
 - A write or a message that's refused changes nothing.
@@ -181,7 +191,7 @@ These hold for every disk, every option, and any calls in any order, with times 
 
 ### Where the proofs stop
 - **They assume that the link never turns a message into another valid one, or forges one.** CRC-32C makes that unlikely by accident, at about one in four billion randomly damaged messages, but can't rule it out. "Using it" gives a kind of damage that it always misses.
-- **They don't say how soon the copy catches up.** It can stand still for as long as writes outrun the link, or the link keeps losing the same frame, as one that drops every 16th can. The exposure then keeps growing.
+- **They don't say how soon the copy catches up.** That's only tested. It can stand still for as long as writes leave less than a sixth to spare, or the link keeps losing frames in a row, or answers. The exposure then keeps growing.
 - **Until a restarted mirror's answer arrives, the exposure and "caught up" are about the old mirror,** whose copy is gone.
 - They assume that no two sites draw the same id. Each has 63 random bits.
 - They have the takeover and the stepping down happen at one moment. Doing one long before the other is only tested.
@@ -195,9 +205,11 @@ These hold for every disk, every option, and any calls in any order, with times 
 - Rejoining sends only the blocks that may differ, and no answer is longer than a full frame.
 - A site can't be used after it has changed roles. The compiler refuses that, and test/no_copies.sh checks that it does.
 - A journal's own mirror always has room for an early frame, and the copy keeps up over two routes.
-- When groups begin and are merged, and that the bitmap is used only when merging can't make room.
+- When groups begin, are merged and share a frame, and that the bitmap is used only when merging can't make room.
 - The window, the size of frames, and that nothing is sent again before the timeout.
-- A catch-up from the bitmap ends even while half a ring of blocks keeps being rewritten.
+- Something new is acknowledged in every four timeouts, if the link never loses two frames in a row.
+- A catch-up or a first copy ends under steady writes with a sixth to spare, and even while half a ring of blocks keeps being rewritten.
+- A check has no block, and is made only when it's due.
 - A flipped bit is noticed, and the bytes of a message are as core/wire.stet and core/question.stet describe them.
 
-core/journal.tests checks the first of those, the use of the bitmap, the early frames and the first five rules of NOTES.md in generated runs over a hostile link, against a list of every state that the main disk has been in. The runs use seven disks, of 1 to 131 blocks of 1 to 512 bytes, with writes of up to the whole disk, and times that jump back and ahead. tests/strangers.tests checks rules 6 and 7 in generated runs of three journals and three mirrors with one `Volume`. tests/roles.tests checks the disks, the exposure, the refusals, the blocks that a rejoin sends and the empty ones that a first copy sends, in generated runs of three sites that change roles and restart. tests/empty_blocks.tests checks rule 10 on generated disks. test/large_rejoin.stet rejoins a disk of 256 MiB, and one of four million blocks, and test/large_first_copy.stet copies two large disks that are mostly empty. That a change of role copies no disk was measured by hand. The rest have examples, and the ring is also compared with a plain list.
+core/journal.tests checks the first of those, the use of the bitmap, the early frames and the first five rules of NOTES.md in generated runs over a hostile link, against a list of every state that the main disk has been in. The runs use seven disks, of 1 to 131 blocks of 1 to 512 bytes, with writes of up to the whole disk, and times that jump back and ahead. tests/strangers.tests checks rules 6 and 7 in generated runs of three journals and three mirrors with one `Volume`. tests/roles.tests checks the disks, the exposure, the refusals, when checks are made, the blocks that a rejoin sends and the empty ones that a first copy sends, in generated runs of three sites that change roles and restart. tests/empty_blocks.tests checks rule 10 on generated disks. tests/steady_loss.tests and tests/catching_up.tests check rules 11 and 12 with generated options and links, and tests/sharing.tests checks shared frames with generated groups. test/large_rejoin.stet rejoins a disk of 256 MiB, and one of four million blocks, and test/large_first_copy.stet copies two large disks that are mostly empty. That a change of role copies no disk was measured by hand. The rest have examples, and the ring is also compared with a plain list.
