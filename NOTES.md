@@ -1,8 +1,5 @@
 # Notes
 
-## Open questions
-- Should new frames also go twice while a route is dead? Rule 11 keeps acknowledgments coming, but only for a window of blocks in every one or two timeouts, since each lost frame waits for one. Heavier writes outrun that, and the far disk then stands still: with the default options, 1,000 scattered writes a second got through and 2,000 didn't. For now no frame is sent again before a timeout, and the remedy is a larger ring and window.
-
 ## Rules that must always hold
 For a pair that never restarts:
 
@@ -28,7 +25,7 @@ Over a clean link, with no writes meanwhile:
 
 Over a link that works, for a journal that's asked for a frame at least once in each timeout:
 
-11. Losing one of two alternating routes never stops the copy. If the link never loses two frames in a row, and answers the others within the timeout, something new is acknowledged in every four timeouts.
+11. Losing one of two alternating routes never stops the acknowledgments. If the link never loses two frames in a row, and answers the others within the timeout, something new is acknowledged in every four timeouts. Nothing is sent again before a timeout, so heavy writes can still leave the far disk standing still.
 12. A pair with a sixth to spare catches up while writes go on. Once the link stops losing messages, a catch-up or a first copy ends under steady writes, if they come to at most five sixths of what the link carries, and a round trip's writes to at most five sixths of both the window and the ring.
 
 ## Other rules
