@@ -1,6 +1,6 @@
 // An idle journal checks on its mirror.
 
-import farcopy { Mirror }
+import farcopy { Journal, Mirror }
 import ./sites { Sites }
 
 fn settled() -> Sites {
@@ -40,6 +40,14 @@ test "a journal that has taken no write makes no check" {
   expect sites.send() is none
 }
 
+test "a write that's refused or has no bytes doesn't bring on a check" {
+  var sites = Sites(block_count: 8)
+  expect sites.write(7, "xy") fails :outside_disk
+  sites.write(0, "")
+  sites.now += 1h
+  expect sites.journal.writes == 0 and sites.send() is none
+}
+
 test "a check finds that the mirror has restarted" {
   var sites = settled()
   start = sites.now
@@ -76,4 +84,69 @@ test "a check is refused like any other frame" {
   frame = sites.frame()
   expect stranger.mirror.receive(frame) fails :wrong_journal
   expect sites.mirror.receive(frame[1..]) fails :damaged
+}
+
+test "a late check frees nothing, and doesn't put off sending again" {
+  var sites = settled()
+  sites.now += 1m
+  check = sites.frame()
+  sites.now += 1s
+  sites.write(2, "c")
+  _ = sites.drain()
+  sites.now += 1s
+  sites.write(3, "d")
+  lost = sites.frame()
+
+  sites.now += 500ms
+  sites.deliver(check)
+  expect sites.far() == "abc" and sites.mirror.applied_writes == 2 and sites.exposure() == 500ms
+  sites.now += 499ms
+  expect sites.send() is none
+  sites.now += 1ms
+  expect sites.frame() == lost
+}
+
+test "a journal that took over checks on the old site" {
+  var sites = settled()
+  sites.now += 1s
+  sites.write(2, "c")
+  sites.now += 9s
+  sites.change_roles()
+  _ = sites.drain()
+
+  sites.now += 59s
+  expect sites.send() is none
+  sites.now += 1s
+  check = sites.frame()
+  expect sites.blocks_in(check).is_empty()
+  sites.deliver(check)
+  expect_all_is_well(sites)
+}
+
+test "a journal whose copy is lost makes no check, and still sends its writes" {
+  var sites = settled()
+  start = sites.now
+  sites.mirror = Mirror(sites.volume)
+  sites.now += 1m
+  _ = sites.drain()
+  expect sites.journal.status().is_copy_lost
+  for age in [2m, 1h] {
+    sites.now = start + age
+    expect sites.send() is none
+  }
+
+  sites.write(2, "c")
+  frame = sites.frame()
+  expect sites.blocks_in(frame) == [2]
+  sites.deliver(frame)
+  expect sites.far() == "" and sites.journal.seconds_at_risk(sites.now) == 3600
+}
+
+test "a site that has stepped down refuses its own check" {
+  var sites = settled()
+  sites.now += 1m
+  check = sites.frame()
+  sites.mirror = replace(edit sites.journal, Journal(sites.volume)).step_down()
+  expect sites.mirror.receive(check) fails :wrong_journal
+  expect sites.far() == "ab"
 }

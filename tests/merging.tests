@@ -3,14 +3,6 @@
 import farcopy { Options, Status }
 import ./sites { Sites }
 
-// Makes each write a second after the one before, so that each is a group of its own.
-fn Sites.write_apart(edit self, writes: [(Int, Str)]) {
-  for (block, letters) in writes {
-    @write(block, letters)
-    @now += 1s
-  }
-}
-
 test "groups stay apart until the ring is three quarters full" {
   var sites = Sites(Options { ring_blocks: 8, frame_blocks: 1 })
   sites.write_apart([(0, "a"), (0, "b"), (0, "c"), (0, "d"), (0, "e"), (0, "f")])

@@ -1,5 +1,6 @@
 import farcopy { Journal, Mirror, Options, Volume }
 import random
+import /core/wire
 import ./sites { Sites }
 
 // The far site had "b" and never said so, "c" is stranded, and "d" is written after the takeover.
@@ -140,6 +141,27 @@ test "a long list of stranded blocks comes in pages, and a repeated page counts 
   }
 
   expect sites.drain() == ["xbxdxfxh", "xbxdxfxh", "xbxdxfxh", "abcdefgh"]
+}
+
+test "a stranded block that's written again is sent once, and an empty one isn't sent" {
+  var sites = Sites(block_count: 8)
+  sites.put(0, "ab")
+  sites.now += 1s
+  sites.write_apart([(2, "c"), (2, "d"), (5, "e")])
+  expect sites.send_all().size == 1
+  sites.now += 6s
+  sites.change_roles()
+  sites.write(2, "X")
+  expect sites.far() == "abd..e"
+
+  question = sites.frame()
+  expect wire.has_question_tag(question)
+  sites.deliver(question)
+  [frame] = sites.send_all() else panic("not one frame")
+  expect sites.blocks_in(frame) == [2]
+  sites.deliver(frame)
+  expect sites.send() is none
+  expect sites.near() == "abX" and sites.far() == "abX" and sites.mirror.applied_writes == 2
 }
 
 // Settles, and returns how many bytes of frames that took.

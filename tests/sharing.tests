@@ -19,11 +19,7 @@ test "a light load keeps up on a link that takes five frames a second" {
 
 test "groups share a frame for as long as they fit whole" {
   var sites = Sites(Options { frame_blocks: 3, resend_after: 1m }, block_count: 8)
-  for (block, letters) in [(0, "a"), (1, "b"), (2, "cd"), (4, "e")] {
-    sites.write(block, letters)
-    sites.now += 1s
-  }
-
+  sites.write_apart([(0, "a"), (1, "b"), (2, "cd"), (4, "e")])
   frames = sites.send_all()
   expect frames.map(frame => sites.blocks_in(frame)) == [[0, 1], [2, 3, 4]]
 
@@ -67,4 +63,32 @@ test "no frame leaves behind a group that would have fit" (
     expect sizes.all(size => size <= frame_blocks) and (sizes.size == 1 or end == first + 1)
     if writes.get(end) is some(next) { expect blocks + next.1 > frame_blocks }
   }
+}
+
+test "a group that needs several frames shares none" {
+  var sites = Sites(Options { frame_blocks: 3 }, block_count: 8)
+  sites.write_apart([(0, "abcd"), (4, "e"), (5, "f")])
+  frames = sites.send_all()
+  expect frames.map(frame => sites.blocks_in(frame)) == [[0, 1, 2], [3], [4, 5]]
+
+  for index, (shown, seconds) in [("", 3), ("abcd", 2), ("abcdef", 0)] {
+    sites.deliver(frames[index])
+    expect sites.far() == shown and sites.journal.seconds_at_risk(sites.now) == seconds
+  }
+}
+
+test "groups that shared a frame are one group, and are sent again as they were" {
+  var sites = Sites(block_count: 8)
+  sites.write_apart([(0, "a"), (0, "b"), (1, "c")])
+  first = sites.frame()
+  expect sites.blocks_in(first) == [0, 0, 1]
+  sites.write(2, "d")
+  second = sites.frame()
+  expect sites.journal.status().sending_groups == 2 and sites.journal.status().ring_used == 4
+
+  sites.now += 1s
+  expect sites.send_all() == [first, first, second]
+  sites.deliver(first)
+  expect sites.far() == "bc" and sites.mirror.applied_writes == 3
+  expect sites.journal.seconds_at_risk(sites.now) == 1
 }

@@ -27,6 +27,14 @@ pub fn Sites.write(edit self, first_block: Int, letters: Str) {
   @journal.write(first_block, letters, @now)
 }
 
+// Makes each write a second after the one before, so that each is a group of its own.
+pub fn Sites.write_apart(edit self, writes: [(Int, Str)]) {
+  for (block, letters) in writes {
+    @write(block, letters)
+    @now += 1s
+  }
+}
+
 // Takes a frame from the journal, and leaves it to the test whether that arrives.
 pub fn Sites.send(edit self) -> List<u8>? {
   var frame = List<u8>()
