@@ -1,31 +1,17 @@
-import farcopy { Journal, Mirror, Options, Volume }
-import /core/wire
-import ./sites { Sites }
+import farcopy { Options, Volume }
+import ./sites { Sites, Traffic }
 
-// What crossed the link while two sites settled.
-data Traffic { blocks: List<Int> = [], bytes: Int = 0 }
+// Settles. The far disk has to stay as it was, until the last frame makes the disks equal.
+fn Sites.copy_at_once(edit self) -> Traffic {
+  before = copy @mirror.image()
+  var has_changed = false
+  traffic = @settle(image => {
+    expect not has_changed
+    has_changed = image != before
+  })
 
-// Carries frames until there are no more. The far disk has to stay as it was, until one call makes
-// it equal to the main disk.
-fn settle(edit sites: Sites) -> Traffic {
-  var traffic = Traffic {}
-  before = copy sites.mirror.image()
-  while sites.send() is some(message) {
-    expect sites.mirror.image() == before
-    sites.deliver(message)
-    traffic.bytes += message.size
-    if not wire.has_question_tag(message) { traffic.blocks += sites.blocks_in(message) }
-  }
-
-  expect sites.mirror.image() == sites.journal.image() and sites.journal.is_caught_up()
-  expect not sites.journal.status().has_no_copy_yet
+  expect @is_caught_up() and not @journal.status().has_no_copy_yet
   traffic
-}
-
-fn sites_from(volume: Volume, take contents: List<u8>, options: Options = Options {}) -> Sites {
-  now = Clock.monotonic()
-  journal = Journal.starting_from(volume, contents, now, options)
-  Sites { volume, journal, mirror: Mirror(volume), now }
 }
 
 test "a first copy leaves out empty blocks, and later writes don't" {
@@ -33,11 +19,11 @@ test "a first copy leaves out empty blocks, and later writes don't" {
   sites.now += 5s
   expect sites.journal.writes == 1 and sites.journal.seconds_at_risk(sites.now) == 5
   expect sites.journal.status().has_no_copy_yet and sites.journal.status().bitmap_blocks == 8
-  expect settle(edit sites).blocks == [0, 7]
+  expect sites.copy_at_once().blocks == [0, 7]
   expect sites.far() == "a......h" and sites.mirror.applied_writes == 1
 
   sites.write(2, "\0\0\0")
-  expect settle(edit sites).blocks == [2, 3, 4]
+  expect sites.copy_at_once().blocks == [2, 3, 4]
   expect sites.far() == "a......h" and sites.mirror.applied_writes == 2
 }
 
@@ -45,21 +31,21 @@ test "a disk that's all empty is one write, and takes one block" {
   var sites = Sites.starting_from("........", each(Options {}, Options { ring_blocks: 1 }))
   sites.now += 5s
   expect sites.journal.seconds_at_risk(sites.now) == 5 and sites.journal.status().has_no_copy_yet
-  expect settle(edit sites).blocks.size == 1 and sites.mirror.applied_writes == 1
+  expect sites.copy_at_once().blocks.size == 1 and sites.mirror.applied_writes == 1
   _ = sites.take_over()
 }
 
 test "a block with any other byte in it is sent whole" {
   contents = ("...." + "...x" + "...." + "y..." + "...." + "....").replace(".", "\0").into_bytes()
-  var sites = sites_from(Volume { id: 7, block_size: 4, block_count: 6 }, contents)
-  expect settle(edit sites).blocks == [1, 3]
+  var sites = Sites.of(Volume { id: 7, block_size: 4, block_count: 6 }, contents)
+  expect sites.copy_at_once().blocks == [1, 3]
 }
 
 test "what counts is whether a block is empty when its turn comes" {
   var sites = Sites.starting_from("abcd....")
   sites.write(1, "\0\0\0")
   sites.write(6, "g")
-  expect settle(edit sites).blocks == [0, 6]
+  expect sites.copy_at_once().blocks == [0, 6]
   expect sites.far() == "a.....g" and sites.mirror.applied_writes == 3
 }
 
@@ -67,14 +53,14 @@ test "a block that's emptied after it was sent is sent again" {
   var sites = Sites.starting_from("a.cd.fg.", Options { ring_blocks: 2, frame_blocks: 1 })
   for _ in 0..2 { sites.carry() }
   sites.write(0, "\0b")
-  expect settle(edit sites).blocks == [3, 5, 6, 0, 1] and sites.far() == ".bcd.fg"
+  expect sites.copy_at_once().blocks == [3, 5, 6, 0, 1] and sites.far() == ".bcd.fg"
 }
 
 test "a journal that took over leaves them out for a new mirror" {
   var sites = Sites(block_count: 8)
   sites.put(1, "b")
   _ = sites.take_over()
-  expect settle(edit sites).blocks == [1]
+  expect sites.copy_at_once().blocks == [1]
   expect sites.far() == ".b" and sites.mirror.applied_writes == 1
 }
 
@@ -83,7 +69,7 @@ test "a rejoin leaves them out too, even if the old site needs every block" {
   sites.put(1, "b")
   sites.write(0, "stranded")
   sites.change_roles(each(Options {}, Options { ring_blocks: 4, frame_blocks: 1 }))
-  expect settle(edit sites).blocks.filter(block => block != 7) == [1] and sites.far() == ".b"
+  expect sites.copy_at_once().blocks.filter(block => block != 7) == [1] and sites.far() == ".b"
 }
 
 test "a block that's emptied after the takeover is sent, since the old site has it" {
@@ -91,7 +77,7 @@ test "a block that's emptied after the takeover is sent, since the old site has 
   sites.put(0, "abc")
   sites.change_roles()
   sites.write(1, "\0")
-  expect settle(edit sites).blocks == [1] and sites.far() == "a.c"
+  expect sites.copy_at_once().blocks == [1] and sites.far() == "a.c"
 }
 
 test "a block that's written after its turn is left out if it's empty again at its next" {
@@ -99,7 +85,7 @@ test "a block that's written after its turn is left out if it's empty again at i
   sites.carry()
   sites.write(0, "ab")
   sites.write(0, "\0")
-  expect settle(edit sites).blocks == [3, 4, 5, 6, 7, 1] and sites.far() == ".bcdefgh"
+  expect sites.copy_at_once().blocks == [3, 4, 5, 6, 7, 1] and sites.far() == ".bcdefgh"
 }
 
 test "a rejoin leaves out zeros that were written over zeros since the takeover" {
@@ -108,7 +94,7 @@ test "a rejoin leaves out zeros that were written over zeros since the takeover"
   sites.change_roles()
   sites.write(4, "ef")
   sites.write(2, "\0".repeat(6))
-  expect settle(edit sites).blocks == [2] and sites.far() == "ab"
+  expect sites.copy_at_once().blocks == [2] and sites.far() == "ab"
 }
 
 test "zeros that overflow the ring are all sent, unless they're in a first copy" {
@@ -119,9 +105,9 @@ test "zeros that overflow the ring are all sent, unless they're in a first copy"
     Sites.starting_from("a...", options)
   }
 
-  _ = settle(edit sites)
+  _ = sites.copy_at_once()
   sites.write(0, "\0\0\0\0")
-  expect settle(edit sites).blocks == [0, 1, 2, 3]
+  expect sites.copy_at_once().blocks == [0, 1, 2, 3]
 }
 
 test "a large disk with a block in use here and there takes few bytes" {
@@ -129,8 +115,8 @@ test "a large disk with a block in use here and there takes few bytes" {
   var contents = List.filled(4096 * 10_000, u8(0))
   for block in 50..10_000 by 100 { contents.chunk(block, 4096).fill(1) }
   volume = Volume { id: 7, block_size: 4096, block_count: 10_000 }
-  var sites = sites_from(volume, contents, Options { ring_blocks: 64 })
-  expect settle(edit sites).bytes < 450_000
+  var sites = Sites.of(volume, contents, Options { ring_blocks: 64 })
+  expect sites.copy_at_once().bytes < 450_000
 }
 
 type Few = Int where 1 <= it <= 20
@@ -153,12 +139,12 @@ test "a first copy carries each block that's in use once, and one empty block at
   }
 
   options = Options { ring_blocks, frame_blocks, window_blocks }
-  var sites = sites_from(volume, contents, options)
+  var sites = Sites.of(volume, contents, options)
   if takes_over {
-    _ = settle(edit sites)
+    _ = sites.copy_at_once()
     _ = sites.take_over(options)
   }
 
-  blocks = settle(edit sites).blocks
+  blocks = sites.copy_at_once().blocks
   expect blocks.filter(block => in_use.has(block)) == in_use and blocks.size <= in_use.size + 1
 }

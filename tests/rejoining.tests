@@ -164,32 +164,18 @@ test "a stranded block that's written again is sent once, and an empty one isn't
   expect sites.near() == "abX" and sites.far() == "abX" and sites.mirror.applied_writes == 2
 }
 
-// Settles, and returns how many bytes of frames that took.
-fn bytes_to_settle(edit sites: Sites) -> Int {
-  var bytes = 0
-  while sites.send() is some(frame) {
-    bytes += frame.size
-    sites.deliver(frame)
-  }
-
-  expect sites.journal.is_caught_up() and sites.mirror.image() == sites.journal.image()
-  bytes
-}
-
 test "rejoining sends only the blocks that may differ, and one if there are none" {
   set_time_limit(120s)
   volume = Volume { id: 7, block_size: 4096, block_count: 10_000 }
-  now = Clock.monotonic()
-  journal = Journal.starting_from(volume, List.filled(4096 * 10_000, u8(1)), now)
-  var sites = Sites { volume, journal, mirror: Mirror(volume), now }
-  _ = bytes_to_settle(edit sites)
+  var sites = Sites.of(volume, List.filled(4096 * 10_000, u8(1)))
+  _ = sites.catch_up()
 
   for i in 0..100 { sites.write(100 * i, "s".repeat(4096)) }
   former = sites.take_over()
   for i in 0..100 { sites.write(100 * i + 50, "n".repeat(4096)) }
   sites.mirror = former.step_down()
-  expect bytes_to_settle(edit sites) / 4096 == 200
+  expect sites.catch_up().bytes / 4096 == 200
 
   sites.change_roles()
-  expect bytes_to_settle(edit sites) / 4096 == 1
+  expect sites.catch_up().bytes / 4096 == 1
 }

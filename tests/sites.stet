@@ -1,26 +1,38 @@
-// Two sites with a tiny disk, for the examples in this folder. Each block is one letter.
+// Two sites and a clock, for the tests in this folder and the scripts in test/. It isn't a .tests
+// file, since a script can't import one. Most examples have a tiny disk, where a block is a letter.
 
 import farcopy { Count, Journal, Mirror, Options, Volume }
 import /core/wire
 
 pub data Sites { volume: Volume, journal: Journal, mirror: Mirror, now: MonotonicTime }
 
-pub fn Sites.new(options: Options = Options {}, block_count: Count = 12) -> Sites {
-  volume = Volume { id: 7, block_size: 1, block_count }
-  Sites {
-    volume,
-    journal: Journal(volume, options),
-    mirror: Mirror(volume),
-    now: Clock.monotonic(),
-  }
+// What crossed the link while two sites settled. `bytes` counts only the frames.
+pub data Traffic {
+  blocks: List<Int> = [],
+  bytes: Int = 0,
+  longest_frame: Int = 0,
+  longest_answer: Int = 0,
 }
 
-// The journal starts from these letters, and the mirror is new.
+// The mirror is new, and the journal starts from the contents if there are any.
+pub fn Sites.of(volume: Volume, take contents: List<u8>?, options: Options = Options {}) -> Sites {
+  now = Clock.monotonic()
+  journal = match take contents {
+    some(disk) => Journal.starting_from(volume, disk, now, options)
+    none => Journal(volume, options)
+  }
+
+  Sites { volume, journal, mirror: Mirror(volume), now }
+}
+
+pub fn Sites.new(options: Options = Options {}, block_count: Count = 12) -> Sites {
+  Sites.of(Volume { id: 7, block_size: 1, block_count }, none, options)
+}
+
+// The journal starts from these letters, where a dot is an empty block.
 pub fn Sites.starting_from(letters: Str, options: Options = Options {}) -> Sites {
-  var sites = Sites(options, letters.size)
-  contents = letters.replace(".", "\0").into_bytes()
-  sites.journal = Journal.starting_from(sites.volume, contents, sites.now, options)
-  sites
+  volume = Volume { id: 7, block_size: 1, block_count: letters.size }
+  Sites.of(volume, letters.replace(".", "\0").into_bytes(), options)
 }
 
 pub fn Sites.write(edit self, first_block: Int, letters: Str) {
@@ -66,15 +78,39 @@ pub fn Sites.put(edit self, first_block: Int, letters: Str) {
   @carry()
 }
 
-// Carries frames until there are no more, and returns what the mirror showed after each.
-pub fn Sites.drain(edit self) -> List<Text> {
-  var shown = List<Text>()
+// Carries frames until there are no more, and shows `watch` the far disk after each.
+pub fn Sites.settle(edit self, watch: fn([u8])) -> Traffic {
+  var traffic = Traffic {}
   while @send() is some(frame) {
-    @deliver(frame)
-    shown.push(@far())
+    answer = @mirror.receive(frame)
+    @journal.acknowledge(answer, @now)
+    watch(@mirror.image())
+
+    if not wire.has_question_tag(frame) { traffic.blocks += @blocks_in(frame) }
+    traffic.bytes += frame.size
+    traffic.longest_frame = max(traffic.longest_frame, frame.size)
+    traffic.longest_answer = max(traffic.longest_answer, answer.size)
   }
 
+  traffic
+}
+
+// Settles, and returns what the mirror showed after each frame.
+pub fn Sites.drain(edit self) -> List<Text> {
+  var shown = List<Text>()
+  _ = @settle(image => shown.push(letters_of(image)))
   shown
+}
+
+// Settles, which has to leave the two disks equal.
+pub fn Sites.catch_up(edit self) -> Traffic {
+  traffic = @settle(_ => {})
+  if not @is_caught_up() { panic("the mirror hasn't caught up") }
+  traffic
+}
+
+pub fn Sites.is_caught_up(self) -> Bool {
+  @journal.is_caught_up() and @mirror.image() == @journal.image()
 }
 
 // The far site takes over, and a new mirror stands by. Returns the old journal.
