@@ -40,7 +40,7 @@ test "a busy pair gets its first copy" {
     link.tick()
   }
 
-  expect not link.journal.status().has_no_copy_yet
+  expect not link.sites.journal.status().has_no_copy_yet
 }
 
 const block_count = 500
@@ -112,9 +112,9 @@ test "a pair with a sixth to spare catches up while writes go on" (setup: Setup,
 
   // One catch-up's last group can fill the ring and begin another, which has to end too.
   for _ in 0..3 {
-    goal = link.journal.writes
+    goal = link.sites.journal.writes
     deadline_ms = link.ms + setup.ample_ms()
-    while link.mirror.applied_writes < goal {
+    while link.sites.mirror.applied_writes < goal {
       expect link.ms < deadline_ms
       due = writes_per_trip * (if is_bursty { link.ms.round_up(trip_ms) } else { link.ms })
         / trip_ms
@@ -132,9 +132,9 @@ test "a catch-up ends however fast half a ring of blocks is rewritten" (
 ) {
   set_time_limit(120s)
   var link = setup.link(), written = 0
-  goal = link.journal.writes
+  goal = link.sites.journal.writes
   half = setup.ring_blocks / 2
-  while link.mirror.applied_writes < goal {
+  while link.sites.mirror.applied_writes < goal {
     expect link.ms < setup.ample_ms()
     while half > 0 and written < writes_per_trip * link.ms / setup.trip_ms() {
       link.write(written % half * 7)

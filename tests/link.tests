@@ -1,21 +1,20 @@
 // Two sites and a link that takes time, for tests that play a millisecond at a time.
 
-import farcopy { Count, Journal, Mirror, Options, Volume }
+import farcopy { Count, Options, Volume }
 import random
 import /core/wire
+import ./sites { Sites }
 
 pub const block_size = 8
 
 data InTransit { message: List<u8>, arrives_ms: Int }
 
 pub data Link {
-  volume: Volume,
-  journal: Journal,
-  mirror: Mirror,
+  sites: Sites,
   round_trip_ms: Int,
-  now: MonotonicTime,
   ms: Int = 0,
   rng: random.Rng = random.new(1),
+  // Each line is in order of arrival.
   outward: Deque<InTransit> = Deque(),
   homeward: Deque<InTransit> = Deque(),
   // How many frames the journal has made, including those that were lost.
@@ -36,39 +35,33 @@ pub fn Link.new(
   starts_full: Bool = false,
 ) -> Link {
   volume = Volume { id: 7, block_size, block_count }
-  now = Clock.monotonic()
-  journal = if starts_full {
-    Journal.starting_from(volume, List.filled(block_size * block_count, u8(255)), now, options)
-  } else {
-    Journal(volume, options)
-  }
-
-  Link { volume, journal, mirror: Mirror(volume), round_trip_ms, now }
+  contents = if starts_full { List.filled(block_size * block_count, u8(255)) } else { none }
+  Link { sites: Sites.of(volume, contents, options), round_trip_ms }
 }
 
 pub fn Link.write(edit self, block: Int) {
-  @journal.write(block, u64(@journal.writes + 1).le_bytes(), @now)
+  @sites.journal.write(block, u64(@sites.journal.writes + 1).le_bytes(), @sites.now)
 }
 
 pub fn Link.write_at_random(edit self, count: Int) {
-  for _ in 0..count { @write(@rng.below(@volume.block_count)) }
+  for _ in 0..count { @write(@rng.below(@sites.volume.block_count)) }
 }
 
 // Delivers the frames and the answers that are due.
 pub fn Link.deliver(edit self) {
   while pop_due(edit @outward, @ms) is some(frame) {
-    message = @mirror.receive(frame)
+    message = @sites.mirror.receive(frame)
     @homeward.push_back(InTransit { message, arrives_ms: @ms + @round_trip_ms / 2 })
   }
 
   while pop_due(edit @homeward, @ms) is some(answer) {
-    @journal.acknowledge(answer, @now)
+    @sites.journal.acknowledge(answer, @sites.now)
     if wire.has_reply_tag(answer) {
-      reply = wire.read_reply(answer, @volume)
+      reply = wire.read_reply(answer, @sites.volume)
       @runs_answered = max(@runs_answered, reply.answer.position + reply.runs.size)
       if @open_question == reply.answer.position { @open_question = none }
     } else {
-      @blocks_answered = wire.read_ack(answer, @volume).position
+      @blocks_answered = wire.read_ack(answer, @sites.volume).position
     }
   }
 }
@@ -77,21 +70,30 @@ fn pop_due(edit line: Deque<InTransit>, ms: Int) -> List<u8>? {
   if (try line.first()).arrives_ms > ms { none } else { line.pop_front()?.message }
 }
 
-// Asks for one frame, and returns whether there was one.
-pub fn Link.send(edit self, is_lost: Bool = false) -> Bool {
-  var message = List<u8>()
-  if not @journal.next_frame(edit message, @now) { return false }
+// Asks for one frame, and returns whether there was one. It takes `detour_ms` longer than usual, so
+// later frames may overtake it.
+pub fn Link.send(edit self, is_lost: Bool = false, detour_ms: Int = 0) -> Bool {
+  message = @sites.send() else return false
   @frames += 1
   if wire.has_question_tag(message) {
-    @open_question = wire.read_question(message, @volume).position
+    @open_question = wire.read_question(message, @sites.volume).position
   } else {
-    frame = wire.read_frame(message, @volume)
+    frame = wire.read_frame(message, @sites.volume)
     @blocks_sent = max(@blocks_sent, frame.position + frame.block_count())
   }
 
-  arrives_ms = @ms + @round_trip_ms.ceil_div(2)
-  if not is_lost { @outward.push_back(InTransit { message, arrives_ms }) }
+  arrives_ms = @ms + @round_trip_ms.ceil_div(2) + detour_ms
+  if not is_lost {
+    put_in_order(edit @outward, InTransit { message, arrives_ms })
+  }
+
   true
+}
+
+fn put_in_order(edit line: Deque<InTransit>, take sent: InTransit) {
+  var place = line.size
+  while place > 0 and line[place - 1].arrives_ms > sent.arrives_ms { place -= 1 }
+  line.insert(place, sent)
 }
 
 pub fn Link.has_unacknowledged_frames(self) -> Bool {
@@ -100,7 +102,7 @@ pub fn Link.has_unacknowledged_frames(self) -> Bool {
 
 pub fn Link.tick(edit self) {
   @ms += 1
-  @now += 1ms
+  @sites.now += 1ms
 }
 
-pub fn Link.seconds_at_risk(self) -> Int { @journal.seconds_at_risk(@now) }
+pub fn Link.seconds_at_risk(self) -> Int { @sites.journal.seconds_at_risk(@sites.now) }

@@ -1,6 +1,6 @@
 // Links that keep losing frames, but never two in a row.
 
-import farcopy { Mirror, Options }
+import farcopy { Options }
 import ./link { Link }
 
 test "the copy keeps up when one of two alternating routes dies" {
@@ -21,13 +21,13 @@ test "a burst of writes is copied though every nth frame is lost" {
   n = each(2, 3, 4, 8, 16, 17)
   var link = Link(524_288)
   link.write_at_random(10_000)
-  while link.ms < 600_000 and not link.journal.is_caught_up() {
+  while link.ms < 600_000 and not link.sites.journal.is_caught_up() {
     link.deliver()
     _ = link.send(is_lost: (link.frames + 1) % n == 0)
     link.tick()
   }
 
-  expect link.journal.is_caught_up() and link.mirror.image() == link.journal.image()
+  expect link.sites.is_caught_up()
 }
 
 const timeout_ms = 20
@@ -57,14 +57,10 @@ fn Setup.link(self) -> Link {
 
   var link = Link(60, options, @round_trip_ms, starts_full: @start is :from_disk)
   if @start is :rejoining {
-    var frame = List<u8>()
     link.write(0)
-    expect link.journal.next_frame(edit frame, link.now)
-    _ = link.mirror.receive(frame)
+    _ = link.sites.mirror.receive(link.sites.frame())
     link.write_at_random(20)
-    :journal(heir) = replace(edit link.mirror, Mirror(link.volume)).take_over(link.now, options)
-      else panic("the takeover was refused")
-    link.mirror = replace(edit link.journal, heir).step_down()
+    link.sites.change_roles(options)
   }
 
   link
