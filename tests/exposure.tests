@@ -12,7 +12,7 @@ test "a write is at risk until the last frame of its group is acknowledged" {
   sites.carry()
   expect sites.exposure() == 5s
 
-  ack = sites.mirror.receive(sites.send() else panic("no frame"))
+  ack = sites.mirror.receive(sites.frame())
   expect sites.far() == "ab" and sites.exposure() == 5s
   sites.journal.acknowledge(ack, sites.now)
   expect sites.exposure() == 3s

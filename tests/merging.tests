@@ -26,7 +26,7 @@ test "merging repeats to reach rewrites that aren't in neighboring groups" {
 test "a group that's being sent is left out of a merge" {
   var sites = Sites(Options { ring_blocks: 8, frame_blocks: 1, resend_after: 1m })
   sites.write(0, "ab")
-  first = sites.send() else panic("no frame")
+  first = sites.frame()
   sites.write_apart([(0, "cd"), (0, "ef"), (0, "gh")])
   expect sites.journal.status() == Status { ring_used: 4, sending_groups: 1, unsent_groups: 1 }
   sites.deliver(first)

@@ -40,7 +40,7 @@ test "the exposure counts from the bitmap's first write until the catch-up is ap
     expect sites.exposure() == 5s and not sites.journal.is_caught_up()
   }
 
-  last = sites.send() else panic("no frame")
+  last = sites.frame()
   expect sites.journal.status().bitmap_blocks == 0 and sites.exposure() == 5s
   sites.deliver(last)
   expect sites.far() == "ghijkl" and sites.exposure() == 0s

@@ -4,7 +4,7 @@ import ./sites { Sites }
 test "a lost frame is sent again after the timeout, as it was" {
   var sites = Sites()
   sites.write(0, "ab")
-  lost = sites.send() else panic("no frame")
+  lost = sites.frame()
   sites.write(0, "c")
   sites.carry()
   sites.now += 999ms
@@ -18,7 +18,7 @@ test "a lost frame is sent again after the timeout, as it was" {
 test "writes that never pause don't put off sending again" {
   var sites = Sites()
   sites.write(0, "ab")
-  lost = sites.send() else panic("no frame")
+  lost = sites.frame()
   for _ in 0..10 {
     sites.now += 100ms
     sites.write(2, "c")
@@ -30,9 +30,7 @@ test "writes that never pause don't put off sending again" {
 test "after a lost acknowledgment, sending skips to what the mirror lacks" {
   var sites = Sites(Options { frame_blocks: 1 })
   sites.write(0, "abcd")
-  for _ in 0..3 {
-    _ = sites.mirror.receive(sites.send() else panic("no frame"))
-  }
+  for _ in 0..3 { _ = sites.mirror.receive(sites.frame()) }
 
   sites.now += 1s
   expect sites.drain() == ["", "abcd"]
@@ -41,7 +39,7 @@ test "after a lost acknowledgment, sending skips to what the mirror lacks" {
 test "nothing is sent again while acknowledgments keep coming" {
   var sites = Sites(Options { frame_blocks: 1 })
   sites.write(0, "abcd")
-  frames = List.filled_by(4, _ => sites.send() else panic("no frame"))
+  frames = List.filled_by(4, _ => sites.frame())
   for frame in frames {
     sites.now += 900ms
     expect sites.send() is none

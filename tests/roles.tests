@@ -5,6 +5,7 @@
 import farcopy { Journal, Mirror, Options, Volume }
 import random
 import /core/wire
+import ./picks { random_back, recent }
 
 const volume = Volume { id: 7, block_size: 1, block_count: 9 }
 
@@ -126,10 +127,6 @@ fn JournalLife.disk(self) -> List<u8> { @writes.last()?.disk else zeros() }
 fn JournalLife.from_disk(disk: [u8], time: MonotonicTime, former: Size?) -> JournalLife {
   first = Write { time, blocks: List.filled_by(volume.block_count, block => block), disk }
   JournalLife { writes: [first], has_starting_disk: true, former }
-}
-
-fn recent<T: Copy>(messages: [T], back: u8) -> T? {
-  if messages.is_empty() { none } else { messages[messages.size - 1 - Int(back) % messages.size] }
 }
 
 // Returns bytes that are zero, or haven't been written lately.
@@ -404,7 +401,7 @@ fn World.wander(edit self, edit rng: random.Rng, near: Place, far: Place, most_s
     if rng.chance(0.002) { @step(:restart(rng.below(3), Start.all[rng.below(3)])) }
     if rng.chance(0.01) { @step(:change_role(2)) }
     place = if rng.chance(0.01) { 2 } else if rng.chance(0.5) { near } else { far }
-    back = u8(rng.below(if rng.chance(0.1) { 256 } else { 2 }))
+    back = random_back(edit rng)
     if rng.chance(load) { @step(:write(place, u8(rng.below(256)))) }
     if rng.chance(0.1) { @step(:wait(u8(rng.below(256)))) }
     if rng.chance(0.02) { @step(:wait_a_minute) }

@@ -32,7 +32,7 @@ test "sending pauses while the window is full" {
   options = each(Options { window_blocks: 2 }, Options { ring_blocks: 8 })
   var sites = Sites(Options { ..options, frame_blocks: 1 })
   sites.write(0, "abc")
-  first = sites.send() else panic("no frame")
+  first = sites.frame()
   expect sites.send() is not none
   expect sites.send() is none
   sites.deliver(first)

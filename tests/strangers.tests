@@ -4,6 +4,7 @@
 
 import farcopy { Journal, Mirror, Options, Status, Volume }
 import random
+import ./picks { random_back, recent }
 
 const volume = Volume { id: 7, block_size: 1, block_count: 4 }
 
@@ -77,10 +78,6 @@ fn World.step(edit self, step: Step) {
 
 fn is_idle(status: Status) -> Bool { status.ring_used == 0 and status.bitmap_blocks == 0 }
 
-fn recent<T: Copy>(messages: [T], back: u8) -> T? {
-  if messages.is_empty() { none } else { messages[messages.size - 1 - Int(back) % messages.size] }
-}
-
 // Each journal writes bytes that no other does.
 fn World.write(edit self, site: Site, block: Int) {
   edit main = @mains[site]
@@ -136,7 +133,7 @@ test "no site is misled by a restart in a long run" (ring_blocks: RingSize, seed
     if rng.chance(0.01) { main = rng.below(3) }
     if rng.chance(0.01) { far = rng.below(3) }
     site = if rng.chance(0.02) { rng.below(3) } else { main }
-    back = u8(rng.below(if rng.chance(0.1) { 256 } else { 2 }))
+    back = random_back(edit rng)
     world.step(match rng.below(8) {
       0 => :wait(u8(rng.below(256)))
       1 => :write(site, u8(rng.below(256)))
