@@ -12,15 +12,13 @@ import ./disk { Disk, counted_up, erased, take_in }
 import ./image { Image, blank, blocks_of, written }
 import ./mirror { Mirror }
 import ./ring { Ring, same_images }
+import ./schedule { Schedule }
 import ./wire { Answer, Delivery, Question, Sender, SiteId }
 
 pub type Volume = disk.Volume
 pub type Count = disk.Count
 pub type BadMessage = wire.BadMessage
 pub type Timeout = Duration where it > 0s
-
-// How long a journal that has caught up goes without a frame, before it checks on its mirror.
-const check_after = 1m
 
 pub data Options {
   // How many blocks the ring holds.
@@ -38,6 +36,8 @@ pub data Options {
   // It should be longer than the link's round trip.
   resend_after: Timeout = 1s,
 }
+
+fn Options.window(self) -> Size { @window_blocks else @ring_blocks.ceil_div(4) }
 
 pub type BadWrite = outside_disk | partial_block
 
@@ -77,33 +77,6 @@ pub data Status {
 // How far a journal that took over has got with asking its mirror which blocks to send.
 data Inquiry { runs_heard: Size = 0, is_waiting: Bool = false }
 
-// Chooses the frames that are sent twice in a row. Otherwise a link that loses every second frame,
-// or every sixteenth, could lose the same ones after each timeout.
-data Doubling {
-  // The position of the frame that was made last.
-  last_position: Size = 0,
-  // The furthest that sending again has got.
-  resent: Size = 0,
-}
-
-// Takes note of a frame, and returns whether the next should be the same. That's for a repeat that
-// all the others wait for, or one that has been repeated before. Doubling every repeat would spend
-// two windows of the link on each lost frame.
-fn Doubling.should_follow_with_same(
-  edit self,
-  position: Size,
-  end: Size,
-  acknowledged: Size,
-  sent: Size,
-) -> Bool {
-  is_second_in_a_row = replace(edit @last_position, position) == position
-  if position >= sent { return false }
-
-  was_repeated = position < @resent
-  @resent = max(@resent, end)
-  (position == acknowledged or was_repeated) and not is_second_in_a_row
-}
-
 // It can't be copied, since a mirror would mix the frames of two journals with one id.
 pub unique type Journal {
   volume: Volume,
@@ -111,15 +84,7 @@ pub unique type Journal {
   options: Options,
   disk: Disk,
   backlog: Backlog,
-  // The position of the next block to send.
-  cursor: Size = 0,
-  // The furthest that the cursor has been.
-  sent: Size = 0,
-  doubling: Doubling = Doubling {},
-  // When the wait for the next acknowledgment began.
-  waiting_since: MonotonicTime = MonotonicTime.distant_past(),
-  // When the wait for the next check began, which is normally when the last frame was made.
-  quiet_since: MonotonicTime = MonotonicTime.distant_past(),
+  schedule: Schedule,
   // The mirror that it belongs to, which is the first whose answer it accepted.
   mirror_id: SiteId? = none,
   is_copy_lost: Bool = false,
@@ -138,7 +103,9 @@ pub unique type Journal {
   claim @backlog.ring.block_count() == @volume.block_count
   // The backlog knows of every write.
   claim @backlog.history.size == @writes + 1 and @backlog.latest() == @disk.blocks()
-  claim @backlog.ring.start <= @cursor <= @sent <= @backlog.boundary()
+  // The schedule goes by the options, and stays within the groups that are being sent.
+  claim @schedule.timeout == @options.resend_after and @schedule.window == @options.window()
+  claim @schedule.acknowledged == @backlog.ring.start and @schedule.sent <= @backlog.boundary()
   claim @inquiry is none or (@predecessor is not none and @backlog.is_unbegun())
   claim @predecessor is none or @inquiry is not none or @mirror_id is not none
   // The ring never grows, whatever the link does.
@@ -162,6 +129,7 @@ pub fn Journal.new(volume: Volume, options: Options = Options {}) -> Journal use
     options,
     disk: Disk.new(volume.block_size, volume.block_count),
     backlog: Backlog.new(volume, options.ring_blocks, options.group_interval),
+    schedule: Schedule(options.resend_after, options.window()),
   }
 }
 
@@ -227,6 +195,7 @@ fn Journal.with_disk(
     options,
     disk,
     backlog,
+    schedule: Schedule(options.resend_after, options.window()),
     has_starting_disk: true,
     oldest_write: now,
     writes: 1,
@@ -275,7 +244,7 @@ pub fn Journal.write(edit self, first_block: Int, data: [u8], now: MonotonicTime
   claim identical(@backlog.sending, old @backlog.sending)
 
   // Writes that never pause can't put off sending again, or set back what's being sent.
-  claim @waiting_since == old @waiting_since and @cursor == old @cursor
+  claim @schedule == old @schedule
   claim @inquiry == old @inquiry and @base() == (old self).base()
 
   // The main disk changes in just those blocks.
@@ -322,7 +291,7 @@ pub fn Journal.next_frame(edit self, edit frame: List<u8>, now: MonotonicTime) -
     @next_blocks(edit frame, now) or @next_check(edit frame, now)
   }
 
-  @quiet_since = if has_frame { now } else { min(@quiet_since, now) }
+  @schedule.note_request(has_frame, now)
   has_frame
 }
 
@@ -333,8 +302,8 @@ fn Journal.next_check(self, edit frame: List<u8>, now: MonotonicTime) -> Bool {
     wire.is_frame(frame, @volume) and @stands_by(wire.delivery(frame, @volume))
   }
 
-  if @writes == 0 or not @is_caught_up() or now - @quiet_since < check_after { return false }
-  fill_frame(edit frame, @volume, @sender(), @backlog.ring, @sent, @sent, none)
+  if @writes == 0 or not @is_caught_up() or not @schedule.is_check_due(now) { return false }
+  fill_frame(edit frame, @volume, @sender(), @backlog.ring, @schedule.sent, @schedule.sent, none)
   true
 }
 
@@ -344,7 +313,8 @@ internal fn Journal.is_asking(self) -> Bool { @inquiry is not none }
 // Asks for the next page of the blocks that the mirror needs, and again after each timeout.
 fn Journal.next_question(edit self, edit frame: List<u8>, now: MonotonicTime) -> Bool {
   proved require @is_asking()
-  claim identical(self, Journal { ..old self, inquiry: @inquiry, waiting_since: @waiting_since })
+  claim identical(self, Journal { ..old self, inquiry: @inquiry, schedule: @schedule })
+  claim @schedule.differs_only_in_wait(old @schedule)
   claim @is_asking() and @runs_heard() == (old self).runs_heard()
   claim if result {
     query = wire.query(frame)
@@ -365,12 +335,10 @@ fn Journal.next_question(edit self, edit frame: List<u8>, now: MonotonicTime) ->
     if (old self).is_overdue(later) { @is_overdue(later) }
   }
 
-  @waiting_since = min(@waiting_since, now)
   edit inquiry = @inquiry else never
-  if inquiry.is_waiting and now - @waiting_since < @options.resend_after { return false }
+  if not @schedule.try_new_wait(inquiry.is_waiting, now) { return false }
 
   inquiry.is_waiting = true
-  @waiting_since = now
   question = Question {
     journal_id: @id,
     predecessor: @predecessor else never,
@@ -414,26 +382,19 @@ fn Journal.next_blocks(edit self, edit frame: List<u8>, now: MonotonicTime) -> B
     if (old @backlog).reaches_back_to(time) { @backlog.reaches_back_to(time) }
   }
 
-  // Otherwise one time that was far ahead would put off sending again until the clock reached it.
-  @waiting_since = min(@waiting_since, now)
+  @schedule.rewind_if_overdue(now)
+  if @schedule.is_window_full() { return false }
 
-  acknowledged = @backlog.ring.start
-  if @cursor == acknowledged or now - @waiting_since >= @options.resend_after {
-    @cursor = acknowledged
-    @waiting_since = now
-  }
-
-  if @cursor - acknowledged >= @window() { return false }
-  if @cursor == @backlog.boundary() and not @backlog.begin_sending(@disk, @options.frame_blocks) {
+  start = @schedule.cursor
+  if start == @backlog.boundary() and not @backlog.begin_sending(@disk, @options.frame_blocks) {
     return false
   }
 
-  group = @backlog.sending_at(@cursor)
-  end = min(@cursor + @options.frame_blocks, group.end)
+  group = @backlog.sending_at(start)
+  end = min(start + @options.frame_blocks, group.end)
   completes = if end == group.end { group.completes } else { none }
-  fill_frame(edit frame, @volume, @sender(), @backlog.ring, @cursor, end, completes)
-  if not @doubling.should_follow_with_same(@cursor, end, acknowledged, @sent) { @cursor = end }
-  @sent = max(@sent, end)
+  fill_frame(edit frame, @volume, @sender(), @backlog.ring, start, end, completes)
+  @schedule.advance_to(end)
   true
 }
 
@@ -476,8 +437,6 @@ fn fill_frame(
   wire.seal(edit frame)
 }
 
-fn Journal.window(self) -> Size { @options.window_blocks else @options.ring_blocks.ceil_div(4) }
-
 // Takes an answer from the mirror, and frees what that has received or notes what it needs. A late
 // or repeated one is ignored, and one that was meant for another journal is refused. One from a
 // second mirror frees nothing, and means that the copy is lost.
@@ -495,7 +454,7 @@ fn Journal.receive_reply(edit self, message: [u8]) fails BadMessage {
   spec page = wire.page(message)
   claim succeeds == (wire.is_reply(message, @volume) and page.journal_id == @id)
   claim if fails { identical(self, old self) }
-  claim @writes == old @writes and @image() == (old self).image() and @sent == old @sent
+  claim @writes == old @writes and @image() == (old self).image() and @schedule == old @schedule
   claim @backlog.counts_all_of(old @backlog) and @acknowledged() == (old self).acknowledged()
 
   spec is_own = (old self).is_open_to(page.mirror_id)
@@ -544,7 +503,7 @@ fn Journal.receive_ack(edit self, message: [u8], now: MonotonicTime) fails BadMe
   claim succeeds
     == (wire.is_ack(message, @volume)
       and wire.addressee(message) == @id
-      and wire.acknowledged(message) <= @sent)
+      and wire.acknowledged(message) <= @schedule.sent)
   claim @writes == old @writes and @image() == (old self).image()
   claim if fails { identical(self, old self) }
 
@@ -569,12 +528,11 @@ fn Journal.receive_ack(edit self, message: [u8], now: MonotonicTime) fails BadMe
 
   Answer { journal_id, mirror_id, position } = wire.read_ack(message, @volume)
   if journal_id != @id { fail :wrong_journal }
-  if position > @sent { fail :malformed }
+  if position > @schedule.sent { fail :malformed }
   if not @hear_from(mirror_id) or position <= @backlog.ring.start { return }
 
   @backlog.release(position)
-  @cursor = max(@cursor, position)
-  @waiting_since = now
+  @schedule.acknowledge(position, now)
 }
 
 // Returns the age of the oldest write that the mirror isn't known to have applied, or 0 if there's

@@ -70,7 +70,7 @@ internal spec fn Journal.image_at(self, position: Int) -> Image {
   @backlog.ring.image_at(position)
 }
 
-internal spec fn Journal.furthest_sent(self) -> Int { @sent }
+internal spec fn Journal.furthest_sent(self) -> Int { @schedule.sent }
 
 // How many writes the mirror has applied once it has the blocks before this position.
 internal spec fn Journal.applied_at(self, position: Int) -> Int {
@@ -87,12 +87,12 @@ internal spec fn Journal.ring_blocks(self) -> Int { @options.ring_blocks }
 internal spec fn Journal.timeout(self) -> Duration { @options.resend_after }
 
 // Whether the wait for an acknowledgment has run out.
-internal spec fn Journal.is_overdue(self, now: MonotonicTime) -> Bool {
-  now - @waiting_since >= @timeout()
-}
+internal spec fn Journal.is_overdue(self, now: MonotonicTime) -> Bool { @schedule.is_overdue(now) }
 
 // How long it has gone without making a frame.
-internal spec fn Journal.quiet_for(self, now: MonotonicTime) -> Duration { now - @quiet_since }
+internal spec fn Journal.quiet_for(self, now: MonotonicTime) -> Duration {
+  @schedule.quiet_for(now)
+}
 
 // Whether the exposure goes back to this time, and will until this write is acknowledged.
 internal spec fn Journal.counts(self, write: Int, time: MonotonicTime) -> Bool {
@@ -109,7 +109,7 @@ internal spec fn Journal.stands_by(self, frame: Delivery) -> Bool {
     and frame.recipient == (@sender().recipient else 0)
     and frame.ring_blocks == @options.ring_blocks
     and frame.position >= 0
-    and end <= @sent
+    and end <= @furthest_sent()
     and frame.entries == @backlog.ring.log[frame.position..end]
     and 0 <= frame.writes <= @writes
     and (frame.writes == 0 or @image_at(end) == @history()[frame.writes])
@@ -126,11 +126,13 @@ internal spec fn Journal.follows(self, before: Journal) -> Bool {
     and @has_starting_disk == before.has_starting_disk
     and (before.is_asking()
       or (not @is_asking() and @base() == before.base() and @sender() == before.sender()))
-    and @sent >= before.sent
+    and @furthest_sent() >= before.furthest_sent()
     and @writes >= before.writes
     and @history()[..=before.writes] == before.history()
-    and @backlog.ring.log[..before.sent] == before.backlog.ring.log[..before.sent]
-    and @backlog.applied[..=before.sent] == before.backlog.applied[..=before.sent]
+    and @backlog.ring.log[..before.furthest_sent()]
+      == before.backlog.ring.log[..before.furthest_sent()]
+    and @backlog.applied[..=before.furthest_sent()]
+      == before.backlog.applied[..=before.furthest_sent()]
 }
 
 // A frame stays true however long it takes to arrive.
