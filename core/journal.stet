@@ -11,6 +11,7 @@ import ./backlog { Backlog, Write }
 import ./disk { Disk, counted_up, erased, take_in }
 import ./image { Image, blank, blocks_of, written }
 import ./mirror { Mirror }
+import ./pairing { Pairing }
 import ./ring { Ring, same_images }
 import ./schedule { Schedule }
 import ./wire { Answer, Delivery, Question, Sender, SiteId }
@@ -85,14 +86,10 @@ pub unique type Journal {
   disk: Disk,
   backlog: Backlog,
   schedule: Schedule,
-  // The mirror that it belongs to, which is the first whose answer it accepted.
-  mirror_id: SiteId? = none,
-  is_copy_lost: Bool = false,
-  has_starting_disk: Bool = false,
-  // The journal that it took over from.
-  predecessor: SiteId? = none,
+  pairing: Pairing,
   // No block is sent until this has ended.
   inquiry: Inquiry? = none,
+  has_starting_disk: Bool = false,
   // The earliest time of any write that it has taken.
   oldest_write: MonotonicTime? = none,
   // How many writes the main disk has taken.
@@ -106,22 +103,24 @@ pub unique type Journal {
   // The schedule goes by the options, and stays within the groups that are being sent.
   claim @schedule.timeout == @options.resend_after and @schedule.window == @options.window()
   claim @schedule.acknowledged == @backlog.ring.start and @schedule.sent <= @backlog.boundary()
-  claim @inquiry is none or (@predecessor is not none and @backlog.is_unbegun())
-  claim @predecessor is none or @inquiry is not none or @mirror_id is not none
+  claim @inquiry is none or (@pairing.predecessor is not none and @backlog.is_unbegun())
+  claim @pairing.predecessor is none or @inquiry is not none or @pairing.mirror_id is not none
   // The ring never grows, whatever the link does.
   claim @backlog.ring.capacity() == @options.ring_blocks
   // No call merges a group that's being sent, or changes its blocks.
   claim every method { @backlog.keeps_what_left(old @backlog) }
   claim every method { @follows(old self) }
   // It keeps to one mirror, and a lost copy stays lost.
-  claim every method { old @mirror_id is none or @mirror_id == old @mirror_id }
-  claim every method { @is_copy_lost or not old @is_copy_lost }
+  claim every method {
+    old @pairing.mirror_id is none or @pairing.mirror_id == old @pairing.mirror_id
+  }
+  claim every method { @pairing.is_copy_lost or not old @pairing.is_copy_lost }
 
 pub fn Journal.new(volume: Volume, options: Options = Options {}) -> Journal uses Random {
   claim result.is_for(volume) and result.writes == 0 and result.furthest_sent() == 0
   claim result.options == options
   claim result.history() == [blank(volume.block_size, volume.block_count)]
-  claim result.base() == result.history()[0] and result.predecessor is none
+  claim result.base() == result.history()[0] and result.pairing.predecessor is none
 
   Journal {
     volume,
@@ -130,6 +129,7 @@ pub fn Journal.new(volume: Volume, options: Options = Options {}) -> Journal use
     disk: Disk.new(volume.block_size, volume.block_count),
     backlog: Backlog.new(volume, options.ring_blocks, options.group_interval),
     schedule: Schedule(options.resend_after, options.window()),
+    pairing: Pairing(predecessor: none),
   }
 }
 
@@ -143,7 +143,7 @@ pub fn Journal.starting_from(
   claim succeeds == ((old contents).size == volume.block_size * volume.block_count)
   claim if succeeds {
     result.starts_from(old contents, volume, now, options)
-      and result.predecessor is none
+      and result.pairing.predecessor is none
       and result.base() == blank(volume.block_size, volume.block_count)
   }
 
@@ -151,7 +151,7 @@ pub fn Journal.starting_from(
   if contents.size != expected { fail WrongSize { given: contents.size, expected } }
 
   disk = Disk.of(volume.block_size, contents)
-  var journal = Journal.with_disk(volume, wire.new_site_id(), disk, now, options)
+  var journal = Journal.with_disk(none, volume, wire.new_site_id(), disk, now, options)
   journal.backlog.owe([volume.all_blocks()])
   journal
 }
@@ -168,16 +168,16 @@ internal fn Journal.succeeding(
 ) -> Journal {
   proved require disk.fits(volume)
   claim result.starts_from((old disk).bytes, volume, now, options) and result.is_yet_to_ask()
-  claim result.id == id and result.predecessor == predecessor
+  claim result.id == id and result.pairing.predecessor == predecessor
 
-  var journal = Journal.with_disk(volume, id, disk, now, options)
-  journal.predecessor = predecessor
+  var journal = Journal.with_disk(predecessor, volume, id, disk, now, options)
   journal.inquiry = Inquiry {}
   journal
 }
 
 // Returns a journal whose first write is this disk, with none of its blocks marked yet.
 fn Journal.with_disk(
+  predecessor: SiteId?,
   volume: Volume,
   id: SiteId,
   take disk: Disk,
@@ -186,7 +186,8 @@ fn Journal.with_disk(
 ) -> Journal {
   proved require disk.fits(volume)
   claim result.starts_from((old disk).bytes, volume, now, options)
-  claim result.id == id and result.predecessor is none and result.base() == result.history()[1]
+  claim result.id == id and result.pairing.predecessor == predecessor
+  claim result.base() == result.history()[1]
 
   backlog = Backlog.starting_from(disk, now, volume, options.ring_blocks, options.group_interval)
   Journal {
@@ -196,6 +197,7 @@ fn Journal.with_disk(
     disk,
     backlog,
     schedule: Schedule(options.resend_after, options.window()),
+    pairing: Pairing(predecessor),
     has_starting_disk: true,
     oldest_write: now,
     writes: 1,
@@ -222,8 +224,8 @@ pub fn Journal.step_down(take self) -> Mirror uses Random {
   }
 
   needs = @backlog.unconfirmed_runs(@volume.block_count)
-  Journal { volume, id, mirror_id, disk, .. } = take self
-  Mirror.rejoining(id, mirror_id, volume, disk, needs)
+  Journal { volume, id, pairing, disk, .. } = take self
+  Mirror.rejoining(id, pairing.mirror_id, volume, disk, needs)
 }
 
 // Borrows the whole main disk.
@@ -341,7 +343,7 @@ fn Journal.next_question(edit self, edit frame: List<u8>, now: MonotonicTime) ->
   inquiry.is_waiting = true
   question = Question {
     journal_id: @id,
-    predecessor: @predecessor else never,
+    predecessor: @pairing.predecessor else never,
     position: inquiry.runs_heard,
     most_runs: wire.runs_per_reply(@volume, @options.frame_blocks),
   }
@@ -398,14 +400,12 @@ fn Journal.next_blocks(edit self, edit frame: List<u8>, now: MonotonicTime) -> B
   true
 }
 
-// A journal that took over may send only some of its disk, so its blocks are for its own mirror
-// alone.
 fn Journal.sender(self) -> Sender {
   Sender {
     journal_id: @id,
     ring_blocks: @options.ring_blocks,
-    predecessor: @predecessor,
-    recipient: if @predecessor is none { none } else { @mirror_id },
+    predecessor: @pairing.predecessor,
+    recipient: @pairing.recipient(),
   }
 }
 
@@ -459,10 +459,10 @@ fn Journal.receive_reply(edit self, message: [u8]) fails BadMessage {
 
   spec is_own = (old self).is_open_to(page.mirror_id)
   claim if succeeds and is_own {
-    @belongs_to(page.mirror_id) and @is_copy_lost == old @is_copy_lost
+    @belongs_to(page.mirror_id) and @pairing.is_copy_lost == old @pairing.is_copy_lost
   }
 
-  claim if succeeds and not is_own { identical(self, Journal { ..old self, is_copy_lost: true }) }
+  claim if succeeds and not is_own { @only_lost_copy(old self) }
 
   // Only the page that's next moves it on, and it asks until it has had the last.
   spec is_next = (old self).is_asking() and page.position == (old self).runs_heard()
@@ -472,12 +472,13 @@ fn Journal.receive_reply(edit self, message: [u8]) fails BadMessage {
       and @is_asking() == (end < page.total_runs)
       and (not @is_asking() or @runs_heard() == end)
   } else {
-    identical(self, Journal { ..old self, mirror_id: @mirror_id, is_copy_lost: @is_copy_lost })
+    identical(self, Journal { ..old self, pairing: @pairing })
   }
 
   reply = wire.read_reply(message, @volume)
   if reply.answer.journal_id != @id { fail :wrong_journal }
-  if not @hear_from(reply.answer.mirror_id) { return }
+  @pairing.hear_from(reply.answer.mirror_id)
+  if not @pairing.is_with(reply.answer.mirror_id) { return }
 
   inquiry = @inquiry else return
   if reply.answer.position != inquiry.runs_heard { return }
@@ -485,18 +486,6 @@ fn Journal.receive_reply(edit self, message: [u8]) fails BadMessage {
   @backlog.owe(reply.runs)
   runs_heard = inquiry.runs_heard + reply.runs.size
   @inquiry = if runs_heard < reply.total_runs { Inquiry { runs_heard } } else { none }
-}
-
-// Returns whether a mirror that has answered is its own, as the first one is. Any other means that
-// the copy is lost.
-fn Journal.hear_from(edit self, mirror_id: SiteId) -> Bool {
-  if @mirror_id is some(own) and own != mirror_id {
-    @is_copy_lost = true
-    return false
-  }
-
-  @mirror_id = mirror_id
-  true
 }
 
 fn Journal.receive_ack(edit self, message: [u8], now: MonotonicTime) fails BadMessage {
@@ -513,23 +502,24 @@ fn Journal.receive_ack(edit self, message: [u8], now: MonotonicTime) fails BadMe
   claim if succeeds and is_own {
     @acknowledged() == max((old self).acknowledged(), wire.acknowledged(message))
       and @belongs_to(wire.answerer(message))
-      and @is_copy_lost == old @is_copy_lost
+      and @pairing.is_copy_lost == old @pairing.is_copy_lost
   }
 
-  claim if succeeds and not is_own { identical(self, Journal { ..old self, is_copy_lost: true }) }
+  claim if succeeds and not is_own { @only_lost_copy(old self) }
 
   claim @backlog.frees_only_sent(old @backlog)
   claim @inquiry == old @inquiry and @base() == (old self).base()
 
   // One that frees nothing can't put off sending again.
   claim if @acknowledged() == (old self).acknowledged() {
-    identical(self, Journal { ..old self, mirror_id: @mirror_id, is_copy_lost: @is_copy_lost })
+    identical(self, Journal { ..old self, pairing: @pairing })
   }
 
   Answer { journal_id, mirror_id, position } = wire.read_ack(message, @volume)
   if journal_id != @id { fail :wrong_journal }
   if position > @schedule.sent { fail :malformed }
-  if not @hear_from(mirror_id) or position <= @backlog.ring.start { return }
+  @pairing.hear_from(mirror_id)
+  if not @pairing.is_with(mirror_id) or position <= @backlog.ring.start { return }
 
   @backlog.release(position)
   @schedule.acknowledge(position, now)
@@ -542,13 +532,18 @@ pub fn Journal.exposure(self, now: MonotonicTime) -> Duration {
   claim never panics
   claim terminates
   claim every time: MonotonicTime {
-    is_at_risk = if @is_copy_lost { @has_written_by(time) } else { @backlog.reaches_back_to(time) }
+    is_at_risk = if @pairing.is_copy_lost {
+      @has_written_by(time)
+    } else {
+      @backlog.reaches_back_to(time)
+    }
+
     if is_at_risk { result >= now - time }
   }
 
   claim result >= 0s and (result == 0s or not @is_caught_up())
 
-  oldest = (if @is_copy_lost { @oldest_write } else { @backlog.oldest() }) else return 0s
+  oldest = (if @pairing.is_copy_lost { @oldest_write } else { @backlog.oldest() }) else return 0s
   max(now - oldest, 0s)
 }
 
@@ -562,10 +557,10 @@ pub fn Journal.seconds_at_risk(self, now: MonotonicTime) -> Int {
 }
 
 // Whether the mirror is known to have applied every write.
-pub fn Journal.is_caught_up(self) -> Bool { @backlog.is_empty() and not @is_copy_lost }
+pub fn Journal.is_caught_up(self) -> Bool { @backlog.is_empty() and not @pairing.is_copy_lost }
 
 pub fn Journal.status(self) -> Status {
-  claim result.is_copy_lost == @is_copy_lost
+  claim result.is_copy_lost == @pairing.is_copy_lost
   claim result.has_no_copy_yet == (@has_starting_disk and @applied_at(@acknowledged()) == 0)
 
   Status {
@@ -573,7 +568,7 @@ pub fn Journal.status(self) -> Status {
     sending_groups: @backlog.sending.size,
     unsent_groups: @backlog.unsent.size,
     bitmap_blocks: @backlog.overflow?.bitmap.count else 0,
-    is_copy_lost: @is_copy_lost,
+    is_copy_lost: @pairing.is_copy_lost,
     has_no_copy_yet: @has_starting_disk and @backlog.applied_end == 0,
   }
 }

@@ -7,17 +7,25 @@ internal spec fn Journal.is_for(self, volume: Volume) -> Bool { @volume == volum
 internal spec fn Journal.site_id(self) -> Int { @id }
 
 internal spec fn Journal.belongs_to(self, mirror_id: Int) -> Bool {
-  @mirror_id is some(own) and own == mirror_id
+  @pairing.mirror_id is some(own) and own == mirror_id
 }
 
 internal spec fn Journal.is_open_to(self, mirror_id: Int) -> Bool {
-  @mirror_id is none or @belongs_to(mirror_id)
+  @pairing.mirror_id is none or @belongs_to(mirror_id)
 }
 
-internal spec fn Journal.has_lost_copy(self) -> Bool { @is_copy_lost }
+internal spec fn Journal.has_lost_copy(self) -> Bool { @pairing.is_copy_lost }
+
+// Whether all that has changed is that the copy is lost.
+spec fn Journal.only_lost_copy(self, before: Journal) -> Bool {
+  identical(self, Journal { ..before, pairing: @pairing })
+    and @pairing.mirror_id == before.pairing.mirror_id
+    and @pairing.predecessor == before.pairing.predecessor
+    and @has_lost_copy()
+}
 
 // The journal that it took over from, or 0.
-internal spec fn Journal.predecessor_id(self) -> Int { @predecessor else 0 }
+internal spec fn Journal.predecessor_id(self) -> Int { @pairing.predecessor else 0 }
 
 internal spec fn Journal.runs_heard(self) -> Int { @inquiry?.runs_heard else 0 }
 
@@ -46,8 +54,8 @@ internal spec fn Journal.starts_from(
     and @counts(1, now)
     and @has_written_by(now)
     and @backlog.is_unbegun()
-    and @mirror_id is none
-    and not @is_copy_lost
+    and @pairing.mirror_id is none
+    and not @pairing.is_copy_lost
 }
 
 // Whether a block is in a write that its mirror isn't known to have applied.
@@ -122,7 +130,7 @@ internal spec fn Journal.follows(self, before: Journal) -> Bool {
   @volume == before.volume
     and @id == before.id
     and @options == before.options
-    and @predecessor == before.predecessor
+    and @pairing.predecessor == before.pairing.predecessor
     and @has_starting_disk == before.has_starting_disk
     and (before.is_asking()
       or (not @is_asking() and @base() == before.base() and @sender() == before.sender()))
