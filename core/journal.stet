@@ -2,10 +2,13 @@
 //
 // It does no input or output, and reads no clock. Its caller moves the messages, and passes the
 // time.
+//
+// This file starts a journal, takes its writes and reports on it. The parts in journal/ make its
+// frames, take the answers, and ask the questions that follow a takeover.
 
 pub module  // Only a pub module's types can use a port, and a journal draws its id.
 
-part specs/journal
+part journal/answers, journal/frames, journal/inquiry, specs/journal
 
 import ./backlog { Backlog, Write }
 import ./disk { Disk, counted_up, erased, take_in }
@@ -74,9 +77,6 @@ pub data Status {
   // then at risk, however short the exposure is.
   has_no_copy_yet: Bool = false,
 }
-
-// How far a journal that took over has got with asking its mirror which blocks to send.
-data Inquiry { runs_heard: Size = 0, is_waiting: Bool = false }
 
 // It can't be copied, since a mirror would mix the frames of two journals with one id.
 pub unique type Journal {
@@ -277,252 +277,6 @@ pub fn Journal.write(edit self, first_block: Int, data: [u8], now: MonotonicTime
   @backlog.note_empty_blocks(@disk, first_block, count)
   @backlog.record(Write { number: @writes, time: now, first_block, count, data })
   @disk.write(first_block, data)
-}
-
-// Replaces `frame` with the next message for the mirror, or returns false if there's none to send
-// now. Call it only when the link can take a frame, since a group can't be merged once it has begun
-// to leave. Keep calling it once the journal has caught up, since it then checks on its mirror.
-pub fn Journal.next_frame(edit self, edit frame: List<u8>, now: MonotonicTime) -> Bool {
-  claim never panics except [counted_up]
-  claim terminates
-  claim @writes == old @writes and @image() == (old self).image()
-
-  has_frame = if @is_asking() {
-    @next_question(edit frame, now)
-  } else {
-    @next_blocks(edit frame, now) or @next_check(edit frame, now)
-  }
-
-  @schedule.note_request(has_frame, now)
-  has_frame
-}
-
-// Makes a frame with no block, if one is due. Its answer shows whether the mirror has restarted.
-fn Journal.next_check(self, edit frame: List<u8>, now: MonotonicTime) -> Bool {
-  proved require not @is_asking()
-  claim if result {
-    wire.is_frame(frame, @volume) and @stands_by(wire.delivery(frame, @volume))
-  }
-
-  if @writes == 0 or not @is_caught_up() or not @schedule.is_check_due(now) { return false }
-  fill_frame(edit frame, @volume, @sender(), @backlog.ring, @schedule.sent, @schedule.sent, none)
-  true
-}
-
-// Whether it has yet to hear all the blocks that its mirror needs.
-internal fn Journal.is_asking(self) -> Bool { @inquiry is not none }
-
-// Asks for the next page of the blocks that the mirror needs, and again after each timeout.
-fn Journal.next_question(edit self, edit frame: List<u8>, now: MonotonicTime) -> Bool {
-  proved require @is_asking()
-  claim identical(self, Journal { ..old self, inquiry: @inquiry, schedule: @schedule })
-  claim @schedule.differs_only_in_wait(old @schedule)
-  claim @is_asking() and @runs_heard() == (old self).runs_heard()
-  claim if result {
-    query = wire.query(frame)
-    wire.is_question(frame, @volume)
-      and query.journal_id == @id
-      and query.predecessor == @predecessor_id()
-      and query.position == @runs_heard()
-      and query.most_runs > 0
-  }
-
-  // A wait runs out within the timeout, however often this is called, and then it asks again.
-  claim every later: MonotonicTime {
-    if later - now >= @timeout() { @is_overdue(later) }
-  }
-
-  claim result or not (old self).is_overdue(now)
-  claim result or every later: MonotonicTime {
-    if (old self).is_overdue(later) { @is_overdue(later) }
-  }
-
-  edit inquiry = @inquiry else never
-  if not @schedule.try_new_wait(inquiry.is_waiting, now) { return false }
-
-  inquiry.is_waiting = true
-  question = Question {
-    journal_id: @id,
-    predecessor: @pairing.predecessor else never,
-    position: inquiry.runs_heard,
-    most_runs: wire.runs_per_reply(@volume, @options.frame_blocks),
-  }
-
-  wire.put_question(edit frame, @volume, question)
-  true
-}
-
-fn Journal.next_blocks(edit self, edit frame: List<u8>, now: MonotonicTime) -> Bool {
-  proved require not @is_asking()
-  claim @writes == old @writes and @image() == (old self).image()
-  claim if result {
-    delivery = wire.delivery(frame, @volume)
-    wire.is_frame(frame, @volume) and @stands_by(delivery) and delivery.entries.size > 0
-  }
-
-  // A wait runs out within the timeout, and then the first unacknowledged block is sent.
-  claim every later: MonotonicTime {
-    if later - now >= @timeout() { @is_overdue(later) }
-  }
-
-  claim if (old self).is_overdue(now) and not @is_idle() {
-    result and wire.delivery(frame, @volume).position == @acknowledged()
-  }
-
-  // Asking for frames in the meantime doesn't put that off.
-  claim @is_idle()
-    or (result and wire.delivery(frame, @volume).position == @acknowledged())
-    or every later: MonotonicTime {
-      if (old self).is_overdue(later) { @is_overdue(later) }
-    }
-
-  claim @blocks_left() <= (old self).blocks_left()
-
-  // Sending a write doesn't take it out of the exposure.
-  claim @backlog.counts_all_of(old @backlog) and @acknowledged() == (old self).acknowledged()
-  claim every time: MonotonicTime {
-    if (old @backlog).reaches_back_to(time) { @backlog.reaches_back_to(time) }
-  }
-
-  @schedule.rewind_if_overdue(now)
-  if @schedule.is_window_full() { return false }
-
-  start = @schedule.cursor
-  if start == @backlog.boundary() and not @backlog.begin_sending(@disk, @options.frame_blocks) {
-    return false
-  }
-
-  group = @backlog.sending_at(start)
-  end = min(start + @options.frame_blocks, group.end)
-  completes = if end == group.end { group.completes } else { none }
-  fill_frame(edit frame, @volume, @sender(), @backlog.ring, start, end, completes)
-  @schedule.advance_to(end)
-  true
-}
-
-fn Journal.sender(self) -> Sender {
-  Sender {
-    journal_id: @id,
-    ring_blocks: @options.ring_blocks,
-    predecessor: @pairing.predecessor,
-    recipient: @pairing.recipient(),
-  }
-}
-
-fn fill_frame(
-  edit frame: List<u8>,
-  volume: Volume,
-  sender: Sender,
-  ring: Ring,
-  from: Size,
-  to: Size,
-  completes: Size?,
-) {
-  proved require ring.start <= from <= to <= ring.end
-  proved require completes != 0 and (from < to or completes is none)
-  proved require ring.block_size() == volume.block_size and ring.block_count() == volume.block_count
-  claim wire.is_frame(frame, volume)
-  claim wire.delivery(frame, volume) == sender.delivery(from, completes, ring.log[from..to])
-
-  wire.begin_frame(edit frame, volume, sender, from, completes, to - from)
-  for position in from..to {
-    invariant wire.is_draft(frame, volume) and wire.stated_count(frame) == to - from
-    invariant wire.drafted(frame, volume)
-      == sender.delivery(from, completes, ring.log[from..position])
-
-    (block, data) = ring.entry(position)
-    wire.put_block(edit frame, block, data)
-  }
-
-  wire.seal(edit frame)
-}
-
-// Takes an answer from the mirror, and frees what that has received or notes what it needs. A late
-// or repeated one is ignored, and one that was meant for another journal is refused. One from a
-// second mirror frees nothing, and means that the copy is lost.
-pub fn Journal.acknowledge(edit self, message: [u8], now: MonotonicTime) fails BadMessage {
-  claim never panics
-  claim terminates
-  claim if fails { identical(self, old self) }
-  claim @writes == old @writes and @image() == (old self).image()
-
-  if wire.has_reply_tag(message) { @receive_reply(message) } else { @receive_ack(message, now) }
-}
-
-// Marks the blocks that the mirror needs, if this is the page that's next.
-fn Journal.receive_reply(edit self, message: [u8]) fails BadMessage {
-  spec page = wire.page(message)
-  claim succeeds == (wire.is_reply(message, @volume) and page.journal_id == @id)
-  claim if fails { identical(self, old self) }
-  claim @writes == old @writes and @image() == (old self).image() and @schedule == old @schedule
-  claim @backlog.counts_all_of(old @backlog) and @acknowledged() == (old self).acknowledged()
-
-  spec is_own = (old self).is_open_to(page.mirror_id)
-  claim if succeeds and is_own {
-    @belongs_to(page.mirror_id) and @pairing.is_copy_lost == old @pairing.is_copy_lost
-  }
-
-  claim if succeeds and not is_own { @only_lost_copy(old self) }
-
-  // Only the page that's next moves it on, and it asks until it has had the last.
-  spec is_next = (old self).is_asking() and page.position == (old self).runs_heard()
-  spec end = page.position + page.runs.size
-  claim if succeeds and is_own and is_next {
-    @base() == erased((old self).base(), page.runs, @volume.block_size)
-      and @is_asking() == (end < page.total_runs)
-      and (not @is_asking() or @runs_heard() == end)
-  } else {
-    identical(self, Journal { ..old self, pairing: @pairing })
-  }
-
-  reply = wire.read_reply(message, @volume)
-  if reply.answer.journal_id != @id { fail :wrong_journal }
-  @pairing.hear_from(reply.answer.mirror_id)
-  if not @pairing.is_with(reply.answer.mirror_id) { return }
-
-  inquiry = @inquiry else return
-  if reply.answer.position != inquiry.runs_heard { return }
-
-  @backlog.owe(reply.runs)
-  runs_heard = inquiry.runs_heard + reply.runs.size
-  @inquiry = if runs_heard < reply.total_runs { Inquiry { runs_heard } } else { none }
-}
-
-fn Journal.receive_ack(edit self, message: [u8], now: MonotonicTime) fails BadMessage {
-  claim succeeds
-    == (wire.is_ack(message, @volume)
-      and wire.addressee(message) == @id
-      and wire.acknowledged(message) <= @schedule.sent)
-  claim @writes == old @writes and @image() == (old self).image()
-  claim if fails { identical(self, old self) }
-
-  // It frees the ring up to the message's position, and nothing else. A write leaves the exposure
-  // only if a mirror that has got that far has applied it.
-  spec is_own = (old self).is_open_to(wire.answerer(message))
-  claim if succeeds and is_own {
-    @acknowledged() == max((old self).acknowledged(), wire.acknowledged(message))
-      and @belongs_to(wire.answerer(message))
-      and @pairing.is_copy_lost == old @pairing.is_copy_lost
-  }
-
-  claim if succeeds and not is_own { @only_lost_copy(old self) }
-
-  claim @backlog.frees_only_sent(old @backlog)
-  claim @inquiry == old @inquiry and @base() == (old self).base()
-
-  // One that frees nothing can't put off sending again.
-  claim if @acknowledged() == (old self).acknowledged() {
-    identical(self, Journal { ..old self, pairing: @pairing })
-  }
-
-  Answer { journal_id, mirror_id, position } = wire.read_ack(message, @volume)
-  if journal_id != @id { fail :wrong_journal }
-  if position > @schedule.sent { fail :malformed }
-  @pairing.hear_from(mirror_id)
-  if not @pairing.is_with(mirror_id) or position <= @backlog.ring.start { return }
-
-  @backlog.release(position)
-  @schedule.acknowledge(position, now)
 }
 
 // Returns the age of the oldest write that the mirror isn't known to have applied, or 0 if there's
