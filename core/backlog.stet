@@ -5,21 +5,13 @@
 //             as the ring fills
 //   overflow  a bitmap of changed blocks, which takes every write from the first that didn't fit
 //
-// The overflow's contents are only on the main disk, which keeps changing. So it's sent as groups
-// that are copied from there into the ring, and a block that changes again is sent again. Those
-// groups don't make up any one moment, so the far site holds them back until the one that empties
-// the bitmap.
-//
-// A disk that the journal starts from is its first write, and begins in the overflow. That first
-// copy leaves out each block that's empty both here and at the far site.
+// A disk that the journal starts from is its first write, and begins in the overflow.
 
 part specs/backlog
 
-import bitset { BitSet }
-import ./bitmap { Bitmap }
-import ./disk { Count, Disk, Run, Volume, erased, lie_within, take_in }
-import ./image { Image, blank, blocks_of, empty_block, written }
-import ./pace { Pace }
+import ./disk { Count, Disk, Run, Volume, Write, erased, lie_within, take_in }
+import ./image { Image, blank, blocks_of, written }
+import ./overflow { Overflow, has_empty, lacks_only }
 import ./ring { Ring, image_in_parts, same_images }
 
 // A run of the ring's entries. No block appears twice, unless it's made of groups that share a
@@ -35,16 +27,6 @@ pub data Group {
 
 fn Group.joined_with(self, later: Group) -> Group {
   Group { ..later, start: @start, oldest: min(@oldest, later.oldest) }
-}
-
-// `oldest` and `completes` are as in a Group.
-pub data Overflow {
-  bitmap: Bitmap,
-  oldest: MonotonicTime,
-  completes: Size,
-  // In a first copy, blocks that the far site will have empty unless it's sent them.
-  empty_afar: BitSet? = none,
-  pace: Pace = Pace(),
 }
 
 pub type Backlog {
@@ -99,14 +81,13 @@ pub type Backlog {
       and lacks_only(@ring, overflow.bitmap, @history[@history.size - 1])
   }
   // A block is only left out if the far site will have it empty.
-  claim @overflow is not some(overflow) or has_empty(@ring, overflow.empty_afar)
+  claim @overflow is not some(overflow) or has_empty(@ring, overflow)
+  // An overflow ends with its last marked block. Only a first copy can begin with none.
+  claim @overflow is not some(overflow) or overflow.bitmap.count > 0 or @ring.end == 0
   claim every method {
     @keeps_what_left(old self) and @ring.is_sized_like(old @ring)
   }
   claim every method except [owe] { @ring.base == old @ring.base }
-
-// Whole blocks that the main disk took at one moment. The first write's number is 1.
-pub data Write { number: Size, time: MonotonicTime, first_block: Size, count: Size, data: [u8] }
 
 pub fn Backlog.new(volume: Volume, ring_blocks: Count, group_interval: Duration) -> Backlog {
   claim result.is_empty() and result.ring.end == 0 and result.ring.capacity() == ring_blocks
@@ -143,7 +124,7 @@ pub fn Backlog.starting_from(
   Backlog {
     group_interval,
     ring,
-    overflow: Overflow { bitmap: Bitmap(), oldest: now, completes: 1, empty_afar: BitSet.new() },
+    overflow: Overflow.first_copy(now),
     history: proof_only([blank(volume.block_size, volume.block_count), disk.blocks()]),
   }
 }
@@ -155,22 +136,7 @@ pub fn Backlog.owe(edit self, runs: [Run]) {
   claim @ring.base == erased(old @ring.base, runs, @ring.block_size())
 
   edit overflow = @overflow else never
-  edit empty_afar = overflow.empty_afar else never
-  spec before = overflow.bitmap
-  spec empty_before = empty_afar
-  for done, run in runs {
-    invariant every block: Int {
-      overflow.bitmap.has(block) == (before.has(block) or take_in(runs[..done], block))
-    }
-
-    invariant every block: Int {
-      not empty_afar.has(block) or empty_before.has(block) or take_in(runs[..done], block)
-    }
-
-    overflow.bitmap.mark(run.first_block, run.count)
-    for block in run.first_block..run.first_block + run.count { empty_afar.add(block) }
-  }
-
+  overflow.owe(runs)
   @ring.rebase(proof_only(erased(@ring.base, runs, @ring.block_size())))
 }
 
@@ -181,41 +147,25 @@ pub fn Backlog.is_empty(self) -> Bool {
   @sending.is_empty() and @unsent.is_empty() and @overflow is none
 }
 
-pub fn Backlog.record(edit self, write: Write) {
+// Takes a write that `disk` has yet to take.
+pub fn Backlog.record(edit self, write: Write, disk: Disk) {
   proved require @is_next(write)
+  proved require disk.blocks() == @latest() and disk.block_size == @ring.block_size()
   claim @history == old @history + [(old self).after(write)]
   claim identical(@sending, old @sending) and @ring.start == old @ring.start
   claim @counts(write.number, write.time)
   claim @is_unbegun() or not (old self).is_unbegun()
   claim @counts_all_of(old self)
 
-  spec disk = @after(write)
+  spec after = @after(write)
   if @overflow is none {
     if @add_to_ring(write) { return }
-    @overflow = Overflow { bitmap: Bitmap(), oldest: write.time, completes: write.number }
+    @overflow = Overflow.catch_up(write)
   }
 
   edit overflow = @overflow else never
-  overflow.bitmap.mark(write.first_block, write.count)
-  overflow.pace.note_write(write.count, @ring.capacity())
-  overflow.oldest = min(overflow.oldest, write.time)
-  overflow.completes = write.number
-  @history = proof_only(@history + [disk])
-}
-
-// In a first copy, notes which blocks of a write are empty at the far site. Call it before the
-// write is recorded, while each block that isn't marked is the same there as on the main disk.
-pub fn Backlog.note_empty_blocks(edit self, disk: Disk, first_block: Size, count: Size) {
-  proved require disk.blocks() == @latest() and disk.block_size == @ring.block_size()
-  proved require first_block + count <= @ring.block_count()
-  claim identical(self, Backlog { ..old self, overflow: @overflow })
-  claim @is_unbegun() == (old self).is_unbegun() and @counts_all_of(old self)
-
-  edit overflow = @overflow else return
-  edit empty_afar = overflow.empty_afar else return
-  for block in first_block..first_block + count {
-    if not overflow.bitmap.is_marked(block) and disk.is_empty_at(block) { empty_afar.add(block) }
-  }
+  overflow.record(write, disk, @ring)
+  @history = proof_only(@history + [after])
 }
 
 // Puts all of a write in one group, so that the far site never shows a part of it. Returns false if
@@ -369,8 +319,7 @@ fn Backlog.join_first_groups(edit self, most_blocks: Count) {
   }
 }
 
-// Makes the next group from changed blocks. Unless they all fit in the ring, it's a piece of at
-// most `piece_blocks`. The group that leaves none marked ends the overflow.
+// Makes the next group from the overflow. The one that leaves no block marked ends it.
 fn Backlog.begin_sending_overflow(edit self, disk: Disk, piece_blocks: Count) -> Bool {
   proved require @unsent.is_empty()
   proved require disk.blocks() == @latest() and disk.block_size == @ring.block_size()
@@ -382,21 +331,9 @@ fn Backlog.begin_sending_overflow(edit self, disk: Disk, piece_blocks: Count) ->
   claim result or @is_empty() or not @sending.is_empty()
 
   edit overflow = @overflow else return false
-
-  // A far site may need no block of a starting disk, but it takes a group to complete that write.
-  if overflow.bitmap.count == 0 { overflow.bitmap.mark(0, 1) }
-
-  marked = overflow.bitmap.count
-  most = if marked <= @ring.room() {
-    marked
-  } else {
-    overflow.pace.allow_piece(piece_blocks, marked, @ring.room(), @ring.capacity())
-  }
-
-  if most == 0 { return false }
-
   start = @ring.end
-  copy_marked(edit @ring, edit overflow.bitmap, edit overflow.empty_afar, disk, most)
+  if not overflow.copy_group(edit @ring, disk, piece_blocks) { return false }
+
   proof same_images(old @ring, @ring, start)
   is_last = overflow.bitmap.count == 0
   completes = if is_last { overflow.completes } else { none }
@@ -405,55 +342,6 @@ fn Backlog.begin_sending_overflow(edit self, disk: Disk, piece_blocks: Count) ->
   @applied = proof_only(applied_through(@applied, group))
   if is_last { @overflow = none }
   true
-}
-
-// Unmarks blocks and copies them from the main disk to the end of the ring, until it has copied
-// `most` or none is left. It passes over those that are empty at both sites.
-fn copy_marked(
-  edit ring: Ring,
-  edit bitmap: Bitmap,
-  edit empty_afar: BitSet?,
-  disk: Disk,
-  most: Size,
-) {
-  proved require 0 < most <= min(bitmap.count, ring.room()) and ring.is_indexed_to(ring.end)
-  proved require disk.block_size == ring.block_size() and lacks_only(ring, bitmap, disk.blocks())
-  proved require has_empty(ring, empty_afar)
-  claim lacks_only(ring, bitmap, disk.blocks()) and has_empty(ring, empty_afar)
-  claim if bitmap.count == 0 { ring.image_at(ring.end) == disk.blocks() }
-  claim ring.start == old ring.start
-    and ring.is_sized_like(old ring)
-    and ring.is_indexed_to(ring.end)
-  claim old ring.end < ring.end <= old ring.end + most and ring.log[..old ring.end] == old ring.log
-  claim ring.end + bitmap.count <= old ring.end + old bitmap.count
-  claim if old empty_afar is none { bitmap.count == old bitmap.count - most }
-
-  start = ring.end
-  var copied = 0
-  while copied < most and bitmap.count > 0 {
-    invariant ring.start == old ring.start
-      and ring.is_sized_like(old ring)
-      and ring.is_indexed_to(ring.end)
-    invariant start <= ring.end <= start + copied
-      and (copied == 0 or ring.end > start)
-      and ring.log[..start] == old ring.log
-    invariant bitmap.count <= old bitmap.count - copied and (copied > 0 or bitmap.count > 0)
-    invariant if old empty_afar is none {
-      empty_afar is none and bitmap.count == old bitmap.count - copied
-    }
-
-    invariant lacks_only(ring, bitmap, disk.blocks()) and has_empty(ring, empty_afar)
-    decreases bitmap.count
-
-    block = bitmap.take_next()
-    is_needless =
-      edit empty_afar is some(blocks) and blocks.remove(block) and disk.is_empty_at(block)
-
-    // It takes a group to end the first copy, and a group can't be without blocks.
-    if is_needless and (copied > 0 or bitmap.count > 0) { continue }
-    ring.put(block, disk.read(block), start)
-    copied += 1
-  }
 }
 
 // Returns the group that has this position, which must be in one that's being sent.

@@ -22,6 +22,9 @@ pub data Volume {
 // Neighboring blocks of a disk.
 pub data Run { first_block: u32, count: u32 }
 
+// Whole blocks that the main disk took at one moment. The first write's number is 1.
+pub data Write { number: Size, time: MonotonicTime, first_block: Size, count: Size, data: [u8] }
+
 internal fn Volume.all_blocks(self) -> Run { Run { first_block: 0, count: u32(@block_count) } }
 
 pub spec fn Run.has(self, block: Int) -> Bool { @first_block <= block < @first_block + @count }

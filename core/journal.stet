@@ -10,8 +10,8 @@ pub module  // Only a pub module's types can use a port, and a journal draws its
 
 part journal/answers, journal/frames, journal/inquiry, specs/journal
 
-import ./backlog { Backlog, Write }
-import ./disk { Disk, counted_up, erased, take_in }
+import ./backlog { Backlog }
+import ./disk { Disk, Write, counted_up, erased, take_in }
 import ./image { Image, blank, blocks_of, written }
 import ./mirror { Mirror }
 import ./pairing { Pairing }
@@ -274,8 +274,7 @@ pub fn Journal.write(edit self, first_block: Int, data: [u8], now: MonotonicTime
 
   @writes = counted_up(@writes, 1)
   @oldest_write = min(@oldest_write else now, now)
-  @backlog.note_empty_blocks(@disk, first_block, count)
-  @backlog.record(Write { number: @writes, time: now, first_block, count, data })
+  @backlog.record(Write { number: @writes, time: now, first_block, count, data }, @disk)
   @disk.write(first_block, data)
 }
 

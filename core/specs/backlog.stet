@@ -34,22 +34,6 @@ spec fn applied_through(applied: [Int], group: Group) -> List<Int> {
   applied + range_list(group.start + 1, group.end).map(_ => before) + [group.completes else before]
 }
 
-// Whether the ring's entries make this disk, apart from the blocks that are marked.
-spec fn lacks_only(ring: Ring, marked: Bitmap, disk: Image) -> Bool {
-  disk.size == ring.block_count()
-    and (every block: Int { not marked.has(block) or 0 <= block < disk.size })
-    and every block in 0..disk.size {
-      marked.has(block) or ring.image_at(ring.end)[block] == disk[block]
-    }
-}
-
-// Whether these blocks are empty in the disk that the ring's entries make.
-spec fn has_empty(ring: Ring, blocks: BitSet?) -> Bool {
-  blocks is not some(set) or every block in 0..ring.block_count() {
-    not set.has(block) or ring.image_at(ring.end)[block] == empty_block(ring.block_size())
-  }
-}
-
 // The main disk as it is now.
 pub spec fn Backlog.latest(self) -> Image { @history[@history.size - 1] }
 
@@ -100,7 +84,7 @@ pub spec fn Backlog.blocks_left(self) -> Int {
 
 // Whether every write is in a first copy, and none of that has left.
 pub spec fn Backlog.is_unbegun(self) -> Bool {
-  @ring.end == 0 and @overflow is some(overflow) and overflow.empty_afar is not none
+  @ring.end == 0 and @overflow is some(overflow) and overflow.is_first_copy()
 }
 
 // Whether a block is marked, or has been in the ring since the last group that's known to be
