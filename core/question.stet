@@ -19,12 +19,18 @@ part of wire
 
 const question_tag = "FCQ2"
 const reply_tag = "FCR2"
-const most_runs_start = header_size + id_size
-const question_size = most_runs_start + count_size
-const total_start = header_size + id_size
-const run_count_start = total_start + count_size
-const runs_start = run_count_start + count_size
-const run_size = 2 * number_size
+const run_size = 2 * block_number_size
+
+// Where each field of a question's body begins, counted from the start of the message.
+const question_predecessor_start = header_size
+const most_runs_start = question_predecessor_start + 8
+const question_size = most_runs_start + 8
+
+// The same for a reply's.
+const reply_mirror_id_start = header_size
+const total_runs_start = reply_mirror_id_start + 8
+const run_count_start = total_runs_start + 8
+const runs_start = run_count_start + 8
 
 pub data Question { journal_id: SiteId, predecessor: SiteId, position: Size, most_runs: Size }
 pub data Reply { answer: Answer, total_runs: Size, runs: List<Run> }
@@ -34,7 +40,10 @@ pub data Reply { answer: Answer, total_runs: Size, runs: List<Run> }
 pub fn runs_per_reply(volume: Volume, frame_blocks: Count) -> Size {
   claim result > 0
 
-  min((frame_blocks * (number_size + volume.block_size)).ceil_div(run_size), volume.block_count)
+  min(
+    (frame_blocks * (block_number_size + volume.block_size)).ceil_div(run_size),
+    volume.block_count,
+  )
 }
 
 // These only say which reader to try, and check nothing.
@@ -56,10 +65,10 @@ pub fn read_question(message: [u8], volume: Volume) -> Question fails BadMessage
   claim succeeds == is_question(message, volume)
   claim if succeeds { result.query() == query(message) }
 
-  (journal_id, position, body) = open(message, question_tag, volume)
-  if body.size != question_size - header_size { fail :malformed }
-  predecessor = id_at(body, 0) else fail :malformed
-  Question { journal_id, predecessor, position, most_runs: size_at(body, id_size) }
+  (journal_id, position, bytes) = open(message, question_tag, volume)
+  if bytes.size != question_size { fail :malformed }
+  predecessor = id_at(bytes, question_predecessor_start) else fail :malformed
+  Question { journal_id, predecessor, position, most_runs: size_at(bytes, most_runs_start) }
 }
 
 pub fn reply(volume: Volume, answer: Answer, total_runs: Size, runs: [Run]) -> List<u8> {
@@ -92,16 +101,16 @@ pub fn read_reply(message: [u8], volume: Volume) -> Reply fails BadMessage {
       and lie_within(result.runs, volume.block_count)
   }
 
-  (journal_id, position, body) = open(message, reply_tag, volume)
-  mirror_id = id_at(body, 0) else fail :malformed
-  total_runs = size_at(body, total_start - header_size)
-  count = size_at(body, run_count_start - header_size)
-  bytes = body[runs_start - header_size..]
+  (journal_id, position, bytes) = open(message, reply_tag, volume)
+  mirror_id = id_at(bytes, reply_mirror_id_start) else fail :malformed
+  total_runs = size_at(bytes, total_runs_start)
+  count = size_at(bytes, run_count_start)
+  run_bytes = bytes[runs_start..]
 
   // As in a frame, the checksum alone could miss a cut.
-  if bytes.size != count * run_size { fail :damaged }
+  if run_bytes.size != count * run_size { fail :damaged }
 
-  runs = List.filled_by(count, index => run_at(bytes, index))
+  runs = List.filled_by(count, index => run_at(run_bytes, index))
   if runs.any(run => Int(run.first_block) + run.count > volume.block_count) { fail :malformed }
   Reply { answer: Answer { journal_id, mirror_id, position }, total_runs, runs }
 }
@@ -110,5 +119,5 @@ fn run_at(bytes: [u8], index: Size) -> Run {
   require (index + 1) * run_size <= bytes.size
 
   start = index * run_size
-  Run { first_block: bytes.load_le32(start), count: bytes.load_le32(start + number_size) }
+  Run { first_block: bytes.load_le32(start), count: bytes.load_le32(start + block_number_size) }
 }

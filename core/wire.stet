@@ -31,20 +31,30 @@ import ./image { Entry, blocks_of }
 
 const frame_tag = "FCF4"
 const ack_tag = "FCA2"
-const position_start = 20
-const journal_id_start = 28
-const header_size = 36
+
 const checksum_size = 4
-const id_size = 8
-const writes_size = 8
-const count_size = 8
-const ring_size = 8
-const number_size = 4
-const count_start = header_size + writes_size
-const ring_start = count_start + count_size
-const predecessor_start = ring_start + ring_size
-const recipient_start = predecessor_start + id_size
-const entries_start = recipient_start + id_size
+const block_number_size = 4
+
+// Where each field begins, counted from the start of the message. All messages have this header.
+const tag_size = 4
+const volume_id_start = tag_size
+const block_size_start = volume_id_start + 8
+const block_count_start = block_size_start + 4
+const position_start = block_count_start + 4
+const journal_id_start = position_start + 8
+const header_size = journal_id_start + 8
+
+// A frame's body.
+const writes_start = header_size
+const entry_count_start = writes_start + 8
+const ring_blocks_start = entry_count_start + 8
+const predecessor_start = ring_blocks_start + 8
+const recipient_start = predecessor_start + 8
+const entries_start = recipient_start + 8
+
+// An acknowledgment's body.
+const ack_mirror_id_start = header_size
+const ack_size = ack_mirror_id_start + 8
 
 // The largest position or number of writes, which is the largest Size.
 pub const max_size = 1 << 56
@@ -85,7 +95,7 @@ pub type Frame {
   // How many writes the far disk has once it applies this frame, or none if it has to wait for
   // more.
   pub readonly completes: Size?,
-  entry_size: Int where it > number_size,
+  entry_size: Int where it > block_number_size,
   entries: [u8],
 }
 
@@ -102,7 +112,7 @@ pub fn Frame.entry(self, index: Size) -> (u32, [u8]) {
   claim result.1.size == @block_size()
 
   entry = @entries.chunk(index, @entry_size)
-  (entry.load_le32(0), entry[number_size..])
+  (entry.load_le32(0), entry[block_number_size..])
 }
 
 // Replaces `out` with the start of a frame. Add `count` blocks with `put_block`, and then `seal`
@@ -120,9 +130,9 @@ pub fn begin_frame(
   claim drafted(out, volume) == sender.delivery(position, completes, [])
 
   put_header(edit out, frame_tag, volume, sender.journal_id, position, entries_start)
-  out.store_le64(header_size, u64(completes else 0))
-  out.store_le64(count_start, u64(count))
-  out.store_le64(ring_start, u64(sender.ring_blocks))
+  out.store_le64(writes_start, u64(completes else 0))
+  out.store_le64(entry_count_start, u64(count))
+  out.store_le64(ring_blocks_start, u64(sender.ring_blocks))
   out.store_le64(predecessor_start, sender.predecessor else 0)
   out.store_le64(recipient_start, sender.recipient else 0)
 }
@@ -158,14 +168,14 @@ pub fn read_frame(message: [u8], volume: Volume) -> Frame fails BadMessage {
       and can_deliver(result.delivery(), volume)
   }
 
-  (journal_id, position, body) = open(message, frame_tag, volume)
-  writes = size_at(body, 0)
-  count = size_at(body, writes_size)
-  ring_blocks = size_at(body, writes_size + count_size)
-  predecessor = id_at(body, predecessor_start - header_size)
-  recipient = id_at(body, recipient_start - header_size)
-  entries = body[entries_start - header_size..]
-  entry_size = number_size + volume.block_size
+  (journal_id, position, bytes) = open(message, frame_tag, volume)
+  writes = size_at(bytes, writes_start)
+  count = size_at(bytes, entry_count_start)
+  ring_blocks = size_at(bytes, ring_blocks_start)
+  predecessor = id_at(bytes, predecessor_start)
+  recipient = id_at(bytes, recipient_start)
+  entries = bytes[entries_start..]
+  entry_size = block_number_size + volume.block_size
   if (entries.is_empty() and writes != 0) or entries.size % entry_size != 0 { fail :malformed }
 
   // The checksum alone could miss a cut, since a block's contents can give it any value.
@@ -194,9 +204,9 @@ pub fn ack(volume: Volume, answer: Answer) -> List<u8> {
   claim is_ack(result, volume) and says(result, answer)
 
   var out = List<u8>()
-  out.reserve(header_size + id_size + checksum_size)
-  put_header(edit out, ack_tag, volume, answer.journal_id, answer.position, header_size + id_size)
-  out.store_le64(header_size, answer.mirror_id)
+  out.reserve(ack_size + checksum_size)
+  put_header(edit out, ack_tag, volume, answer.journal_id, answer.position, ack_size)
+  out.store_le64(ack_mirror_id_start, answer.mirror_id)
   seal(edit out)
   out
 }
@@ -206,9 +216,9 @@ pub fn read_ack(message: [u8], volume: Volume) -> Answer fails BadMessage {
   claim succeeds == is_ack(message, volume)
   claim if succeeds { says(message, result) }
 
-  (journal_id, position, body) = open(message, ack_tag, volume)
-  if body.size != id_size { fail :malformed }
-  mirror_id = id_at(body, 0) else fail :malformed
+  (journal_id, position, bytes) = open(message, ack_tag, volume)
+  if bytes.size != ack_size { fail :malformed }
+  mirror_id = id_at(bytes, ack_mirror_id_start) else fail :malformed
   Answer { journal_id, mirror_id, position }
 }
 
@@ -222,46 +232,47 @@ inline fn put_header(
   position: Size,
   size: Size = header_size,
 ) {
-  proved require tag.size == 4 and size >= header_size
+  proved require tag.size == tag_size and size >= header_size
   claim out.size == size and has_header(out, tag, volume)
   claim number_at(out, position_start) == position
     and number_at(out, journal_id_start) == journal_id
 
   out.clear()
   out.grow_to(size, 0)
-  out[..4].copy_from(tag)
-  out.store_le64(4, u64.wrap(volume.id))
-  out.store_le32(12, u32(volume.block_size))
-  out.store_le32(16, u32(volume.block_count))
+  out[..tag_size].copy_from(tag)
+  out.store_le64(volume_id_start, u64.wrap(volume.id))
+  out.store_le32(block_size_start, u32(volume.block_size))
+  out.store_le32(block_count_start, u32(volume.block_count))
   out.store_le64(position_start, u64(position))
   out.store_le64(journal_id_start, journal_id)
 }
 
-// Checks what all kinds of message share, and returns the journal's id, the position and the body.
+// Checks what all kinds of message share. Returns the journal's id, the position, and the whole
+// message without its checksum.
 fn open(message: [u8], tag: Str, volume: Volume) -> (SiteId, Size, [u8]) fails BadMessage {
-  proved require tag.size == 4
+  proved require tag.size == tag_size
   claim succeeds == (is_sealed(message) and has_header(unsealed(message), tag, volume))
   claim if succeeds {
     result.0 == number_at(unsealed(message), journal_id_start)
       and result.1 == number_at(unsealed(message), position_start)
-      and result.2 == unsealed(message)[header_size..]
+      and result.2 == unsealed(message)
   }
 
   end = message.size - checksum_size
   if end < header_size or message.load_le32(end) != crc.crc32c(0, message[..end]) { fail :damaged }
   if not message.starts_with(tag) { fail :malformed }
 
-  is_ours = message.load_le64(4) == u64.wrap(volume.id)
-    and message.load_le32(12) == volume.block_size
-    and message.load_le32(16) == volume.block_count
+  is_ours = message.load_le64(volume_id_start) == u64.wrap(volume.id)
+    and message.load_le32(block_size_start) == volume.block_size
+    and message.load_le32(block_count_start) == volume.block_count
   if not is_ours { fail :wrong_volume }
 
   journal_id = id_at(message, journal_id_start) else fail :malformed
-  (journal_id, size_at(message, position_start), message[header_size..end])
+  (journal_id, size_at(message, position_start), message[..end])
 }
 
 fn id_at(bytes: [u8], at: Size) -> SiteId? fails BadMessage {
-  claim succeeds == (at + id_size <= bytes.size)
+  claim succeeds == (at + 8 <= bytes.size)
   claim if succeeds { (result else 0) == number_at(bytes, at) }
 
   SiteId.of(bytes.le64(at) else fail :malformed)

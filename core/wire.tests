@@ -87,7 +87,7 @@ test "a flipped bit or a cut is noticed anywhere" {
 
 test "a frame with fewer or more blocks than it states is refused, even with a good checksum" {
   whole = sample()[..sample().size - checksum_size]
-  last_block = whole.size - number_size - volume.block_size
+  last_block = whole.size - block_number_size - volume.block_size
   expect read_frame(sealed(whole[..last_block]), volume) fails :damaged
   expect read_frame(
     sealed(frame_of(volume, 5, none, [(3, "ab")])[..entries_start]),
@@ -119,7 +119,7 @@ test "an intact message that makes no sense is refused" {
   expect read_ack(sealed(ack_of(0)), volume) fails :malformed
   expect read_ack(sealed(ack_of(0)[..header_size]), volume) fails :malformed
   expect read_ack(
-    sealed(concat([ack_of(0)[..27], [0x80], ack_of(0)[28..header_size + id_size]])),
+    sealed(concat([ack_of(0)[..27], [0x80], ack_of(0)[28..ack_size]])),
     volume,
   ) fails :malformed
 }

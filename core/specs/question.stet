@@ -30,7 +30,7 @@ pub spec fn is_question(message: [u8], volume: Volume) -> Bool {
 pub spec fn query(message: [u8]) -> Query {
   Query {
     journal_id: number_at(unsealed(message), journal_id_start),
-    predecessor: number_at(unsealed(message), header_size),
+    predecessor: number_at(unsealed(message), question_predecessor_start),
     position: number_at(unsealed(message), position_start),
     most_runs: number_at(unsealed(message), most_runs_start),
   }
@@ -65,7 +65,7 @@ pub spec fn page(message: [u8]) -> Page {
     journal_id: addressee(message),
     mirror_id: answerer(message),
     position: acknowledged(message),
-    total_runs: number_at(unsealed(message), total_start),
+    total_runs: number_at(unsealed(message), total_runs_start),
     runs: runs_in(unsealed(message)),
   }
 }
@@ -80,11 +80,11 @@ spec fn runs_in(bytes: [u8]) -> List<Run> {
   claim result.size == max(bytes.size - runs_start, 0) / run_size
   claim every index, run in result {
     run.first_block == bytes.load_le32(runs_start + index * run_size)
-      and run.count == bytes.load_le32(runs_start + index * run_size + number_size)
+      and run.count == bytes.load_le32(runs_start + index * run_size + block_number_size)
   }
 
   range_list(0, max(bytes.size - runs_start, 0) / run_size).map(index => Run {
     first_block: bytes.load_le32(runs_start + index * run_size),
-    count: bytes.load_le32(runs_start + index * run_size + number_size),
+    count: bytes.load_le32(runs_start + index * run_size + block_number_size),
   })
 }

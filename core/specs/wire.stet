@@ -50,23 +50,26 @@ pub spec fn delivery(message: [u8], volume: Volume) -> Delivery {
 pub spec fn is_draft(bytes: [u8], volume: Volume) -> Bool {
   has_header(bytes, frame_tag, volume)
     and bytes.size >= entries_start
-    and number_at(bytes, header_size) <= max_size
-    and number_at(bytes, ring_start) <= max_size
-    and (bytes.size - entries_start) % (number_size + volume.block_size) == 0
+    and number_at(bytes, writes_start) <= max_size
+    and number_at(bytes, ring_blocks_start) <= max_size
+    and (bytes.size - entries_start) % (block_number_size + volume.block_size) == 0
 }
 
 // How many blocks a frame says that it has.
-pub spec fn stated_count(bytes: [u8]) -> Int { number_at(bytes, count_start) }
+pub spec fn stated_count(bytes: [u8]) -> Int { number_at(bytes, entry_count_start) }
 
 pub spec fn drafted(bytes: [u8], volume: Volume) -> Delivery {
   Delivery {
     journal_id: number_at(bytes, journal_id_start),
-    ring_blocks: number_at(bytes, ring_start),
+    ring_blocks: number_at(bytes, ring_blocks_start),
     predecessor: number_at(bytes, predecessor_start),
     recipient: number_at(bytes, recipient_start),
     position: number_at(bytes, position_start),
-    writes: number_at(bytes, header_size),
-    entries: entries_in(bytes[min(entries_start, bytes.size)..], number_size + volume.block_size),
+    writes: number_at(bytes, writes_start),
+    entries: entries_in(
+      bytes[min(entries_start, bytes.size)..],
+      block_number_size + volume.block_size,
+    ),
   }
 }
 
@@ -78,7 +81,7 @@ pub spec fn is_ack(message: [u8], volume: Volume) -> Bool {
 
   is_sealed(message)
     and has_header(unsealed(message), ack_tag, volume)
-    and unsealed(message).size == header_size + id_size
+    and unsealed(message).size == ack_size
     and answerer(message) != 0
 }
 
@@ -88,7 +91,7 @@ pub spec fn acknowledged(message: [u8]) -> Int { number_at(unsealed(message), po
 pub spec fn addressee(message: [u8]) -> Int { number_at(unsealed(message), journal_id_start) }
 
 // The id of the mirror that made an acknowledgment.
-pub spec fn answerer(message: [u8]) -> Int { number_at(unsealed(message), header_size) }
+pub spec fn answerer(message: [u8]) -> Int { number_at(unsealed(message), ack_mirror_id_start) }
 
 pub spec fn says(message: [u8], answer: Answer) -> Bool {
   addressee(message) == answer.journal_id
@@ -103,6 +106,7 @@ pub spec fn is_sealed(message: [u8]) -> Bool {
 
 pub spec fn unsealed(message: [u8]) -> [u8] { message[..max(message.size - checksum_size, 0)] }
 
+// The volume's offsets are written out, so that a slip in the code's constants can't change both.
 spec fn has_header(bytes: [u8], tag: [u8], volume: Volume) -> Bool {
   bytes.size >= header_size
     and bytes[..4] == tag
@@ -118,14 +122,14 @@ spec fn number_at(bytes: [u8], at: Int) -> Int {
 }
 
 spec fn entries_in(bytes: [u8], entry_size: Int) -> List<Entry> {
-  require entry_size > number_size
+  require entry_size > block_number_size
 
   blocks_of(bytes, entry_size)
-    .map(entry => Entry { block: entry.load_le32(0), data: entry[number_size..] })
+    .map(entry => Entry { block: entry.load_le32(0), data: entry[block_number_size..] })
 }
 
 pub spec fn Frame.delivery(self) -> Delivery {
   @sender.delivery(@position, @completes, entries_in(@entries, @entry_size))
 }
 
-pub spec fn Frame.block_size(self) -> Int { @entry_size - number_size }
+pub spec fn Frame.block_size(self) -> Int { @entry_size - block_number_size }
