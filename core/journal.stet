@@ -17,7 +17,7 @@ import ./mirror { Mirror }
 import ./pairing { Pairing }
 import ./ring { Ring, same_images }
 import ./schedule { Schedule }
-import ./wire { Answer, Delivery, Question, Sender, SiteId }
+import ./wire { Ack, Delivery, Question, Reply, Sender, SiteId }
 
 pub type Volume = disk.Volume
 pub type Count = disk.Count

@@ -296,7 +296,7 @@ test "an acknowledgment of blocks that were never sent is refused" {
   now = Clock.monotonic()
   var journal = Journal(volume), mirror = Mirror(volume), frame = List<u8>()
   journal.write(0, "cd", now)
-  too_soon = wire.ack(volume, Answer { journal_id: journal.id, mirror_id: 1, position: 2 })
+  too_soon = wire.ack(volume, Ack { journal_id: journal.id, mirror_id: 1, position: 2 })
   expect journal.acknowledge(too_soon, now) fails :malformed
 
   expect journal.next_frame(edit frame, now)

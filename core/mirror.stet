@@ -9,7 +9,7 @@ import ./disk { Disk, Run, counted_up, erased, lie_within }
 import ./early { Early }
 import ./image { Entry, Image, blank, blocks_of, replay, stored }
 import ./journal { Journal }
-import ./wire { Answer, Delivery, Frame, SiteId }
+import ./wire { Ack, Delivery, Frame, ReplyHead, SiteId }
 
 pub type Volume = disk.Volume
 pub type Count = disk.Count
@@ -146,17 +146,23 @@ fn Mirror.receive_question(edit self, message: [u8]) -> List<u8> fails BadMessag
     @belongs_to(query.journal_id)
       and wire.is_reply(result, @volume)
       and page.journal_id == query.journal_id
-      and page.position == query.position
+      and page.first_run == query.first_run
       and @stands_by(page)
-      and (query.most_runs == 0 or query.position >= @needs.size or page.runs.size > 0)
+      and (query.most_runs == 0 or query.first_run >= @needs.size or page.runs.size > 0)
   }
 
   question = wire.read_question(message, @volume)
   @join(question.journal_id, question.predecessor)
 
-  answer = Answer { journal_id: question.journal_id, mirror_id: @id, position: question.position }
-  rest = @needs[min(question.position, @needs.size)..]
-  wire.reply(@volume, answer, @needs.size, rest.first_items(question.most_runs))
+  head = ReplyHead {
+    journal_id: question.journal_id,
+    mirror_id: @id,
+    first_run: question.first_run,
+    total_runs: @needs.size,
+  }
+
+  rest = @needs[min(question.first_run, @needs.size)..]
+  wire.reply(@volume, head, rest.first_items(question.most_runs))
 }
 
 // Ties it to this journal, unless it belongs to another or is waiting for another.
@@ -235,7 +241,7 @@ fn Mirror.receive_blocks(edit self, message: [u8]) -> List<u8> fails BadMessage 
     }
   }
 
-  wire.ack(@volume, Answer { journal_id, mirror_id: @id, position: @received })
+  wire.ack(@volume, Ack { journal_id, mirror_id: @id, position: @received })
 }
 
 // Stores the next frame's blocks over those that came before. If it completes a moment, they all

@@ -101,10 +101,10 @@ test "blocks for another mirror are answered, and neither shown nor kept" {
 
 test "a new mirror says that it needs every block, and belongs to the journal that asked" {
   var mirror = Mirror.new(volume)
-  asked = Question { journal_id: 99, predecessor: 98, position: each(0..3), most_runs: 5 }
+  asked = Question { journal_id: 99, predecessor: 98, first_run: each(0..3), most_runs: 5 }
   reply = wire.read_reply(mirror.receive(question_of(volume, asked)), volume)
   whole: List<Run> = [Run { first_block: 0, count: 3 }]
-  expect reply.total_runs == 1 and reply.runs == if asked.position == 0 { whole } else { [] }
+  expect reply.head.total_runs == 1 and reply.runs == if asked.first_run == 0 { whole } else { [] }
 
   expect mirror.deliver(0, 1, [(0, "aa")]) fails :wrong_journal
   expect mirror.receive(question_of(volume, Question {

@@ -213,7 +213,7 @@ pub fn Sites.send(edit self, take buffer: List<u8>, now: MonotonicTime) {
   claim if (old @journal).is_overdue(now) and not @journal.is_idle() {
     if @journal.is_asking() {
       @questions.last() is some(last)
-        and wire.query(last).position == @journal.runs_heard()
+        and wire.query(last).first_run == @journal.runs_heard()
         and wire.query(last).most_runs > 0
     } else {
       @frames.last() is some(last)
@@ -250,8 +250,8 @@ pub fn Sites.deliver_question(edit self, message: [u8]) fails BadMessage {
   claim identical(@journal, old @journal) and @runs_left() == (old self).runs_left()
   claim if succeeds and query.most_runs > 0 {
     @replies.last() is some(last)
-      and wire.page(last).position == query.position
-      and (wire.page(last).runs.size > 0 or query.position >= wire.page(last).total_runs)
+      and wire.page(last).first_run == query.first_run
+      and (wire.page(last).runs.size > 0 or query.first_run >= wire.page(last).total_runs)
   }
 
   reply = @mirror.receive(message)
@@ -274,8 +274,8 @@ pub fn Sites.deliver_reply(edit self, message: [u8], now: MonotonicTime) fails B
       and is_ours
       and (old self).is_own_mirror()
       and (old @journal).is_asking()
-      and page.position == (old @journal).runs_heard()
-      and (page.runs.size > 0 or page.position >= page.total_runs) {
+      and page.first_run == (old @journal).runs_heard()
+      and (page.runs.size > 0 or page.first_run >= page.total_runs) {
     @runs_left() < (old self).runs_left()
   }
 

@@ -3,7 +3,8 @@
 // mirror will make those blocks empty unless it's sent them.
 //
 // Both have the header and the checksum that wire.stet describes, with the tag "FCQ2" or "FCR2".
-// Their position is that of the page's first run in the whole list. A question's body is:
+// In the header's position they have `first_run`, which is where the page begins in the whole list.
+// A question's body is:
 //
 //   8 bytes   the id of the journal that this one took over from
 //   8 bytes   the most runs that the reply may have
@@ -32,8 +33,11 @@ const total_runs_start = reply_mirror_id_start + 8
 const run_count_start = total_runs_start + 8
 const runs_start = run_count_start + 8
 
-pub data Question { journal_id: SiteId, predecessor: SiteId, position: Size, most_runs: Size }
-pub data Reply { answer: Answer, total_runs: Size, runs: List<Run> }
+pub data Question { journal_id: SiteId, predecessor: SiteId, first_run: Size, most_runs: Size }
+
+// All that a reply says, apart from its runs.
+pub data ReplyHead { journal_id: SiteId, mirror_id: SiteId, first_run: Size, total_runs: Size }
+pub data Reply { head: ReplyHead, runs: List<Run> }
 
 // Returns a size for pages that keeps each reply shorter than a frame of this many blocks, so that
 // a link that can carry those can carry these.
@@ -54,7 +58,7 @@ pub fn has_reply_tag(message: [u8]) -> Bool { message.starts_with(reply_tag) }
 pub fn put_question(edit out: List<u8>, volume: Volume, question: Question) {
   claim is_question(out, volume) and query(out) == question.query()
 
-  put_header(edit out, question_tag, volume, question.journal_id, question.position)
+  put_header(edit out, question_tag, volume, question.journal_id, question.first_run)
   out.put_le64(question.predecessor)
   out.put_le64(u64(question.most_runs))
   seal(edit out)
@@ -65,24 +69,24 @@ pub fn read_question(message: [u8], volume: Volume) -> Question fails BadMessage
   claim succeeds == is_question(message, volume)
   claim if succeeds { result.query() == query(message) }
 
-  (journal_id, position, bytes) = open(message, question_tag, volume)
+  (journal_id, first_run, bytes) = open(message, question_tag, volume)
   if bytes.size != question_size { fail :malformed }
   predecessor = id_at(bytes, question_predecessor_start) else fail :malformed
-  Question { journal_id, predecessor, position, most_runs: size_at(bytes, most_runs_start) }
+  Question { journal_id, predecessor, first_run, most_runs: size_at(bytes, most_runs_start) }
 }
 
-pub fn reply(volume: Volume, answer: Answer, total_runs: Size, runs: [Run]) -> List<u8> {
+pub fn reply(volume: Volume, head: ReplyHead, runs: [Run]) -> List<u8> {
   proved require lie_within(runs, volume.block_count)
-  claim is_reply(result, volume) and page(result) == answer.page(total_runs, runs)
+  claim is_reply(result, volume) and page(result) == head.page(runs)
 
   var out = List<u8>()
-  put_header(edit out, reply_tag, volume, answer.journal_id, answer.position)
-  out.put_le64(answer.mirror_id)
-  out.put_le64(u64(total_runs))
+  put_header(edit out, reply_tag, volume, head.journal_id, head.first_run)
+  out.put_le64(head.mirror_id)
+  out.put_le64(u64(head.total_runs))
   out.put_le64(u64(runs.size))
-  spec head = out
+  spec head_bytes = out
   for done, run in runs {
-    invariant out.size == runs_start + done * run_size and out[..runs_start] == head
+    invariant out.size == runs_start + done * run_size and out[..runs_start] == head_bytes
     invariant runs_in(out) == runs[..done]
 
     out.put_le32(run.first_block)
@@ -97,11 +101,10 @@ pub fn read_reply(message: [u8], volume: Volume) -> Reply fails BadMessage {
   claim never panics
   claim succeeds == is_reply(message, volume)
   claim if succeeds {
-    result.answer.page(result.total_runs, result.runs) == page(message)
-      and lie_within(result.runs, volume.block_count)
+    result.head.page(result.runs) == page(message) and lie_within(result.runs, volume.block_count)
   }
 
-  (journal_id, position, bytes) = open(message, reply_tag, volume)
+  (journal_id, first_run, bytes) = open(message, reply_tag, volume)
   mirror_id = id_at(bytes, reply_mirror_id_start) else fail :malformed
   total_runs = size_at(bytes, total_runs_start)
   count = size_at(bytes, run_count_start)
@@ -112,7 +115,7 @@ pub fn read_reply(message: [u8], volume: Volume) -> Reply fails BadMessage {
 
   runs = List.filled_by(count, index => run_at(run_bytes, index))
   if runs.any(run => Int(run.first_block) + run.count > volume.block_count) { fail :malformed }
-  Reply { answer: Answer { journal_id, mirror_id, position }, total_runs, runs }
+  Reply { head: ReplyHead { journal_id, mirror_id, first_run, total_runs }, runs }
 }
 
 fn run_at(bytes: [u8], index: Size) -> Run {

@@ -198,20 +198,20 @@ pub fn read_frame(message: [u8], volume: Volume) -> Frame fails BadMessage {
 }
 
 // What an acknowledgment says. `position` is that of the first block that the mirror is missing.
-pub data Answer { journal_id: SiteId, mirror_id: SiteId, position: Size }
+pub data Ack { journal_id: SiteId, mirror_id: SiteId, position: Size }
 
-pub fn ack(volume: Volume, answer: Answer) -> List<u8> {
-  claim is_ack(result, volume) and says(result, answer)
+pub fn ack(volume: Volume, said: Ack) -> List<u8> {
+  claim is_ack(result, volume) and says(result, said)
 
   var out = List<u8>()
   out.reserve(ack_size + checksum_size)
-  put_header(edit out, ack_tag, volume, answer.journal_id, answer.position, ack_size)
-  out.store_le64(ack_mirror_id_start, answer.mirror_id)
+  put_header(edit out, ack_tag, volume, said.journal_id, said.position, ack_size)
+  out.store_le64(ack_mirror_id_start, said.mirror_id)
   seal(edit out)
   out
 }
 
-pub fn read_ack(message: [u8], volume: Volume) -> Answer fails BadMessage {
+pub fn read_ack(message: [u8], volume: Volume) -> Ack fails BadMessage {
   claim never panics
   claim succeeds == is_ack(message, volume)
   claim if succeeds { says(message, result) }
@@ -219,7 +219,7 @@ pub fn read_ack(message: [u8], volume: Volume) -> Answer fails BadMessage {
   (journal_id, position, bytes) = open(message, ack_tag, volume)
   if bytes.size != ack_size { fail :malformed }
   mirror_id = id_at(bytes, ack_mirror_id_start) else fail :malformed
-  Answer { journal_id, mirror_id, position }
+  Ack { journal_id, mirror_id, position }
 }
 
 // Replaces `out` with `size` bytes that begin with a header. Growing it just once makes small

@@ -27,7 +27,7 @@ pub fn frame_of(
 fn sample() -> List<u8> { frame_of(volume, 5, 9, [(3, "ab"), (0, "cd")]) }
 
 fn ack_of(position: Size) -> List<u8> {
-  ack(volume, Answer { journal_id, mirror_id: 0x0d0c, position })
+  ack(volume, Ack { journal_id, mirror_id: 0x0d0c, position })
 }
 
 // Gives altered bytes a good checksum, so that they reach the later checks.
@@ -70,8 +70,8 @@ test "a frame reads back as it was written" {
   expect blocks == "3=ab 0=cd "
 }
 
-test "an acknowledgment reads back as it was written" (any_volume: Volume, answer: Answer) {
-  expect read_ack(ack(any_volume, answer), any_volume) == answer
+test "an acknowledgment reads back as it was written" (any_volume: Volume, said: Ack) {
+  expect read_ack(ack(any_volume, said), any_volume) == said
 }
 
 test "a flipped bit or a cut is noticed anywhere" {
@@ -124,8 +124,8 @@ test "an intact message that makes no sense is refused" {
   ) fails :malformed
 }
 
-const question = Question { journal_id, predecessor: 0x0f0e, position: 5, most_runs: 3 }
-const page_head = Answer { journal_id, mirror_id: 0x0d0c, position: 5 }
+const question = Question { journal_id, predecessor: 0x0f0e, first_run: 5, most_runs: 3 }
+const page_head = ReplyHead { journal_id, mirror_id: 0x0d0c, first_run: 5, total_runs: 9 }
 const two_runs: List<Run> = [Run { first_block: 0, count: 1 }, Run { first_block: 2, count: 2 }]
 
 // Builds a sealed question, for these tests and the mirror's.
@@ -142,15 +142,14 @@ test "a question and a reply, worked by hand" {
 
   counts = "0900000000000000" + "0200000000000000"
   runs = "0000000001000000" + "0200000002000000"
-  expect reply(volume, page_head, 9, two_runs)
+  expect reply(volume, page_head, two_runs)
     == by_hand("FCR2", place + "0c0d000000000000" + counts + runs)
 }
 
-test "a question and a reply read back as they were written" (asked: Question, said: Answer) {
+test "a question and a reply read back as they were written" (asked: Question, head: ReplyHead) {
   expect read_question(question_of(volume, asked), volume) == asked
   runs = two_runs[..each(0..3)]
-  expect read_reply(reply(volume, said, 9, runs), volume)
-    == Reply { answer: said, total_runs: 9, runs }
+  expect read_reply(reply(volume, head, runs), volume) == Reply { head, runs }
 }
 
 test "a question or a reply that's cut, too long or outside the disk is refused" {
@@ -158,11 +157,11 @@ test "a question or a reply that's cut, too long or outside the disk is refused"
   expect read_question(asked[..asked.size - 1], volume) fails :damaged
   expect read_question(sealed(asked), volume) fails :malformed
 
-  whole = reply(volume, page_head, 9, two_runs)
+  whole = reply(volume, page_head, two_runs)
   expect read_reply(sealed(whole[..runs_start + run_size]), volume) fails :damaged
   expect read_reply(sealed(whole), volume) fails :damaged
   outside = each(Run { first_block: 3, count: 2 }, Run { first_block: 0xffff_ffff, count: 2 })
-  expect read_reply(reply(volume, page_head, 9, [outside]), volume) fails :malformed
+  expect read_reply(reply(volume, page_head, [outside]), volume) fails :malformed
 }
 
 test "a full reply is no longer than a full frame" {
@@ -171,5 +170,5 @@ test "a full reply is no longer than a full frame" {
   runs = List.filled(runs_per_reply(long, frame_blocks), two_runs[0])
   block = "a".repeat(long.block_size)
   frame = frame_of(long, 0, none, List.filled(frame_blocks, (u32(0), block[..])))
-  expect reply(long, page_head, 9, runs).size <= frame.size
+  expect reply(long, page_head, runs).size <= frame.size
 }

@@ -22,7 +22,7 @@ pub data Link {
   // The blocks and the runs that the answers so far have covered.
   blocks_answered: Int = 0,
   runs_answered: Int = 0,
-  // The furthest that the frames have got, and the position of a question that has had no reply.
+  // The furthest that the frames have got, and the first run of a question that has had no reply.
   blocks_sent: Int = 0,
   open_question: Size? = none,
 }
@@ -58,8 +58,8 @@ pub fn Link.deliver(edit self) {
     @sites.journal.acknowledge(answer, @sites.now)
     if wire.has_reply_tag(answer) {
       reply = wire.read_reply(answer, @sites.volume)
-      @runs_answered = max(@runs_answered, reply.answer.position + reply.runs.size)
-      if @open_question == reply.answer.position { @open_question = none }
+      @runs_answered = max(@runs_answered, reply.head.first_run + reply.runs.size)
+      if @open_question == reply.head.first_run { @open_question = none }
     } else {
       @blocks_answered = wire.read_ack(answer, @sites.volume).position
     }
@@ -76,7 +76,7 @@ pub fn Link.send(edit self, is_lost: Bool = false, detour_ms: Int = 0) -> Bool {
   message = @sites.send() else return false
   @frames += 1
   if wire.has_question_tag(message) {
-    @open_question = wire.read_question(message, @sites.volume).position
+    @open_question = wire.read_question(message, @sites.volume).first_run
   } else {
     frame = wire.read_frame(message, @sites.volume)
     @blocks_sent = max(@blocks_sent, frame.position + frame.block_count())

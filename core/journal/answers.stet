@@ -41,7 +41,7 @@ fn Journal.receive_ack(edit self, message: [u8], now: MonotonicTime) fails BadMe
     identical(self, Journal { ..old self, pairing: @pairing })
   }
 
-  Answer { journal_id, mirror_id, position } = wire.read_ack(message, @volume)
+  Ack { journal_id, mirror_id, position } = wire.read_ack(message, @volume)
   if journal_id != @id { fail :wrong_journal }
   if position > @schedule.sent { fail :malformed }
   @pairing.hear_from(mirror_id)

@@ -20,7 +20,7 @@ fn Journal.next_question(edit self, edit frame: List<u8>, now: MonotonicTime) ->
     wire.is_question(frame, @volume)
       and query.journal_id == @id
       and query.predecessor == @predecessor_id()
-      and query.position == @runs_heard()
+      and query.first_run == @runs_heard()
       and query.most_runs > 0
   }
 
@@ -41,7 +41,7 @@ fn Journal.next_question(edit self, edit frame: List<u8>, now: MonotonicTime) ->
   question = Question {
     journal_id: @id,
     predecessor: @pairing.predecessor else never,
-    position: inquiry.runs_heard,
+    first_run: inquiry.runs_heard,
     most_runs: wire.runs_per_reply(@volume, @options.frame_blocks),
   }
 
@@ -65,8 +65,8 @@ fn Journal.receive_reply(edit self, message: [u8]) fails BadMessage {
   claim if succeeds and not is_own { @only_lost_copy(old self) }
 
   // Only the page that's next moves it on, and it asks until it has had the last.
-  spec is_next = (old self).is_asking() and page.position == (old self).runs_heard()
-  spec end = page.position + page.runs.size
+  spec is_next = (old self).is_asking() and page.first_run == (old self).runs_heard()
+  spec end = page.first_run + page.runs.size
   claim if succeeds and is_own and is_next {
     @base() == erased((old self).base(), page.runs, @volume.block_size)
       and @is_asking() == (end < page.total_runs)
@@ -75,15 +75,15 @@ fn Journal.receive_reply(edit self, message: [u8]) fails BadMessage {
     identical(self, Journal { ..old self, pairing: @pairing })
   }
 
-  reply = wire.read_reply(message, @volume)
-  if reply.answer.journal_id != @id { fail :wrong_journal }
-  @pairing.hear_from(reply.answer.mirror_id)
-  if not @pairing.is_with(reply.answer.mirror_id) { return }
+  Reply { head, runs } = wire.read_reply(message, @volume)
+  if head.journal_id != @id { fail :wrong_journal }
+  @pairing.hear_from(head.mirror_id)
+  if not @pairing.is_with(head.mirror_id) { return }
 
   inquiry = @inquiry else return
-  if reply.answer.position != inquiry.runs_heard { return }
+  if head.first_run != inquiry.runs_heard { return }
 
-  @backlog.owe(reply.runs)
-  runs_heard = inquiry.runs_heard + reply.runs.size
-  @inquiry = if runs_heard < reply.total_runs { Inquiry { runs_heard } } else { none }
+  @backlog.owe(runs)
+  runs_heard = inquiry.runs_heard + runs.size
+  @inquiry = if runs_heard < head.total_runs { Inquiry { runs_heard } } else { none }
 }

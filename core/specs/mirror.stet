@@ -29,11 +29,11 @@ internal spec fn Mirror.needed_runs(self) -> List<Run> { @needs }
 
 // Whether a reply tells the truth about the blocks that it needs.
 internal spec fn Mirror.stands_by(self, page: wire.Page) -> Bool {
-  end = page.position + page.runs.size
+  end = page.first_run + page.runs.size
   page.mirror_id == @id
     and page.total_runs == @needs.size
     and (page.runs.is_empty()
-      or (0 <= page.position and end <= @needs.size and page.runs == @needs[page.position..end]))
+      or (0 <= page.first_run and end <= @needs.size and page.runs == @needs[page.first_run..end]))
 }
 
 // Whether a frame has blocks, which are for any mirror or for this one.

@@ -3,13 +3,13 @@
 part of wire
 
 // What a question says.
-pub spec data Query { journal_id: Int, predecessor: Int, position: Int, most_runs: Int }
+pub spec data Query { journal_id: Int, predecessor: Int, first_run: Int, most_runs: Int }
 
 // What a reply says.
 pub spec data Page {
   journal_id: Int,
   mirror_id: Int,
-  position: Int,
+  first_run: Int,
   total_runs: Int,
   runs: List<Run>,
 }
@@ -31,7 +31,7 @@ pub spec fn query(message: [u8]) -> Query {
   Query {
     journal_id: number_at(unsealed(message), journal_id_start),
     predecessor: number_at(unsealed(message), question_predecessor_start),
-    position: number_at(unsealed(message), position_start),
+    first_run: number_at(unsealed(message), position_start),
     most_runs: number_at(unsealed(message), most_runs_start),
   }
 }
@@ -40,7 +40,7 @@ pub spec fn Question.query(self) -> Query {
   Query {
     journal_id: @journal_id,
     predecessor: @predecessor,
-    position: @position,
+    first_run: @first_run,
     most_runs: @most_runs,
   }
 }
@@ -62,16 +62,22 @@ pub spec fn is_reply(message: [u8], volume: Volume) -> Bool {
 
 pub spec fn page(message: [u8]) -> Page {
   Page {
-    journal_id: addressee(message),
-    mirror_id: answerer(message),
-    position: acknowledged(message),
+    journal_id: number_at(unsealed(message), journal_id_start),
+    mirror_id: number_at(unsealed(message), reply_mirror_id_start),
+    first_run: number_at(unsealed(message), position_start),
     total_runs: number_at(unsealed(message), total_runs_start),
     runs: runs_in(unsealed(message)),
   }
 }
 
-pub spec fn Answer.page(self, total_runs: Int, runs: [Run]) -> Page {
-  Page { journal_id: @journal_id, mirror_id: @mirror_id, position: @position, total_runs, runs }
+pub spec fn ReplyHead.page(self, runs: [Run]) -> Page {
+  Page {
+    journal_id: @journal_id,
+    mirror_id: @mirror_id,
+    first_run: @first_run,
+    total_runs: @total_runs,
+    runs,
+  }
 }
 
 spec fn runs_in(bytes: [u8]) -> List<Run> {

@@ -85,6 +85,7 @@ pub spec fn is_ack(message: [u8], volume: Volume) -> Bool {
     and answerer(message) != 0
 }
 
+// The position of the first block that an acknowledgment says is missing.
 pub spec fn acknowledged(message: [u8]) -> Int { number_at(unsealed(message), position_start) }
 
 // The id of the journal that an acknowledgment is for.
@@ -93,10 +94,10 @@ pub spec fn addressee(message: [u8]) -> Int { number_at(unsealed(message), journ
 // The id of the mirror that made an acknowledgment.
 pub spec fn answerer(message: [u8]) -> Int { number_at(unsealed(message), ack_mirror_id_start) }
 
-pub spec fn says(message: [u8], answer: Answer) -> Bool {
-  addressee(message) == answer.journal_id
-    and answerer(message) == answer.mirror_id
-    and acknowledged(message) == answer.position
+pub spec fn says(message: [u8], said: Ack) -> Bool {
+  addressee(message) == said.journal_id
+    and answerer(message) == said.mirror_id
+    and acknowledged(message) == said.position
 }
 
 pub spec fn is_sealed(message: [u8]) -> Bool {
