@@ -121,16 +121,20 @@ pub fn Mirror.take_over(take self, now: MonotonicTime, options: Options = Option
 // Borrows the whole visible disk.
 pub fn Mirror.image(self) -> [u8] { @disk.bytes }
 
-// Takes a frame from the journal, and returns an answer to send back. A frame that's ahead
-// of its turn is kept until all before it have arrived. A repeat is ignored, but still answered,
-// since an earlier answer may have been lost. Once it has answered one journal, it refuses any
-// other's frames.
+// Takes a frame from the journal, and returns an answer to send back. There are three kinds:
+//
+//   blocks      are acknowledged. Those that are ahead of their turn are kept until all before them
+//               have arrived. A repeat is only answered, since an earlier answer may have been lost
+//   a check     has no block, and is only acknowledged
+//   a question  comes from a journal that took over, and gets a page of the blocks that are needed
+//
+// Once it has answered one journal, it refuses any other's frames.
 pub fn Mirror.receive(edit self, message: [u8]) -> List<u8> fails BadMessage {
   claim never panics except [counted_up]
   claim terminates
   claim if fails { identical(self, old self) }
 
-  if wire.has_question_tag(message) { @receive_question(message) } else { @receive_blocks(message) }
+  if wire.has_question_tag(message) { @receive_question(message) } else { @receive_frame(message) }
 }
 
 // Replies with a page of the blocks that it needs.
@@ -172,7 +176,8 @@ fn Mirror.join(edit self, journal_id: SiteId, predecessor: SiteId?) fails BadMes
   @journal_id = journal_id
 }
 
-fn Mirror.receive_blocks(edit self, message: [u8]) -> List<u8> fails BadMessage {
+// Takes blocks or a check, and acknowledges what it then has.
+fn Mirror.receive_frame(edit self, message: [u8]) -> List<u8> fails BadMessage {
   claim if fails { identical(self, old self) }
 
   spec delivery = wire.delivery(message, old @volume)
@@ -220,12 +225,16 @@ fn Mirror.receive_blocks(edit self, message: [u8]) -> List<u8> fails BadMessage 
   journal_id = frame.sender.journal_id
   @join(journal_id, frame.sender.predecessor)
 
+  // A check only asks for an answer, which tells the journal which mirror is here.
+  if frame.is_check() { return @ack_for(journal_id) }
+
   // Blocks that were chosen for another mirror's disk would make a mixture of this one. It still
-  // answers, so that the journal hears that there are two. That's all that a check is for.
-  has_own_blocks = frame.block_count() > 0 and (frame.sender.recipient else @id) == @id
-  if has_own_blocks and frame.position > @received {
+  // answers, so that the journal hears that there are two.
+  if not frame.is_for(@id) { return @ack_for(journal_id) }
+
+  if frame.position > @received {
     @early.keep(message, frame)
-  } else if has_own_blocks and frame.position == @received {
+  } else if frame.position == @received {
     @take_next(frame)
     while @early.take_at(@received) is some(kept) {
       invariant @progress().through(old @early) == before.after(delivery).through(old @early)
@@ -241,6 +250,10 @@ fn Mirror.receive_blocks(edit self, message: [u8]) -> List<u8> fails BadMessage 
     }
   }
 
+  @ack_for(journal_id)
+}
+
+fn Mirror.ack_for(self, journal_id: SiteId) -> List<u8> {
   wire.ack(@volume, Ack { journal_id, mirror_id: @id, position: @received })
 }
 

@@ -105,6 +105,14 @@ pub fn Frame.block_count(self) -> Size {
   @entries.size / @entry_size
 }
 
+// Whether it's a check, which has no block and only asks for an answer.
+pub fn Frame.is_check(self) -> Bool { @block_count() == 0 }
+
+// Whether this mirror may take its blocks.
+pub fn Frame.is_for(self, mirror_id: SiteId) -> Bool {
+  (@sender.recipient else mirror_id) == mirror_id
+}
+
 // Returns the number and the contents of one of the frame's blocks.
 pub fn Frame.entry(self, index: Size) -> (u32, [u8]) {
   require index < @block_count()
