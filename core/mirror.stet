@@ -23,8 +23,9 @@ pub unique type Mirror {
   // The journal that it belongs to, which is the first whose frame it answered, unless it knew
   // that when it stepped down.
   journal_id: SiteId? = none,
-  // The journal that it was, if it stepped down. It only answers one that took over from that.
-  former_id: SiteId? = none,
+  // The journal that it was, if it stepped down. It only answers one that names that journal as its
+  // predecessor.
+  predecessor: SiteId? = none,
   disk: Disk,
   stage: Stage,
   early: Early,
@@ -41,9 +42,9 @@ pub unique type Mirror {
   claim @disk.blocks().size == @volume.block_count and @stage.place_of.size == @volume.block_count
   claim @early.volume == @volume and lie_within(@needs, @volume.block_count)
   claim @applied_writes == 0 or @journal_id is not none
-  claim @former_id is not none or @underlay() == @visible()
+  claim @predecessor is not none or @underlay() == @visible()
   claim every method { @volume == old @volume and @id == old @id }
-  claim every method { @former_id == old @former_id and @needs == old @needs }
+  claim every method { @predecessor == old @predecessor and @needs == old @needs }
   claim every method { @received >= old @received }
   claim every method { old @journal_id is none or @journal_id == old @journal_id }
 
@@ -51,7 +52,7 @@ pub fn Mirror.new(volume: Volume) -> Mirror uses Random {
   claim result.is_for(volume) and result.is_untouched()
   claim result.visible() == blank(volume.block_size, volume.block_count)
   claim result.pending() == result.visible()
-  claim result.journal_id is none and result.former_id is none
+  claim result.journal_id is none and result.predecessor is none
   claim result.needs == [volume.all_blocks()]
 
   Mirror.with_disk(none, volume, Disk.new(volume.block_size, volume.block_count), [
@@ -62,7 +63,7 @@ pub fn Mirror.new(volume: Volume) -> Mirror uses Random {
 // Returns the mirror that a journal becomes. `successor` is the mirror that the journal belonged
 // to, which keeps its id when it takes over.
 internal fn Mirror.rejoining(
-  former_id: SiteId,
+  predecessor: SiteId,
   successor: SiteId?,
   volume: Volume,
   take disk: Disk,
@@ -70,29 +71,31 @@ internal fn Mirror.rejoining(
 ) -> Mirror {
   proved require disk.fits(volume) and lie_within(needs, volume.block_count)
   claim result.is_for(volume) and result.is_untouched() and result.image() == (old disk).bytes
-  claim result.former_id == former_id
+  claim result.predecessor == predecessor
     and result.journal_id == successor
     and result.needs == old needs
 
-  var mirror = Mirror.with_disk(former_id, volume, disk, needs)
+  var mirror = Mirror.with_disk(predecessor, volume, disk, needs)
   mirror.journal_id = successor
   mirror
 }
 
 fn Mirror.with_disk(
-  former_id: SiteId?,
+  predecessor: SiteId?,
   volume: Volume,
   take disk: Disk,
   take needs: List<Run>,
 ) -> Mirror {
   proved require disk.fits(volume) and lie_within(needs, volume.block_count)
-  proved require former_id is not none
+  proved require predecessor is not none
     or disk.blocks() == blank(volume.block_size, volume.block_count)
   claim result.is_for(volume) and result.is_untouched() and result.image() == (old disk).bytes
-  claim result.former_id == former_id and result.journal_id is none and result.needs == old needs
+  claim result.predecessor == predecessor
+    and result.journal_id is none
+    and result.needs == old needs
 
   stage = Stage { block_size: volume.block_size, place_of: List.filled(volume.block_count, u32(0)) }
-  Mirror { volume, id: wire.new_site_id(), former_id, disk, stage, early: Early(volume), needs }
+  Mirror { volume, id: wire.new_site_id(), predecessor, disk, stage, early: Early(volume), needs }
 }
 
 // Taking over uses a mirror up, so one that's refused is handed back.
@@ -171,7 +174,7 @@ fn Mirror.receive_question(edit self, message: [u8]) -> List<u8> fails BadMessag
 
 // Ties it to this journal, unless it belongs to another or is waiting for another.
 fn Mirror.join(edit self, journal_id: SiteId, predecessor: SiteId?) fails BadMessage {
-  if @former_id is not none and predecessor != @former_id { fail :wrong_journal }
+  if @predecessor is not none and predecessor != @predecessor { fail :wrong_journal }
   if @journal_id is some(own) and own != journal_id { fail :wrong_journal }
   @journal_id = journal_id
 }
@@ -270,7 +273,7 @@ inline fn Mirror.take_next(edit self, frame: Frame) {
   @received = counted_up(@received, frame.block_count())
   if frame.completes is some(writes) {
     // A new mirror's disk is empty already.
-    if @applied_writes == 0 and @former_id is not none { @disk.erase(@needs) }
+    if @applied_writes == 0 and @predecessor is not none { @disk.erase(@needs) }
     @stage.move_to(edit @disk)
     @applied_writes = writes
   }

@@ -13,7 +13,7 @@ internal spec fn Mirror.belongs_to(self, journal_id: Int) -> Bool {
 // `predecessor` is the journal that this one took over from, or 0.
 internal spec fn Mirror.is_open_to(self, journal_id: Int, predecessor: Int) -> Bool {
   (@journal_id is none or @belongs_to(journal_id))
-    and (@former_id is not some(former) or former == predecessor)
+    and (@predecessor is not some(own) or own == predecessor)
 }
 
 // Whether it has taken no block.
