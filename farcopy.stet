@@ -1,8 +1,11 @@
 // Keeps a distant copy of a disk that's usable whenever the main site goes silent.
 //
 // A Journal at the main site takes the writes, and makes frames. A Mirror at the far site takes the
-// frames, and makes acknowledgments. You carry both kinds of message between them. A Mirror can
-// take over as a Journal, and a Journal can step down to be its Mirror.
+// frames, and answers each. You carry the messages between them. Most frames have blocks,
+// but an idle journal sends checks, to learn whether its mirror has restarted.
+//
+// A Mirror can take over as a Journal, and a Journal can step down to be its Mirror. The new
+// journal's first frames are then questions, which ask what blocks its mirror needs.
 
 pub module
 

@@ -1,6 +1,6 @@
 // Runs a journal and a mirror over a link that loses, repeats, reorders and damages messages, and
-// checks the rules of NOTES.md after every step. The plain version that they're held to is a list
-// of every state that the main disk has been in.
+// checks rules 1 to 5 of NOTES.md, for a pair that never restarts. The plain version that they're
+// held to is a list of every state that the main disk has been in.
 
 import random
 import ./backlog { Group }
