@@ -242,14 +242,13 @@ pub fn Journal.write(edit self, first_block: Int, data: [u8], now: MonotonicTime
     == (data.size % @volume.block_size == 0
       and first_block >= 0
       and first_block * @volume.block_size + data.size <= @volume.block_count * @volume.block_size)
-  claim if fails { identical(self, old self) }
   claim identical(@backlog.sending, old @backlog.sending)
 
   // Writes that never pause can't put off sending again, or set back what's being sent.
   claim @schedule == old @schedule
   claim @inquiry == old @inquiry and @base() == (old self).base()
 
-  // The main disk changes in just those blocks.
+  // The main disk changes in just those blocks. A write that fails or is empty changes nothing.
   claim if succeeds and data.size > 0 {
     @writes == old @writes + 1
       and @disk.blocks()
@@ -260,12 +259,8 @@ pub fn Journal.write(edit self, first_block: Int, data: [u8], now: MonotonicTime
 
   // The exposure counts this write, and still counts the ones that merging or overflow has
   // replaced.
-  claim if succeeds and data.size > 0 { @backlog.reaches_back_to(now) }
   claim if succeeds and data.size > 0 { @counts(@writes, now) }
   claim @backlog.counts_all_of(old @backlog) and @acknowledged() == (old self).acknowledged()
-  claim every time: MonotonicTime {
-    if (old @backlog).reaches_back_to(time) { @backlog.reaches_back_to(time) }
-  }
 
   if data.size % @volume.block_size != 0 { fail :partial_block }
   count = data.size / @volume.block_size

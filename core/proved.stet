@@ -201,15 +201,21 @@ pub fn Sites.write(edit self, first_block: Int, data: [u8], now: MonotonicTime) 
   }
 }
 
+// Asks for a frame, and puts any on the link. The claims on Sites cover what that frame may say.
+// These are about when one is made, for the two rules that `retry` and `check_on_mirror` prove.
 pub fn Sites.send(edit self, take buffer: List<u8>, now: MonotonicTime) {
+  // Rule 4: asking never adds to what's left to do, whether that's blocks or questions.
   claim @journal.blocks_left() <= (old @journal).blocks_left()
+  claim @journal.is_asking() == (old @journal).is_asking()
+    and @runs_left() == (old self).runs_left()
+
+  // Rule 4: one timeout from now, the wait for an answer will have run out.
   claim @journal.timeout() == (old @journal).timeout()
   claim every later: MonotonicTime {
     if later - now >= @journal.timeout() { @journal.is_overdue(later) }
   }
 
-  claim @journal.is_asking() == (old @journal).is_asking()
-    and @runs_left() == (old self).runs_left()
+  // Rule 4: once it has, the first unanswered question or block is sent.
   claim if (old @journal).is_overdue(now) and not @journal.is_idle() {
     if @journal.is_asking() {
       @questions.last() is some(last)
@@ -222,6 +228,8 @@ pub fn Sites.send(edit self, take buffer: List<u8>, now: MonotonicTime) {
     }
   }
 
+  // The check on an idle pair: the quiet minute begins by now, and a journal that has written and
+  // caught up makes a frame just when that minute is over.
   claim every later: MonotonicTime { @journal.quiet_for(later) >= later - now }
   claim if (old @journal).is_caught_up() and @journal.writes > 0 {
     @journal.is_caught_up()

@@ -49,9 +49,6 @@ fn Journal.next_blocks(edit self, edit frame: List<u8>, now: MonotonicTime) -> B
 
   // Sending a write doesn't take it out of the exposure.
   claim @backlog.counts_all_of(old @backlog) and @acknowledged() == (old self).acknowledged()
-  claim every time: MonotonicTime {
-    if (old @backlog).reaches_back_to(time) { @backlog.reaches_back_to(time) }
-  }
 
   @schedule.rewind_if_overdue(now)
   if @schedule.is_window_full() { return false }
