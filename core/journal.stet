@@ -170,12 +170,11 @@ internal fn Journal.succeeding(
   claim result.starts_from((old disk).bytes, volume, now, options) and result.is_yet_to_ask()
   claim result.id == id and result.pairing.predecessor == predecessor
 
-  var journal = Journal.with_disk(predecessor, volume, id, disk, now, options)
-  journal.inquiry = Inquiry {}
-  journal
+  Journal.with_disk(predecessor, volume, id, disk, now, options)
 }
 
-// Returns a journal whose first write is this disk, with none of its blocks marked yet.
+// Returns a journal whose first write is this disk, with none of its blocks marked yet. One that
+// has a predecessor begins by asking which to mark.
 fn Journal.with_disk(
   predecessor: SiteId?,
   volume: Volume,
@@ -187,7 +186,7 @@ fn Journal.with_disk(
   proved require disk.fits(volume)
   claim result.starts_from((old disk).bytes, volume, now, options)
   claim result.id == id and result.pairing.predecessor == predecessor
-  claim result.base() == result.history()[1]
+  claim result.base() == result.history()[1] and (predecessor is none or result.is_yet_to_ask())
 
   backlog = Backlog.starting_from(disk, now, volume, options.ring_blocks, options.group_interval)
   Journal {
@@ -198,6 +197,7 @@ fn Journal.with_disk(
     backlog,
     schedule: Schedule(options.resend_after, options.window()),
     pairing: Pairing(predecessor),
+    inquiry: if predecessor is none { none } else { Inquiry {} },
     has_starting_disk: true,
     oldest_write: now,
     writes: 1,
