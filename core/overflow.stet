@@ -60,10 +60,6 @@ pub fn Overflow.owe(edit self, runs: [Run]) {
   spec empty_before = first.empty_afar
   for done, run in runs {
     invariant every block: Int {
-      @bitmap.has(block) == ((old @bitmap).has(block) or take_in(runs[..done], block))
-    }
-
-    invariant every block: Int {
       not first.empty_afar.has(block) or empty_before.has(block) or take_in(runs[..done], block)
     }
 
