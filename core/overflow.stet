@@ -69,7 +69,7 @@ pub fn Overflow.owe(edit self, runs: [Run]) {
 }
 
 // Marks the blocks of a write that `disk` has yet to take.
-pub fn Overflow.record(edit self, write: Write, disk: Disk, ring: Ring) {
+pub inline fn Overflow.record(edit self, write: Write, disk: Disk, ring: Ring) {
   proved require write.first_block + write.count <= ring.block_count()
   proved require disk.block_size == ring.block_size() and lacks_only(ring, @bitmap, disk.blocks())
   proved require has_empty(ring, self)
@@ -133,29 +133,20 @@ fn Overflow.copy_marked(edit self, edit ring: Ring, disk: Disk, most: Size) {
     decreases @bitmap.count
 
     block = @bitmap.take_next()
-    if @can_leave_out(block, disk) { continue }
-    @copy_block(edit ring, disk, block, start)
+    was_empty_afar = @remove_from_empty_afar(block)
+    if was_empty_afar and disk.is_empty_at(block) { continue }
+
+    ring.put(block, disk.read(block), start)
     copied += 1
   }
 
   // It takes a group to end a first copy, and a group can't be without blocks. So if there's
   // nothing else to send, this is the last block that was left out, or block 0 if none was marked.
-  if copied == 0 { @copy_block(edit ring, disk, block, start) }
+  if copied == 0 { ring.put(block, disk.read(block), start) }
 }
 
-fn Overflow.can_leave_out(self, block: Size, disk: Disk) -> Bool {
-  proved require block < disk.blocks().size
-
-  @purpose is :first_copy(first) and first.empty_afar.has(block) and disk.is_empty_at(block)
-}
-
-inline fn Overflow.copy_block(
-  edit self,
-  edit ring: Ring,
-  disk: Disk,
-  block: Size,
-  group_start: Size,
-) {
-  ring.put(block, disk.read(block), group_start)
-  if edit @purpose is :first_copy(first) { first.empty_afar.remove(block) }
+// Returns whether the block was among those that are empty afar. A catch-up has none.
+inline fn Overflow.remove_from_empty_afar(edit self, block: Size) -> Bool {
+  :first_copy(first) = edit @purpose else return false
+  first.empty_afar.remove(block)
 }
