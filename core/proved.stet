@@ -1,4 +1,5 @@
-// The rules that are about both sites together. This file is only here for its proofs.
+// The rules that are about both sites together. This file is only here for its proofs, and a rule's
+// number is its number in NOTES.md.
 //
 // Its functions make the real calls, on the real bytes, and may be called in any order and with any
 // times. The link keeps every message that was ever sent, and may hand over any of them, at any
@@ -36,8 +37,8 @@ pub type Sites {
   // When each write was made. Those that its own mirror lacks are from `applied_writes` on.
   times: ProofOnly<List<MonotonicTime>> = proof_only([]),
 }
-  // Rules 1 and 8. The distant copy is the disk that it began with, or its own journal's as it was
-  // at an earlier moment, byte for byte.
+  // Rule 1. The distant copy is the disk that it began with, or its own journal's as it was at an
+  // earlier moment, byte for byte.
   claim @history.size == @journal.writes + 1 and @journal.image() == @history[@journal.writes]
   claim if @is_own_journal() {
     @mirror.applied_writes <= @journal.writes
@@ -48,7 +49,7 @@ pub type Sites {
     not @is_own_journal() or @mirror.applied_writes >= old @mirror.applied_writes
   }
   claim every method { (old @history).is_prefix_of(@history) }
-  // Nothing is freed until the journal's own mirror has it.
+  // Rule 6. Nothing is freed until the journal's own mirror has it.
   claim if @is_own_mirror() and @journal.acknowledged() > 0 {
     @has_joined() and @journal.acknowledged() <= @mirror.position()
   }
@@ -377,7 +378,8 @@ pub proof fn exposure_is_never_understated(sites: Sites, now: MonotonicTime) {
   }
 }
 
-// Once a journal has heard from a second mirror, it says so, and counts every write as at risk.
+// Rule 6. Once a journal has heard from a second mirror, it says so, and counts every write as at
+// risk.
 pub proof fn lost_copy_is_never_hidden(sites: Sites, now: MonotonicTime) {
   require sites.journal.has_lost_copy()
   claim sites.journal.status().is_copy_lost and not sites.journal.is_caught_up()

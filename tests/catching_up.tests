@@ -1,4 +1,4 @@
-// Catch-ups and first copies that have to end while writes go on.
+// Catch-ups and first copies that have to end while writes go on. This is rule 9 of NOTES.md.
 
 import farcopy { Count, Options }
 import ./link { Link }

@@ -121,7 +121,7 @@ test "a large disk with a block in use here and there takes few bytes" {
 
 type Few = Int where 1 <= it <= 20
 
-// Each pick says which one bit of its block is set, if any.
+// This is rule 7 of NOTES.md. Each pick says which one bit of its block is set, if any.
 test "a first copy carries each block that's in use once, and one empty block at most" (
   picks: List<u8?>,
   block_size: Few,

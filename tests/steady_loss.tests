@@ -1,4 +1,4 @@
-// Links that keep losing frames, but never two in a row.
+// Links that keep losing frames, but never two in a row. This is rule 8 of NOTES.md.
 
 import farcopy { Options }
 import ./link { Link }

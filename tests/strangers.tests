@@ -1,6 +1,7 @@
 // Runs several sites with one Volume, over a link that may hand any message to any of them, late or
 // often. A site that has had no message yet is the same as one that has just restarted, so this
-// covers every restart, and also an old site that goes on running.
+// covers every restart, and also an old site that goes on running. It checks rules 1 and 6 of
+// NOTES.md.
 
 import farcopy { Journal, Mirror, Options, Status, Volume }
 import random
