@@ -31,6 +31,8 @@ pub fn Sites.new(options: Options = Options {}, block_count: Count = 12) -> Site
 
 // The journal starts from these letters, where a dot is an empty block.
 pub fn Sites.starting_from(letters: Str, options: Options = Options {}) -> Sites {
+  require 1 <= letters.size < 1 << 31
+
   volume = Volume { id: 7, block_size: 1, block_count: letters.size }
   Sites.of(volume, letters.replace(".", "\0").into_bytes(), options)
 }
@@ -74,6 +76,8 @@ pub fn Sites.carry(edit self) { @deliver(@frame()) }
 
 // Makes a write, and at once carries its frame and the answer.
 pub fn Sites.put(edit self, first_block: Int, letters: Str) {
+  require not letters.is_empty()
+
   @write(first_block, letters)
   @carry()
 }
